@@ -1,0 +1,56 @@
+const terms = Terms {
+  price_per_kwh: 0.2,
+  contractor_share_percent: 40,
+  guaranteed_kwh: 1000,
+  shortfall_price_per_kwh: 0.15,
+}
+
+test "savings that reach the guarantee earn their share with no penalty" {
+  expect outcome(terms, 1000) == Outcome {
+    savings_kwh: 1000,
+    meets_guarantee: true,
+    shortfall_kwh: 0,
+    share: 80,
+    penalty: 0,
+    fee: 80,
+  }
+}
+
+test "one kilowatt-hour short misses the guarantee" {
+  expect outcome(terms, 999) == Outcome {
+    savings_kwh: 999,
+    meets_guarantee: false,
+    shortfall_kwh: 1,
+    share: 79.92,
+    penalty: 0.15,
+    fee: 79.77,
+  }
+}
+
+test "a loss earns no share, and deepens the shortfall" {
+  expect outcome(terms, -200) == Outcome {
+    savings_kwh: -200,
+    meets_guarantee: false,
+    shortfall_kwh: 1200,
+    share: 0,
+    penalty: 180,
+    fee: -180,
+  }
+}
+
+test "the share is rounded once, with half a cent going up" {
+  expect value_of(1, 0.01, 50) == 0.01
+  expect value_of(1, 0.009999, 50) == 0
+}
+
+test "the settlement is the difference from what was paid" {
+  expect settle(80, 50) == :top_up(30)
+  expect settle(80, 80) == :settled
+  expect settle(80, 80.01) == :recover(0.01)
+  expect settle(-180, 50) == :recover(230)
+}
+
+test "figures that don't fit are refused" {
+  expect outcome(terms, each(Int.min_value(), Int.max_value())) fails units.TooLarge {}
+  expect settle(Money.units(Int.max_value()), -1) fails units.TooLarge {}
+}
