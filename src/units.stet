@@ -3,6 +3,10 @@
 pub type Money = Decimal(2)
 pub type Percent = Decimal(2) where 0 <= it <= 100
 
+// A result in kWh. Its six places hold any coefficient times any temperature or number of hours.
+pub type Energy = Decimal(6)
+pub const per_kwh = 1_000_000
+
 // A figure is beyond what its type can hold, which takes trillions of kilowatt-hours.
 pub data TooLarge {}
 
