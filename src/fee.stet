@@ -1,4 +1,5 @@
 // Tests the chain-wide guarantee, and works out the fee and who owes whom.
+import ./problem { Problem }
 import ./units { Money, Percent, to_int }
 
 pub type Price = Decimal(6) where it >= 0
@@ -36,7 +37,7 @@ fn value_of(kwh: Int, price: Price, percent: Percent) -> Money {
   }
 
   // A price counts millionths and a percentage ten-thousandths, so a cent is 10^8 of their product.
-  exact = (i128(kwh) * price.units).checked_mul(percent.units) else fail units.TooLarge {}
+  exact = (i128(kwh) * price.units).checked_mul(percent.units) else fail Problem.too_large
   Money.units(to_int(exact.div_round(100_000_000, :half_up) else never))
 }
 

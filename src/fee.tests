@@ -51,6 +51,6 @@ test "the settlement is the difference from what was paid" {
 }
 
 test "figures that don't fit are refused" {
-  expect outcome(terms, each(Int.min_value(), Int.max_value())) fails units.TooLarge {}
-  expect settle(Money.units(Int.max_value()), -1) fails units.TooLarge {}
+  expect outcome(terms, each(Int.min_value(), Int.max_value())) fails :too_large
+  expect settle(Money.units(Int.max_value()), -1) fails :too_large
 }
