@@ -1,0 +1,148 @@
+// Restates one store's baseline for one day.
+import time { Date }
+import ./changes { Change, Standing, Yardstick }
+import ./formula { Exposure }
+import ./problem { Problem }
+import ./units { MicroKwh }
+
+pub data DayBaseline { standing: Standing, agreed: MicroKwh, restated: MicroKwh }
+
+pub fn baseline_on(
+  date: Date,
+  exposure: Exposure,
+  yardstick: Yardstick,
+  changes: [Change],
+) -> DayBaseline {
+  claim if succeeds { result.agreed >= 0 and result.restated >= 0 }
+
+  check_consistent(date, yardstick, changes)
+  day = work_out(date, exposure, yardstick, changes)
+  if day.agreed < 0 or day.restated < 0 { fail Problem.negative_baseline(date) }
+  day
+}
+
+fn check_consistent(date: Date, yardstick: Yardstick, changes: [Change]) {
+  var closures = 0, open_hours = yardstick.formula.open_hours.units
+  for change in changes {
+    if not change.is_in_force(date) { continue }
+    match change.what {
+      :closure(_) => closures += 1
+      :hours(hours) => open_hours += hours.extra_per_day.units
+      :equipment(_) => {}
+    }
+  }
+
+  if closures > 1 { fail Problem.closures_overlap(date) }
+  if closures == 0 and not 0 <= open_hours <= 2400 { fail Problem.impossible_hours(date) }
+}
+
+fn work_out(
+  date: Date,
+  exposure: Exposure,
+  yardstick: Yardstick,
+  changes: [Change],
+) -> DayBaseline {
+  standing = yardstick.standing_on(date, changes)
+  agreed = yardstick.formula.load().over(exposure)
+  adjustments = changes.sum(change => adjustment(change, standing, exposure, yardstick))
+  DayBaseline { standing, agreed, restated: agreed + adjustments }
+}
+
+// What one change adds to the day's baseline.
+pub fn adjustment(
+  change: Change,
+  standing: Standing,
+  exposure: Exposure,
+  yardstick: Yardstick,
+) -> MicroKwh {
+  claim if change.is_contractors() { result == 0 }
+
+  effect = change.load(yardstick.formula).over(exposure)
+  match yardstick.ruling(change, standing) {
+    :passes_alone | :passes_jointly => effect
+    :closure => effect - yardstick.formula.load().over(exposure)
+    :below_threshold | :contractors_own | :store_closed | :not_in_force => 0
+  }
+}
+
+// With all of the contractor's changes struck out, the baseline is exactly the same.
+pub proof fn contractors_work_never_moves_the_baseline(
+  date: Date,
+  exposure: Exposure,
+  yardstick: Yardstick,
+  changes: [Change],
+) {
+  claim work_out(date, exposure, yardstick, changes) == work_out(
+    date,
+    exposure,
+    yardstick,
+    changes.filter(change => not (change.what is :equipment(work) and work.made_by == :contractor)),
+  )
+}
+
+// On a day when the store is open, the chain's large changes always adjust the baseline. Its small
+// ones all do if they jointly pass the threshold, and otherwise none does.
+pub proof fn small_changes_count_only_jointly(
+  date: Date,
+  exposure: Exposure,
+  yardstick: Yardstick,
+  changes: [Change],
+) {
+  require every change in changes {
+    not (change.is_in_force(date) and change.what is :closure(_))
+  }
+
+  spec agreed = yardstick.formula.load().over(exposure)
+  spec large = changes.sum(change => large_effect(change, date, exposure, yardstick))
+  spec small = changes.sum(change => small_effect(change, date, exposure, yardstick))
+  spec joint_size = changes.sum(change => small_effect(change, date, yardstick.term, yardstick))
+  claim work_out(date, exposure, yardstick, changes).restated
+    == agreed + large + if passes(joint_size, yardstick) { small } else { 0 }
+
+  spec standing = yardstick.standing_on(date, changes)
+  spec adjustments = changes.sum(change => adjustment(change, standing, exposure, yardstick))
+  prove not standing.is_closed
+  prove standing.small_changes_pass == passes(joint_size, yardstick)
+  if standing.small_changes_pass {
+    prove every change in changes {
+      adjustment(change, standing, exposure, yardstick)
+        == large_effect(change, date, exposure, yardstick)
+          + small_effect(change, date, exposure, yardstick)
+    }
+
+    prove adjustments == large + small
+  } else {
+    prove every change in changes {
+      adjustment(change, standing, exposure, yardstick)
+        == large_effect(change, date, exposure, yardstick)
+    }
+
+    prove adjustments == large
+  }
+}
+
+spec fn effect(change: Change, exposure: Exposure, yardstick: Yardstick) -> Int {
+  change.load(yardstick.formula).over(exposure)
+}
+
+spec fn passes(size: Int, yardstick: Yardstick) -> Bool { max(size, -size) > yardstick.threshold }
+
+spec fn is_chains(change: Change, date: Date) -> Bool {
+  change.from <= date
+    and not (change.to is some(last) and last < date)
+    and not (change.what is :equipment(work) and work.made_by == :contractor)
+}
+
+spec fn is_large(change: Change, yardstick: Yardstick) -> Bool {
+  passes(effect(change, yardstick.term, yardstick), yardstick)
+}
+
+spec fn large_effect(change: Change, date: Date, exposure: Exposure, yardstick: Yardstick) -> Int {
+  counts = is_chains(change, date) and is_large(change, yardstick)
+  if counts { effect(change, exposure, yardstick) } else { 0 }
+}
+
+spec fn small_effect(change: Change, date: Date, exposure: Exposure, yardstick: Yardstick) -> Int {
+  counts = is_chains(change, date) and not is_large(change, yardstick)
+  if counts { effect(change, exposure, yardstick) } else { 0 }
+}

@@ -1,0 +1,41 @@
+import ./helpers { closure, day, equipment, hours, thousand_a_day }
+
+const first = Date { year: 2026, month: 1, day: 1 }
+
+// The baseline for a day of 15 °C, with a threshold of 50 kWh a day.
+fn restated(changes: [Change]) -> units.Energy {
+  yardstick = Yardstick(thousand_a_day, Exposure { days: 10, degree_days: 100 }, 5)
+  found = baseline_on(first, Exposure { days: 1, degree_days: 10 }, yardstick, changes)
+  expect units.to_energy(found.agreed) == 1000
+  units.to_energy(found.restated)
+}
+
+test "changes that pass adjust the baseline in full, up or down" {
+  expect restated([]) == 1000
+  expect restated([equipment("a", 60)]) == 1060
+  expect restated([equipment("a", 30), hours("b", 1.5)]) == 1060
+  expect restated([equipment("a", -30), hours("b", -1.5)]) == 940
+}
+
+test "small changes that don't pass leave it alone" {
+  expect restated([equipment("a", 30), hours("b", 1)]) == 1000
+  expect restated([equipment("a", 30), equipment("b", 200)]) == 1200
+}
+
+test "the contractor's improvement doesn't lower it" {
+  expect restated([equipment("doors", -300, made_by: :contractor)]) == 1000
+}
+
+test "a closed store's baseline is its standby load" {
+  expect restated([equipment("a", 200), closure("shut", 80), hours("b", -24)]) == 80
+  expect restated([closure("shut", 0)]) == 0
+}
+
+test "changes that can't all be true are refused" {
+  expect restated([equipment("a", -1000)]) == 0
+  expect restated([equipment("a", -1000.0001)]) fails :negative_baseline(first)
+  expect restated([hours("a", 12)]) == 1240
+  expect restated([hours("a", 12), hours("b", 0.01)]) fails :impossible_hours(first)
+  expect restated([hours("a", -12.01)]) fails :impossible_hours(first)
+  expect restated([closure("a", 0), closure("b", 0)]) fails :closures_overlap(first)
+}
