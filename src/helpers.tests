@@ -1,6 +1,8 @@
 import time { Date }
 import ./changes { Change, Equipment, ExtraHours, HoursChange, Party, Standby }
 import ./formula { Formula }
+import ./periods { Period }
+import ./readings { Reading }
 import ./units { Kwh, Usage }
 
 // Counts days from the start of 2026, so day(1) is 1 January.
@@ -38,4 +40,10 @@ pub fn hours(id: Str, extra_per_day: HoursChange, from: Int = 1) -> Change {
 
 pub fn closure(id: Str, kwh_per_day: Usage, from: Int = 1, to: Int? = none) -> Change {
   Change { id, from: day(from), to: to.map(day), what: :closure(Standby { kwh_per_day }) }
+}
+
+pub fn period(from: Int, to: Int) -> Period { Period { from: day(from), to: day(to) } }
+
+pub fn reading(from: Int, to: Int, kwh: Usage?) -> Reading {
+  Reading { from: day(from), to: day(to), kwh }
 }

@@ -2,6 +2,10 @@
 import time { Date }
 
 pub type Problem =
+  | no_periods
+  | periods_not_consecutive(Date)
+  | readings_overlap(Date)
+  | reading_crosses_periods(Date)
   | no_weather(Date)
   | negative_baseline(Date)
   | impossible_hours(Date)
@@ -11,6 +15,11 @@ pub type Problem =
 pub Problem is Shown {
   fn text(self) -> Text {
     match self {
+      :no_periods => "the contract has no periods"
+      :periods_not_consecutive(from) =>
+        "the period from {from} doesn't follow on from the one before"
+      :readings_overlap(date) => "two readings cover {date}"
+      :reading_crosses_periods(from) => "the reading from {from} crosses the edge of a period"
       :no_weather(date) => "its weather station has no temperature for {date}"
       :negative_baseline(date) => "its baseline for {date} would be negative"
       :impossible_hours(date) => "its hours for {date} wouldn't be between 0 and 24"

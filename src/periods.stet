@@ -1,0 +1,20 @@
+// The contract's measurement periods, which may be months, four-week blocks or anything else.
+import time { Date }
+import ./problem { Problem }
+
+// Both dates are included.
+pub data Period { from: Date, to: Date } where from <= to, "a period can't end before it starts"
+
+pub fn Period.dates(self) -> List<Date> { @from.through(@to) }
+
+// Returns the whole term. A gap would hide days, and an overlap would count them twice.
+pub fn term_of(periods: [Period]) -> Period {
+  first = periods.first() else fail Problem.no_periods
+  for at in 1..periods.size {
+    if time.days_between(periods[at - 1].to, periods[at].from) != 1 {
+      fail Problem.periods_not_consecutive(periods[at].from)
+    }
+  }
+
+  Period { from: first.from, to: periods[periods.size - 1].to }
+}

@@ -1,0 +1,40 @@
+import ./helpers { day, period, reading }
+
+fn two_weeks(readings: [Reading]) -> List<Metered> {
+  meter([period(1, 7), period(8, 14)], readings)
+}
+
+test "readings of any length and in any order add up by period" {
+  expect two_weeks([reading(8, 14, 700), reading(2, 7, 600.5), reading(1, 1, 0)])
+    == [:kwh(600.5), :kwh(700)]
+}
+
+test "one day without a reading makes the period missing, wherever it falls" {
+  gap = each(1..=7)
+  readings = daily_except(gap)
+  expect two_weeks(readings) == [:missing(day(gap)), :kwh(70)]
+  expect two_weeks([]) == [:missing(day(1)), :missing(day(8))]
+}
+
+fn daily_except(gap: Int) -> List<Reading> {
+  List.filled_by(14, at => reading(at + 1, at + 1, if at + 1 == gap { none } else { 10 }))
+}
+
+test "a known gap may cross periods" {
+  expect two_weeks([reading(1, 5, 50), reading(6, 9, none), reading(10, 14, 50)])
+    == [:missing(day(6)), :missing(day(8))]
+}
+
+test "readings outside the term are left out" {
+  expect two_weeks([reading(-6, 0, 9), reading(1, 7, 1), reading(8, 14, 2), reading(15, 15, 9)])
+    == [:kwh(1), :kwh(2)]
+}
+
+test "a day can't be read twice" {
+  expect two_weeks([reading(1, 7, 70), reading(each(1, 4, 7), 7, 10)]) fails :readings_overlap(_)
+}
+
+test "a reading isn't split between periods, or at the ends of the term" {
+  from = each(0, 7, 14)
+  expect two_weeks([reading(from, from + 1, 10)]) fails :reading_crosses_periods(_)
+}
