@@ -1,8 +1,9 @@
 import time { Date }
 import ./changes { Change, Equipment, ExtraHours, HoursChange, Party, Standby }
-import ./formula { Formula }
+import ./formula { Formula, Temperatures }
 import ./periods { Period }
 import ./readings { Reading }
+import ./store { Store }
 import ./units { Kwh, Usage }
 
 // Counts days from the start of 2026, so day(1) is 1 January.
@@ -46,4 +47,13 @@ pub fn period(from: Int, to: Int) -> Period { Period { from: day(from), to: day(
 
 pub fn reading(from: Int, to: Int, kwh: Usage?) -> Reading {
   Reading { from: day(from), to: day(to), kwh }
+}
+
+// It's 15 °C on each of the first `days` days.
+pub fn mild_weather(days: Int) -> Temperatures {
+  Map.of(day(1).through(day(days)), date => (date, 15))
+}
+
+pub fn shop(id: Str, readings: [Reading], changes: [Change] = []) -> Store {
+  Store { id, station: "town", formula: thousand_a_day, readings, changes }
 }

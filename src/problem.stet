@@ -7,6 +7,7 @@ pub type Problem =
   | readings_overlap(Date)
   | reading_crosses_periods(Date)
   | no_weather(Date)
+  | duplicate_change(Text)
   | negative_baseline(Date)
   | impossible_hours(Date)
   | closures_overlap(Date)
@@ -21,6 +22,7 @@ pub Problem is Shown {
       :readings_overlap(date) => "two readings cover {date}"
       :reading_crosses_periods(from) => "the reading from {from} crosses the edge of a period"
       :no_weather(date) => "its weather station has no temperature for {date}"
+      :duplicate_change(id) => "two changes have the id \"{id}\""
       :negative_baseline(date) => "its baseline for {date} would be negative"
       :impossible_hours(date) => "its hours for {date} wouldn't be between 0 and 24"
       :closures_overlap(date) => "two closures cover {date}"

@@ -1,0 +1,119 @@
+// Restates one store's savings, period by period.
+import ./baseline { baseline_on }
+import ./changes { Change, Yardstick }
+import ./formula { Formula, Temperatures }
+import ./periods { Period, term_of }
+import ./problem { Problem }
+import ./readings { Metered, Reading, is_fully_read, meter }
+import ./units { Energy, MicroKwh, Percent, to_energy }
+
+pub data Store {
+  id: Text,
+  station: Text,  // The name of its weather station.
+  formula: Formula,
+  readings: List<Reading>,
+  changes: List<Change> = [],
+}
+
+// Savings against the agreed baseline, and against the restated one. A loss is negative.
+pub data Savings { original: Energy, restated: Energy }
+
+pub data PeriodResult {
+  period: Period,
+  agreed_baseline: Energy,
+  restated_baseline: Energy,
+  metered: Metered,
+  savings: Savings,
+}
+
+pub data StoreResult { savings: Savings, periods: List<PeriodResult> }
+
+pub fn restate_store(
+  store: Store,
+  periods: [Period],
+  temperatures: Temperatures,
+  threshold: Percent,
+) -> StoreResult {
+  claim if succeeds { is_sound(result, store, periods) }
+
+  check_change_ids(store.changes)
+  term = store.formula.exposure_over(term_of(periods).dates(), temperatures)
+  yardstick = Yardstick(store.formula, term, threshold)
+  metered = meter(periods, store.readings)
+
+  var results = List<PeriodResult>()
+  for at, period in periods {
+    invariant results.size == at
+    invariant every done in 0..at {
+      is_sound_period(results[done], periods[done], store.readings)
+    }
+
+    (agreed, restated) = baselines(period, temperatures, yardstick, store.changes)
+    results.push(period_result(period, agreed, restated, metered[at]))
+  }
+
+  savings = Savings {
+    original: to_energy(results.sum(each => i128(each.savings.original.units))),
+    restated: to_energy(results.sum(each => i128(each.savings.restated.units))),
+  }
+
+  StoreResult { savings, periods: results }
+}
+
+// The store's savings are exactly those of its periods, each of which is sound.
+pub spec fn is_sound(found: StoreResult, store: Store, periods: [Period]) -> Bool {
+  found.periods.size == periods.size
+    and every at, period in periods { is_sound_period(found.periods[at], period, store.readings) }
+    and found.savings.original.units == found.periods.sum(each => each.savings.original.units)
+    and found.savings.restated.units == found.periods.sum(each => each.savings.restated.units)
+}
+
+// A period earns nothing unless every day was read, and then its baseline less what was metered.
+spec fn is_sound_period(found: PeriodResult, period: Period, readings: [Reading]) -> Bool {
+  found.period == period and match found.metered {
+    :missing(_) => found.savings.original == 0 and found.savings.restated == 0
+    :kwh(used) => is_fully_read(period, readings)
+      and found.savings.original.units == found.agreed_baseline.units - used.units
+      and found.savings.restated.units == found.restated_baseline.units - used.units
+  }
+}
+
+// A change that was entered twice would be counted twice.
+fn check_change_ids(changes: [Change]) {
+  var seen = Set<Text>()
+  for change in changes {
+    if seen.has(change.id) { fail Problem.duplicate_change(change.id) }
+    seen.add(change.id)
+  }
+}
+
+// Returns the period's agreed and restated baselines.
+fn baselines(
+  period: Period,
+  temperatures: Temperatures,
+  yardstick: Yardstick,
+  changes: [Change],
+) -> (Energy, Energy) {
+  var agreed: MicroKwh = 0, restated: MicroKwh = 0
+  for date in period.dates() {
+    day = baseline_on(date, yardstick.formula.exposure_on(date, temperatures), yardstick, changes)
+    agreed += to_energy(day.agreed).units
+    restated += to_energy(day.restated).units
+  }
+
+  (to_energy(agreed), to_energy(restated))
+}
+
+fn period_result(
+  period: Period,
+  agreed: Energy,
+  restated: Energy,
+  metered: Metered,
+) -> PeriodResult {
+  savings = match metered {
+    :kwh(used) => Savings { original: agreed - used, restated: restated - used }
+    :missing(_) => Savings { original: 0, restated: 0 }
+  }
+
+  PeriodResult { period, agreed_baseline: agreed, restated_baseline: restated, metered, savings }
+}

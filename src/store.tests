@@ -1,0 +1,45 @@
+import ./helpers { closure, day, equipment, mild_weather, period, reading, shop }
+
+// Two periods of ten days, each with an agreed baseline of 10,000 kWh.
+fn restated(readings: [Reading], changes: [Change]) -> StoreResult {
+  restate_store(shop("a", readings, changes), [period(1, 10), period(11, 20)], mild_weather(20), 5)
+}
+
+fn both_read() -> List<Reading> { [reading(1, 10, 8000), reading(11, 20, 10_500)] }
+
+test "with no changes, the savings stand, and a loss counts against them" {
+  found = restated(both_read(), [])
+  expect found.periods.map(each => each.savings.restated) == [2000, -500]
+  expect found.savings == Savings { original: 1500, restated: 1500 }
+}
+
+test "an added freezer raises the baseline from the day it arrived" {
+  found = restated(both_read(), [equipment("freezer", 200, from: 14)])
+  expect found.periods.map(each => each.restated_baseline) == [10_000, 11_400]
+  expect found.savings == Savings { original: 1500, restated: 2900 }
+}
+
+test "a closure takes back what the shut store seemed to save" {
+  found = restated(both_read(), [closure("flood", 100, from: 9, to: 10)])
+  expect found.savings == Savings { original: 1500, restated: -300 }
+}
+
+test "a period with a missing reading earns nothing, whatever changed" {
+  found =
+    restated([reading(1, 10, 8000), reading(11, 19, 1)], [equipment("freezer", 200, from: 11)])
+  expect found.periods[1] == PeriodResult {
+    period: period(11, 20),
+    agreed_baseline: 10_000,
+    restated_baseline: 12_000,
+    metered: :missing(day(20)),
+    savings: Savings { original: 0, restated: 0 },
+  }
+
+  expect found.savings == Savings { original: 2000, restated: 2000 }
+}
+
+test "a change that's entered twice is refused" {
+  expect restated(both_read(), [equipment("x", 30), equipment("x", 30)]) fails :duplicate_change(
+    "x"
+  )
+}
