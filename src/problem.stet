@@ -4,6 +4,8 @@ import time { Date }
 pub type Problem =
   | no_periods
   | periods_not_consecutive(Date)
+  | duplicate_store
+  | unknown_station(Text)
   | readings_overlap(Date)
   | reading_crosses_periods(Date)
   | no_weather(Date)
@@ -19,6 +21,8 @@ pub Problem is Shown {
       :no_periods => "the contract has no periods"
       :periods_not_consecutive(from) =>
         "the period from {from} doesn't follow on from the one before"
+      :duplicate_store => "it's listed twice"
+      :unknown_station(name) => "there's no weather for its station, \"{name}\""
       :readings_overlap(date) => "two readings cover {date}"
       :reading_crosses_periods(from) => "the reading from {from} crosses the edge of a period"
       :no_weather(date) => "its weather station has no temperature for {date}"

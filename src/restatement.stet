@@ -1,0 +1,107 @@
+// The library's entry point: `restate` takes a Case and returns a Statement. It uses no ports.
+import ./fee { Outcome, Settlement, is_outcome, is_settlement }
+import ./formula { Temperatures }
+import ./periods { Period, term_of }
+import ./problem { Problem }
+import ./store { Store, StoreResult, restate_store }
+import ./units { Energy, Money, Percent, per_kwh }
+import ./whole_kwh { apportion, is_within_a_kwh }
+
+pub data Contract { periods: List<Period>, threshold_percent: Percent, fee: fee.Terms }
+
+pub data Case {
+  contract: Contract,
+  fee_paid: Money,  // All that the contractor has had for this term, less what it has paid back.
+  weather: Map<Text, Temperatures>,  // By the station's name.
+  stores: List<Store>,
+}
+
+// A store's part of the chain's whole kilowatt-hours, and the exact figures behind it.
+pub data StoreStatement { id: Text, original_kwh: Int, restated_kwh: Int, exact: StoreResult }
+
+pub data Statement {
+  term: Period,
+  original: Outcome,  // What the same readings come to against the agreed baseline.
+  restated: Outcome,
+  fee_paid: Money,
+  settlement: Settlement,
+  stores: List<StoreStatement>,  // In order of id.
+}
+
+// `store` is none if the problem is with the contract or the chain's totals.
+pub data Refusal { store: Text?, problem: Problem }
+
+pub Refusal is Shown {
+  fn text(self) -> Text {
+    if @store is some(id) { "store \"{id}\": {@problem}" } else { "{@problem}" }
+  }
+}
+
+pub fn restate(case: Case) -> Statement fails Refusal uses nothing {
+  claim if succeeds {
+    result.stores.size == case.stores.size and is_apportioned(result.stores)
+  }
+
+  claim if succeeds {
+    is_outcome(result.original, case.contract.fee, result.stores.sum(one => one.original_kwh))
+      and is_outcome(result.restated, case.contract.fee, result.stores.sum(one => one.restated_kwh))
+      and is_settlement(result.settlement, result.restated.fee, case.fee_paid)
+  }
+
+  term = term_of(case.contract.periods) catch problem { fail Refusal { store: none, problem } }
+
+  // Rounding breaks ties by position, so sorting keeps the input's order out of the result.
+  stores = case.stores.sorted_by(one => one.id[..])
+  for at in 1..stores.size {
+    if stores[at].id == stores[at - 1].id {
+      fail Refusal { store: stores[at].id, problem: :duplicate_store }
+    }
+  }
+
+  results = stores.map(one => {
+    restate_one(one, case) catch problem { fail Refusal { store: one.id, problem } }
+  })
+
+  conclude(case, term, in_whole_kwh(stores, results)) catch problem {
+    fail Refusal { store: none, problem }
+  }
+}
+
+// The chain's kilowatt-hours are its stores' exact savings, rounded down once, and each store's are
+// within one of its own exact savings.
+pub spec fn is_apportioned(stores: [StoreStatement]) -> Bool {
+  stores.sum(one => one.original_kwh)
+      == stores.sum(one => one.exact.savings.original.units).floor_div(per_kwh)
+    and stores.sum(one => one.restated_kwh)
+      == stores.sum(one => one.exact.savings.restated.units).floor_div(per_kwh)
+    and every one in stores {
+      is_within_a_kwh(one.original_kwh, one.exact.savings.original)
+        and is_within_a_kwh(one.restated_kwh, one.exact.savings.restated)
+    }
+}
+
+fn restate_one(one: Store, case: Case) -> StoreResult {
+  temperatures = case.weather.get(one.station) else fail Problem.unknown_station(one.station)
+  restate_store(one, case.contract.periods, temperatures, case.contract.threshold_percent)
+}
+
+fn in_whole_kwh(stores: [Store], results: [StoreResult]) -> List<StoreStatement> {
+  require stores.size == results.size
+  claim result.size == stores.size and is_apportioned(result)
+
+  original = apportion(results.map(one => one.savings.original))
+  restated = apportion(results.map(one => one.savings.restated))
+  List.filled_by(stores.size, at => StoreStatement {
+    id: stores[at].id,
+    original_kwh: original[at],
+    restated_kwh: restated[at],
+    exact: results[at],
+  })
+}
+
+fn conclude(case: Case, term: Period, take stores: List<StoreStatement>) -> Statement {
+  original = fee.outcome(case.contract.fee, units.to_int(stores.sum(one => i128(one.original_kwh))))
+  restated = fee.outcome(case.contract.fee, units.to_int(stores.sum(one => i128(one.restated_kwh))))
+  settlement = fee.settle(restated.fee, case.fee_paid)
+  Statement { term, original, restated, fee_paid: case.fee_paid, settlement, stores }
+}

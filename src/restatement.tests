@@ -1,0 +1,74 @@
+import ./helpers { closure, equipment, mild_weather, period, reading, shop }
+
+// Ten days, for which each store's agreed baseline is 10,000 kWh. The contractor gets 10 cents for
+// each kWh saved, and pays 30 cents for each that it's short of 3,000.
+fn chain(stores: [Store], fee_paid: Money = 0) -> Case {
+  terms = fee.Terms {
+    price_per_kwh: 0.2,
+    contractor_share_percent: 50,
+    guaranteed_kwh: 3000,
+    shortfall_price_per_kwh: 0.3,
+  }
+
+  Case {
+    contract: Contract { periods: [period(1, 10)], threshold_percent: 5, fee: terms },
+    fee_paid,
+    weather: Map.of_pairs([("town", mild_weather(10))]),
+    stores,
+  }
+}
+
+test "a closure turns a met guarantee into a missed one, and the fee is recovered" {
+  stores = [
+    shop("a", [reading(1, 10, 9000)]),
+    shop("b", [reading(1, 10, 7000)], [closure("refit", 0, from: 9)]),
+  ]
+  found = restate(chain(stores, 400))
+  expect found.original.meets_guarantee and found.original.fee == 400
+  expect found.restated.shortfall_kwh == 1000 and found.restated.fee == -100
+  expect found.settlement == :recover(500)
+
+  // Once that's paid, there's nothing more to settle.
+  expect restate(chain(stores, -100)).settlement == :settled
+}
+
+test "added freezers turn a missed guarantee into a met one, and the fee is topped up" {
+  found = restate(chain([shop("a", [reading(1, 10, 7500)], [equipment("freezers", 100)])], 100))
+  expect not found.original.meets_guarantee and found.original.fee == 100
+  expect found.restated.meets_guarantee and found.restated.fee == 350
+  expect found.settlement == :top_up(250)
+}
+
+test "whole kilowatt-hours add up, with ties broken by id and not by order" {
+  var stores = [
+    shop("a", [reading(1, 10, 9989.5)]),
+    shop("b", [reading(1, 10, 10_003.5)]),
+    shop("c", []),
+    shop("d", [reading(1, 10, 9999.5)]),
+  ]
+  if each(false, true) { stores.reverse() }
+
+  found = restate(chain(stores))
+  expect found.stores.map(one => "{one.id} {one.restated_kwh}") == ["a 11", "b -4", "c 0", "d 0"]
+  expect found.restated.savings_kwh == 7
+}
+
+test "rounding doesn't meet a guarantee that was missed" {
+  expect restate(chain([shop("a", [reading(1, 10, 7000.0001)])])).restated.shortfall_kwh == 1
+}
+
+test "a chain with no stores misses its whole guarantee" {
+  expect restate(chain([])).settlement == :recover(900)
+}
+
+test "a refusal names the store" {
+  expect restate(chain([shop("a", []), shop("b", []), shop("a", [])])) fails Refusal {
+    store: some("a"),
+    problem: :duplicate_store,
+  }
+
+  expect restate(chain([Store { ..shop("a", []), station: "moon" }])) fails Refusal {
+    store: some("a"),
+    problem: :unknown_station("moon"),
+  }
+}
