@@ -1,6 +1,7 @@
 // Restates one store's savings, period by period.
 import ./baseline { baseline_on }
 import ./changes { Change, Yardstick }
+import ./decisions { Decision, explain }
 import ./formula { Formula, Temperatures }
 import ./periods { Period, term_of }
 import ./problem { Problem }
@@ -26,7 +27,7 @@ pub data PeriodResult {
   savings: Savings,
 }
 
-pub data StoreResult { savings: Savings, periods: List<PeriodResult> }
+pub data StoreResult { savings: Savings, periods: List<PeriodResult>, decisions: List<Decision> }
 
 pub fn restate_store(
   store: Store,
@@ -37,8 +38,9 @@ pub fn restate_store(
   claim if succeeds { is_sound(result, store, periods) }
 
   check_change_ids(store.changes)
-  term = store.formula.exposure_over(term_of(periods).dates(), temperatures)
-  yardstick = Yardstick(store.formula, term, threshold)
+  term = term_of(periods)
+  exposure = store.formula.exposure_over(term.dates(), temperatures)
+  yardstick = Yardstick(store.formula, exposure, threshold)
   metered = meter(periods, store.readings)
 
   var results = List<PeriodResult>()
@@ -57,7 +59,8 @@ pub fn restate_store(
     restated: to_energy(results.sum(each => i128(each.savings.restated.units))),
   }
 
-  StoreResult { savings, periods: results }
+  decisions = explain(store.changes, term, temperatures, yardstick)
+  StoreResult { savings, periods: results, decisions }
 }
 
 // The store's savings are exactly those of its periods, each of which is sound.
