@@ -1,4 +1,5 @@
 // Decides which dated changes justify adjusting a store's baseline.
+import json { Json }
 import time { Date }
 import ./formula { Exposure, Formula, Load }
 import ./units { Kwh, MicroKwh, Percent, Usage, to_energy, to_micro }
@@ -9,6 +10,8 @@ pub data Change { id: Text, from: Date, to: Date? = none, what: Kind }
 
 // Only the chain can change a store's hours or close it.
 pub type Kind = equipment(Equipment) | hours(ExtraHours) | closure(Standby)
+pub Kind is Json { tag = :member("type") }
+
 pub type Party = chain | contractor
 
 // Load that was added, or removed if it's negative.

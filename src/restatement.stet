@@ -1,4 +1,5 @@
 // The library's entry point: `restate` takes a Case and returns a Statement. It uses no ports.
+import json { Json }
 import ./fee { Outcome, Settlement, is_outcome, is_settlement }
 import ./formula { Temperatures }
 import ./periods { Period, term_of }
@@ -27,6 +28,9 @@ pub data Statement {
   settlement: Settlement,
   stores: List<StoreStatement>,  // In order of id.
 }
+
+pub Case is Json
+pub Statement is Json
 
 // `store` is none if the problem is with the contract or the chain's totals.
 pub data Refusal { store: Text?, problem: Problem }
