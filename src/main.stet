@@ -1,14 +1,18 @@
-// restate [FILE]
+// restate [--json] [FILE]
 //
 // Reads a case as JSON, from the file or standard input, and prints its restatement.
 import cli
 import io
 import json
 import system
+import ./report { report }
 import ./restatement { Case, restate }
 
 // Restates shared refrigeration savings, and says what fee to recover or top up.
-data Options { file: cli.File? }
+data Options {
+  file: cli.File?,  // the case, or standard input if it's left out
+  json: Bool,       // print the whole statement as JSON
+}
 
 Options is cli.Cli { file as "FILE" }
 
@@ -27,7 +31,7 @@ fn main() -> u8 {
   case = json.decode_strict<Case>(input) catch e { return report_error(1, "{e}") }
   statement = restate(case) catch refusal { return report_error(1, "{refusal}") }
 
-  output = json.pretty(json.encode(statement)) + "\n"
+  output = if options.json { json.pretty(json.encode(statement)) + "\n" } else { report(statement) }
   io.with_stdout(add => add(output)) catch e {
     return report_error(3, "the output is incomplete: {e}")
   }

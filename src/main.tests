@@ -3,6 +3,7 @@ import tasks
 import server/scenarios { CommandResult, run_command, start_command }
 
 const example_bytes: [u8] = embed "../examples/chain.json"
+const example_report: [u8] = embed "../examples/chain.txt"
 
 fn example() -> Text { example_bytes.utf8() else panic("the example is text") }
 
@@ -10,10 +11,35 @@ fn with_tool(scene: fn()) {
   scenarios.run(main, autostart: false, files: [("chain.json", example())], scene)
 }
 
+test "the example's report" with scenarios {
+  with_tool(() => expect run_command("chain.json").stdout.bytes == example_report)
+}
+
+fn report_with(from: Str, to: Str) -> Text {
+  run_command("", input: example().replace(from, to)).stdout
+}
+
+test "the report ends with who pays whom" with scenarios {
+  with_tool(() => {
+    expect report_with("3763.78", "2000")
+      .ends_with("Top up: the chain pays the contractor 50.61.\n")
+    expect report_with("3763.78", "2050.61")
+      .ends_with("Settled: there's nothing to recover or top up.\n")
+  })
+}
+
+test "the report lists a change that falls outside the term" with scenarios {
+  with_tool(() => {
+    expect report_with("2026-05-11\",", "2031-05-11\",")
+      .lines()
+      .any(line => line.contains("freezer aisle") and line.ends_with("outside the term"))
+  })
+}
+
 test "the statement is printed as JSON, from a file or standard input" with scenarios {
   with_tool(() => {
-    run = run_command("chain.json")
-    expect run.exit_code == 0 and run == run_command("", input: example())
+    run = run_command("--json chain.json")
+    expect run.exit_code == 0 and run == run_command("--json", input: example())
 
     statement = json.decode_strict<restatement.Statement>(run.stdout)
     expect statement.stores.map(one => one.restated_kwh) == [18_091, 9024, 1823]

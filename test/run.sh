@@ -18,7 +18,11 @@ expect_text() {
   grep -qF -- "$2" "$1" || { echo "expected '$2' in $1, but got: $(cat "$1")"; exit 1; }
 }
 
-expect_exit 0 "$PROGRAM" "$(dirname "$0")/../examples/chain.json"
+examples=$(dirname "$0")/../examples
+expect_exit 0 "$PROGRAM" "$examples/chain.json"
+diff "$examples/chain.txt" out
+
+expect_exit 0 "$PROGRAM" --json "$examples/chain.json"
 expect_text out '"recover": 1713.17'
 
 echo '{}' > empty.json

@@ -1,0 +1,104 @@
+// Lays a Statement out for people to read.
+import unicode { format_table }
+import ./changes { Ruling }
+import ./decisions { Decision }
+import ./fee { Outcome, Settlement }
+import ./restatement { Statement, StoreStatement }
+import ./units { Energy, Money }
+
+pub fn report(statement: Statement) -> Text {
+  var sections: List<Text> = [
+    "Refrigeration savings, {statement.term.from} to {statement.term.to}\n",
+    savings_table(statement),
+  ]
+
+  changes = statement.stores.flat_map(
+    one => one.exact.decisions.flat_map(each => change_rows(one.id, each))
+  )
+  if not changes.is_empty() {
+    header: List<Text> = ["Store", "Change", "From", "To", "Baseline kWh", "Ruling"]
+    sections.push(format_table([header] + changes, [:left, :left, :left, :left, :right]))
+  }
+
+  gaps = statement.stores.flat_map(gap_rows)
+  if not gaps.is_empty() {
+    header: List<Text> = ["Store", "Period with no savings", "First day with no reading"]
+    sections.push(format_table([header] + gaps, []))
+  }
+
+  sections.push(fee_table(statement.original, statement.restated))
+  sections.push("Already paid: {money(statement.fee_paid)}\n{verdict(statement.settlement)}\n")
+  sections.join("\n")
+}
+
+fn money(amount: Money) -> Text { amount.text().with_commas() }
+
+fn kwh(amount: Energy) -> Text { amount.text().without_trailing_zeros().with_commas() }
+
+fn savings_table(statement: Statement) -> Text {
+  var rows: List<List<Text>> = [["Savings in kWh", "Original", "Restated"]]
+  for one in statement.stores {
+    rows.push([one.id, one.original_kwh.with_commas(), one.restated_kwh.with_commas()])
+  }
+
+  rows.push([
+    "Whole chain",
+    statement.original.savings_kwh.with_commas(),
+    statement.restated.savings_kwh.with_commas(),
+  ])
+  format_table(rows, [:left, :right, :right])
+}
+
+fn change_rows(store_id: Str, decision: Decision) -> List<List<Text>> {
+  if decision.spells.is_empty() {
+    return [[store_id, decision.change, "", "", "0", Ruling.not_in_force.explanation]]
+  }
+
+  decision.spells.map(spell => [
+    store_id,
+    decision.change,
+    "{spell.from}",
+    "{spell.to}",
+    kwh(spell.adjustment),
+    spell.ruling.explanation,
+  ])
+}
+
+fn gap_rows(one: StoreStatement) -> List<List<Text>> {
+  var rows = List<List<Text>>()
+  for each in one.exact.periods {
+    if each.metered is :missing(date) {
+      rows.push([one.id, "{each.period.from} to {each.period.to}", "{date}"])
+    }
+  }
+
+  rows
+}
+
+fn fee_table(original: Outcome, restated: Outcome) -> Text {
+  rows: List<List<Text>> = [
+    ["", "Original", "Restated"],
+    ["Guarantee", guarantee(original), guarantee(restated)],
+    [
+      "Shortfall in kWh",
+      original.shortfall_kwh.with_commas(),
+      restated.shortfall_kwh.with_commas(),
+    ],
+    ["Share of savings", money(original.share), money(restated.share)],
+    ["Less penalty", money(original.penalty), money(restated.penalty)],
+    ["Fee", money(original.fee), money(restated.fee)],
+  ]
+  format_table(rows, [:left, :right, :right])
+}
+
+fn guarantee(outcome: Outcome) -> Text {
+  if outcome.meets_guarantee { "met" } else { "missed" }
+}
+
+fn verdict(settlement: Settlement) -> Text {
+  match settlement {
+    :top_up(amount) => "Top up: the chain pays the contractor {money(amount)}."
+    :recover(amount) => "Recover: the contractor pays the chain {money(amount)}."
+    :settled => "Settled: there's nothing to recover or top up."
+  }
+}
