@@ -1,0 +1,127 @@
+#!/usr/bin/env python3
+"""Restates a national chain over ten years, and checks it with separate exact arithmetic."""
+import json
+import os
+import random
+import subprocess
+import time
+from datetime import date, timedelta
+from decimal import Decimal
+from math import floor
+
+STORES, CHANGES_EACH, STATIONS, THRESHOLD_PERCENT = 1000, 12, 20, 5
+CHECK_EVERY = 40  # Python is too slow to redo every store.
+
+rng = random.Random(1)
+starts = [date(2016 + month // 12, month % 12 + 1, 1) for month in range(121)]
+periods = [[a + timedelta(n) for n in range((b - a).days)] for a, b in zip(starts, starts[1:])]
+term = [day for period in periods for day in period]
+
+
+def number(low, high, places):
+    return Decimal(rng.randint(low * 10**places, high * 10**places)).scaleb(-places)
+
+
+def make_change(index):
+    start = rng.choice(term)
+    change = {"id": str(index), "from": start}
+    if index == 0:
+        what = {"type": "closure", "kwh_per_day": number(0, 90, 4)}
+    elif index <= 3:
+        what = {"type": "hours", "extra_per_day": number(-3, 3, 2)}
+    else:
+        what = {
+            "type": "equipment",
+            "made_by": rng.choice(["chain", "chain", "contractor"]),
+            "kwh_per_day": number(-50, 80, 4),
+            "kwh_per_degree_day": number(-1, 2, 4),
+        }
+    if index % 3 == 0:
+        change["to"] = start + timedelta(rng.randrange(400))
+    return {**change, "what": what}
+
+
+def make_store(index):
+    return {
+        "id": f"{index:04}",
+        "station": str(index % STATIONS),
+        "formula": {
+            "kwh_per_day": number(600, 900, 4),
+            "kwh_per_open_hour": number(5, 15, 4),
+            "open_hours": number(10, 15, 2),
+            "kwh_per_degree_day": number(10, 20, 4),
+            "base_celsius": number(0, 10, 2),
+        },
+        "readings": [
+            {"from": days[0], "to": days[-1], "kwh": number(24000, 32000, 4)}
+            for days in periods
+            if rng.random() > 0.02
+        ],
+        "changes": [make_change(index) for index in range(CHANGES_EACH)],
+    }
+
+
+def expected_savings(store):
+    formula = store["formula"]
+    degrees = {day: max(weather[store["station"]][str(day)] - formula["base_celsius"], 0) for day in term}
+
+    def effect(what, day):
+        hours = what.get("extra_per_day", what.get("open_hours", 0))
+        return (
+            what.get("kwh_per_day", 0)
+            + hours * formula["kwh_per_open_hour"]
+            + what.get("kwh_per_degree_day", 0) * degrees[day]
+        )
+
+    limit = sum(effect(formula, day) for day in term) * THRESHOLD_PERCENT / 100
+    chains = [c for c in store["changes"] if c["what"].get("made_by") != "contractor"]
+    size = {c["id"]: sum(effect(c["what"], day) for day in term) for c in chains}
+
+    def baseline(day):
+        counted = [c for c in chains if c["from"] <= day <= c.get("to", day)]
+        for change in counted:
+            if change["what"]["type"] == "closure":
+                return effect(change["what"], day)
+        small = [c for c in counted if abs(size[c["id"]]) <= limit]
+        if abs(sum(size[c["id"]] for c in small)) <= limit:
+            counted = [c for c in counted if c not in small]
+        return effect(formula, day) + sum(effect(c["what"], day) for c in counted)
+
+    used = {reading["from"]: reading["kwh"] for reading in store["readings"]}
+    return sum(sum(map(baseline, days)) - used[days[0]] for days in periods if days[0] in used)
+
+
+weather = {str(n): {str(day): number(-5, 28, 2) for day in term} for n in range(STATIONS)}
+stores = [make_store(index) for index in range(STORES)]
+case = {
+    "contract": {
+        "periods": [{"from": days[0], "to": days[-1]} for days in periods],
+        "threshold_percent": THRESHOLD_PERCENT,
+        "fee": {
+            "price_per_kwh": 0.24,
+            "contractor_share_percent": 40,
+            "guaranteed_kwh": 500_000_000,
+            "shortfall_price_per_kwh": 0.12,
+        },
+    },
+    "fee_paid": 50_000_000,
+    "weather": weather,
+    "stores": stores,
+}
+with open("large.json", "w") as file:
+    json.dump(case, file, default=lambda value: float(value) if isinstance(value, Decimal) else str(value))
+
+began = time.monotonic()
+output = subprocess.check_output([os.environ["PROGRAM"], "--json", "large.json"])
+print(f"{STORES} stores over {len(term)} days took {time.monotonic() - began:.1f} s")
+
+statement = json.loads(output, parse_float=Decimal)
+exact = [store["exact"]["savings"]["restated"] for store in statement["stores"]]
+whole = [store["restated_kwh"] for store in statement["stores"]]
+assert len(whole) == STORES and min(whole) < 0 < max(whole)
+assert sum(whole) == statement["restated"]["savings_kwh"] == floor(sum(exact))
+for index in range(0, STORES, CHECK_EVERY):
+    assert exact[index] == expected_savings(stores[index]), stores[index]["id"]
+
+report = subprocess.check_output([os.environ["PROGRAM"], "large.json"], text=True)
+assert f"{sum(whole):,}" in report
