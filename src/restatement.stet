@@ -4,7 +4,7 @@ import ./fee { Outcome, Settlement, is_outcome, is_settlement }
 import ./formula { Temperatures }
 import ./periods { Period, term_of }
 import ./problem { Problem }
-import ./store { Store, StoreResult, restate_store }
+import ./store { Store, StoreResult, is_sound, restate_store }
 import ./units { Energy, Money, Percent, per_kwh }
 import ./whole_kwh { apportion, is_within_a_kwh }
 
@@ -85,6 +85,8 @@ pub spec fn is_apportioned(stores: [StoreStatement]) -> Bool {
 }
 
 fn restate_one(one: Store, case: Case) -> StoreResult {
+  claim if succeeds { is_sound(result, one, case.contract.periods) }
+
   temperatures = case.weather.get(one.station) else fail Problem.unknown_station(one.station)
   restate_store(one, case.contract.periods, temperatures, case.contract.threshold_percent)
 }
@@ -92,6 +94,7 @@ fn restate_one(one: Store, case: Case) -> StoreResult {
 fn in_whole_kwh(stores: [Store], results: [StoreResult]) -> List<StoreStatement> {
   require stores.size == results.size
   claim result.size == stores.size and is_apportioned(result)
+  claim every at, one in result { one.id == stores[at].id and one.exact == results[at] }
 
   original = apportion(results.map(one => one.savings.original))
   restated = apportion(results.map(one => one.savings.restated))
