@@ -24,3 +24,8 @@ SPEC.md is a short brief. Each question is followed by what the program does tod
 ## Other rules
 - Spare kilowatt-hours from rounding go to the stores with the largest fractions, and ties go to the id that sorts first.
 - The share and the shortfall penalty are each rounded once to the cent, with halves going up.
+- A change that began before the term counts from the term's first day. One that's wholly outside it is listed and ignored.
+- While a store is closed, its other changes are set aside, and the standby load is taken as given.
+- Missing weather is refused rather than treated as a missing reading, because the threshold needs the whole term's.
+- Two readings with figures for the same day are refused even outside the term. A null reading never conflicts with another.
+- Temperatures outside -90 to 60 °C are refused, which catches the placeholders that weather files use for a gap.
