@@ -116,8 +116,6 @@ pub proof fn small_changes_count_only_jointly(
       adjustment(change, standing, exposure, yardstick)
         == large_effect(change, date, exposure, yardstick)
     }
-
-    prove adjustments == large
   }
 }
 

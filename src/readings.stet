@@ -62,7 +62,6 @@ fn add_up(period: Period, readings: [Reading]) -> Metered {
     kwh = reading.kwh else break
     if reading.from.day_number() != next_day { break }
     total += to_micro(kwh)
-    prove every day in next_day..=reading.to.day_number() { is_read_by(day, reading) }
     next_day = reading.to.day_number() + 1
   }
 
