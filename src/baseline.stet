@@ -13,6 +13,7 @@ pub fn baseline_on(
   yardstick: Yardstick,
   changes: [Change],
 ) -> DayBaseline {
+  claim if succeeds { result == work_out(date, exposure, yardstick, changes) }
   claim if succeeds { result.agreed >= 0 and result.restated >= 0 }
 
   check_consistent(date, yardstick, changes)

@@ -47,6 +47,14 @@ pub fn restate(case: Case) -> Statement fails Refusal uses nothing {
   }
 
   claim if succeeds {
+    every one in result.stores {
+      any given in case.stores {
+        given.id == one.id and is_sound(one.exact, given, case.contract.periods)
+      }
+    }
+  }
+
+  claim if succeeds {
     is_outcome(result.original, case.contract.fee, result.stores.sum(one => one.original_kwh))
       and is_outcome(result.restated, case.contract.fee, result.stores.sum(one => one.restated_kwh))
       and is_settlement(result.settlement, result.restated.fee, case.fee_paid)
