@@ -31,6 +31,11 @@ test "a closed store's baseline is its standby load" {
   expect restated([closure("shut", 0)]) == 0
 }
 
+test "a closed store's standby load follows the weather" {
+  standby = changes.Standby { kwh_per_day: 80, kwh_per_degree_day: 2.5 }
+  expect restated([Change { id: "shut", from: day(1), what: :closure(standby) }]) == 105
+}
+
 test "changes that can't all be true are refused" {
   expect restated([equipment("a", -1000)]) == 0
   expect restated([equipment("a", -1000.0001)]) fails :negative_baseline(first)

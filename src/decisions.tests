@@ -25,6 +25,18 @@ test "a change's history follows the changes around it" {
   expect found[2].spells == [spell(7, 8, :closure, -1800)]
 }
 
+test "changes are listed by date, and then by id" {
+  var listed = [
+    equipment("c", 1, from: 2),
+    equipment("a", 1, from: 5),
+    equipment("d", 1, from: 1),
+    equipment("b", 1, from: 2),
+  ]
+  if each(false, true) { listed.reverse() }
+
+  expect explained(listed).map(decision => decision.change) == ["d", "b", "c", "a"]
+}
+
 test "a change outside the term is listed with no spells" {
   found =
     explained([equipment("late", 500, from: 999_999), equipment("early", 500, from: -5, to: 0)])

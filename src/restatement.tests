@@ -72,3 +72,15 @@ test "a refusal names the store" {
     problem: :unknown_station("moon"),
   }
 }
+
+test "each store gets the weather of its own station" {
+  var stores = [
+    Store { ..shop("a", [reading(1, 10, 9000)]), station: "coast" },
+    shop("b", [reading(1, 10, 9000)]),
+  ]
+  if each(false, true) { stores.reverse() }
+
+  var case = chain(stores)
+  case.weather["coast"] = Map.of(period(1, 10).dates(), date => (date, 25))
+  expect restate(case).stores.map(one => one.restated_kwh) == [2000, 1000]
+}
