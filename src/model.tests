@@ -1,13 +1,14 @@
 // Compares the library with a plain model of SPEC.md and NOTES.md, on generated chains. The term
 // is two periods of three days, and every figure is a whole number, so that ties are common.
 import random
-import ./changes { Change, Equipment, Party }
+import ./changes { Change, Equipment, Party, Ruling, Standby }
 import ./fee
-import ./formula
-import ./helpers { closure, day, hours, period, reading, shop }
+import ./formula { Formula, Temperatures }
+import ./helpers { day, hours, period, reading }
 import ./restatement { Case, Contract, restate }
 import ./store { Store }
-import ./units { Celsius, Kwh, Money, Percent, Usage }
+import ./units { Celsius, Energy, Kwh, Money, Percent, Usage }
+import ./decisions
 
 type Day = Int where 0 <= it <= 7  // Days 0 and 7 are outside the term.
 type Step = Int where -6 <= it <= 6
@@ -16,12 +17,29 @@ type Degrees = Int where 0 <= it <= 20
 type Threshold = Int where 0 <= it <= 10
 type Used = Int where 0 <= it <= 1500
 
+type Rate = Int where 0 <= it <= 3
+
+type Station = coast | town
 type Event = fitted(Party, tens: Step, per_degree: Hour) | opened(Hour)
 data Dated { from: Day, lasts: Day?, event: Event }
+data Shut { from: Day, lasts: Day, per_degree: Rate }
 
 // With at most six changes, the hours and the baseline stay possible.
-data Draft { changes: [Dated?; 6], closed: (Day, Day)?, used: [Used; 6], unread: Day }
-data World { stores: [Draft; 3], celsius: [Degrees; 6], threshold: Threshold, paid: i16 }
+data Draft {
+  station: Station,
+  build: Rate,  // Each build of store has a different formula.
+  changes: [Dated?; 6],
+  closed: Shut?,
+  used: [Used; 6],
+  unread: Day,
+}
+
+data World {
+  stores: [Draft; 3],
+  celsius: [[Degrees; 6]; 2],  // By station, and then by day.
+  threshold: Threshold,
+  paid: i16,
+}
 
 fn Dated.last_day(self) -> Int? { @lasts.map(days => @from + days) }
 
@@ -41,9 +59,33 @@ fn build_store(id: Str, draft: Draft) -> Store {
     listed.push(Change { id: "{at}", from: day(dated.from), to: dated.last_day().map(day), what })
   }
 
-  if draft.closed is some((from, days)) { listed.push(closure("shut", 70, from, from + days)) }
+  if draft.closed is some(shut) {
+    listed.push(Change {
+      id: "shut",
+      from: day(shut.from),
+      to: day(shut.from + shut.lasts),
+      what: :closure(Standby { kwh_per_day: 70, kwh_per_degree_day: Usage(shut.per_degree) }),
+    })
+  }
+
   daily = List.filled_by(6, at => reading(at + 1, at + 1, Usage(draft.used[at])))
-  shop(id, daily.filter(one => one.from != day(draft.unread)), listed)
+  Store {
+    id,
+    station: draft.station.name,
+    formula: Formula {
+      kwh_per_day: Kwh(660 + 60 * draft.build),
+      kwh_per_open_hour: Usage(20 - 5 * draft.build),
+      open_hours: 12,
+      kwh_per_degree_day: Usage(10 + draft.build),
+      base_celsius: Celsius(5 + draft.build),
+    },
+    readings: daily.filter(one => one.from != day(draft.unread)),
+    changes: listed,
+  }
+}
+
+fn build_weather(celsius: [Degrees]) -> Temperatures {
+  Map.of(term, today => (day(today), Celsius(celsius[today - 1])))
 }
 
 fn build(world: World) -> Case {
@@ -54,7 +96,11 @@ fn build(world: World) -> Case {
     shortfall_price_per_kwh: 0.03,
   }
 
-  temperatures = List.filled_by(6, at => (day(at + 1), Celsius(world.celsius[at])))
+  var weather = Map<Text, Temperatures>()
+  for station in Station.all {
+    weather[station.name] = build_weather(world.celsius[Int(station)])
+  }
+
   Case {
     contract: Contract {
       periods: [period(1, 3), period(4, 6)],
@@ -62,41 +108,66 @@ fn build(world: World) -> Case {
       fee: terms,
     },
     fee_paid: Money.units(world.paid),
-    weather: Map.of_pairs([("town", Map.of_pairs(temperatures))]),
+    weather,
     stores: List.filled_by(3, at => build_store("{at}", world.stores[at])),
   }
 }
 
-fn World.degrees(self, today: Int) -> Int { max(@celsius[today - 1] - 5, 0) }
+fn World.degrees(self, draft: Draft, today: Int) -> Int {
+  max(@celsius[Int(draft.station)][today - 1] - (5 + draft.build), 0)
+}
 
-fn World.agreed(self, today: Int) -> Int { 660 + 20 * 12 + 10 * @degrees(today) }
+fn World.agreed(self, draft: Draft, today: Int) -> Int {
+  900 + (10 + draft.build) * @degrees(draft, today)
+}
 
-fn World.effect(self, event: Event, today: Int) -> Int {
+fn World.effect(self, draft: Draft, event: Event, today: Int) -> Int {
   match event {
     :fitted(:contractor, _, _) => 0
-    :fitted(:chain, tens, per_degree) => tens * 10 + per_degree * @degrees(today)
-    :opened(extra) => 20 * extra
+    :fitted(:chain, tens, per_degree) => tens * 10 + per_degree * @degrees(draft, today)
+    :opened(extra) => (20 - 5 * draft.build) * extra
   }
 }
 
 const term = [1, 2, 3, 4, 5, 6]
 
-fn World.passes(self, events: [Event]) -> Bool {
-  size = term.sum(today => events.sum(event => @effect(event, today)))
-  size.abs() * 100 > term.sum(today => @agreed(today)) * @threshold
+fn World.passes(self, draft: Draft, events: [Event]) -> Bool {
+  size = term.sum(today => events.sum(event => @effect(draft, event, today)))
+  size.abs() * 100 > term.sum(today => @agreed(draft, today)) * @threshold
+}
+
+fn Dated.is_on(self, today: Int) -> Bool { @from <= today <= (@last_day() else 99) }
+
+fn Draft.events(self, today: Int) -> List<Event> {
+  @changes.filter_map(slot => slot).filter(dated => dated.is_on(today)).map(dated => dated.event)
+}
+
+// Returns none if the store is open.
+fn World.standby(self, draft: Draft, today: Int) -> Int? {
+  shut = try draft.closed
+  if not shut.from <= today <= shut.from + shut.lasts { return none }
+  70 + shut.per_degree * @degrees(draft, today)
 }
 
 fn World.baseline(self, draft: Draft, today: Int) -> Int {
-  if draft.closed is some((from, days)) and from <= today <= from + days { return 70 }
+  if @standby(draft, today) is some(kwh) { return kwh }
 
-  events = draft.changes
-    .filter_map(slot => slot)
-    .filter(dated => dated.from <= today <= (dated.last_day() else 99))
-    .map(dated => dated.event)
-  large = events.filter(event => @passes([event]))
-  small = events.filter(event => not @passes([event]))
-  counted = if @passes(small) { events } else { large }
-  @agreed(today) + counted.sum(event => @effect(event, today))
+  events = draft.events(today)
+  large = events.filter(event => @passes(draft, [event]))
+  small = events.filter(event => not @passes(draft, [event]))
+  counted = if @passes(draft, small) { events } else { large }
+  @agreed(draft, today) + counted.sum(event => @effect(draft, event, today))
+}
+
+// Returns the ruling on a change that's in force, and what it adds to the day's baseline.
+fn World.ruling(self, draft: Draft, event: Event, today: Int) -> (Ruling, Int) {
+  if event is :fitted(:contractor, _, _) { return (:contractors_own, 0) }
+  if @standby(draft, today) is not none { return (:store_closed, 0) }
+  if @passes(draft, [event]) { return (:passes_alone, @effect(draft, event, today)) }
+
+  small = draft.events(today).filter(other => not @passes(draft, [other]))
+  if @passes(draft, small) { return (:passes_jointly, @effect(draft, event, today)) }
+  (:below_threshold, 0)
 }
 
 fn savings(draft: Draft, baseline: fn(Int) -> Int) -> Int {
@@ -107,7 +178,7 @@ fn savings(draft: Draft, baseline: fn(Int) -> Int) -> Int {
 
 test "matches the model" (world: World) {
   found = restate(build(world))
-  original = world.stores.map(draft => savings(draft, today => world.agreed(today)))
+  original = world.stores.map(draft => savings(draft, today => world.agreed(draft, today)))
   restated = world.stores.map(draft => savings(draft, today => world.baseline(draft, today)))
   expect found.stores.map(one => one.original_kwh) == original
   expect found.stores.map(one => one.restated_kwh) == restated
@@ -118,6 +189,31 @@ test "matches the model" (world: World) {
     1 => :top_up(Money.units(owed))
     -1 => :recover(Money.units(-owed))
     else => :settled
+  }
+}
+
+test "each change's spells are its runs of days with one ruling in the model" (world: World) {
+  found = restate(build(world))
+  for store_at, draft in world.stores {
+    for at, slot in draft.changes {
+      dated = slot else continue
+      runs = term
+        .filter(today => dated.is_on(today))
+        .map(today => (today, world.ruling(draft, dated.event, today)))
+      var spells = List<decisions.Spell>()
+      for run in runs.chunks_by(((_, (ruling, _))) => ruling) {
+        (first_day, (ruling, _)) = run[0]
+        spells.push(decisions.Spell {
+          from: day(first_day),
+          to: day(first_day + run.size - 1),
+          ruling,
+          adjustment: Energy(run.sum(((_, (_, kwh))) => kwh)),
+        })
+      }
+
+      expect found.stores[store_at].exact.decisions.filter(decision => decision.change == "{at}")
+        == [decisions.Decision { change: "{at}", spells }]
+    }
   }
 }
 
@@ -140,10 +236,17 @@ test "the order of the input makes no difference" (world: World, seed: u64) {
   expect restate(case) == expected
 }
 
+test "a store's exact figures don't depend on the other stores" (world: World) {
+  case = build(world)
+  for at, one in restate(case).stores {
+    expect restate(Case { ..case, stores: [case.stores[at]] }).stores[0].exact == one.exact
+  }
+}
+
 // The model's figures are small, so this one draws them from the whole of their types.
 test "extreme figures get an answer or a refusal, and never a panic" (
   world: World,
-  agreed: formula.Formula,
+  agreed: Formula,
   kinds: List<changes.Kind>,
   used: Usage,
   terms: fee.Terms,
