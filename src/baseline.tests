@@ -36,6 +36,20 @@ test "a closed store's standby load follows the weather" {
   expect restated([Change { id: "shut", from: day(1), what: :closure(standby) }]) == 105
 }
 
+test "only the changes in force that day can contradict each other" {
+  expect restated([closure("old", 0, from: -5, to: 0), closure("shut", 80)]) == 80
+  expect restated([hours("a", 12), hours("later", 12, from: 2)]) == 1240
+  expect restated([hours("a", -12)]) == 760
+}
+
+test "a negative agreed baseline is refused, even if a change would lift it" {
+  fitted = formula.Formula { ..thousand_a_day, kwh_per_day: -340.0001 }
+  exposure = Exposure { days: 1, degree_days: 10 }
+  expect baseline_on(first, exposure, Yardstick(fitted, exposure, 5), [
+    equipment("a", 500),
+  ]) fails :negative_baseline(first)
+}
+
 test "changes that can't all be true are refused" {
   expect restated([equipment("a", -1000)]) == 0
   expect restated([equipment("a", -1000.0001)]) fails :negative_baseline(first)

@@ -38,3 +38,32 @@ test "a reading isn't split between periods, or at the ends of the term" {
   from = each(0, 7, 14)
   expect two_weeks([reading(from, from + 1, 10)]) fails :reading_crosses_periods(_)
 }
+
+type Day = Int where 0 <= it <= 7  // Days 0 and 7 are outside the term.
+type Extra = Int where 0 <= it <= 2
+data Draft { from: Day, extra_days: Extra, kwh: u8? }
+type Drafts = List<Draft> where it.size <= 5
+
+fn Draft.covers(self, today: Int) -> Bool {
+  @kwh is not none and @from <= today <= @from + @extra_days
+}
+
+test "readings are refused just when a day is read twice or an edge is crossed" (drafts: Drafts) {
+  periods = [period(1, 3), period(4, 6)]
+  readings = drafts.map(draft => {
+    reading(draft.from, draft.from + draft.extra_days, draft.kwh.map(kwh => Usage(kwh)))
+  })
+
+  days = List.filled_by(10, today => today)
+  crossing =
+    drafts.filter(draft => [0, 3, 6].any(eve => draft.covers(eve) and draft.covers(eve + 1)))
+
+  if days.first_where(today => drafts.count(draft => draft.covers(today)) > 1) is some(today) {
+    expect meter(periods, readings) fails Problem.readings_overlap(date) and date == day(today)
+  } else if crossing.map(draft => draft.from).min() is some(from) {
+    expect meter(periods, readings) fails Problem.reading_crosses_periods(date)
+      and date == day(from)
+  } else {
+    expect meter(periods, readings) succeeds
+  }
+}
