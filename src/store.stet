@@ -81,12 +81,12 @@ spec fn is_sound_period(found: PeriodResult, period: Period, readings: [Reading]
   }
 }
 
-// A change that was entered twice would be counted twice.
+// A change that was entered twice would be counted twice. Sorting keeps the input's order out of
+// the refusal.
 fn check_change_ids(changes: [Change]) {
-  var seen = Set<Text>()
-  for change in changes {
-    if seen.has(change.id) { fail Problem.duplicate_change(change.id) }
-    seen.add(change.id)
+  ids = changes.map(change => change.id).sorted()
+  for at in 1..ids.size {
+    if ids[at] == ids[at - 1] { fail Problem.duplicate_change(ids[at]) }
   }
 }
 

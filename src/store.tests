@@ -43,3 +43,10 @@ test "a change that's entered twice is refused" {
     "x"
   )
 }
+
+test "which repeated change is named doesn't depend on their order" {
+  var listed = [equipment("x", 1), equipment("x", 1), equipment("y", 1), equipment("y", 1)]
+  if each(false, true) { listed.reverse() }
+
+  expect restated(both_read(), listed) fails :duplicate_change("x")
+}
