@@ -9,6 +9,8 @@ pub fn Period.dates(self) -> List<Date> { @from.through(@to) }
 
 // Returns the whole term. A gap would hide days, and an overlap would count them twice.
 pub fn term_of(periods: [Period]) -> Period {
+  claim if succeeds { is_term(result, periods) }
+
   first = periods.first() else fail Problem.no_periods
   for at in 1..periods.size {
     if time.days_between(periods[at - 1].to, periods[at].from) != 1 {
@@ -17,4 +19,14 @@ pub fn term_of(periods: [Period]) -> Period {
   }
 
   Period { from: first.from, to: periods[periods.size - 1].to }
+}
+
+// The periods fill the term, and each starts on the day after the one before it ends.
+pub spec fn is_term(term: Period, periods: [Period]) -> Bool {
+  periods.size > 0
+    and term.from == periods[0].from
+    and term.to == periods[periods.size - 1].to
+    and every at in 1..periods.size {
+      periods[at].from.day_number() == periods[at - 1].to.day_number() + 1
+    }
 }

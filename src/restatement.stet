@@ -2,7 +2,7 @@
 import json { Json }
 import ./fee { Outcome, Settlement, is_outcome, is_settlement }
 import ./formula { Temperatures }
-import ./periods { Period, term_of }
+import ./periods { Period, is_term, term_of }
 import ./problem { Problem }
 import ./store { Store, StoreResult, is_sound, restate_store }
 import ./units { Energy, Money, Percent, per_kwh }
@@ -54,6 +54,23 @@ pub fn restate(case: Case) -> Statement fails Refusal uses nothing {
     }
   }
 
+  // No store is left out, and none is listed twice.
+  claim if succeeds {
+    every given in case.stores {
+      any one in result.stores {
+        one.id == given.id and is_sound(one.exact, given, case.contract.periods)
+      }
+    }
+  }
+
+  claim if succeeds {
+    every at, one in result.stores {
+      every earlier in 0..at { result.stores[earlier].id < one.id }
+    }
+  }
+
+  claim if succeeds { is_term(result.term, case.contract.periods) }
+  claim if succeeds { result.fee_paid == case.fee_paid }
   claim if succeeds {
     is_outcome(result.original, case.contract.fee, result.stores.sum(one => one.original_kwh))
       and is_outcome(result.restated, case.contract.fee, result.stores.sum(one => one.restated_kwh))
@@ -62,14 +79,7 @@ pub fn restate(case: Case) -> Statement fails Refusal uses nothing {
 
   term = term_of(case.contract.periods) catch problem { fail Refusal { store: none, problem } }
 
-  // Rounding breaks ties by position, so sorting keeps the input's order out of the result.
-  stores = case.stores.sorted_by(one => one.id[..])
-  for at in 1..stores.size {
-    if stores[at].id == stores[at - 1].id {
-      fail Refusal { store: stores[at].id, problem: :duplicate_store }
-    }
-  }
-
+  stores = in_order_of_id(case.stores)
   results = stores.map(one => {
     restate_one(one, case) catch problem { fail Refusal { store: one.id, problem } }
   })
@@ -90,6 +100,30 @@ pub spec fn is_apportioned(stores: [StoreStatement]) -> Bool {
       is_within_a_kwh(one.original_kwh, one.exact.savings.original)
         and is_within_a_kwh(one.restated_kwh, one.exact.savings.restated)
     }
+}
+
+// Rounding breaks ties by position, so sorting keeps the input's order out of the result.
+fn in_order_of_id(given: [Store]) -> List<Store> {
+  claim if succeeds { is_permutation(result, given) }
+  claim if succeeds {
+    every at, one in result {
+      every earlier in 0..at { result[earlier].id < one.id }
+    }
+  }
+
+  stores = given.sorted_by(one => one.id[..])
+  for at in 1..stores.size {
+    invariant every later in 1..at { stores[later - 1].id < stores[later].id }
+    invariant every later in 0..at {
+      every earlier in 0..later { stores[earlier].id < stores[later].id }
+    }
+
+    if stores[at].id == stores[at - 1].id {
+      fail Refusal { store: stores[at].id, problem: :duplicate_store }
+    }
+  }
+
+  stores
 }
 
 fn restate_one(one: Store, case: Case) -> StoreResult {
