@@ -15,28 +15,50 @@ pub type Metered = kwh(Energy) | missing(Date)
 pub fn meter(periods: [Period], readings: [Reading]) -> List<Metered> {
   claim if succeeds { result.size == periods.size }
   claim if succeeds {
-    every at, period in periods {
-      if result[at] is :kwh(_) { is_fully_read(period, readings) }
-    }
+    every at, period in periods { is_metered(result[at], period, readings) }
   }
 
-  taken = readings.filter(reading => reading.kwh is not none).sorted_by(reading => reading.from)
-  for at in 1..taken.size {
-    if taken[at].from <= taken[at - 1].to { fail Problem.readings_overlap(taken[at].from) }
-  }
+  claim if succeeds { reads_no_day_twice(readings) }
 
+  taken = in_order_of_date(readings)
   var totals = List<Metered>()
-  for period in periods {
-    start = taken.partition_point(reading => reading.to < period.from)
-    end = taken.partition_point(reading => reading.from <= period.to)
-    totals.push(add_up(period, taken[start..end]))
+  for at, period in periods {
+    invariant totals.size == at
+    invariant every done in 0..at { is_metered(totals[done], periods[done], readings) }
+
+    totals.push(meter_period(period, taken))
+    proof same_metering(totals[at], period, taken, readings)
   }
 
   totals
 }
 
-pub spec fn is_fully_read(period: Period, readings: [Reading]) -> Bool {
-  every day in period.from.day_number()..=period.to.day_number() {
+// A period is missing just when one of its days has no reading, and the first such day is named.
+// Otherwise its use is the sum of the readings that touch it, none of which reaches outside it.
+pub spec fn is_metered(found: Metered, period: Period, readings: [Reading]) -> Bool {
+  first = period.from.day_number()
+  last = period.to.day_number()
+  match found {
+    :missing(date) => first <= date.day_number() <= last
+      and are_read(first, date.day_number(), readings)
+      and every reading in readings { not is_read_by(date.day_number(), reading) }
+    :kwh(used) => are_read(first, last + 1, readings)
+      and used.units == readings.sum(reading => use_in(period, reading))
+      and every reading in readings {
+        if touches(reading, period) { is_inside(reading, period) }
+      }
+  }
+}
+
+pub spec fn reads_no_day_twice(readings: [Reading]) -> Bool {
+  every at, reading in readings {
+    every earlier in 0..at { not overlap(readings[earlier], reading) }
+  }
+}
+
+// Each day from `first` up to `end`, which isn't included, has a reading.
+spec fn are_read(first: Int, end: Int, readings: [Reading]) -> Bool {
+  every day in first..end {
     any reading in readings { is_read_by(day, reading) }
   }
 }
@@ -45,19 +67,86 @@ spec fn is_read_by(day: Int, reading: Reading) -> Bool {
   reading.kwh is not none and reading.from.day_number() <= day <= reading.to.day_number()
 }
 
-// The readings are those that touch the period, in order.
+spec fn overlap(a: Reading, b: Reading) -> Bool {
+  a.kwh is not none
+    and b.kwh is not none
+    and a.from.day_number() <= b.to.day_number()
+    and b.from.day_number() <= a.to.day_number()
+}
+
+spec fn touches(reading: Reading, period: Period) -> Bool {
+  reading.kwh is not none
+    and reading.from.day_number() <= period.to.day_number()
+    and period.from.day_number() <= reading.to.day_number()
+}
+
+spec fn is_inside(reading: Reading, period: Period) -> Bool {
+  period.from.day_number() <= reading.from.day_number()
+    and reading.to.day_number() <= period.to.day_number()
+}
+
+// In millionths of a kWh.
+spec fn use_in(period: Period, reading: Reading) -> Int {
+  if touches(reading, period) and reading.kwh is some(kwh) { kwh.units * 100 } else { 0 }
+}
+
+// Each reading has a figure, and ends before any later one starts.
+spec fn is_in_order(readings: [Reading]) -> Bool {
+  every at, reading in readings {
+    reading.kwh is not none and every earlier in 0..at {
+      readings[earlier].to.day_number() < reading.from.day_number()
+    }
+  }
+}
+
+// Returns the readings that have figures.
+fn in_order_of_date(readings: [Reading]) -> List<Reading> {
+  claim if succeeds { is_in_order(result) }
+  claim if succeeds {
+    is_permutation(result, readings.filter(reading => reading.kwh is not none))
+  }
+
+  taken = readings.filter(reading => reading.kwh is not none).sorted_by(reading => reading.from)
+  for at in 1..taken.size {
+    invariant is_in_order(taken[..min(at, taken.size)])
+
+    if taken[at].from <= taken[at - 1].to { fail Problem.readings_overlap(taken[at].from) }
+  }
+
+  taken
+}
+
+proof fn same_metering(found: Metered, period: Period, taken: [Reading], readings: [Reading]) {
+  require is_permutation(taken, readings.filter(reading => reading.kwh is not none))
+  require is_metered(found, period, taken)
+  claim is_metered(found, period, readings)
+}
+
+fn meter_period(period: Period, readings: [Reading]) -> Metered {
+  proved require is_in_order(readings)
+  claim if succeeds { is_metered(result, period, readings) }
+
+  start = readings.partition_point(reading => reading.to < period.from)
+  end = readings.partition_point(reading => reading.from <= period.to)
+  prove every at, reading in readings { touches(reading, period) == (start <= at < end) }
+  add_up(period, readings[start..end])
+}
+
 fn add_up(period: Period, readings: [Reading]) -> Metered {
-  claim if succeeds and result is :kwh(_) { is_fully_read(period, readings) }
+  proved require is_in_order(readings), every reading in readings { touches(reading, period) }
+  claim if succeeds { is_metered(result, period, readings) }
 
   if readings.first_where(each => each.from < period.from or each.to > period.to) is some(reading) {
     fail Problem.reading_crosses_periods(reading.from)
   }
 
+  prove every reading in readings { is_inside(reading, period) }
   var total: MicroKwh = 0, next_day: Int = period.from.day_number()
-  for reading in readings {
-    invariant every day in period.from.day_number()..next_day {
-      any each in readings { is_read_by(day, each) }
-    }
+  for at, reading in readings {
+    invariant are_read(period.from.day_number(), next_day, readings)
+    invariant next_day
+      == if at == 0 { period.from.day_number() } else { readings[at - 1].to.day_number() + 1 }
+    invariant total == readings[..at].sum(each => use_in(period, each))
 
     kwh = reading.kwh else break
     if reading.from.day_number() != next_day { break }

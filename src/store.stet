@@ -5,7 +5,7 @@ import ./decisions { Decision, explain }
 import ./formula { Formula, Temperatures }
 import ./periods { Period, term_of }
 import ./problem { Problem }
-import ./readings { Metered, Reading, is_fully_read, meter }
+import ./readings { Metered, Reading, is_metered, meter, reads_no_day_twice }
 import ./units { Energy, MicroKwh, Percent, to_energy }
 
 pub data Store {
@@ -66,6 +66,7 @@ pub fn restate_store(
 // The store's savings are exactly those of its periods, each of which is sound.
 pub spec fn is_sound(found: StoreResult, store: Store, periods: [Period]) -> Bool {
   found.periods.size == periods.size
+    and reads_no_day_twice(store.readings)
     and every at, period in periods { is_sound_period(found.periods[at], period, store.readings) }
     and found.savings.original.units == found.periods.sum(each => each.savings.original.units)
     and found.savings.restated.units == found.periods.sum(each => each.savings.restated.units)
@@ -73,10 +74,9 @@ pub spec fn is_sound(found: StoreResult, store: Store, periods: [Period]) -> Boo
 
 // A period earns nothing unless every day was read, and then its baseline less what was metered.
 spec fn is_sound_period(found: PeriodResult, period: Period, readings: [Reading]) -> Bool {
-  found.period == period and match found.metered {
+  found.period == period and is_metered(found.metered, period, readings) and match found.metered {
     :missing(_) => found.savings.original == 0 and found.savings.restated == 0
-    :kwh(used) => is_fully_read(period, readings)
-      and found.savings.original.units == found.agreed_baseline.units - used.units
+    :kwh(used) => found.savings.original.units == found.agreed_baseline.units - used.units
       and found.savings.restated.units == found.restated_baseline.units - used.units
   }
 }
