@@ -3,6 +3,7 @@ import time { Date }
 import ./changes { Change, Standing, Yardstick }
 import ./formula { Exposure }
 import ./problem { Problem }
+import ./rules { agreed_use, restated_use, role_on, total_use, use_of }
 import ./units { MicroKwh }
 
 pub data DayBaseline { standing: Standing, agreed: MicroKwh, restated: MicroKwh }
@@ -13,18 +14,32 @@ pub fn baseline_on(
   yardstick: Yardstick,
   changes: [Change],
 ) -> DayBaseline {
+  require exposure.days == 1
   claim if succeeds { result == work_out(date, exposure, yardstick, changes) }
   claim if succeeds { result.agreed >= 0 and result.restated >= 0 }
+  claim if succeeds {
+    result.agreed == agreed_use(yardstick.formula, 1, exposure.degree_days.units)
+      and result.restated
+        == restated_use(date, exposure.degree_days.units, changes, yardstick.basis())
+  }
 
   check_consistent(date, yardstick, changes)
   day = work_out(date, exposure, yardstick, changes)
+  proof follows_the_rules(date, exposure, yardstick, changes)
   if day.agreed < 0 or day.restated < 0 { fail Problem.negative_baseline(date) }
   day
 }
 
 fn check_consistent(date: Date, yardstick: Yardstick, changes: [Change]) {
+  claim if succeeds {
+    changes.count(change => role_on(date, change, yardstick.basis()) == :closure) <= 1
+  }
+
   var closures = 0, open_hours = yardstick.formula.open_hours.units
-  for change in changes {
+  for at, change in changes {
+    invariant closures
+      == changes[..at].count(each => role_on(date, each, yardstick.basis()) == :closure)
+
     if not change.is_in_force(date) { continue }
     match change.what {
       :closure(_) => closures += 1
@@ -66,6 +81,70 @@ pub fn adjustment(
   }
 }
 
+proof fn follows_the_rules(
+  date: Date,
+  exposure: Exposure,
+  yardstick: Yardstick,
+  changes: [Change],
+) {
+  require exposure.days == 1
+  require changes.count(change => role_on(date, change, yardstick.basis()) == :closure) <= 1
+  claim work_out(date, exposure, yardstick, changes).restated
+    == restated_use(date, exposure.degree_days.units, changes, yardstick.basis())
+
+  spec basis = yardstick.basis()
+  spec degrees = exposure.degree_days.units
+  spec agreed = agreed_use(yardstick.formula, 1, degrees)
+  spec standing = yardstick.standing_on(date, changes)
+  spec adjustments = changes.sum(change => adjustment(change, standing, exposure, yardstick))
+  prove yardstick.formula.load().over(exposure) == agreed
+  if standing.is_closed {
+    prove every change in changes {
+      adjustment(change, standing, exposure, yardstick)
+        == if role_on(date, change, basis) == :closure {
+          use_of(change, yardstick.formula, 1, degrees) - agreed
+        } else {
+          0
+        }
+    }
+
+    prove changes.count(change => role_on(date, change, basis) == :closure) == 1
+    prove adjustments == total_use(:closure, date, changes, basis, 1, degrees) - agreed
+  } else {
+    prove every change in changes { role_on(date, change, basis) != :closure }
+    if standing.small_changes_pass {
+      prove every change in changes {
+        adjustment(change, standing, exposure, yardstick)
+          == (if role_on(date, change, basis) == :large {
+            use_of(change, yardstick.formula, 1, degrees)
+          } else {
+            0
+          })
+            + (if role_on(date, change, basis) == :small {
+              use_of(change, yardstick.formula, 1, degrees)
+            } else {
+              0
+            })
+      }
+
+      prove adjustments
+        == total_use(:large, date, changes, basis, 1, degrees)
+          + total_use(:small, date, changes, basis, 1, degrees)
+    } else {
+      prove every change in changes {
+        adjustment(change, standing, exposure, yardstick)
+          == (if role_on(date, change, basis) == :large {
+            use_of(change, yardstick.formula, 1, degrees)
+          } else {
+            0
+          })
+      }
+
+      prove adjustments == total_use(:large, date, changes, basis, 1, degrees)
+    }
+  }
+}
+
 // With all of the contractor's changes struck out, the baseline is exactly the same.
 pub proof fn contractors_work_never_moves_the_baseline(
   date: Date,
@@ -79,6 +158,29 @@ pub proof fn contractors_work_never_moves_the_baseline(
     yardstick,
     changes.filter(change => not (change.what is :equipment(work) and work.made_by == :contractor)),
   )
+
+  spec kept =
+    changes.filter(change => not (change.what is :equipment(work) and work.made_by == :contractor))
+  spec standing = yardstick.standing_on(date, changes)
+  prove total_use(
+    :small,
+    date,
+    kept,
+    yardstick.basis(),
+    yardstick.term.days,
+    yardstick.term.degree_days.units,
+  )
+    == total_use(
+      :small,
+      date,
+      changes,
+      yardstick.basis(),
+      yardstick.term.days,
+      yardstick.term.degree_days.units,
+    )
+  prove yardstick.standing_on(date, kept) == standing
+  prove kept.sum(change => adjustment(change, standing, exposure, yardstick))
+    == changes.sum(change => adjustment(change, standing, exposure, yardstick))
 }
 
 // On a day when the store is open, the chain's large changes always adjust the baseline. Its small

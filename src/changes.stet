@@ -2,6 +2,7 @@
 import json { Json }
 import time { Date }
 import ./formula { Exposure, Formula, Load }
+import ./rules { Basis }
 import ./units { Kwh, MicroKwh, Percent, Usage, to_energy, to_micro }
 
 // A change is in force from `from` to `to`, both included. With no `to`, it's permanent.
@@ -48,10 +49,31 @@ pub fn Change.load(self, agreed: Formula) -> Load {
 
 // What one store's changes are measured against. A change's size is its load over the whole term,
 // however long it lasts, so that it's equally large in every season.
-pub data Yardstick { formula: Formula, term: Exposure, threshold: MicroKwh }
+pub type Yardstick {
+  pub readonly formula: Formula,
+  pub readonly term: Exposure,
+  pub readonly percent: Percent,
+  pub readonly threshold: MicroKwh,
+}
+  claim @threshold
+    == (rules.agreed_use(@formula, @term.days, @term.degree_days.units) * @percent.units).floor_div(
+      10_000
+    )
+
+pub spec fn Yardstick.basis(self) -> Basis {
+  Basis {
+    formula: @formula,
+    days: @term.days,
+    degree_days: @term.degree_days.units,
+    threshold: @percent,
+  }
+}
 
 pub fn Yardstick.new(agreed: Formula, term: Exposure, percent: Percent) -> Yardstick {
-  claim if succeeds { result.formula == agreed and result.term == term }
+  claim if succeeds {
+    result.formula == agreed and result.term == term and result.percent == percent
+  }
+
   claim if succeeds {
     every size: i128 {
       result.is_passed_by(size)
@@ -61,12 +83,20 @@ pub fn Yardstick.new(agreed: Formula, term: Exposure, percent: Percent) -> Yards
 
   baseline = to_energy(agreed.load().over(term))
   threshold = (i128(baseline.units) * percent.units).floor_div(10_000)
-  Yardstick { formula: agreed, term, threshold }
+  Yardstick { formula: agreed, term, percent, threshold }
 }
 
-fn Yardstick.size(self, change: Change) -> MicroKwh { change.load(@formula).over(@term) }
+fn Yardstick.size(self, change: Change) -> MicroKwh {
+  claim result == rules.size_of(change, @basis())
 
-fn Yardstick.is_passed_by(self, size: MicroKwh) -> Bool { size > @threshold or -size > @threshold }
+  change.load(@formula).over(@term)
+}
+
+fn Yardstick.is_passed_by(self, size: MicroKwh) -> Bool {
+  claim result == rules.passes(size, @basis())
+
+  size > @threshold or -size > @threshold
+}
 
 type Class = contractors | closure | large | small
 
@@ -80,6 +110,13 @@ fn Yardstick.classify(self, change: Change) -> Class {
 pub data Standing { date: Date, is_closed: Bool, small_changes_pass: Bool }
 
 pub fn Yardstick.standing_on(self, date: Date, changes: [Change]) -> Standing {
+  claim result.date == date
+  claim result.is_closed == changes.any(change => rules.role_on(date, change, @basis()) == :closure)
+  claim result.small_changes_pass == rules.passes(
+    rules.total_use(:small, date, changes, @basis(), @term.days, @term.degree_days.units),
+    @basis(),
+  )
+
   joint_size = changes.sum(change => {
     if change.is_in_force(date) and @classify(change) == :small { @size(change) } else { 0 }
   })

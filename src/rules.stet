@@ -1,0 +1,85 @@
+// What a store's baseline has to be, written from NOTES.md for the claims to use. It takes only the
+// case's own figures, and mustn't call the code that it checks. Energy is in millionths of a kWh,
+// and degree days are in hundredths.
+import time { Date }
+import ./changes { Change }
+import ./formula { Formula }
+import ./units { Percent }
+
+// What a store's changes are measured against: its formula, the whole term's length and warmth, and
+// the contract's threshold.
+pub spec data Basis { formula: Formula, days: Int, degree_days: Int, threshold: Percent }
+
+pub spec fn agreed_use(agreed: Formula, days: Int, degree_days: Int) -> Int {
+  (agreed.kwh_per_day.units * 100 + agreed.kwh_per_open_hour.units * agreed.open_hours.units) * days
+    + agreed.kwh_per_degree_day.units * degree_days
+}
+
+// The load that a change adds, or for a closure, the standby load.
+pub spec fn use_of(change: Change, agreed: Formula, days: Int, degree_days: Int) -> Int {
+  match change.what {
+    :equipment(equipment) =>
+      equipment.kwh_per_day.units * 100 * days + equipment.kwh_per_degree_day.units * degree_days
+    :hours(hours) => agreed.kwh_per_open_hour.units * hours.extra_per_day.units * days
+    :closure(standby) =>
+      standby.kwh_per_day.units * 100 * days + standby.kwh_per_degree_day.units * degree_days
+  }
+}
+
+pub spec fn size_of(change: Change, basis: Basis) -> Int {
+  use_of(change, basis.formula, basis.days, basis.degree_days)
+}
+
+// A Percent's units are ten-thousandths of the whole. A tie doesn't pass.
+pub spec fn passes(size: Int, basis: Basis) -> Bool {
+  max(size, -size) * 10_000
+    > agreed_use(basis.formula, basis.days, basis.degree_days) * basis.threshold.units
+}
+
+pub spec fn is_by_contractor(change: Change) -> Bool {
+  change.what is :equipment(work) and work.made_by == :contractor
+}
+
+pub type Role = ignored | closure | large | small
+
+pub spec fn role_on(date: Date, change: Change, basis: Basis) -> Role {
+  if date < change.from or (change.to is some(last) and last < date) { return :ignored }
+  if is_by_contractor(change) { return :ignored }
+  if change.what is :closure(_) { return :closure }
+  if passes(size_of(change, basis), basis) { :large } else { :small }
+}
+
+// Adds up the loads of the changes that have this role on the date.
+pub spec fn total_use(
+  role: Role,
+  date: Date,
+  changes: [Change],
+  basis: Basis,
+  days: Int,
+  degree_days: Int,
+) -> Int {
+  changes.sum(change => {
+    if role_on(date, change, basis) == role {
+      use_of(change, basis.formula, days, degree_days)
+    } else {
+      0
+    }
+  })
+}
+
+// A closed store's baseline is its standby load. An open one's is the agreed baseline with the
+// large changes, and with the small ones too if they jointly pass the threshold.
+pub spec fn restated_use(date: Date, degree_days: Int, changes: [Change], basis: Basis) -> Int {
+  if changes.any(change => role_on(date, change, basis) == :closure) {
+    return total_use(:closure, date, changes, basis, 1, degree_days)
+  }
+
+  joint_size = total_use(:small, date, changes, basis, basis.days, basis.degree_days)
+  agreed_use(basis.formula, 1, degree_days)
+    + total_use(:large, date, changes, basis, 1, degree_days)
+    + if passes(joint_size, basis) {
+      total_use(:small, date, changes, basis, 1, degree_days)
+    } else {
+      0
+    }
+}
