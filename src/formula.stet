@@ -1,6 +1,7 @@
 // The agreed formula for what a store's refrigeration would have used without the upgrade.
 import time { Date }
 import ./problem { Problem }
+import ./rules { degrees_on }
 import ./units { Celsius, Hours, Kwh, MicroKwh, Usage, to_micro }
 
 // A day's baseline is kwh_per_day + kwh_per_open_hour * open_hours + kwh_per_degree_day * the
@@ -38,11 +39,25 @@ pub fn Formula.load(self) -> Load {
 }
 
 pub fn Formula.exposure_on(self, date: Date, temperatures: Temperatures) -> Exposure {
+  claim succeeds == temperatures.has(date)
+  claim if succeeds {
+    result.days == 1 and result.degree_days.units == degrees_on(date, self, temperatures)
+  }
+
   mean = temperatures.get(date) else fail Problem.no_weather(date)
   Exposure { days: 1, degree_days: DegreeDays.units(max(mean.units - @base_celsius.units, 0)) }
 }
 
 pub fn Formula.exposure_over(self, dates: [Date], temperatures: Temperatures) -> Exposure {
+  claim if succeeds {
+    every date in dates { temperatures.has(date) }
+  }
+
+  claim if succeeds {
+    result.days == dates.size
+      and result.degree_days.units == dates.sum(date => degrees_on(date, self, temperatures))
+  }
+
   Exposure {
     days: dates.size,
     degree_days: dates.map(date => @exposure_on(date, temperatures).degree_days).sum(),

@@ -48,18 +48,14 @@ pub fn restate(case: Case) -> Statement fails Refusal uses nothing {
 
   claim if succeeds {
     every one in result.stores {
-      any given in case.stores {
-        given.id == one.id and is_sound(one.exact, given, case.contract.periods)
-      }
+      any given in case.stores { given.id == one.id and is_result_for(one.exact, given, case) }
     }
   }
 
   // No store is left out, and none is listed twice.
   claim if succeeds {
     every given in case.stores {
-      any one in result.stores {
-        one.id == given.id and is_sound(one.exact, given, case.contract.periods)
-      }
+      any one in result.stores { one.id == given.id and is_result_for(one.exact, given, case) }
     }
   }
 
@@ -87,6 +83,12 @@ pub fn restate(case: Case) -> Statement fails Refusal uses nothing {
   conclude(case, term, in_whole_kwh(stores, results)) catch problem {
     fail Refusal { store: none, problem }
   }
+}
+
+// The figures are the ones that the store's own formula, readings, changes and station come to.
+pub spec fn is_result_for(found: StoreResult, given: Store, case: Case) -> Bool {
+  case.weather.get(given.station) is some(temperatures)
+    and is_sound(found, given, case.contract.periods, temperatures, case.contract.threshold_percent)
 }
 
 // The chain's kilowatt-hours are its stores' exact savings, rounded down once, and each store's are
@@ -127,7 +129,7 @@ fn in_order_of_id(given: [Store]) -> List<Store> {
 }
 
 fn restate_one(one: Store, case: Case) -> StoreResult {
-  claim if succeeds { is_sound(result, one, case.contract.periods) }
+  claim if succeeds { is_result_for(result, one, case) }
 
   temperatures = case.weather.get(one.station) else fail Problem.unknown_station(one.station)
   restate_store(one, case.contract.periods, temperatures, case.contract.threshold_percent)

@@ -3,7 +3,8 @@
 // and degree days are in hundredths.
 import time { Date }
 import ./changes { Change }
-import ./formula { Formula }
+import ./formula { Formula, Temperatures }
+import ./periods { Period }
 import ./units { Percent }
 
 // What a store's changes are measured against: its formula, the whole term's length and warmth, and
@@ -82,4 +83,44 @@ pub spec fn restated_use(date: Date, degree_days: Int, changes: [Change], basis:
     } else {
       0
     }
+}
+
+pub spec fn days_of(period: Period) -> [Date] { period.from.through(period.to) }
+
+pub spec fn days_of_term(periods: [Period]) -> [Date] {
+  if periods.size == 0 { [] } else { periods[0].from.through(periods[periods.size - 1].to) }
+}
+
+// The claims say separately that no day lacks a temperature.
+pub spec fn degrees_on(date: Date, agreed: Formula, temperatures: Temperatures) -> Int {
+  mean = temperatures.get(date) else return 0
+  max(mean.units - agreed.base_celsius.units, 0)
+}
+
+pub spec fn basis_for(
+  agreed: Formula,
+  periods: [Period],
+  temperatures: Temperatures,
+  threshold: Percent,
+) -> Basis {
+  Basis {
+    formula: agreed,
+    days: days_of_term(periods).size,
+    degree_days: days_of_term(periods).sum(date => degrees_on(date, agreed, temperatures)),
+    threshold,
+  }
+}
+
+pub spec fn agreed_baseline(period: Period, agreed: Formula, temperatures: Temperatures) -> Int {
+  days_of(period).sum(date => agreed_use(agreed, 1, degrees_on(date, agreed, temperatures)))
+}
+
+pub spec fn restated_baseline(
+  period: Period,
+  changes: [Change],
+  temperatures: Temperatures,
+  basis: Basis,
+) -> Int {
+  days_of(period)
+    .sum(date => restated_use(date, degrees_on(date, basis.formula, temperatures), changes, basis))
 }

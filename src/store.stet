@@ -6,6 +6,7 @@ import ./formula { Formula, Temperatures }
 import ./periods { Period, term_of }
 import ./problem { Problem }
 import ./readings { Metered, Reading, is_metered, meter, reads_no_day_twice }
+import ./rules { agreed_baseline, basis_for, days_of, days_of_term, degrees_on, restated_baseline }
 import ./units { Energy, MicroKwh, Percent, to_energy }
 
 pub data Store {
@@ -35,19 +36,21 @@ pub fn restate_store(
   temperatures: Temperatures,
   threshold: Percent,
 ) -> StoreResult {
-  claim if succeeds { is_sound(result, store, periods) }
+  claim if succeeds { is_sound(result, store, periods, temperatures, threshold) }
 
   check_change_ids(store.changes)
   term = term_of(periods)
   exposure = store.formula.exposure_over(term.dates(), temperatures)
   yardstick = Yardstick(store.formula, exposure, threshold)
   metered = meter(periods, store.readings)
+  prove yardstick.basis() == basis_for(store.formula, periods, temperatures, threshold)
 
   var results = List<PeriodResult>()
   for at, period in periods {
     invariant results.size == at
     invariant every done in 0..at {
       is_sound_period(results[done], periods[done], store.readings)
+        and has_baselines(results[done], store.changes, temperatures, yardstick.basis())
     }
 
     (agreed, restated) = baselines(period, temperatures, yardstick, store.changes)
@@ -64,12 +67,35 @@ pub fn restate_store(
 }
 
 // The store's savings are exactly those of its periods, each of which is sound.
-pub spec fn is_sound(found: StoreResult, store: Store, periods: [Period]) -> Bool {
+pub spec fn is_sound(
+  found: StoreResult,
+  store: Store,
+  periods: [Period],
+  temperatures: Temperatures,
+  threshold: Percent,
+) -> Bool {
+  basis = basis_for(store.formula, periods, temperatures, threshold)
   found.periods.size == periods.size
     and reads_no_day_twice(store.readings)
-    and every at, period in periods { is_sound_period(found.periods[at], period, store.readings) }
+    and store.changes.all_distinct(change => change.id)
+    and every date in days_of_term(periods) { temperatures.has(date) }
+    and every at, period in periods {
+      is_sound_period(found.periods[at], period, store.readings)
+        and has_baselines(found.periods[at], store.changes, temperatures, basis)
+    }
     and found.savings.original.units == found.periods.sum(each => each.savings.original.units)
     and found.savings.restated.units == found.periods.sum(each => each.savings.restated.units)
+}
+
+spec fn has_baselines(
+  found: PeriodResult,
+  changes: [Change],
+  temperatures: Temperatures,
+  basis: rules.Basis,
+) -> Bool {
+  found.agreed_baseline.units == agreed_baseline(found.period, basis.formula, temperatures)
+    and found.restated_baseline.units
+      == restated_baseline(found.period, changes, temperatures, basis)
 }
 
 // A period earns nothing unless every day was read, and then its baseline less what was metered.
@@ -84,8 +110,14 @@ spec fn is_sound_period(found: PeriodResult, period: Period, readings: [Reading]
 // A change that was entered twice would be counted twice. Sorting keeps the input's order out of
 // the refusal.
 fn check_change_ids(changes: [Change]) {
+  claim if succeeds { changes.all_distinct(change => change.id) }
+
   ids = changes.map(change => change.id).sorted()
   for at in 1..ids.size {
+    invariant every later in 0..min(at, ids.size) {
+      every earlier in 0..later { ids[earlier] < ids[later] }
+    }
+
     if ids[at] == ids[at - 1] { fail Problem.duplicate_change(ids[at]) }
   }
 }
@@ -97,8 +129,32 @@ fn baselines(
   yardstick: Yardstick,
   changes: [Change],
 ) -> (Energy, Energy) {
+  claim if succeeds {
+    result.0.units == agreed_baseline(period, yardstick.formula, temperatures)
+  }
+
+  claim if succeeds {
+    result.1.units == restated_baseline(period, changes, temperatures, yardstick.basis())
+  }
+
   var agreed: MicroKwh = 0, restated: MicroKwh = 0
-  for date in period.dates() {
+  for at, date in period.dates() {
+    invariant agreed == days_of(period)[..at].sum(
+      each => rules.agreed_use(
+        yardstick.formula,
+        1,
+        degrees_on(each, yardstick.formula, temperatures),
+      )
+    )
+    invariant restated == days_of(period)[..at].sum(
+      each => rules.restated_use(
+        each,
+        degrees_on(each, yardstick.formula, temperatures),
+        changes,
+        yardstick.basis(),
+      )
+    )
+
     day = baseline_on(date, yardstick.formula.exposure_on(date, temperatures), yardstick, changes)
     agreed += to_energy(day.agreed).units
     restated += to_energy(day.restated).units
