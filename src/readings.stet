@@ -42,12 +42,20 @@ pub spec fn is_metered(found: Metered, period: Period, readings: [Reading]) -> B
     :missing(date) => first <= date.day_number() <= last
       and are_read(first, date.day_number(), readings)
       and every reading in readings { not is_read_by(date.day_number(), reading) }
-    :kwh(used) => are_read(first, last + 1, readings)
-      and used.units == readings.sum(reading => use_in(period, reading))
+    :kwh(used) => is_fully_read(period, readings)
+      and used.units == total_read(period, readings)
       and every reading in readings {
         if touches(reading, period) { is_inside(reading, period) }
       }
   }
+}
+
+pub spec fn is_fully_read(period: Period, readings: [Reading]) -> Bool {
+  are_read(period.from.day_number(), period.to.day_number() + 1, readings)
+}
+
+pub spec fn total_read(period: Period, readings: [Reading]) -> Int {
+  readings.sum(reading => use_in(period, reading))
 }
 
 pub spec fn reads_no_day_twice(readings: [Reading]) -> Bool {

@@ -4,7 +4,7 @@ import ./fee { Outcome, Settlement, is_outcome, is_settlement }
 import ./formula { Temperatures }
 import ./periods { Period, is_term, term_of }
 import ./problem { Problem }
-import ./store { Store, StoreResult, is_sound, restate_store }
+import ./store { Store, StoreResult, is_sound, original_savings, restate_store, restated_savings }
 import ./units { Energy, Money, Percent, per_kwh }
 import ./whole_kwh { apportion, is_within_a_kwh }
 
@@ -65,6 +65,14 @@ pub fn restate(case: Case) -> Statement fails Refusal uses nothing {
     }
   }
 
+  // The savings that the fee is paid on follow from the case alone.
+  claim if succeeds {
+    result.original.savings_kwh
+        == case.stores.sum(given => original_for(given, case)).floor_div(per_kwh)
+      and result.restated.savings_kwh
+        == case.stores.sum(given => restated_for(given, case)).floor_div(per_kwh)
+  }
+
   claim if succeeds { is_term(result.term, case.contract.periods) }
   claim if succeeds { result.fee_paid == case.fee_paid }
   claim if succeeds {
@@ -80,15 +88,31 @@ pub fn restate(case: Case) -> Statement fails Refusal uses nothing {
     restate_one(one, case) catch problem { fail Refusal { store: one.id, problem } }
   })
 
-  conclude(case, term, in_whole_kwh(stores, results)) catch problem {
-    fail Refusal { store: none, problem }
-  }
+  listed = in_whole_kwh(stores, results)
+  prove listed.sum(one => one.exact.savings.original.units)
+    == stores.sum(given => original_for(given, case))
+  prove listed.sum(one => one.exact.savings.restated.units)
+    == stores.sum(given => restated_for(given, case))
+  proof permutation_sum(stores, case.stores, given => original_for(given, case))
+  proof permutation_sum(stores, case.stores, given => restated_for(given, case))
+  conclude(case, term, listed) catch problem { fail Refusal { store: none, problem } }
 }
 
 // The figures are the ones that the store's own formula, readings, changes and station come to.
 pub spec fn is_result_for(found: StoreResult, given: Store, case: Case) -> Bool {
   case.weather.get(given.station) is some(temperatures)
     and is_sound(found, given, case.contract.periods, temperatures, case.contract.threshold_percent)
+}
+
+// A store's exact savings. `is_result_for` rules out a station that has no weather.
+pub spec fn original_for(given: Store, case: Case) -> Int {
+  temperatures = case.weather.get(given.station) else return 0
+  original_savings(given, case.contract.periods, temperatures)
+}
+
+pub spec fn restated_for(given: Store, case: Case) -> Int {
+  temperatures = case.weather.get(given.station) else return 0
+  restated_savings(given, case.contract.periods, temperatures, case.contract.threshold_percent)
 }
 
 // The chain's kilowatt-hours are its stores' exact savings, rounded down once, and each store's are
@@ -130,9 +154,17 @@ fn in_order_of_id(given: [Store]) -> List<Store> {
 
 fn restate_one(one: Store, case: Case) -> StoreResult {
   claim if succeeds { is_result_for(result, one, case) }
+  claim if succeeds {
+    result.savings.original.units == original_for(one, case)
+      and result.savings.restated.units == restated_for(one, case)
+  }
 
   temperatures = case.weather.get(one.station) else fail Problem.unknown_station(one.station)
-  restate_store(one, case.contract.periods, temperatures, case.contract.threshold_percent)
+  found = restate_store(one, case.contract.periods, temperatures, case.contract.threshold_percent)
+  proof store.sound_savings(
+    found, one, case.contract.periods, temperatures, case.contract.threshold_percent,
+  )
+  found
 }
 
 fn in_whole_kwh(stores: [Store], results: [StoreResult]) -> List<StoreStatement> {

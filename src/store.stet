@@ -5,7 +5,9 @@ import ./decisions { Decision, explain }
 import ./formula { Formula, Temperatures }
 import ./periods { Period, term_of }
 import ./problem { Problem }
-import ./readings { Metered, Reading, is_metered, meter, reads_no_day_twice }
+import ./readings {
+  Metered, Reading, is_fully_read, is_metered, meter, reads_no_day_twice, total_read,
+}
 import ./rules { agreed_baseline, basis_for, days_of, days_of_term, degrees_on, restated_baseline }
 import ./units { Energy, MicroKwh, Percent, to_energy }
 
@@ -104,6 +106,59 @@ spec fn is_sound_period(found: PeriodResult, period: Period, readings: [Reading]
     :missing(_) => found.savings.original == 0 and found.savings.restated == 0
     :kwh(used) => found.savings.original.units == found.agreed_baseline.units - used.units
       and found.savings.restated.units == found.restated_baseline.units - used.units
+  }
+}
+
+// What a period earns against a baseline, in millionths of a kWh.
+spec fn earned(period: Period, readings: [Reading], baseline: Int) -> Int {
+  if is_fully_read(period, readings) { baseline - total_read(period, readings) } else { 0 }
+}
+
+pub spec fn original_savings(store: Store, periods: [Period], temperatures: Temperatures) -> Int {
+  periods.sum(
+    period => earned(period, store.readings, agreed_baseline(period, store.formula, temperatures))
+  )
+}
+
+pub spec fn restated_savings(
+  store: Store,
+  periods: [Period],
+  temperatures: Temperatures,
+  threshold: Percent,
+) -> Int {
+  basis = basis_for(store.formula, periods, temperatures, threshold)
+  periods.sum(
+    period => earned(
+      period,
+      store.readings,
+      restated_baseline(period, store.changes, temperatures, basis),
+    )
+  )
+}
+
+pub proof fn sound_savings(
+  found: StoreResult,
+  store: Store,
+  periods: [Period],
+  temperatures: Temperatures,
+  threshold: Percent,
+) {
+  require is_sound(found, store, periods, temperatures, threshold)
+  claim found.savings.original.units == original_savings(store, periods, temperatures)
+  claim found.savings.restated.units == restated_savings(store, periods, temperatures, threshold)
+
+  spec basis = basis_for(store.formula, periods, temperatures, threshold)
+  prove every at, period in periods {
+    found.periods[at].savings.original.units
+      == earned(period, store.readings, agreed_baseline(period, store.formula, temperatures))
+  }
+
+  prove every at, period in periods {
+    found.periods[at].savings.restated.units == earned(
+      period,
+      store.readings,
+      restated_baseline(period, store.changes, temperatures, basis),
+    )
   }
 }
 
