@@ -1,0 +1,181 @@
+// What must never move the money. Each of these compares whole statements from `restate`.
+import time { Date }
+import ./changes { Change }
+import ./fee { Outcome, Terms, is_outcome }
+import ./formula { Temperatures }
+import ./periods { Period }
+import ./readings { Reading, is_fully_read, total_read }
+import ./restatement { Case, Statement, original_for, restate, restated_for }
+import ./rules {
+  Basis, Role, basis_for, days_of, degrees_on, is_by_contractor, restated_baseline, restated_use,
+  role_on, total_use, use_of,
+}
+import ./store { Store }
+
+// Adding, removing or altering any of the contractor's changes leaves the money as it was, and so
+// does listing a store's readings or changes in another order.
+pub proof fn contractors_work_never_moves_the_fee(case: Case, stores: List<Store>) {
+  require stores.size == case.stores.size
+  require every at, one in stores { is_alike(one, case.stores[at]) }
+
+  spec other = Case { ..case, stores }
+  claim if restate(case) returns a and restate(other) returns b { is_same_money(a, b) }
+
+  prove every at, one in stores {
+    original_for(one, other) == original_for(case.stores[at], case)
+      and restated_for(one, other) == restated_for(case.stores[at], case)
+  } by {
+    alike_stores_save_the_same(one, case.stores[at], case)
+  }
+
+  prove stores.sum(one => original_for(one, other))
+    == case.stores.sum(one => original_for(one, case))
+  prove stores.sum(one => restated_for(one, other))
+    == case.stores.sum(one => restated_for(one, case))
+}
+
+pub proof fn order_of_stores_never_moves_the_fee(case: Case, stores: List<Store>) {
+  require is_permutation(stores, case.stores)
+
+  spec other = Case { ..case, stores }
+  claim if restate(case) returns a and restate(other) returns b { is_same_money(a, b) }
+
+  prove stores.sum(one => original_for(one, other)) == stores.sum(one => original_for(one, case))
+  prove stores.sum(one => restated_for(one, other)) == stores.sum(one => restated_for(one, case))
+  permutation_sum(stores, case.stores, one => original_for(one, case))
+  permutation_sum(stores, case.stores, one => restated_for(one, case))
+}
+
+// If the chain changed nothing, restating changes nothing.
+pub proof fn only_the_chains_changes_move_the_fee(case: Case) {
+  require every one in case.stores {
+    every change in one.changes { is_by_contractor(change) }
+  }
+
+  claim if restate(case) returns found { found.restated == found.original }
+
+  prove every one in case.stores { restated_for(one, case) == original_for(one, case) } by {
+    unchanged_store(one, case)
+  }
+
+  prove case.stores.sum(one => restated_for(one, case))
+    == case.stores.sum(one => original_for(one, case))
+}
+
+spec fn is_same_money(a: Statement, b: Statement) -> Bool {
+  a.original == b.original and a.restated == b.restated and a.settlement == b.settlement
+}
+
+// The stores differ only in their ids, the contractor's changes and the order of their lists.
+spec fn is_alike(a: Store, b: Store) -> Bool {
+  a.station == b.station
+    and a.formula == b.formula
+    and is_permutation(a.readings, b.readings)
+    and is_permutation(by_chain(a.changes), by_chain(b.changes))
+}
+
+spec fn by_chain(changes: [Change]) -> [Change] {
+  changes.filter(change => not is_by_contractor(change))
+}
+
+proof fn alike_stores_save_the_same(a: Store, b: Store, case: Case) {
+  require is_alike(a, b)
+  claim original_for(a, case) == original_for(b, case)
+  claim restated_for(a, case) == restated_for(b, case)
+
+  prove every period in case.contract.periods {
+    is_fully_read(period, a.readings) == is_fully_read(period, b.readings)
+      and total_read(period, a.readings) == total_read(period, b.readings)
+  } by {
+    same_readings(period, a.readings, b.readings)
+  }
+
+  if case.weather.get(a.station) is some(temperatures) {
+    spec basis =
+      basis_for(a.formula, case.contract.periods, temperatures, case.contract.threshold_percent)
+    prove every period in case.contract.periods {
+      restated_baseline(period, a.changes, temperatures, basis)
+        == restated_baseline(period, b.changes, temperatures, basis)
+    } by {
+      same_baseline(period, a.changes, b.changes, temperatures, basis)
+    }
+  }
+}
+
+proof fn same_readings(period: Period, a: [Reading], b: [Reading]) {
+  require is_permutation(a, b)
+  claim is_fully_read(period, a) == is_fully_read(period, b)
+  claim total_read(period, a) == total_read(period, b)
+}
+
+proof fn same_baseline(
+  period: Period,
+  a: [Change],
+  b: [Change],
+  temperatures: Temperatures,
+  basis: Basis,
+) {
+  require is_permutation(by_chain(a), by_chain(b))
+  claim restated_baseline(period, a, temperatures, basis)
+    == restated_baseline(period, b, temperatures, basis)
+
+  prove every date in days_of(period) {
+    restated_use(date, degrees_on(date, basis.formula, temperatures), a, basis)
+      == restated_use(date, degrees_on(date, basis.formula, temperatures), b, basis)
+  } by {
+    same_day(date, degrees_on(date, basis.formula, temperatures), a, b, basis)
+  }
+}
+
+proof fn same_day(date: Date, degree_days: Int, a: [Change], b: [Change], basis: Basis) {
+  require is_permutation(by_chain(a), by_chain(b))
+  claim restated_use(date, degree_days, a, basis) == restated_use(date, degree_days, b, basis)
+
+  prove a.any(change => role_on(date, change, basis) == :closure)
+    == by_chain(a).any(change => role_on(date, change, basis) == :closure)
+  prove b.any(change => role_on(date, change, basis) == :closure)
+    == by_chain(b).any(change => role_on(date, change, basis) == :closure)
+
+  same_total(:closure, date, a, b, basis, 1, degree_days)
+  same_total(:large, date, a, b, basis, 1, degree_days)
+  same_total(:small, date, a, b, basis, 1, degree_days)
+  same_total(:small, date, a, b, basis, basis.days, basis.degree_days)
+}
+
+proof fn same_total(
+  role: Role,
+  date: Date,
+  a: [Change],
+  b: [Change],
+  basis: Basis,
+  days: Int,
+  degree_days: Int,
+) {
+  require role != :ignored, is_permutation(by_chain(a), by_chain(b))
+  claim total_use(role, date, a, basis, days, degree_days)
+    == total_use(role, date, b, basis, days, degree_days)
+
+  prove total_use(role, date, a, basis, days, degree_days)
+    == total_use(role, date, by_chain(a), basis, days, degree_days)
+  prove total_use(role, date, b, basis, days, degree_days)
+    == total_use(role, date, by_chain(b), basis, days, degree_days)
+}
+
+proof fn unchanged_store(one: Store, case: Case) {
+  require every change in one.changes { is_by_contractor(change) }
+  claim restated_for(one, case) == original_for(one, case)
+
+  if case.weather.get(one.station) is some(temperatures) {
+    spec basis =
+      basis_for(one.formula, case.contract.periods, temperatures, case.contract.threshold_percent)
+    prove every period in case.contract.periods {
+      restated_baseline(period, one.changes, temperatures, basis)
+        == rules.agreed_baseline(period, one.formula, temperatures)
+    } by {
+      prove every date in days_of(period) {
+        restated_use(date, degrees_on(date, one.formula, temperatures), one.changes, basis)
+          == rules.agreed_use(one.formula, 1, degrees_on(date, one.formula, temperatures))
+      }
+    }
+  }
+}
