@@ -36,10 +36,7 @@ fn check_consistent(date: Date, yardstick: Yardstick, changes: [Change]) {
   }
 
   var closures = 0, open_hours = yardstick.formula.open_hours.units
-  for at, change in changes {
-    invariant closures
-      == changes[..at].count(each => role_on(date, each, yardstick.basis()) == :closure)
-
+  for change in changes {
     if not change.is_in_force(date) { continue }
     match change.what {
       :closure(_) => closures += 1

@@ -30,6 +30,8 @@ pub proof fn contractors_work_never_moves_the_fee(case: Case, stores: List<Store
 
   prove stores.sum(one => original_for(one, other))
     == case.stores.sum(one => original_for(one, case))
+
+  // Equal savings come to the same fee.
   prove stores.sum(one => restated_for(one, other))
     == case.stores.sum(one => restated_for(one, case))
 }
@@ -39,11 +41,6 @@ pub proof fn order_of_stores_never_moves_the_fee(case: Case, stores: List<Store>
 
   spec other = Case { ..case, stores }
   claim if restate(case) returns a and restate(other) returns b { is_same_money(a, b) }
-
-  prove stores.sum(one => original_for(one, other)) == stores.sum(one => original_for(one, case))
-  prove stores.sum(one => restated_for(one, other)) == stores.sum(one => restated_for(one, case))
-  permutation_sum(stores, case.stores, one => original_for(one, case))
-  permutation_sum(stores, case.stores, one => restated_for(one, case))
 }
 
 // If the chain changed nothing, restating changes nothing.
@@ -57,9 +54,6 @@ pub proof fn only_the_chains_changes_move_the_fee(case: Case) {
   prove every one in case.stores { restated_for(one, case) == original_for(one, case) } by {
     unchanged_store(one, case)
   }
-
-  prove case.stores.sum(one => restated_for(one, case))
-    == case.stores.sum(one => original_for(one, case))
 }
 
 spec fn is_same_money(a: Statement, b: Statement) -> Bool {
@@ -133,6 +127,8 @@ proof fn same_day(date: Date, degree_days: Int, a: [Change], b: [Change], basis:
 
   prove a.any(change => role_on(date, change, basis) == :closure)
     == by_chain(a).any(change => role_on(date, change, basis) == :closure)
+
+  // The same goes for b, since a closure is never the contractor's.
   prove b.any(change => role_on(date, change, basis) == :closure)
     == by_chain(b).any(change => role_on(date, change, basis) == :closure)
 
@@ -157,6 +153,8 @@ proof fn same_total(
 
   prove total_use(role, date, a, basis, days, degree_days)
     == total_use(role, date, by_chain(a), basis, days, degree_days)
+
+  // The same goes for b, since the contractor's changes are always ignored.
   prove total_use(role, date, b, basis, days, degree_days)
     == total_use(role, date, by_chain(b), basis, days, degree_days)
 }

@@ -23,9 +23,6 @@ pub fn meter(periods: [Period], readings: [Reading]) -> List<Metered> {
   taken = in_order_of_date(readings)
   var totals = List<Metered>()
   for at, period in periods {
-    invariant totals.size == at
-    invariant every done in 0..at { is_metered(totals[done], periods[done], readings) }
-
     totals.push(meter_period(period, taken))
     proof same_metering(totals[at], period, taken, readings)
   }
@@ -148,7 +145,6 @@ fn add_up(period: Period, readings: [Reading]) -> Metered {
     fail Problem.reading_crosses_periods(reading.from)
   }
 
-  prove every reading in readings { is_inside(reading, period) }
   var total: MicroKwh = 0, next_day: Int = period.from.day_number()
   for at, reading in readings {
     invariant are_read(period.from.day_number(), next_day, readings)

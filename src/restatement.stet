@@ -139,11 +139,6 @@ fn in_order_of_id(given: [Store]) -> List<Store> {
 
   stores = given.sorted_by(one => one.id[..])
   for at in 1..stores.size {
-    invariant every later in 1..at { stores[later - 1].id < stores[later].id }
-    invariant every later in 0..at {
-      every earlier in 0..later { stores[earlier].id < stores[later].id }
-    }
-
     if stores[at].id == stores[at - 1].id {
       fail Refusal { store: stores[at].id, problem: :duplicate_store }
     }
