@@ -42,6 +42,12 @@ test "only the changes in force that day can contradict each other" {
   expect restated([hours("a", -12)]) == 760
 }
 
+test "an agreed baseline of zero is accepted" {
+  fitted = formula.Formula { ..thousand_a_day, kwh_per_day: -340 }
+  exposure = Exposure { days: 1, degree_days: 10 }
+  expect baseline_on(first, exposure, Yardstick(fitted, exposure, 5), []).restated == 0
+}
+
 test "a negative agreed baseline is refused, even if a change would lift it" {
   fitted = formula.Formula { ..thousand_a_day, kwh_per_day: -340.0001 }
   exposure = Exposure { days: 1, degree_days: 10 }

@@ -82,6 +82,30 @@ test "input that's malformed is refused, with its place" with scenarios {
   })
 }
 
+test "a figure outside its range is refused" with scenarios {
+  with_tool(() => {
+    expect_refusal("0.24", "-0.24", `"contract.fee.price_per_kwh": must be at least 0`)
+    expect_refusal("0.12", "-0.12", `"contract.fee.shortfall_price_per_kwh": must be at least 0`)
+    expect_refusal("35000", "-1", `"contract.fee.guaranteed_kwh": must be at least 0`)
+    expect_refusal(
+      `percent": 40`,
+      `percent": 100.01`,
+      `"contract.fee.contractor_share_percent": must be 0 to 100`,
+    )
+    expect_refusal(
+      `percent": 5`,
+      `percent": -0.01`,
+      `"contract.threshold_percent": must be 0 to 100`,
+    )
+    expect_refusal(`hours": 14`, `hours": 24.01`, `"stores[0].formula.open_hours": must be 0 to 24`)
+    expect_refusal(
+      `day": 40`,
+      `day": -40`,
+      `"stores[2].changes[0].what.kwh_per_day": must be at least 0`,
+    )
+  })
+}
+
 test "a case that contradicts itself is refused, with its store" with scenarios {
   with_tool(() => {
     expect_refusal(

@@ -68,3 +68,42 @@ test "every figure is printed in its own place" {
 
     """
 }
+
+test "a chain with no changes or gaps has no tables for them" {
+  case = restatement.Case {
+    ..troubled_chain(),
+    stores: [shop("North", [reading(1, 10, 5000), reading(11, 20, 6000)])],
+  }
+
+  expect report(restatement.restate(case)) == """
+    Refrigeration savings, 2026-01-01 to 2026-01-20
+
+    Savings in kWh  Original  Restated
+    North              9,000     9,000
+    Whole chain        9,000     9,000
+
+                      Original  Restated
+    Guarantee              met       met
+    Shortfall in kWh         0         0
+    Share of savings  9,900.00  9,900.00
+    Less penalty          0.00      0.00
+    Fee               9,900.00  9,900.00
+
+    Already paid: 1,234.56
+    Top up: the chain pays the contractor 8,665.44.
+
+    """
+}
+
+test "every unread period of every store is listed" {
+  case = restatement.Case {
+    ..troubled_chain(),
+    stores: [shop("North", [reading(1, 2, 5)]), shop("South", [reading(1, 10, 5)])],
+  }
+
+  expect report(restatement.restate(case)).contains("""
+    North  2026-01-01 to 2026-01-10  2026-01-03
+    North  2026-01-11 to 2026-01-20  2026-01-11
+    South  2026-01-11 to 2026-01-20  2026-01-11
+    """)
+}

@@ -73,6 +73,24 @@ test "a refusal names the store" {
   }
 }
 
+test "a refusal names the store at fault, and not the first one" {
+  expect restate(chain([shop("a", []), Store { ..shop("b", []), station: "moon" }])) fails Refusal {
+    store: some("b"),
+    problem: :unknown_station("moon"),
+  }
+
+  expect restate(chain([shop("a", []), shop("b", []), shop("b", [])])) fails Refusal {
+    store: some("b"),
+    problem: :duplicate_store,
+  }
+}
+
+// This is open question 6 in NOTES.md.
+test "an unread period counts as zero even if it was a loss" {
+  expect restate(chain([shop("a", [reading(1, 10, 12_000)])])).restated.fee == -1500
+  expect restate(chain([shop("a", [reading(1, 9, 12_000)])])).restated.fee == -900
+}
+
 test "each store gets the weather of its own station" {
   var stores = [
     Store { ..shop("a", [reading(1, 10, 9000)]), station: "coast" },
