@@ -8,7 +8,7 @@ SPEC.md is a short brief. Each question is followed by what the program does tod
 3. **Is passing backdated, or permanent?** Neither. Small changes adjust the baseline in full from the day they jointly pass, and stop if they later fall back.
 4. **May the contractor's work raise the baseline?** No. The spec only forbids lowering it, but raising it would pay the contractor for load that it added itself.
 5. **What would a closed store have used?** The standby load that the engineers give with the closure, or nothing if they give none. A closure always adjusts the baseline, even one for the contractor's works, since a shut store is no saving. Hours and closures are always the chain's changes.
-6. **Does a period with a missing reading count a loss?** No. It counts as exactly zero for that store, even if the readings that did arrive already exceed the baseline. A reading of 0 kWh is a reading, so a dead meter has to be entered as missing.
+6. **Does a period with a missing reading count a loss?** No. It counts as exactly zero for that store, even if the readings that did arrive already exceed the baseline. So losing one reading from a loss-making period raises the fee, which matters if the contractor supplies the readings. A reading of 0 kWh is a reading, so a dead meter has to be entered as missing.
 7. **Is the guarantee reduced for closures or missing readings?** No, it stays as agreed.
 8. **What does missing the guarantee cost?** The contractor keeps its share of any savings, and pays the contract's shortfall price for each kWh short. There's no cap, so the fee can be negative, and more can be recovered than was paid.
 9. **Which way do the chain's whole kilowatt-hours round?** Down, once, from the exact total, so rounding never meets a guarantee that was missed.
@@ -26,6 +26,7 @@ SPEC.md is a short brief. Each question is followed by what the program does tod
 - The share and the shortfall penalty are each rounded once to the cent, with halves going up.
 - A change that began before the term counts from the term's first day. One that's wholly outside it is listed and ignored.
 - While a store is closed, its other changes are set aside, and the standby load is taken as given.
+- A store's changes are listed by their first day, and then by id.
 - Missing weather is refused rather than treated as a missing reading, because the threshold needs the whole term's.
 - Two readings with figures for the same day are refused even outside the term. A null reading never conflicts with another.
 - Temperatures outside -90 to 60 °C are refused, which catches the placeholders that weather files use for a gap.

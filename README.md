@@ -65,26 +65,41 @@ closures that overlap, a reading that crosses the edge of a period, hours outsid
 baseline, or figures too large for exact arithmetic (about 9 trillion kWh).
 
 ## What's proved, and what's tested
-Proved, for every case that gets a statement:
+Proved of `restate`, for every case that gets a statement:
+- Every store is listed exactly once, in order of id, with its own figures. The periods fill the
+  term, no day is read twice, and no two of a store's changes share an id.
+- A period's baselines are the sums of its days', from the store's own formula, changes and weather
+  station. On a day when it's closed, the restated baseline is its standby load. Otherwise the
+  chain's large changes adjust it, and the small ones either all do, if they jointly pass the
+  threshold, or none does.
+- A period is called missing exactly when one of its days has no reading. The first such day is
+  named, and the period earns nothing. Any other period's use is the sum of its readings, and it
+  earns its baseline less that. A store's savings are the sum of its periods'.
 - The stores' whole kilowatt-hours, losses included, add up exactly to the chain's, which is their
   exact total rounded down. Each store's is less than 1 kWh from its exact savings.
-- A period earns exactly nothing unless each of its days has a reading. A period that's reported as
-  metered earns its reported baseline less its reported use, and a store's savings are the sum of
-  its periods'.
 - The guarantee is met exactly when the chain's savings reach it. The fee is the share less the
   penalty, each to the nearest cent, and saving more never earns less. Paying the settlement leaves
   the contractor with exactly the restated fee.
+- Adding, removing or altering the contractor's changes never moves a baseline, the chain's savings,
+  the fee or the settlement. If the chain made no changes, the restated fee is the original one.
+- The order of the stores, readings and changes never moves the chain's savings, the fee or the
+  settlement.
 
-Proved, for one day's baseline:
-- It's the same with all of the contractor's changes struck out.
-- While the store is open, large changes adjust it, and the small ones either all do, if they jointly
-  pass the threshold, or none does.
+The baseline is proved against [src/rules.stet](src/rules.stet), which puts NOTES.md's reading of the
+contract into arithmetic and calls none of the code. No proof says that it's the right reading. The
+last two points are in [src/laws.stet](src/laws.stet).
 
-Only tested: the load that a formula or a change comes to, degree days, closures, adding up days and
-readings into periods, that a fully read period isn't called missing, which stores get the spare
-kilowatt-hours, the list of rulings, that order doesn't matter, which cases are refused, that nothing
-panics, and the command's JSON and report. The tests compare generated chains with a plain model, and
-run 1,000 stores over ten years, which takes about 2 seconds, checking 25 of them against separate
-arithmetic.
+The proofs start at a `Case` and stop at a `Statement`, and they'd allow any case to be refused. So
+these are only tested:
+- That a valid case gets a statement, that nothing panics, and what a refusal says.
+- That impossible hours, overlapping closures and negative baselines are refused, as is a reading
+  that crosses the edge of a period which is missing anyway.
+- The list of rulings on each change, with its order, dates and amounts.
+- Which stores get the spare kilowatt-hours, and that the input's order changes nothing else in a
+  statement.
+- The command: reading JSON, the report, the JSON that it prints and its exit codes.
+
+The tests compare generated chains with a plain model, and run 1,000 stores over ten years, which
+takes about 2 seconds, checking 25 of them against separate arithmetic.
 
 Checked at run time: the input's ranges, and the reasons for refusal above.
