@@ -1,0 +1,29 @@
+#!/bin/sh
+# Adds the library to a new project, as a user would, and calls it from there. It runs in an empty
+# folder.
+set -eu
+
+library=$(cd "$(dirname "$0")/.." && pwd)
+stet new user tool empty > /dev/null
+cd user
+stet add "$library" local/savings
+
+cat > src/main.stet << 'END'
+import io
+import json
+import local/savings
+
+fn main() {
+  case = json.decode_strict<savings.Case>(io.read_stdin())
+  if savings.restate(case).settlement is :recover(amount) { Console.print("recover {amount}") }
+  _ = savings.restate(savings.Case { ..case, stores: case.stores + case.stores }) catch refusal {
+    Console.print("{refusal}")
+  }
+}
+END
+
+stet run src/main.stet < "$library/examples/chain.json" > out
+diff - out << 'END'
+recover 1713.17
+store "Harrogate": it's listed twice
+END
