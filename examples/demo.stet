@@ -1,12 +1,8 @@
 // Calls the library for one store, where engineers found a freezer that was added on 3 June.
 import time { Date }
-import /src/changes { Change, Equipment }
-import /src/fee { Terms }
-import /src/formula { Formula, Temperatures }
-import /src/periods { Period }
-import /src/readings { Reading }
-import /src/restatement { Case, Contract, restate }
-import /src/store { Store }
+import savings {
+  Case, Change, Contract, Equipment, Formula, Period, Reading, Store, Temperatures, Terms, restate,
+}
 
 fn june(day: Int) -> Date { Date.of(2026, 6, day) else panic("that's a date") }
 
