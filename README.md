@@ -23,8 +23,11 @@ It exits with 0 for a statement, 1 for a case that's refused, 2 for a bad option
 can't be read, and 3 if the output couldn't be written.
 
 ## The library
-`restate(case)` in src/restatement.stet takes a `Case` and returns a `Statement`, or fails with a
-`Refusal` that names the store and the problem. It reads and writes nothing.
+Add it to a Stet project with `stet add THIS_FOLDER local/savings`, and then `import local/savings`.
+[savings.stet](savings.stet) lists all that it offers.
+
+`restate(case)` takes a `Case` and returns a `Statement`, or fails with a `Refusal` that names the
+store and the problem. It reads and writes nothing.
 [examples/demo.stet](examples/demo.stet) is a whole program that calls it.
 
 A Statement has the outcome against the agreed baseline (`original`) and the restated one, the

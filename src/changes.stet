@@ -30,7 +30,7 @@ pub fn Change.is_contractors(self) -> Bool {
   @what is :equipment(equipment) and equipment.made_by == :contractor
 }
 
-pub fn Change.load(self, agreed: Formula) -> Load {
+internal fn Change.load(self, agreed: Formula) -> Load {
   match @what {
     :equipment(equipment) => Load {
       per_day: to_micro(equipment.kwh_per_day),

@@ -31,14 +31,14 @@ pub fn Load.over(self, exposure: Exposure) -> MicroKwh {
   @per_day * exposure.days + i128(@per_degree_day.units) * exposure.degree_days.units
 }
 
-pub fn Formula.load(self) -> Load {
+internal fn Formula.load(self) -> Load {
   Load {
     per_day: to_micro(@kwh_per_day) + i128(@kwh_per_open_hour.units) * @open_hours.units,
     per_degree_day: @kwh_per_degree_day,
   }
 }
 
-pub fn Formula.exposure_on(self, date: Date, temperatures: Temperatures) -> Exposure {
+internal fn Formula.exposure_on(self, date: Date, temperatures: Temperatures) -> Exposure {
   claim succeeds == temperatures.has(date)
   claim if succeeds {
     result.days == 1 and result.degree_days.units == degrees_on(date, self, temperatures)
@@ -48,7 +48,7 @@ pub fn Formula.exposure_on(self, date: Date, temperatures: Temperatures) -> Expo
   Exposure { days: 1, degree_days: DegreeDays.units(max(mean.units - @base_celsius.units, 0)) }
 }
 
-pub fn Formula.exposure_over(self, dates: [Date], temperatures: Temperatures) -> Exposure {
+internal fn Formula.exposure_over(self, dates: [Date], temperatures: Temperatures) -> Exposure {
   claim if succeeds {
     every date in dates { temperatures.has(date) }
   }

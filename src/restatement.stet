@@ -1,4 +1,4 @@
-// The library's entry point: `restate` takes a Case and returns a Statement. It uses no ports.
+// Restates the whole chain: `restate` takes a Case and returns a Statement. It uses no ports.
 import json { Json }
 import ./fee { Outcome, Settlement, is_outcome, is_settlement }
 import ./formula { Temperatures }
