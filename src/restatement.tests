@@ -1,4 +1,4 @@
-import ./helpers { closure, equipment, mild_weather, period, reading, shop }
+import ./helpers { closure, day, equipment, mild_weather, period, reading, shop }
 
 // Ten days, for which each store's agreed baseline is 10,000 kWh. The contractor gets 10 cents for
 // each kWh saved, and pays 30 cents for each that it's short of 3,000.
@@ -101,4 +101,10 @@ test "each store gets the weather of its own station" {
   var case = chain(stores)
   case.weather["coast"] = Map.of(period(1, 10).dates(), date => (date, 25))
   expect restate(case).stores.map(one => one.restated_kwh) == [2000, 1000]
+}
+
+test "a period with a reading that's marked missing earns nothing, even under another reading" {
+  found = restate(chain([shop("a", [reading(1, 10, 6000), reading(4, 6, none)])]))
+  expect found.restated.savings_kwh == 0 and not found.restated.meets_guarantee
+  expect found.stores[0].exact.periods[0].metered == :missing(day(4))
 }
