@@ -1,4 +1,4 @@
-// What must never move the money. Each of these compares whole statements from `restate`.
+// What must never move the money. Each of these is about whole statements from `restate`.
 import time { Date }
 import ./changes { Change }
 import ./fee { Outcome, Terms, is_outcome }
@@ -53,6 +53,27 @@ pub proof fn only_the_chains_changes_move_the_fee(case: Case) {
 
   prove every one in case.stores { restated_for(one, case) == original_for(one, case) } by {
     unchanged_store(one, case)
+  }
+}
+
+// Whatever else was read, nobody is paid for a period that has a reading with no figure.
+pub proof fn missing_readings_earn_nothing(case: Case) {
+  claim if restate(case) returns found {
+    every given in case.stores {
+      any one in found.stores {
+        one.id == given.id and every each in one.exact.periods {
+          if lacks_a_figure(each.period, given.readings) {
+            each.savings.original == 0 and each.savings.restated == 0
+          }
+        }
+      }
+    }
+  }
+}
+
+spec fn lacks_a_figure(period: Period, readings: [Reading]) -> Bool {
+  any reading in readings {
+    reading.kwh is none and reading.from <= period.to and period.from <= reading.to
   }
 }
 

@@ -48,12 +48,13 @@ fn Draft.covers(self, today: Int) -> Bool {
   @kwh is not none and @from <= today <= @from + @extra_days
 }
 
+fn Draft.reading(self) -> Reading {
+  helpers.reading(@from, @from + @extra_days, @kwh.map(kwh => Usage(kwh)))
+}
+
 test "readings are refused just when a day is read twice or an edge is crossed" (drafts: Drafts) {
   periods = [period(1, 3), period(4, 6)]
-  readings = drafts.map(draft => {
-    reading(draft.from, draft.from + draft.extra_days, draft.kwh.map(kwh => Usage(kwh)))
-  })
-
+  readings = drafts.map(draft => draft.reading())
   days = List.filled_by(10, today => today)
   crossing =
     drafts.filter(draft => [0, 3, 6].any(eve => draft.covers(eve) and draft.covers(eve + 1)))
@@ -66,4 +67,22 @@ test "readings are refused just when a day is read twice or an edge is crossed" 
   } else {
     expect meter(periods, readings) succeeds
   }
+}
+
+test "a period is missing from its first day that's unread or marked missing" (
+  marked: Drafts,
+  unread: Day,
+) {
+  gaps = marked.map(draft => Draft { ..draft, kwh: none }.reading())
+  daily =
+    [1, 2, 3, 4, 5, 6].filter(today => today != unread).map(today => reading(today, today, 10))
+  expected = [[1, 2, 3], [4, 5, 6]].map(days => {
+    first = days.first_where(today => {
+      today == unread or gaps.any(gap => gap.from <= day(today) <= gap.to)
+    })
+
+    if first is some(today) { Metered.missing(day(today)) } else { Metered.kwh(30) }
+  })
+
+  expect meter([period(1, 3), period(4, 6)], gaps + daily) == expected[..]
 }
