@@ -15,7 +15,7 @@ SPEC.md is a short brief. Each question is followed by what the program does tod
 
 ## Rules that must always hold
 1. The contractor's own work never moves a store's baseline, not even by tipping other changes over the threshold.
-2. A store earns nothing for a period in which any day has no reading.
+2. A store earns nothing for a period in which any day has no reading, or has one that's marked missing.
 3. Small changes adjust the baseline only on days when they jointly pass the threshold, and on those days they all do, unless the store is closed.
 4. The stores' savings, losses included, add up exactly to the chain's whole kilowatt-hours, and no store is a whole kilowatt-hour off its exact figure.
 5. Once the top-up or recovery is paid, the contractor has had exactly the restated fee. Saving more never earns it less.
@@ -28,5 +28,5 @@ SPEC.md is a short brief. Each question is followed by what the program does tod
 - While a store is closed, its other changes are set aside, and the standby load is taken as given.
 - A store's changes are listed by their first day, and then by id.
 - Missing weather is refused rather than treated as a missing reading, because the threshold needs the whole term's.
-- Two readings with figures for the same day are refused even outside the term. A null reading never conflicts with another.
+- Two readings with figures for the same day are refused even outside the term. A null reading that overlaps another isn't refused: its days are missing.
 - Temperatures outside -90 to 60 °C are refused, which catches the placeholders that weather files use for a gap.

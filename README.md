@@ -51,7 +51,8 @@ A **formula** gives a day's agreed baseline:
     kwh_per_day + kwh_per_open_hour × open_hours + kwh_per_degree_day × max(mean − base_celsius, 0)
 
 A **reading** is the `kwh` used `from` one day `to` another, within one period. Leave a missing one
-out, or give it a `kwh` of null. Readings outside the term earn nothing.
+out, or give it a `kwh` of null. A null counts even where another reading covers its days, so take it
+out once the figure arrives. Readings outside the term earn nothing.
 
 A **change** has an `id`, a `from`, a `to` unless it's permanent, and `what` it was:
 
@@ -75,9 +76,9 @@ Proved of `restate`, for every case that gets a statement:
   station. On a day when it's closed, the restated baseline is its standby load. Otherwise the
   chain's large changes adjust it, and the small ones either all do, if they jointly pass the
   threshold, or none does.
-- A period is called missing exactly when one of its days has no reading. The first such day is
-  named, and the period earns nothing. Any other period's use is the sum of its readings, and it
-  earns its baseline less that. A store's savings are the sum of its periods'.
+- A period is called missing exactly when one of its days has no reading, or has a null one. The
+  first such day is named, and the period earns nothing. Any other period's use is the sum of its
+  readings, and it earns its baseline less that. A store's savings are the sum of its periods'.
 - The stores' whole kilowatt-hours, losses included, add up exactly to the chain's, which is their
   exact total rounded down. Each store's is less than 1 kWh from its exact savings.
 - The guarantee is met exactly when the chain's savings reach it. The fee is the share less the

@@ -5,12 +5,12 @@ import ./fee { Outcome, Terms, is_outcome }
 import ./formula { Temperatures }
 import ./periods { Period }
 import ./readings { Reading, is_fully_read, total_read }
-import ./restatement { Case, Statement, original_for, restate, restated_for }
+import ./restatement { Case, Statement, is_result_for, original_for, restate, restated_for }
 import ./rules {
   Basis, Role, basis_for, days_of, degrees_on, is_by_contractor, restated_baseline, restated_use,
   role_on, total_use, use_of,
 }
-import ./store { Store }
+import ./store { Store, StoreResult }
 
 // Adding, removing or altering any of the contractor's changes leaves the money as it was, and so
 // does listing a store's readings or changes in another order.
@@ -61,12 +61,22 @@ pub proof fn missing_readings_earn_nothing(case: Case) {
   claim if restate(case) returns found {
     every given in case.stores {
       any one in found.stores {
-        one.id == given.id and every each in one.exact.periods {
-          if lacks_a_figure(each.period, given.readings) {
-            each.savings.original == 0 and each.savings.restated == 0
-          }
-        }
+        one.id == given.id and pays_for_no_gap(one.exact, given.readings)
       }
+    }
+  }
+
+  prove every given: Store, exact: StoreResult {
+    if is_result_for(exact, given, case) { pays_for_no_gap(exact, given.readings) }
+  } by {
+    if is_result_for(exact, given, case) { sound_store_pays_for_no_gap(exact, given, case) }
+  }
+}
+
+spec fn pays_for_no_gap(found: StoreResult, readings: [Reading]) -> Bool {
+  every each in found.periods {
+    if lacks_a_figure(each.period, readings) {
+      each.savings.original == 0 and each.savings.restated == 0
     }
   }
 }
@@ -196,5 +206,14 @@ proof fn unchanged_store(one: Store, case: Case) {
           == rules.agreed_use(one.formula, 1, degrees_on(date, one.formula, temperatures))
       }
     }
+  }
+}
+
+proof fn sound_store_pays_for_no_gap(found: StoreResult, given: Store, case: Case) {
+  require is_result_for(found, given, case)
+  claim pays_for_no_gap(found, given.readings)
+
+  prove every period in case.contract.periods {
+    if lacks_a_figure(period, given.readings) { not is_fully_read(period, given.readings) }
   }
 }

@@ -4,11 +4,12 @@ import ./periods { Period }
 import ./problem { Problem }
 import ./units { Energy, MicroKwh, Usage, to_energy, to_micro }
 
-// What was used from `from` to `to`, both included. With no `kwh`, it's as if it weren't listed.
+// What was used from `from` to `to`, both included. With no `kwh`, it marks those days as missing,
+// even if another reading covers them.
 pub data Reading { from: Date, to: Date, kwh: Usage? }
   where from <= to, "a reading can't end before it starts"
 
-// A period's whole use, or else its first day with no reading.
+// A period's whole use, or else its first day that's missing.
 pub type Metered = kwh(Energy) | missing(Date)
 
 // Returns what was metered in each period. Readings that touch none of them are left out.
@@ -21,25 +22,34 @@ pub fn meter(periods: [Period], readings: [Reading]) -> List<Metered> {
   claim if succeeds { reads_no_day_twice(readings) }
 
   taken = in_order_of_date(readings)
+  gaps = readings.filter(reading => reading.kwh is none)
   var totals = List<Metered>()
   for at, period in periods {
-    totals.push(meter_period(period, taken))
-    proof same_metering(totals[at], period, taken, readings)
+    totals.push(with_gaps(meter_period(period, taken), period, gaps))
+    proof same_metering(totals[at], period, taken, gaps, readings)
   }
 
   totals
 }
 
-// A period is missing just when one of its days has no reading, and the first such day is named.
-// Otherwise its use is the sum of the readings that touch it, none of which reaches outside it.
 pub spec fn is_metered(found: Metered, period: Period, readings: [Reading]) -> Bool {
+  follows_from(found, period, readings, readings)
+}
+
+// A period is missing just when one of its days has no figure in `readings` or is marked missing in
+// `gaps`, and the first such day is named. Otherwise its use is the sum of the readings that touch
+// it, none of which reaches outside it.
+spec fn follows_from(found: Metered, period: Period, readings: [Reading], gaps: [Reading]) -> Bool {
   first = period.from.day_number()
   last = period.to.day_number()
   match found {
     :missing(date) => first <= date.day_number() <= last
       and are_read(first, date.day_number(), readings)
-      and every reading in readings { not is_read_by(date.day_number(), reading) }
-    :kwh(used) => is_fully_read(period, readings)
+      and not has_gap(first, date.day_number(), gaps)
+      and (has_gap(date.day_number(), date.day_number() + 1, gaps)
+        or every reading in readings { not is_read_by(date.day_number(), reading) })
+    :kwh(used) => are_read(first, last + 1, readings)
+      and not has_gap(first, last + 1, gaps)
       and used.units == total_read(period, readings)
       and every reading in readings {
         if touches(reading, period) { is_inside(reading, period) }
@@ -49,6 +59,7 @@ pub spec fn is_metered(found: Metered, period: Period, readings: [Reading]) -> B
 
 pub spec fn is_fully_read(period: Period, readings: [Reading]) -> Bool {
   are_read(period.from.day_number(), period.to.day_number() + 1, readings)
+    and not has_gap(period.from.day_number(), period.to.day_number() + 1, readings)
 }
 
 pub spec fn total_read(period: Period, readings: [Reading]) -> Int {
@@ -65,6 +76,13 @@ pub spec fn reads_no_day_twice(readings: [Reading]) -> Bool {
 spec fn are_read(first: Int, end: Int, readings: [Reading]) -> Bool {
   every day in first..end {
     any reading in readings { is_read_by(day, reading) }
+  }
+}
+
+// One of those days is marked missing.
+spec fn has_gap(first: Int, end: Int, readings: [Reading]) -> Bool {
+  first < end and any reading in readings {
+    reading.kwh is none and reading.from.day_number() < end and first <= reading.to.day_number()
   }
 }
 
@@ -121,15 +139,49 @@ fn in_order_of_date(readings: [Reading]) -> List<Reading> {
   taken
 }
 
-proof fn same_metering(found: Metered, period: Period, taken: [Reading], readings: [Reading]) {
+proof fn same_metering(
+  found: Metered,
+  period: Period,
+  taken: [Reading],
+  gaps: [Reading],
+  readings: [Reading],
+) {
   require is_permutation(taken, readings.filter(reading => reading.kwh is not none))
-  require is_metered(found, period, taken)
+  require gaps == readings.filter(reading => reading.kwh is none)
+  require follows_from(found, period, taken, gaps)
   claim is_metered(found, period, readings)
+
+  prove every first: Int, end: Int { has_gap(first, end, gaps) == has_gap(first, end, readings) }
+  prove every first: Int, end: Int {
+    are_read(first, end, taken) == are_read(first, end, readings)
+  }
+
+  prove total_read(period, taken) == total_read(period, readings)
+}
+
+// Makes the period missing from its first day that's marked so, unless an earlier one is unread.
+fn with_gaps(found: Metered, period: Period, gaps: [Reading]) -> Metered {
+  proved require every gap in gaps { gap.kwh is none }
+  claim every readings: List<Reading> {
+    if follows_from(found, period, readings, []) { follows_from(result, period, readings, gaps) }
+  }
+
+  end = if found is :missing(date) { date.day_number() } else { period.to.day_number() + 1 }
+  var first = end
+  for at, gap in gaps {
+    invariant first <= end and not has_gap(period.from.day_number(), first, gaps[..at])
+    invariant first == end
+      or (period.from.day_number() <= first and has_gap(first, first + 1, gaps))
+
+    if period.from <= gap.to { first = min(first, max(gap.from, period.from).day_number()) }
+  }
+
+  if first < end { :missing(Date.from_day_number(first)) } else { found }
 }
 
 fn meter_period(period: Period, readings: [Reading]) -> Metered {
   proved require is_in_order(readings)
-  claim if succeeds { is_metered(result, period, readings) }
+  claim if succeeds { follows_from(result, period, readings, []) }
 
   start = readings.partition_point(reading => reading.to < period.from)
   end = readings.partition_point(reading => reading.from <= period.to)
@@ -139,7 +191,7 @@ fn meter_period(period: Period, readings: [Reading]) -> Metered {
 
 fn add_up(period: Period, readings: [Reading]) -> Metered {
   proved require is_in_order(readings), every reading in readings { touches(reading, period) }
-  claim if succeeds { is_metered(result, period, readings) }
+  claim if succeeds { follows_from(result, period, readings, []) }
 
   if readings.first_where(each => each.from < period.from or each.to > period.to) is some(reading) {
     fail Problem.reading_crosses_periods(reading.from)
