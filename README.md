@@ -96,8 +96,10 @@ last two points are in [src/laws.stet](src/laws.stet).
 The proofs start at a `Case` and stop at a `Statement`, and they'd allow any case to be refused. So
 these are only tested:
 - That a valid case gets a statement, that nothing panics, and what a refusal says.
-- That impossible hours, overlapping closures and negative baselines are refused, as is a reading
-  that crosses the edge of a period which is missing anyway.
+- That a case with impossible hours, overlapping closures or a negative baseline is refused. It's
+  proved that a day's baseline fails for exactly those reasons, but not that `restate` passes the
+  failure on.
+- That a reading is refused if it crosses the edge of a period which is missing anyway.
 - The list of rulings on each change, with its order, dates and amounts.
 - Which stores get the spare kilowatt-hours, and that the input's order changes nothing else in a
   statement.

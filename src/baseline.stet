@@ -3,7 +3,7 @@ import time { Date }
 import ./changes { Change, Standing, Yardstick }
 import ./formula { Exposure }
 import ./problem { Problem }
-import ./rules { agreed_use, restated_use, role_on, total_use, use_of }
+import ./rules { agreed_use, is_possible, restated_use, role_on, total_use, use_of }
 import ./units { MicroKwh }
 
 pub data DayBaseline { standing: Standing, agreed: MicroKwh, restated: MicroKwh }
@@ -23,6 +23,12 @@ pub fn baseline_on(
         == restated_use(date, exposure.degree_days.units, changes, yardstick.basis())
   }
 
+  // No other day is refused, so the contractor's changes can't get one refused either.
+  claim succeeds
+    == (is_possible(date, changes, yardstick.basis())
+      and agreed_use(yardstick.formula, 1, exposure.degree_days.units) >= 0
+      and restated_use(date, exposure.degree_days.units, changes, yardstick.basis()) >= 0)
+
   check_consistent(date, yardstick, changes)
   day = work_out(date, exposure, yardstick, changes)
   proof follows_the_rules(date, exposure, yardstick, changes)
@@ -31,9 +37,7 @@ pub fn baseline_on(
 }
 
 fn check_consistent(date: Date, yardstick: Yardstick, changes: [Change]) {
-  claim if succeeds {
-    changes.count(change => role_on(date, change, yardstick.basis()) == :closure) <= 1
-  }
+  claim succeeds == is_possible(date, changes, yardstick.basis())
 
   var closures = 0, open_hours = yardstick.formula.open_hours.units
   for change in changes {

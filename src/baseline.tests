@@ -64,3 +64,16 @@ test "changes that can't all be true are refused" {
   expect restated([hours("a", -12.01)]) fails :impossible_hours(first)
   expect restated([closure("a", 0), closure("b", 0)]) fails :closures_overlap(first)
 }
+
+test "hours are counted from the store's own, with temporary changes too" {
+  all_night = formula.Formula { ..thousand_a_day, open_hours: 24 }
+  exposure = Exposure { days: 1, degree_days: 10 }
+  yardstick = Yardstick(all_night, exposure, 5)
+  late = Change { ..hours("a", 0.01), to: day(1) }
+  expect baseline_on(first, exposure, yardstick, [late]) fails :impossible_hours(first)
+  expect baseline_on(first, exposure, yardstick, [hours("a", -24)]) succeeds
+}
+
+test "a store may go from no hours to all of them" {
+  expect restated([hours("a", -12), hours("b", 24)]) == 1240
+}

@@ -85,6 +85,19 @@ pub spec fn restated_use(date: Date, degree_days: Int, changes: [Change], basis:
     }
 }
 
+// At most one closure covers the date, and an open store's hours fit in a day.
+pub spec fn is_possible(date: Date, changes: [Change], basis: Basis) -> Bool {
+  closures = changes.count(change => role_on(date, change, basis) == :closure)
+  hours = basis.formula.open_hours.units + changes.sum(change => extra_hours(date, change, basis))
+  closures == 1 or (closures == 0 and 0 <= hours <= 2400)
+}
+
+// In hundredths of an hour.
+spec fn extra_hours(date: Date, change: Change, basis: Basis) -> Int {
+  if role_on(date, change, basis) == :ignored { return 0 }
+  if change.what is :hours(hours) { hours.extra_per_day.units } else { 0 }
+}
+
 pub spec fn days_of(period: Period) -> [Date] { period.from.through(period.to) }
 
 pub spec fn days_of_term(periods: [Period]) -> [Date] {
