@@ -28,6 +28,21 @@ test "the report ends with who pays whom" with scenarios {
   })
 }
 
+test "the report shows that more has been paid back than was paid" with scenarios {
+  with_tool(() => {
+    expect report_with("3763.78", "-1000")
+      .ends_with("Already paid: -1,000.00\nTop up: the chain pays the contractor 3,050.61.\n")
+  })
+}
+
+test "a reading with no kwh is missing, and a closure with no standby load has none"
+    with scenarios {
+  with_tool(() => {
+    expect report_with(`, "kwh": null`, "").bytes == example_report
+    expect report_with(`, "kwh_per_day": 40`, "").contains("-18,050.64  adjusted: closure")
+  })
+}
+
 test "the report lists a change that falls outside the term" with scenarios {
   with_tool(() => {
     expect report_with("2026-05-11\",", "2031-05-11\",")
@@ -82,6 +97,39 @@ test "input that's malformed is refused, with its place" with scenarios {
   })
 }
 
+test "a period or a reading can't end before it starts" with scenarios {
+  with_tool(() => {
+    expect_refusal(
+      `"2026-06-30"}`,
+      `"2026-05-31"}`,
+      `"contract.periods[2]": a period can't end before it starts`,
+    )
+    expect_refusal(
+      `"2026-04-30", "kwh": 17310`,
+      `"2026-03-31", "kwh": 17310`,
+      `"stores[1].readings[0]": a reading can't end before it starts`,
+    )
+  })
+}
+
+// A default for any of these would change the settlement without a word.
+test "what the fee depends on can't be left out" with scenarios {
+  with_tool(() => {
+    expect_refusal(`"fee_paid": 3763.78,`, "", `"fee_paid": is needed`)
+    expect_refusal(`, "kwh_per_day": 22`, "", `"stores[1].changes[0].what.kwh_per_day": is needed`)
+    expect_refusal(from_up_to(`"stores"`, `"weather"`), "", `"stores": is needed`)
+    expect_refusal(from_up_to(`"readings"`, `"changes"`), "", `"stores[0].readings": is needed`)
+  })
+}
+
+// The example's text from the first `start` up to the first `end`.
+fn from_up_to(start: Str, end: Str) -> Text {
+  text = example()
+  from = text.find_bytes(start) else panic("it's in the example")
+  to = text.find_bytes(end) else panic("it's in the example")
+  text[from..to]
+}
+
 test "a figure outside its range is refused" with scenarios {
   with_tool(() => {
     expect_refusal("0.24", "-0.24", `"contract.fee.price_per_kwh": must be at least 0`)
@@ -98,6 +146,13 @@ test "a figure outside its range is refused" with scenarios {
       `"contract.threshold_percent": must be 0 to 100`,
     )
     expect_refusal(`hours": 14`, `hours": 24.01`, `"stores[0].formula.open_hours": must be 0 to 24`)
+    expect_refusal("9.25", "-9.25", `"stores[1].formula.kwh_per_open_hour": must be at least 0`)
+    expect_refusal("21.35", "-21.35", `"stores[0].formula.kwh_per_degree_day": must be at least 0`)
+    expect_refusal(
+      `day": 40`,
+      `day": 40, "kwh_per_degree_day": -1`,
+      `"stores[2].changes[0].what.kwh_per_degree_day": must be at least 0`,
+    )
     expect_refusal(
       `day": 40`,
       `day": -40`,
