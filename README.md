@@ -20,7 +20,7 @@ The first prints [examples/chain.txt](examples/chain.txt), which ends:
     Recover: the contractor pays the chain 1,713.17.
 
 It exits with 0 for a statement, 1 for a case that's refused, 2 for a bad option or a file that
-can't be read, and 3 if the output couldn't be written.
+can't be read, and 3 if the output couldn't be written. A closed pipe ends it quietly with 141.
 
 ## The library
 Add it to a Stet project with `stet add THIS_FOLDER local/savings`, and then `import local/savings`.
@@ -51,8 +51,8 @@ A **formula** gives a day's agreed baseline:
     kwh_per_day + kwh_per_open_hour × open_hours + kwh_per_degree_day × max(mean − base_celsius, 0)
 
 A **reading** is the `kwh` used `from` one day `to` another, within one period. Leave a missing one
-out, or give it a `kwh` of null. A null counts even where another reading covers its days, so take it
-out once the figure arrives. Readings outside the term earn nothing.
+out, or give it no `kwh`, or a `kwh` of null. A null counts even where another reading covers its
+days, so take it out once the figure arrives. Readings outside the term earn nothing.
 
 A **change** has an `id`, a `from`, a `to` unless it's permanent, and `what` it was:
 

@@ -22,6 +22,12 @@ test "small changes that don't pass leave it alone" {
   expect restated([equipment("a", 30), equipment("b", 200)]) == 1200
 }
 
+// This is open question 2 in NOTES.md.
+test "a change that grows past the threshold leaves the small ones behind" {
+  expect restated([equipment("a", 45), equipment("b", 50)]) == 1095
+  expect restated([equipment("a", 45), equipment("b", 51)]) == 1051
+}
+
 test "the contractor's improvement doesn't lower it" {
   expect restated([equipment("doors", -300, made_by: :contractor)]) == 1000
 }
@@ -29,6 +35,11 @@ test "the contractor's improvement doesn't lower it" {
 test "a closed store's baseline is its standby load" {
   expect restated([equipment("a", 200), closure("shut", 80), hours("b", -24)]) == 80
   expect restated([closure("shut", 0)]) == 0
+}
+
+// This is open question 5 in NOTES.md.
+test "a standby load is taken as given, even above the open store's baseline" {
+  expect restated([closure("shut", 4000)]) == 4000
 }
 
 test "a closed store's standby load follows the weather" {

@@ -53,6 +53,15 @@ test "whole kilowatt-hours add up, with ties broken by id and not by order" {
   expect found.restated.savings_kwh == 7
 }
 
+test "a store with no changes can lose its spare kilowatt-hour to one with some" {
+  stores = [
+    shop("a", [reading(1, 10, 9989.4)]),
+    shop("b", [reading(1, 10, 9989.5)], [equipment("freezer", 100.02)]),
+  ]
+  unchanged = restate(chain(stores)).stores[0]
+  expect unchanged.original_kwh == 11 and unchanged.restated_kwh == 10
+}
+
 test "rounding doesn't meet a guarantee that was missed" {
   expect restate(chain([shop("a", [reading(1, 10, 7000.0001)])])).restated.shortfall_kwh == 1
 }
