@@ -28,6 +28,7 @@ pub proof fn contractors_work_never_moves_the_fee(case: Case, stores: List<Store
     alike_stores_save_the_same(one, case.stores[at], case)
   }
 
+  // The original savings are equal, and so are the restated ones.
   prove stores.sum(one => original_for(one, other))
     == case.stores.sum(one => original_for(one, case))
 
@@ -68,8 +69,6 @@ pub proof fn missing_readings_earn_nothing(case: Case) {
 
   prove every given: Store, exact: StoreResult {
     if is_result_for(exact, given, case) { pays_for_no_gap(exact, given.readings) }
-  } by {
-    if is_result_for(exact, given, case) { sound_store_pays_for_no_gap(exact, given, case) }
   }
 }
 
@@ -206,14 +205,5 @@ proof fn unchanged_store(one: Store, case: Case) {
           == rules.agreed_use(one.formula, 1, degrees_on(date, one.formula, temperatures))
       }
     }
-  }
-}
-
-proof fn sound_store_pays_for_no_gap(found: StoreResult, given: Store, case: Case) {
-  require is_result_for(found, given, case)
-  claim pays_for_no_gap(found, given.readings)
-
-  prove every period in case.contract.periods {
-    if lacks_a_figure(period, given.readings) { not is_fully_read(period, given.readings) }
   }
 }
