@@ -1,10 +1,12 @@
 import time { Date }
 import ./changes { Change, Equipment, ExtraHours, HoursChange, Party, Standby }
+import ./fee { Guarantee, Terms }
 import ./formula { Formula, Temperatures }
 import ./periods { Period }
 import ./readings { Reading }
+import ./restatement { Case, Contract }
 import ./store { Store }
-import ./units { Kwh, Usage }
+import ./units { Kwh, Money, Usage }
 
 // Counts days from the start of 2026, so day(1) is 1 January.
 pub fn day(number: Int) -> Date {
@@ -56,4 +58,29 @@ pub fn mild_weather(days: Int) -> Temperatures {
 
 pub fn shop(id: Str, readings: [Reading], changes: [Change] = []) -> Store {
   Store { id, station: "town", formula: thousand_a_day, readings, changes }
+}
+
+// Periods of three days, in each of which a shop's agreed baseline is 3,000 kWh. The contractor
+// gets 10 cents for each kWh saved, and pays 10 cents for each that it's short.
+pub fn short_case(
+  stores: [Store],
+  period_count: Size = 1,
+  guaranteed_kwh: Guarantee = 0,
+  fee_paid: Money = 0,
+) -> Case {
+  Case {
+    contract: Contract {
+      periods: List.filled_by(period_count, at => period(3 * at + 1, 3 * at + 3)),
+      threshold_percent: 5,
+      fee: Terms {
+        price_per_kwh: 0.25,
+        contractor_share_percent: 40,
+        guaranteed_kwh,
+        shortfall_price_per_kwh: 0.1,
+      },
+    },
+    fee_paid,
+    weather: Map.of_pairs([("town", mild_weather(3 * period_count))]),
+    stores,
+  }
 }

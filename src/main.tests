@@ -1,6 +1,7 @@
 // These tests run the real main on a simulated machine.
 import tasks
 import server/scenarios { CommandResult, run_command, start_command }
+import ./helpers { equipment, reading, shop, short_case }
 
 const example_bytes: [u8] = embed "../examples/chain.json"
 const example_report: [u8] = embed "../examples/chain.txt"
@@ -60,6 +61,23 @@ test "the statement is printed as JSON, from a file or standard input" with scen
     expect statement.stores.map(one => one.restated_kwh) == [18_091, 9024, 1823]
     expect statement.restated.savings_kwh == 28_938
     expect statement.settlement == :recover(1713.17)
+  })
+}
+
+test "the JSON shows a missing period's loss in its savings" with scenarios {
+  case = short_case([shop("Otley", [reading(2, 3, 3200.25)], [equipment("freezer", 100)])])
+  with_tool(() => {
+    printed = json.parse(run_command("--json", input: json.encode(case)).stdout)
+    expect printed.at("original").at("fee").json() == "-20.10"
+    expect printed.at("restated").at("fee").json() == "0.00"
+
+    otley = printed.at("stores").item(0)
+    expect otley.at("original_kwh").int() == -201 and otley.at("restated_kwh").int() == 0
+    expect otley.at("exact").at("periods").item(0).json()
+      == `{"period":{"from":"2026-01-01","to":"2026-01-03"},`
+        + `"agreed_baseline":3000.000000,"restated_baseline":3300.000000,`
+        + `"metered":{"missing":"2026-01-01"},`
+        + `"savings":{"original":-200.250000,"restated":0.000000}}`
   })
 }
 

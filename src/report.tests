@@ -1,4 +1,4 @@
-import ./helpers { closure, equipment, mild_weather, period, reading, shop }
+import ./helpers { closure, equipment, mild_weather, period, reading, shop, short_case }
 
 // This chain's totals all differ, so none can be printed in another's place. It has every ruling,
 // and misses its guarantee both before and after the restatement.
@@ -106,4 +106,74 @@ test "every unread period of every store is listed" {
     North  2026-01-11 to 2026-01-20  2026-01-11
     South  2026-01-11 to 2026-01-20  2026-01-11
     """)
+}
+
+test "a missing period's loss is shown against each baseline" {
+  otley = [reading(1, 1, 2100), reading(3, 3, 2150.5), reading(4, 6, 2900)]
+  stores = [
+    shop("Ilkley", [reading(1, 3, 2000), reading(4, 6, 2000)]),
+    shop("Otley", otley, [equipment("freezer", 60)]),
+  ]
+  case = short_case(stores, period_count: 2, guaranteed_kwh: 1500, fee_paid: 210)
+  expect report(restatement.restate(case)) == """
+    Refrigeration savings, 2026-01-01 to 2026-01-06
+
+    Savings in kWh  Original  Restated
+    Ilkley             2,000     2,000
+    Otley             -1,151      -791
+    Whole chain          849     1,209
+
+    Store  Change   From        To          Baseline kWh  Ruling
+    Otley  freezer  2026-01-01  2026-01-06           360  adjusted: passes the threshold alone
+
+    Store  Period with no savings    First day with no reading  Original kWh  Restated kWh
+    Otley  2026-01-01 to 2026-01-03  2026-01-02                     -1,250.5      -1,070.5
+
+                      Original  Restated
+    Guarantee           missed    missed
+    Shortfall in kWh       651       291
+    Share of savings     84.90    120.90
+    Less penalty         65.10     29.10
+    Fee                  19.80     91.80
+
+    Already paid: 210.00
+    Recover: the contractor pays the chain 118.20.
+
+    """
+}
+
+test "a figure under a null can show a loss, but never a saving" {
+  stores = [
+    shop("Ilkley", [reading(1, 3, 3400), reading(2, 2, none)]),
+    shop("Otley", [reading(1, 3, 2500), reading(3, 3, none)]),
+    shop("Ripon", [reading(1, 2, 3000)]),
+    shop("Selby", [reading(1, 3, 2000)]),
+  ]
+  case = short_case(stores, guaranteed_kwh: 600, fee_paid: 100)
+  expect report(restatement.restate(case)) == """
+    Refrigeration savings, 2026-01-01 to 2026-01-03
+
+    Savings in kWh  Original  Restated
+    Ilkley              -400      -400
+    Otley                  0         0
+    Ripon                  0         0
+    Selby              1,000     1,000
+    Whole chain          600       600
+
+    Store   Period with no savings    First day with no reading  Original kWh  Restated kWh
+    Ilkley  2026-01-01 to 2026-01-03  2026-01-02                         -400          -400
+    Otley   2026-01-01 to 2026-01-03  2026-01-03                            0             0
+    Ripon   2026-01-01 to 2026-01-03  2026-01-03                            0             0
+
+                      Original  Restated
+    Guarantee              met       met
+    Shortfall in kWh         0         0
+    Share of savings     60.00     60.00
+    Less penalty          0.00      0.00
+    Fee                  60.00     60.00
+
+    Already paid: 100.00
+    Recover: the contractor pays the chain 40.00.
+
+    """
 }

@@ -1,4 +1,5 @@
 import ./helpers { closure, day, equipment, mild_weather, period, reading, shop }
+import ./readings { Reading }
 
 // Ten days, for which each store's agreed baseline is 10,000 kWh. The contractor gets 10 cents for
 // each kWh saved, and pays 30 cents for each that it's short of 3,000.
@@ -94,10 +95,15 @@ test "a refusal names the store at fault, and not the first one" {
   }
 }
 
-// This is open question 6 in NOTES.md.
-test "an unread period counts as zero even if it was a loss" {
-  expect restate(chain([shop("a", [reading(1, 10, 12_000)])])).restated.fee == -1500
-  expect restate(chain([shop("a", [reading(1, 9, 12_000)])])).restated.fee == -900
+test "neither an unread day nor a null hides a loss that the figures show" {
+  given: List<Reading> = each(
+    [reading(1, 10, 12_000)],
+    [reading(1, 9, 12_000)],
+    [reading(2, 10, 12_000)],
+    [reading(1, 4, 5000), reading(6, 10, 7000)],
+    [reading(1, 10, 12_000), reading(5, 5, none)],
+  )
+  expect restate(chain([shop("a", given)])).restated.fee == -1500
 }
 
 test "each store gets the weather of its own station" {
