@@ -75,7 +75,7 @@ pub proof fn missing_readings_earn_nothing(case: Case) {
 spec fn pays_for_no_gap(found: StoreResult, readings: [Reading]) -> Bool {
   every each in found.periods {
     if lacks_a_figure(each.period, readings) {
-      each.savings.original == 0 and each.savings.restated == 0
+      each.savings.original <= 0 and each.savings.restated <= 0
     }
   }
 }
@@ -84,6 +84,64 @@ spec fn lacks_a_figure(period: Period, readings: [Reading]) -> Bool {
   any reading in readings {
     reading.kwh is none and reading.from <= period.to and period.from <= reading.to
   }
+}
+
+// Adding null readings, for any days of any stores, leaves the contractor no better off.
+pub proof fn marking_days_missing_never_raises_the_fee(case: Case, stores: List<Store>) {
+  require stores.size == case.stores.size
+  require every at, one in stores { only_adds_nulls(one, case.stores[at]) }
+
+  spec marked = Case { ..case, stores }
+  claim if restate(case) returns before and restate(marked) returns after {
+    after.original.fee <= before.original.fee and after.restated.fee <= before.restated.fee
+  }
+
+  prove every at, one in stores {
+    original_for(one, marked) <= original_for(case.stores[at], case)
+      and restated_for(one, marked) <= restated_for(case.stores[at], case)
+  } by {
+    marked_store_saves_no_more(one, case.stores[at], case)
+  }
+
+  prove stores.sum(one => original_for(one, marked))
+    <= case.stores.sum(one => original_for(one, case))
+  prove stores.sum(one => restated_for(one, marked))
+    <= case.stores.sum(one => restated_for(one, case))
+}
+
+// It has all of the given store's readings, and the same ones with figures.
+spec fn only_adds_nulls(marked: Store, given: Store) -> Bool {
+  marked.station == given.station
+    and marked.formula == given.formula
+    and marked.changes == given.changes
+    and is_permutation(with_figures(marked.readings), with_figures(given.readings))
+    and every reading in given.readings { marked.readings.has(reading) }
+}
+
+spec fn with_figures(readings: [Reading]) -> [Reading] {
+  readings.filter(reading => reading.kwh is not none)
+}
+
+proof fn marked_store_saves_no_more(marked: Store, given: Store, case: Case) {
+  require only_adds_nulls(marked, given)
+  claim original_for(marked, case) <= original_for(given, case)
+  claim restated_for(marked, case) <= restated_for(given, case)
+
+  prove every period in case.contract.periods {
+    total_read(period, marked.readings) == total_read(period, given.readings)
+      and if is_fully_read(period, marked.readings) { is_fully_read(period, given.readings) }
+  } by {
+    marked_period(period, marked, given)
+  }
+}
+
+proof fn marked_period(period: Period, marked: Store, given: Store) {
+  require only_adds_nulls(marked, given)
+  claim total_read(period, marked.readings) == total_read(period, given.readings)
+  claim if is_fully_read(period, marked.readings) { is_fully_read(period, given.readings) }
+
+  prove total_read(period, marked.readings) == total_read(period, with_figures(marked.readings))
+  prove total_read(period, given.readings) == total_read(period, with_figures(given.readings))
 }
 
 spec fn is_same_money(a: Statement, b: Statement) -> Bool {

@@ -32,6 +32,7 @@ data Draft {
   closed: Shut?,
   used: [Used; 6],
   unread: Day,
+  marked: Day,  // This day has a null reading, as well as any figure.
 }
 
 data World {
@@ -79,7 +80,8 @@ fn build_store(id: Str, draft: Draft) -> Store {
       kwh_per_degree_day: Usage(10 + draft.build),
       base_celsius: Celsius(5 + draft.build),
     },
-    readings: daily.filter(one => one.from != day(draft.unread)),
+    readings: daily.filter(one => one.from != day(draft.unread))
+      + [reading(draft.marked, draft.marked, none)],
     changes: listed,
   }
 }
@@ -171,9 +173,12 @@ fn World.ruling(self, draft: Draft, event: Event, today: Int) -> (Ruling, Int) {
 }
 
 fn savings(draft: Draft, baseline: fn(Int) -> Int) -> Int {
-  [[1, 2, 3], [4, 5, 6]]
-    .filter(days => not days.has(draft.unread))
-    .sum(days => days.sum(today => baseline(today) - draft.used[today - 1]))
+  [[1, 2, 3], [4, 5, 6]].sum(days => {
+    arrived = days.filter(today => today != draft.unread).sum(today => draft.used[today - 1])
+    shown = days.sum(today => baseline(today)) - arrived
+    is_missing = days.has(draft.unread) or days.has(draft.marked)
+    if is_missing and shown > 0 { 0 } else { shown }
+  })
 }
 
 test "matches the model" (world: World) {

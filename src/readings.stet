@@ -38,23 +38,23 @@ pub spec fn is_metered(found: Metered, period: Period, readings: [Reading]) -> B
 
 // A period is missing just when one of its days has no figure in `readings` or is marked missing in
 // `gaps`, and the first such day is named. Otherwise its use is the sum of the readings that touch
-// it, none of which reaches outside it.
+// it. Either way, none of those reaches outside it.
 spec fn follows_from(found: Metered, period: Period, readings: [Reading], gaps: [Reading]) -> Bool {
   first = period.from.day_number()
   last = period.to.day_number()
-  match found {
-    :missing(date) => first <= date.day_number() <= last
-      and are_read(first, date.day_number(), readings)
-      and not has_gap(first, date.day_number(), gaps)
-      and (has_gap(date.day_number(), date.day_number() + 1, gaps)
-        or every reading in readings { not is_read_by(date.day_number(), reading) })
-    :kwh(used) => are_read(first, last + 1, readings)
-      and not has_gap(first, last + 1, gaps)
-      and used.units == total_read(period, readings)
-      and every reading in readings {
-        if touches(reading, period) { is_inside(reading, period) }
-      }
+  every reading in readings {
+    if touches(reading, period) { is_inside(reading, period) }
   }
+    and match found {
+      :missing(date) => first <= date.day_number() <= last
+        and are_read(first, date.day_number(), readings)
+        and not has_gap(first, date.day_number(), gaps)
+        and (has_gap(date.day_number(), date.day_number() + 1, gaps)
+          or every reading in readings { not is_read_by(date.day_number(), reading) })
+      :kwh(used) => are_read(first, last + 1, readings)
+        and not has_gap(first, last + 1, gaps)
+        and used.units == total_read(period, readings)
+    }
 }
 
 pub spec fn is_fully_read(period: Period, readings: [Reading]) -> Bool {

@@ -100,10 +100,13 @@ spec fn has_baselines(
       == restated_baseline(found.period, changes, temperatures, basis)
 }
 
-// A period earns nothing unless every day was read, and then its baseline less what was metered.
+// A period earns its baseline less what was read. Unless every day was, only a loss counts.
 spec fn is_sound_period(found: PeriodResult, period: Period, readings: [Reading]) -> Bool {
   found.period == period and is_metered(found.metered, period, readings) and match found.metered {
-    :missing(_) => found.savings.original == 0 and found.savings.restated == 0
+    :missing(_) => found.savings.original.units
+        == min(found.agreed_baseline.units - total_read(period, readings), 0)
+      and found.savings.restated.units
+        == min(found.restated_baseline.units - total_read(period, readings), 0)
     :kwh(used) => found.savings.original.units == found.agreed_baseline.units - used.units
       and found.savings.restated.units == found.restated_baseline.units - used.units
   }
@@ -111,7 +114,8 @@ spec fn is_sound_period(found: PeriodResult, period: Period, readings: [Reading]
 
 // What a period earns against a baseline, in millionths of a kWh.
 spec fn earned(period: Period, readings: [Reading], baseline: Int) -> Int {
-  if is_fully_read(period, readings) { baseline - total_read(period, readings) } else { 0 }
+  shown = baseline - total_read(period, readings)
+  if is_fully_read(period, readings) { shown } else { min(shown, 0) }
 }
 
 pub spec fn original_savings(store: Store, periods: [Period], temperatures: Temperatures) -> Int {
