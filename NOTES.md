@@ -8,7 +8,7 @@ SPEC.md is a short brief. Each question is followed by what the program does tod
 3. **Is passing backdated, or permanent?** Neither. Small changes adjust the baseline in full from the day they jointly pass, and stop if they later fall back.
 4. **May the contractor's work raise the baseline?** No. The spec only forbids lowering it, but raising it would pay the contractor for load that it added itself.
 5. **What would a closed store have used?** The standby load that the engineers give with the closure, or nothing if they give none. A closure always adjusts the baseline, even one for the contractor's works, since a shut store is no saving. Hours and closures are always the chain's changes. A standby load above the open store's baseline is accepted, so a whole closure's kWh entered as a day's would raise the fee. It could be refused instead.
-6. **Does a period with a missing reading count a loss?** No. It counts as exactly zero for that store, even if the readings that did arrive already exceed the baseline. So losing one reading from a loss-making period raises the fee, which matters if the contractor supplies the readings. A reading of 0 kWh is a reading, so a dead meter has to be entered as missing.
+6. **Does a period with a missing reading count a loss?** Yes, the one that its figures already show: the whole period's baseline, less every figure that arrived, if that's negative. A reading of 0 kWh is a reading, so a dead meter has to be entered as missing.
 7. **Is the guarantee reduced for closures or missing readings?** No, it stays as agreed.
 8. **What does missing the guarantee cost?** The contractor keeps its share of any savings, and pays the contract's shortfall price for each kWh short. There's no cap, so the fee can be negative, and more can be recovered than was paid.
 9. **Which way do the chain's whole kilowatt-hours round?** Down, once, from the exact total, so rounding never meets a guarantee that was missed.
@@ -16,7 +16,7 @@ SPEC.md is a short brief. Each question is followed by what the program does tod
 
 ## Rules that must always hold
 1. The contractor's own work never moves a store's baseline, not even by tipping other changes over the threshold.
-2. A store earns nothing for a period in which any day has no reading, or has one that's marked missing.
+2. A store earns no savings for a period in which any day has no reading, or has one that's marked missing. It does count any loss that the period's figures show, so marking days as missing with a null never raises the fee.
 3. Small changes adjust the baseline only on days when they jointly pass the threshold, and on those days they all do, unless the store is closed.
 4. The stores' savings, losses included, add up exactly to the chain's whole kilowatt-hours, and no store is a whole kilowatt-hour off its exact figure.
 5. Once the top-up or recovery is paid, the contractor has had exactly the restated fee. Saving more never earns it less.

@@ -54,6 +54,12 @@ A **reading** is the `kwh` used `from` one day `to` another, within one period. 
 out, or give it no `kwh`, or a `kwh` of null. A null counts even where another reading covers its
 days, so take it out once the figure arrives. Readings outside the term earn nothing.
 
+A period with a missing reading earns no savings, but counts the loss that its figures already show.
+That's the whole period's baseline less every figure that arrived, if it's negative, worked out
+separately for the original and the restated baseline. With a baseline of 3,000 kWh and readings of
+2,100, nothing and 2,150.5, the savings are -1,250.5. Nothing is estimated, so a figure that's
+withheld still takes its own part of a loss with it.
+
 A **change** has an `id`, a `from`, a `to` unless it's permanent, and `what` it was:
 
 | `type` | Its other fields |
@@ -77,13 +83,15 @@ Proved of `restate`, for every case that gets a statement:
   chain's large changes adjust it, and the small ones either all do, if they jointly pass the
   threshold, or none does.
 - A period is called missing exactly when one of its days has no reading, or has a null one. The
-  first such day is named, and the period earns nothing. Any other period's use is the sum of its
-  readings, and it earns its baseline less that. A store's savings are the sum of its periods'.
+  first such day is named. A period's savings are its baseline less the sum of its figures, except
+  that a missing period's are never above zero. No figure crosses the edge of a period. A store's
+  savings are the sum of its periods'.
 - The stores' whole kilowatt-hours, losses included, add up exactly to the chain's, which is their
   exact total rounded down. Each store's is less than 1 kWh from its exact savings.
 - The guarantee is met exactly when the chain's savings reach it. The fee is the share less the
   penalty, each to the nearest cent, and saving more never earns less. Paying the settlement leaves
   the contractor with exactly the restated fee.
+- Adding null readings never raises the original or the restated fee.
 - Adding, removing or altering the contractor's changes never moves a baseline, the chain's savings,
   the fee or the settlement. If the chain made no changes, the restated fee is the original one.
 - The order of the stores, readings and changes never moves the chain's savings, the fee or the
@@ -91,7 +99,7 @@ Proved of `restate`, for every case that gets a statement:
 
 The baseline is proved against [src/rules.stet](src/rules.stet), which puts NOTES.md's reading of the
 contract into arithmetic and calls none of the code. No proof says that it's the right reading. The
-last two points are in [src/laws.stet](src/laws.stet).
+last three points are in [src/laws.stet](src/laws.stet).
 
 The proofs start at a `Case` and stop at a `Statement`, and they'd allow any case to be refused. So
 these are only tested:
@@ -99,7 +107,6 @@ these are only tested:
 - That a case with impossible hours, overlapping closures or a negative baseline is refused. It's
   proved that a day's baseline fails for exactly those reasons, but not that `restate` passes the
   failure on.
-- That a reading is refused if it crosses the edge of a period which is missing anyway.
 - The list of rulings on each change, with its order, dates and amounts.
 - Which stores get the spare kilowatt-hours, and that the input's order changes nothing else in a
   statement.

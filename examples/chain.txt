@@ -14,8 +14,8 @@ Otley      drinks chiller  2026-06-01  2026-06-30           660  adjusted: passe
 Otley      late opening    2026-06-01  2026-06-30           555  adjusted: passes the threshold jointly
 Wetherby   flood           2026-05-09  2026-05-28    -17,250.64  adjusted: closure
 
-Store     Period with no savings    First day with no reading
-Wetherby  2026-06-01 to 2026-06-30  2026-06-01
+Store     Period with no savings    First day with no reading  Original kWh  Restated kWh
+Wetherby  2026-06-01 to 2026-06-30  2026-06-01                            0             0
 
                   Original  Restated
 Guarantee              met    missed

@@ -140,6 +140,10 @@ proof fn marked_period(period: Period, marked: Store, given: Store) {
   claim total_read(period, marked.readings) == total_read(period, given.readings)
   claim if is_fully_read(period, marked.readings) { is_fully_read(period, given.readings) }
 
+  prove every reading in marked.readings {
+    if reading.kwh is not none { given.readings.has(reading) }
+  }
+
   prove total_read(period, marked.readings) == total_read(period, with_figures(marked.readings))
   prove total_read(period, given.readings) == total_read(period, with_figures(given.readings))
 }

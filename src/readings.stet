@@ -12,24 +12,31 @@ pub data Reading { from: Date, to: Date, kwh: Usage? }
 // A period's whole use, or else its first day that's missing.
 pub type Metered = kwh(Energy) | missing(Date)
 
+// `total` is the sum of every figure that arrived for the period, even if it's missing.
+pub data Tally { metered: Metered, total: MicroKwh }
+
 // Returns what was metered in each period. Readings that touch none of them are left out.
-pub fn meter(periods: [Period], readings: [Reading]) -> List<Metered> {
+pub fn meter(periods: [Period], readings: [Reading]) -> List<Tally> {
   claim if succeeds { result.size == periods.size }
   claim if succeeds {
-    every at, period in periods { is_metered(result[at], period, readings) }
+    every at, period in periods {
+      is_metered(result[at].metered, period, readings)
+        and result[at].total == total_read(period, readings)
+    }
   }
 
   claim if succeeds { reads_no_day_twice(readings) }
 
   taken = in_order_of_date(readings)
   gaps = readings.filter(reading => reading.kwh is none)
-  var totals = List<Metered>()
+  var tallies = List<Tally>()
   for at, period in periods {
-    totals.push(with_gaps(meter_period(period, taken), period, gaps))
-    proof same_metering(totals[at], period, taken, gaps, readings)
+    found = meter_period(period, taken)
+    tallies.push(Tally { ..found, metered: with_gaps(found.metered, period, gaps) })
+    proof same_metering(tallies[at].metered, period, taken, gaps, readings)
   }
 
-  totals
+  tallies
 }
 
 pub spec fn is_metered(found: Metered, period: Period, readings: [Reading]) -> Bool {
@@ -150,13 +157,12 @@ proof fn same_metering(
   require gaps == readings.filter(reading => reading.kwh is none)
   require follows_from(found, period, taken, gaps)
   claim is_metered(found, period, readings)
+  claim total_read(period, taken) == total_read(period, readings)
 
   prove every first: Int, end: Int { has_gap(first, end, gaps) == has_gap(first, end, readings) }
   prove every first: Int, end: Int {
     are_read(first, end, taken) == are_read(first, end, readings)
   }
-
-  prove total_read(period, taken) == total_read(period, readings)
 }
 
 // Makes the period missing from its first day that's marked so, unless an earlier one is unread.
@@ -179,9 +185,10 @@ fn with_gaps(found: Metered, period: Period, gaps: [Reading]) -> Metered {
   if first < end { :missing(Date.from_day_number(first)) } else { found }
 }
 
-fn meter_period(period: Period, readings: [Reading]) -> Metered {
+fn meter_period(period: Period, readings: [Reading]) -> Tally {
   proved require is_in_order(readings)
-  claim if succeeds { follows_from(result, period, readings, []) }
+  claim if succeeds { follows_from(result.metered, period, readings, []) }
+  claim if succeeds { result.total == total_read(period, readings) }
 
   start = readings.partition_point(reading => reading.to < period.from)
   end = readings.partition_point(reading => reading.from <= period.to)
@@ -189,27 +196,26 @@ fn meter_period(period: Period, readings: [Reading]) -> Metered {
   add_up(period, readings[start..end])
 }
 
-fn add_up(period: Period, readings: [Reading]) -> Metered {
+fn add_up(period: Period, readings: [Reading]) -> Tally {
   proved require is_in_order(readings), every reading in readings { touches(reading, period) }
-  claim if succeeds { follows_from(result, period, readings, []) }
+  claim if succeeds { follows_from(result.metered, period, readings, []) }
+  claim if succeeds { result.total == total_read(period, readings) }
 
   if readings.first_where(each => each.from < period.from or each.to > period.to) is some(reading) {
     fail Problem.reading_crosses_periods(reading.from)
   }
 
-  var total: MicroKwh = 0, next_day: Int = period.from.day_number()
+  total = readings.sum(each => to_micro(each.kwh else never))
+  var next_day: Int = period.from.day_number()
   for at, reading in readings {
     invariant are_read(period.from.day_number(), next_day, readings)
     invariant next_day
       == if at == 0 { period.from.day_number() } else { readings[at - 1].to.day_number() + 1 }
-    invariant total == readings[..at].sum(each => use_in(period, each))
 
-    kwh = reading.kwh else break
     if reading.from.day_number() != next_day { break }
-    total += to_micro(kwh)
     next_day = reading.to.day_number() + 1
   }
 
-  if next_day <= period.to.day_number() { return :missing(Date.from_day_number(next_day)) }
-  :kwh(to_energy(total))
+  if next_day > period.to.day_number() { return Tally { metered: :kwh(to_energy(total)), total } }
+  Tally { metered: :missing(Date.from_day_number(next_day)), total }
 }

@@ -1,7 +1,7 @@
 import ./helpers { day, period, reading }
 
 fn two_weeks(readings: [Reading]) -> List<Metered> {
-  meter([period(1, 7), period(8, 14)], readings)
+  meter([period(1, 7), period(8, 14)], readings).map(tally => tally.metered)
 }
 
 test "readings of any length and in any order add up by period" {
@@ -84,5 +84,6 @@ test "a period is missing from its first day that's unread or marked missing" (
     if first is some(today) { Metered.missing(day(today)) } else { Metered.kwh(30) }
   })
 
-  expect meter([period(1, 3), period(4, 6)], gaps + daily) == expected[..]
+  expect meter([period(1, 3), period(4, 6)], gaps + daily).map(tally => tally.metered)
+    == expected[..]
 }

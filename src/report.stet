@@ -22,8 +22,14 @@ pub fn report(statement: Statement) -> Text {
 
   gaps = statement.stores.flat_map(gap_rows)
   if not gaps.is_empty() {
-    header: List<Text> = ["Store", "Period with no savings", "First day with no reading"]
-    sections.push(format_table([header] + gaps, []))
+    header: List<Text> = [
+      "Store",
+      "Period with no savings",
+      "First day with no reading",
+      "Original kWh",
+      "Restated kWh",
+    ]
+    sections.push(format_table([header] + gaps, [:left, :left, :left, :right, :right]))
   }
 
   sections.push(fee_table(statement.original, statement.restated))
@@ -68,7 +74,13 @@ fn gap_rows(one: StoreStatement) -> List<List<Text>> {
   var rows = List<List<Text>>()
   for each in one.exact.periods {
     if each.metered is :missing(date) {
-      rows.push([one.id, "{each.period.from} to {each.period.to}", "{date}"])
+      rows.push([
+        one.id,
+        "{each.period.from} to {each.period.to}",
+        "{date}",
+        kwh(each.savings.original),
+        kwh(each.savings.restated),
+      ])
     }
   }
 

@@ -53,8 +53,8 @@ test "every figure is printed in its own place" {
     South  freezers   2026-01-03  2026-01-20         7,200  adjusted: passes the threshold alone
     South  bakery                                        0  not adjusted: outside the term
 
-    Store  Period with no savings    First day with no reading
-    North  2026-01-11 to 2026-01-20  2026-01-14
+    Store  Period with no savings    First day with no reading  Original kWh  Restated kWh
+    North  2026-01-11 to 2026-01-20  2026-01-14                            0             0
 
                       Original  Restated
     Guarantee           missed    missed
@@ -102,9 +102,9 @@ test "every unread period of every store is listed" {
   }
 
   expect report(restatement.restate(case)).contains("""
-    North  2026-01-01 to 2026-01-10  2026-01-03
-    North  2026-01-11 to 2026-01-20  2026-01-11
-    South  2026-01-11 to 2026-01-20  2026-01-11
+    North  2026-01-01 to 2026-01-10  2026-01-03                            0             0
+    North  2026-01-11 to 2026-01-20  2026-01-11                            0             0
+    South  2026-01-11 to 2026-01-20  2026-01-11                            0             0
     """)
 }
 

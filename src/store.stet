@@ -6,7 +6,7 @@ import ./formula { Formula, Temperatures }
 import ./periods { Period, term_of }
 import ./problem { Problem }
 import ./readings {
-  Metered, Reading, is_fully_read, is_metered, meter, reads_no_day_twice, total_read,
+  Metered, Reading, Tally, is_fully_read, is_metered, meter, reads_no_day_twice, total_read,
 }
 import ./rules { agreed_baseline, basis_for, days_of, days_of_term, degrees_on, restated_baseline }
 import ./units { Energy, MicroKwh, Percent, to_energy }
@@ -44,7 +44,7 @@ pub fn restate_store(
   term = term_of(periods)
   exposure = store.formula.exposure_over(term.dates(), temperatures)
   yardstick = Yardstick(store.formula, exposure, threshold)
-  metered = meter(periods, store.readings)
+  tallies = meter(periods, store.readings)
   prove yardstick.basis() == basis_for(store.formula, periods, temperatures, threshold)
 
   var results = List<PeriodResult>()
@@ -56,7 +56,7 @@ pub fn restate_store(
     }
 
     (agreed, restated) = baselines(period, temperatures, yardstick, store.changes)
-    results.push(period_result(period, agreed, restated, metered[at]))
+    results.push(period_result(period, agreed, restated, tallies[at]))
   }
 
   savings = Savings {
@@ -155,6 +155,8 @@ pub proof fn sound_savings(
   prove every at, period in periods {
     found.periods[at].savings.original.units
       == earned(period, store.readings, agreed_baseline(period, store.formula, temperatures))
+  } by {
+    period_savings(found.periods[at], period, store.readings)
   }
 
   prove every at, period in periods {
@@ -163,7 +165,17 @@ pub proof fn sound_savings(
       store.readings,
       restated_baseline(period, store.changes, temperatures, basis),
     )
+  } by {
+    period_savings(found.periods[at], period, store.readings)
   }
+}
+
+proof fn period_savings(found: PeriodResult, period: Period, readings: [Reading]) {
+  require is_sound_period(found, period, readings)
+  claim found.savings.original.units == earned(period, readings, found.agreed_baseline.units)
+  claim found.savings.restated.units == earned(period, readings, found.restated_baseline.units)
+
+  prove is_fully_read(period, readings) == (found.metered is :kwh(_))
 }
 
 // A change that was entered twice would be counted twice. Sorting keeps the input's order out of
@@ -222,16 +234,18 @@ fn baselines(
   (to_energy(agreed), to_energy(restated))
 }
 
-fn period_result(
-  period: Period,
-  agreed: Energy,
-  restated: Energy,
-  metered: Metered,
-) -> PeriodResult {
-  savings = match metered {
-    :kwh(used) => Savings { original: agreed - used, restated: restated - used }
-    :missing(_) => Savings { original: 0, restated: 0 }
+fn period_result(period: Period, agreed: Energy, restated: Energy, tally: Tally) -> PeriodResult {
+  PeriodResult {
+    period,
+    agreed_baseline: agreed,
+    restated_baseline: restated,
+    metered: tally.metered,
+    savings: Savings { original: saved(agreed, tally), restated: saved(restated, tally) },
   }
+}
 
-  PeriodResult { period, agreed_baseline: agreed, restated_baseline: restated, metered, savings }
+// The days that are missing can only have used more, so the figures can prove a loss but no saving.
+fn saved(baseline: Energy, tally: Tally) -> Energy {
+  shown = baseline.units - tally.total
+  to_energy(if tally.metered is :missing(_) { min(shown, 0) } else { shown })
 }

@@ -50,3 +50,7 @@ test "which repeated change is named doesn't depend on their order" {
 
   expect restated(both_read(), listed) fails :duplicate_change("x")
 }
+
+test "a loss that's too large to hold is refused" {
+  expect restated([reading(1, 9, 900_000_000_000_000)], []) fails :too_large
+}

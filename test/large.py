@@ -41,6 +41,13 @@ def make_change(index):
     return {**change, "what": what}
 
 
+def make_readings(days):
+    whole = {"from": days[0], "to": days[-1], "kwh": number(24000, 32000, 4)}
+    late = {**whole, "from": days[1]}
+    null = {"from": days[14], "to": days[14], "kwh": None}
+    return rng.choices([[whole], [], [late], [whole, null]], weights=[94, 2, 2, 2])[0]
+
+
 def make_store(index):
     return {
         "id": f"{index:04}",
@@ -52,11 +59,7 @@ def make_store(index):
             "kwh_per_degree_day": number(10, 20, 4),
             "base_celsius": number(0, 10, 2),
         },
-        "readings": [
-            {"from": days[0], "to": days[-1], "kwh": number(24000, 32000, 4)}
-            for days in periods
-            if rng.random() > 0.02
-        ],
+        "readings": [reading for days in periods for reading in make_readings(days)],
         "changes": [make_change(index) for index in range(CHANGES_EACH)],
     }
 
@@ -87,8 +90,13 @@ def expected_savings(store):
             counted = [c for c in counted if c not in small]
         return effect(formula, day) + sum(effect(c["what"], day) for c in counted)
 
-    used = {reading["from"]: reading["kwh"] for reading in store["readings"]}
-    return sum(sum(map(baseline, days)) - used[days[0]] for days in periods if days[0] in used)
+    def saved(days):
+        readings = [r for r in store["readings"] if days[0] <= r["from"] <= days[-1]]
+        shown = sum(map(baseline, days)) - sum(r["kwh"] or 0 for r in readings)
+        is_whole = [(r["from"], r["to"]) for r in readings] == [(days[0], days[-1])]
+        return shown if is_whole else min(shown, 0)
+
+    return sum(map(saved, periods))
 
 
 weather = {str(n): {str(day): number(-5, 28, 2) for day in term} for n in range(STATIONS)}
