@@ -37,9 +37,28 @@ test "a closed store's baseline is its standby load" {
   expect restated([closure("shut", 0)]) == 0
 }
 
-// This is open question 5 in NOTES.md.
-test "a standby load is taken as given, even above the open store's baseline" {
-  expect restated([closure("shut", 4000)]) == 4000
+// Expects that a closure may have this standby load, and no more, beside the other changes.
+fn expect_standby_limit(limit: units.Usage, others: [Change]) {
+  expect restated(others + [closure("shut", limit)]).units == units.to_micro(limit)
+  expect restated(others + [closure("shut", limit + 0.0001)]) fails
+}
+
+test "a standby load may reach the open store's restated baseline, but not pass it" {
+  expect_standby_limit(1000, [])
+  expect_standby_limit(1100, [equipment("large", 100)])
+  expect_standby_limit(900, [equipment("removed", -100)])
+  expect_standby_limit(1060, [equipment("small", 30), hours("small too", 1.5)])
+}
+
+test "changes that wouldn't adjust the open store's baseline don't move that limit" {
+  expect_standby_limit(1000, [equipment("doors", each(-200, 200), made_by: :contractor)])
+  expect_standby_limit(1000, [equipment("small", each(-50, 50))])
+  expect_standby_limit(1000, [equipment("later", 100, from: 2)])
+}
+
+test "a standby load of zero is always accepted, and a closed day's hours aren't checked" {
+  expect_standby_limit(0, [equipment("strip-out", -1200)])
+  expect_standby_limit(1480, [hours("a", 24)])
 }
 
 test "a closed store's standby load follows the weather" {

@@ -1,7 +1,8 @@
 // These tests run the real main on a simulated machine.
 import tasks
 import server/scenarios { CommandResult, run_command, start_command }
-import ./helpers { equipment, reading, shop, short_case }
+import ./changes { Change, Standby }
+import ./helpers { closure, day, equipment, reading, shop, short_case }
 
 const example_bytes: [u8] = embed "../examples/chain.json"
 const example_report: [u8] = embed "../examples/chain.txt"
@@ -197,6 +198,32 @@ test "a case that contradicts itself is refused, with its store" with scenarios 
       `900000000000000`,
       `store "Harrogate": the figures are too large to work out exactly`,
     )
+  })
+}
+
+fn expect_standby_refusal(input: Str, store_id: Str, date: Str) {
+  expect run_command("", input: input) == CommandResult {
+    exit_code: 1,
+    stderr: "restate: store \"{store_id}\": its standby load for {date} is more than its baseline "
+      + "would be if it were open\n",
+  }
+}
+
+test "an impossible standby load is refused, with its store and first day" with scenarios {
+  flooded = shop("Wetherby", [reading(1, 3, 1700)], [closure("flood", 4000, from: 2, to: 2)])
+
+  // As it warms, the standby load goes 1,000, 1,100, 1,120, and the baseline 1,050, 1,100, 1,110.
+  standby = Standby { kwh_per_day: 900, kwh_per_degree_day: 20 }
+  refit = Change { id: "refit", from: day(1), to: day(3), what: :closure(standby) }
+  var warming =
+    short_case([shop("Otley", [reading(1, 3, 2700)], [equipment("chiller", 30), refit])])
+  warming.stores[0].formula.kwh_per_day = 760
+  warming.weather["town"] = Map.of_pairs([(day(1), 10), (day(2), 15), (day(3), 16)])
+
+  with_tool(() => {
+    expect_standby_refusal(example().replace(`day": 40`, `day": 4000`), "Wetherby", "2026-05-09")
+    expect_standby_refusal(json.encode(short_case([flooded])), "Wetherby", "2026-01-02")
+    expect_standby_refusal(json.encode(warming), "Otley", "2026-01-03")
   })
 }
 
