@@ -3,7 +3,7 @@ import time { Date }
 import ./changes { Change, Standing, Yardstick }
 import ./formula { Exposure }
 import ./problem { Problem }
-import ./rules { agreed_use, is_possible, restated_use, role_on, total_use, use_of }
+import ./rules { agreed_use, is_accepted, is_possible, restated_use, role_on, total_use, use_of }
 import ./units { MicroKwh }
 
 pub data DayBaseline { standing: Standing, agreed: MicroKwh, restated: MicroKwh }
@@ -24,10 +24,7 @@ pub fn baseline_on(
   }
 
   // No other day is refused, so the contractor's changes can't get one refused either.
-  claim succeeds
-    == (is_possible(date, changes, yardstick.basis())
-      and agreed_use(yardstick.formula, 1, exposure.degree_days.units) >= 0
-      and restated_use(date, exposure.degree_days.units, changes, yardstick.basis()) >= 0)
+  claim succeeds == is_accepted(date, exposure.degree_days.units, changes, yardstick.basis())
 
   check_consistent(date, yardstick, changes)
   day = work_out(date, exposure, yardstick, changes)

@@ -1,4 +1,5 @@
-// What must never move the money. Each of these is about whole statements from `restate`.
+// What must never move the money. These are about whole results, from `restate` unless they say
+// otherwise.
 import time { Date }
 import ./changes { Change }
 import ./fee { Outcome, Terms, is_outcome }
@@ -7,10 +8,11 @@ import ./periods { Period }
 import ./readings { Reading, is_fully_read, total_read }
 import ./restatement { Case, Statement, is_result_for, original_for, restate, restated_for }
 import ./rules {
-  Basis, Role, basis_for, days_of, degrees_on, is_by_contractor, restated_baseline, restated_use,
-  role_on, total_use, use_of,
+  Basis, Role, basis_for, days_of, degrees_on, has_accepted_days, is_accepted, is_by_contractor,
+  restated_baseline, restated_use, role_on, total_use, use_of,
 }
-import ./store { Store, StoreResult }
+import ./store { Store, StoreResult, restate_store }
+import ./units { Percent }
 
 // Adding, removing or altering any of the contractor's changes leaves the money as it was, and so
 // does listing a store's readings or changes in another order.
@@ -146,6 +148,90 @@ proof fn marked_period(period: Period, marked: Store, given: Store) {
 
   prove total_read(period, marked.readings) == total_read(period, with_figures(marked.readings))
   prove total_read(period, given.readings) == total_read(period, with_figures(given.readings))
+}
+
+// Whatever its dates and standby load, a closure raises none of its store's periods' baselines. A
+// period can be a single day. This is about `restate_store`.
+pub proof fn closing_a_store_never_raises_its_baseline(
+  given: Store,
+  closed: Store,
+  periods: [Period],
+  temperatures: Temperatures,
+  threshold: Percent,
+) {
+  require only_adds_closures(closed, given)
+  claim if restate_store(given, periods, temperatures, threshold) returns before
+      and restate_store(closed, periods, temperatures, threshold) returns after {
+    every at in 0..periods.size {
+      after.periods[at].restated_baseline <= before.periods[at].restated_baseline
+    }
+  }
+
+  spec basis = basis_for(given.formula, periods, temperatures, threshold)
+  prove every period in periods {
+    if has_accepted_days(period, given.changes, temperatures, basis)
+        and has_accepted_days(period, closed.changes, temperatures, basis) {
+      restated_baseline(period, closed.changes, temperatures, basis)
+        <= restated_baseline(period, given.changes, temperatures, basis)
+    }
+  } by {
+    closed_period(period, closed, given, temperatures, basis)
+  }
+}
+
+// It's the given store, with any number of closures after its own changes.
+spec fn only_adds_closures(closed: Store, given: Store) -> Bool {
+  kept = given.changes.size
+  closed.formula == given.formula
+    and kept <= closed.changes.size
+    and closed.changes[..kept] == given.changes
+    and every change in closed.changes[kept..] { change.what is :closure(_) }
+}
+
+proof fn closed_period(
+  period: Period,
+  closed: Store,
+  given: Store,
+  temperatures: Temperatures,
+  basis: Basis,
+) {
+  require only_adds_closures(closed, given)
+  claim if has_accepted_days(period, given.changes, temperatures, basis)
+      and has_accepted_days(period, closed.changes, temperatures, basis) {
+    restated_baseline(period, closed.changes, temperatures, basis)
+      <= restated_baseline(period, given.changes, temperatures, basis)
+  }
+
+  if has_accepted_days(period, given.changes, temperatures, basis)
+      and has_accepted_days(period, closed.changes, temperatures, basis) {
+    spec added = closed.changes[given.changes.size..]
+    prove closed.changes == given.changes + added
+    prove every date in days_of(period) {
+      restated_use(date, degrees_on(date, basis.formula, temperatures), closed.changes, basis)
+        <= restated_use(date, degrees_on(date, basis.formula, temperatures), given.changes, basis)
+    } by {
+      closed_day(date, degrees_on(date, basis.formula, temperatures), given.changes, added, basis)
+    }
+  }
+}
+
+proof fn closed_day(date: Date, degree_days: Int, given: [Change], added: [Change], basis: Basis) {
+  require every change in added { change.what is :closure(_) }
+  require is_accepted(date, degree_days, given, basis)
+  require is_accepted(date, degree_days, given + added, basis)
+  claim restated_use(date, degree_days, given + added, basis)
+    <= restated_use(date, degree_days, given, basis)
+
+  prove total_use(:large, date, added, basis, 1, degree_days) == 0
+  prove total_use(:small, date, added, basis, 1, degree_days) == 0
+  prove total_use(:small, date, added, basis, basis.days, basis.degree_days) == 0
+  prove rules.open_use(date, degree_days, given + added, basis)
+    == rules.open_use(date, degree_days, given, basis)
+
+  if given.any(change => role_on(date, change, basis) == :closure) {
+    prove added.count(change => role_on(date, change, basis) == :closure) == 0
+    prove total_use(:closure, date, added, basis, 1, degree_days) == 0
+  }
 }
 
 spec fn is_same_money(a: Statement, b: Statement) -> Bool {

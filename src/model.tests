@@ -152,8 +152,10 @@ fn World.standby(self, draft: Draft, today: Int) -> Int? {
 }
 
 fn World.baseline(self, draft: Draft, today: Int) -> Int {
-  if @standby(draft, today) is some(kwh) { return kwh }
+  @standby(draft, today) else @open_baseline(draft, today)
+}
 
+fn World.open_baseline(self, draft: Draft, today: Int) -> Int {
   events = draft.events(today)
   large = events.filter(event => @passes(draft, [event]))
   small = events.filter(event => not @passes(draft, [event]))
@@ -194,6 +196,37 @@ test "matches the model" (world: World) {
     1 => :top_up(Money.units(owed))
     -1 => :recover(Money.units(-owed))
     else => :settled
+  }
+}
+
+type TermDay = Int where 1 <= it <= 6
+
+// Each closure's standby load is raised until it's within 2 kWh of the limit on one day.
+test "a case is refused at its first standby load that's over the open baseline" (
+  world: World,
+  near: TermDay,
+  margins: [Hour; 3],
+) {
+  var case = build(world), faults = List<Text>()
+  for at, draft in world.stores {
+    shut = draft.closed else continue
+    fixed =
+      world.open_baseline(draft, near) - shut.per_degree * world.degrees(draft, near) + margins[at]
+    edit listed = case.stores[at].changes.last() else panic("the closure comes last")
+    listed.what =
+      :closure(Standby { kwh_per_day: Usage(fixed), kwh_per_degree_day: Usage(shut.per_degree) })
+    for today in term {
+      load = fixed + shut.per_degree * world.degrees(draft, today)
+      if world.standby(draft, today) is not none and load > world.open_baseline(draft, today) {
+        faults.push("store \"{at}\": its standby load for {day(today)}")
+      }
+    }
+  }
+
+  if faults.first() is some(fault) {
+    expect restate(case) fails restatement.Refusal(refusal) and "{refusal}".starts_with(fault)
+  } else {
+    expect restate(case) succeeds
   }
 }
 

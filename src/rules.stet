@@ -68,13 +68,18 @@ pub spec fn total_use(
   })
 }
 
-// A closed store's baseline is its standby load. An open one's is the agreed baseline with the
-// large changes, and with the small ones too if they jointly pass the threshold.
+// A closed store's baseline is its standby load.
 pub spec fn restated_use(date: Date, degree_days: Int, changes: [Change], basis: Basis) -> Int {
   if changes.any(change => role_on(date, change, basis) == :closure) {
     return total_use(:closure, date, changes, basis, 1, degree_days)
   }
 
+  open_use(date, degree_days, changes, basis)
+}
+
+// An open store's is the agreed baseline with the large changes, and with the small ones too if
+// they jointly pass the threshold.
+pub spec fn open_use(date: Date, degree_days: Int, changes: [Change], basis: Basis) -> Int {
   joint_size = total_use(:small, date, changes, basis, basis.days, basis.degree_days)
   agreed_use(basis.formula, 1, degree_days)
     + total_use(:large, date, changes, basis, 1, degree_days)
@@ -83,6 +88,16 @@ pub spec fn restated_use(date: Date, degree_days: Int, changes: [Change], basis:
     } else {
       0
     }
+}
+
+// The day's changes can all be true, neither baseline is negative, and any standby load is zero or
+// no more than the store's baseline if it were open.
+pub spec fn is_accepted(date: Date, degree_days: Int, changes: [Change], basis: Basis) -> Bool {
+  restated = restated_use(date, degree_days, changes, basis)
+  is_possible(date, changes, basis)
+    and agreed_use(basis.formula, 1, degree_days) >= 0
+    and restated >= 0
+    and (restated == 0 or restated <= open_use(date, degree_days, changes, basis))
 }
 
 // At most one closure covers the date, and an open store's hours fit in a day.
@@ -121,6 +136,17 @@ pub spec fn basis_for(
     days: days_of_term(periods).size,
     degree_days: days_of_term(periods).sum(date => degrees_on(date, agreed, temperatures)),
     threshold,
+  }
+}
+
+pub spec fn has_accepted_days(
+  period: Period,
+  changes: [Change],
+  temperatures: Temperatures,
+  basis: Basis,
+) -> Bool {
+  every date in days_of(period) {
+    is_accepted(date, degrees_on(date, basis.formula, temperatures), changes, basis)
   }
 }
 

@@ -8,7 +8,10 @@ import ./problem { Problem }
 import ./readings {
   Metered, Reading, Tally, is_fully_read, is_metered, meter, reads_no_day_twice, total_read,
 }
-import ./rules { agreed_baseline, basis_for, days_of, days_of_term, degrees_on, restated_baseline }
+import ./rules {
+  agreed_baseline, basis_for, days_of, days_of_term, degrees_on, has_accepted_days,
+  restated_baseline,
+}
 import ./units { Energy, MicroKwh, Percent, to_energy }
 
 pub data Store {
@@ -98,6 +101,7 @@ spec fn has_baselines(
   found.agreed_baseline.units == agreed_baseline(found.period, basis.formula, temperatures)
     and found.restated_baseline.units
       == restated_baseline(found.period, changes, temperatures, basis)
+    and has_accepted_days(found.period, changes, temperatures, basis)
 }
 
 // A period earns its baseline less what was read. Unless every day was, only a loss counts.
@@ -206,6 +210,10 @@ fn baselines(
 
   claim if succeeds {
     result.1.units == restated_baseline(period, changes, temperatures, yardstick.basis())
+  }
+
+  claim if succeeds {
+    has_accepted_days(period, changes, temperatures, yardstick.basis())
   }
 
   var agreed: MicroKwh = 0, restated: MicroKwh = 0
