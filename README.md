@@ -68,11 +68,18 @@ A **change** has an `id`, a `from`, a `to` unless it's permanent, and `what` it 
 | `hours` | `extra_per_day`, which is negative for shorter hours, and adds to any other change of hours. |
 | `closure` | Optionally `kwh_per_day` and `kwh_per_degree_day`, for all that the closed store would have used. |
 
+On each day of the term, a closure's standby load has to be zero, or no more than the restated
+baseline that the store would have had if it were open. That counts its other changes by the usual
+rules, so neither the contractor's work nor a change below the threshold is in it. Otherwise the case
+is refused, with the store and the first such day. **A wrong figure below this limit can't be
+noticed,** so check each one. Hours on a closed day aren't checked.
+
 Energy takes up to four decimal places, prices six, and the rest two. The guarantee is whole.
 
 A case is refused if it has an unknown field, a repeated id, a day with no weather, readings or
 closures that overlap, a reading that crosses the edge of a period, hours outside 0 to 24, a negative
-baseline, or figures too large for exact arithmetic (about 9 trillion kWh).
+baseline, a standby load over its limit, or figures too large for exact arithmetic (about 9 trillion
+kWh).
 
 ## What's proved, and what's tested
 Proved of `restate`, for every case that gets a statement:
@@ -82,6 +89,8 @@ Proved of `restate`, for every case that gets a statement:
   station. On a day when it's closed, the restated baseline is its standby load. Otherwise the
   chain's large changes adjust it, and the small ones either all do, if they jointly pass the
   threshold, or none does.
+- No day of the term has overlapping closures, impossible hours at an open store, a negative
+  baseline, or a standby load over its limit.
 - A period is called missing exactly when one of its days has no reading, or has a null one. The
   first such day is named. A period's savings are its baseline less the sum of its figures, except
   that a missing period's are never above zero. No figure crosses the edge of a period. A store's
@@ -91,6 +100,8 @@ Proved of `restate`, for every case that gets a statement:
 - The guarantee is met exactly when the chain's savings reach it. The fee is the share less the
   penalty, each to the nearest cent, and saving more never earns less. Paying the settlement leaves
   the contractor with exactly the restated fee.
+- Adding closures to a store never raises its baseline for any period. This one is stated of
+  `restate_store`, which `restate` calls for each store.
 - Adding null readings never raises the original or the restated fee.
 - Adding, removing or altering the contractor's changes never moves a baseline, the chain's savings,
   the fee or the settlement. If the chain made no changes, the restated fee is the original one.
@@ -99,14 +110,12 @@ Proved of `restate`, for every case that gets a statement:
 
 The baseline is proved against [src/rules.stet](src/rules.stet), which puts NOTES.md's reading of the
 contract into arithmetic and calls none of the code. No proof says that it's the right reading. The
-last three points are in [src/laws.stet](src/laws.stet).
+last four points are in [src/laws.stet](src/laws.stet).
 
 The proofs start at a `Case` and stop at a `Statement`, and they'd allow any case to be refused. So
 these are only tested:
-- That a valid case gets a statement, that nothing panics, and what a refusal says.
-- That a case with impossible hours, overlapping closures or a negative baseline is refused. It's
-  proved that a day's baseline fails for exactly those reasons, but not that `restate` passes the
-  failure on.
+- That a valid case gets a statement, that nothing panics, and what a refusal says, including which
+  day it names.
 - The list of rulings on each change, with its order, dates and amounts.
 - Which stores get the spare kilowatt-hours, and that the input's order changes nothing else in a
   statement.

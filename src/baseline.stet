@@ -3,7 +3,9 @@ import time { Date }
 import ./changes { Change, Standing, Yardstick }
 import ./formula { Exposure }
 import ./problem { Problem }
-import ./rules { agreed_use, is_accepted, is_possible, restated_use, role_on, total_use, use_of }
+import ./rules {
+  agreed_use, is_accepted, is_possible, open_use, restated_use, role_on, total_use, use_of,
+}
 import ./units { MicroKwh }
 
 pub data DayBaseline { standing: Standing, agreed: MicroKwh, restated: MicroKwh }
@@ -30,6 +32,12 @@ pub fn baseline_on(
   day = work_out(date, exposure, yardstick, changes)
   proof follows_the_rules(date, exposure, yardstick, changes)
   if day.agreed < 0 or day.restated < 0 { fail Problem.negative_baseline(date) }
+  if day.standing.is_closed and day.restated > 0 {
+    limit = baseline_if_open(day.standing, exposure, yardstick, changes)
+    proof follows_the_open_rules(date, exposure, yardstick, changes)
+    if day.restated > limit { fail Problem.standby_too_high(date) }
+  }
+
   day
 }
 
@@ -60,6 +68,27 @@ fn work_out(
   agreed = yardstick.formula.load().over(exposure)
   adjustments = changes.sum(change => adjustment(change, standing, exposure, yardstick))
   DayBaseline { standing, agreed, restated: agreed + adjustments }
+}
+
+// The restated baseline that the store would have had without its closure. It may be negative.
+fn baseline_if_open(
+  standing: Standing,
+  exposure: Exposure,
+  yardstick: Yardstick,
+  changes: [Change],
+) -> MicroKwh {
+  adjustments = changes.sum(change => adjustment_if_open(change, standing, exposure, yardstick))
+  yardstick.formula.load().over(exposure) + adjustments
+}
+
+fn adjustment_if_open(
+  change: Change,
+  standing: Standing,
+  exposure: Exposure,
+  yardstick: Yardstick,
+) -> MicroKwh {
+  if change.what is :closure(_) { return 0 }
+  adjustment(change, Standing { ..standing, is_closed: false }, exposure, yardstick)
 }
 
 // What one change adds to the day's baseline.
@@ -110,36 +139,63 @@ proof fn follows_the_rules(
     prove adjustments == total_use(:closure, date, changes, basis, 1, degrees) - agreed
   } else {
     prove every change in changes { role_on(date, change, basis) != :closure }
-    if standing.small_changes_pass {
-      prove every change in changes {
-        adjustment(change, standing, exposure, yardstick)
-          == (if role_on(date, change, basis) == :large {
-            use_of(change, yardstick.formula, 1, degrees)
-          } else {
-            0
-          })
-            + (if role_on(date, change, basis) == :small {
-              use_of(change, yardstick.formula, 1, degrees)
-            } else {
-              0
-            })
-      }
-
-      prove adjustments
-        == total_use(:large, date, changes, basis, 1, degrees)
-          + total_use(:small, date, changes, basis, 1, degrees)
-    } else {
-      prove every change in changes {
-        adjustment(change, standing, exposure, yardstick)
-          == (if role_on(date, change, basis) == :large {
-            use_of(change, yardstick.formula, 1, degrees)
-          } else {
-            0
-          })
-      }
-
-      prove adjustments == total_use(:large, date, changes, basis, 1, degrees)
+    prove every change in changes {
+      adjustment(change, standing, exposure, yardstick)
+        == adjustment_if_open(change, standing, exposure, yardstick)
     }
+
+    prove adjustments
+      == changes.sum(change => adjustment_if_open(change, standing, exposure, yardstick))
+    follows_the_open_rules(date, exposure, yardstick, changes)
+  }
+}
+
+proof fn follows_the_open_rules(
+  date: Date,
+  exposure: Exposure,
+  yardstick: Yardstick,
+  changes: [Change],
+) {
+  require exposure.days == 1
+
+  spec standing = yardstick.standing_on(date, changes)
+  spec basis = yardstick.basis()
+  spec degrees = exposure.degree_days.units
+  spec adjustments =
+    changes.sum(change => adjustment_if_open(change, standing, exposure, yardstick))
+  claim baseline_if_open(standing, exposure, yardstick, changes)
+    == open_use(date, degrees, changes, basis)
+
+  prove yardstick.formula.load().over(exposure) == agreed_use(yardstick.formula, 1, degrees)
+  if standing.small_changes_pass {
+    prove every change in changes {
+      adjustment_if_open(change, standing, exposure, yardstick)
+        == (if role_on(date, change, basis) == :large {
+          use_of(change, yardstick.formula, 1, degrees)
+        } else {
+          0
+        })
+          + (if role_on(date, change, basis) == :small {
+            use_of(change, yardstick.formula, 1, degrees)
+          } else {
+            0
+          })
+    }
+
+    prove adjustments
+      == total_use(:large, date, changes, basis, 1, degrees)
+        + total_use(:small, date, changes, basis, 1, degrees)
+  } else {
+    prove every change in changes {
+      adjustment_if_open(change, standing, exposure, yardstick)
+        == (if role_on(date, change, basis) == :large {
+          use_of(change, yardstick.formula, 1, degrees)
+        } else {
+          0
+        })
+    }
+
+    prove adjustments == total_use(:large, date, changes, basis, 1, degrees)
   }
 }
 

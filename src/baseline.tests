@@ -40,7 +40,7 @@ test "a closed store's baseline is its standby load" {
 // Expects that a closure may have this standby load, and no more, beside the other changes.
 fn expect_standby_limit(limit: units.Usage, others: [Change]) {
   expect restated(others + [closure("shut", limit)]).units == units.to_micro(limit)
-  expect restated(others + [closure("shut", limit + 0.0001)]) fails
+  expect restated(others + [closure("shut", limit + 0.0001)]) fails :standby_too_high(first)
 }
 
 test "a standby load may reach the open store's restated baseline, but not pass it" {

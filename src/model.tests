@@ -302,5 +302,6 @@ test "extreme figures get an answer or a refusal, and never a panic" (
       | :negative_baseline(_)
       | :impossible_hours(_)
       | :closures_overlap(_)
+      | :standby_too_high(_)
   }
 }

@@ -13,6 +13,7 @@ pub type Problem =
   | negative_baseline(Date)
   | impossible_hours(Date)
   | closures_overlap(Date)
+  | standby_too_high(Date)
   | too_large  // A figure is beyond what its type can hold, which takes trillions of kWh.
 
 pub Problem is Shown {
@@ -30,6 +31,8 @@ pub Problem is Shown {
       :negative_baseline(date) => "its baseline for {date} would be negative"
       :impossible_hours(date) => "its hours for {date} wouldn't be between 0 and 24"
       :closures_overlap(date) => "two closures cover {date}"
+      :standby_too_high(date) =>
+        "its standby load for {date} is more than its baseline would be if it were open"
       :too_large => "the figures are too large to work out exactly"
     }
   }
