@@ -111,8 +111,17 @@ test "input that's malformed is refused, with its place" with scenarios {
       "17310.00001",
       `"stores[1].readings[0].kwh": must have at most 4 digits after the point`,
     )
-    expect_refusal(`01": 8.0`, `01": -9999`, `"weather.*.*, line 86": must be -90 to 60`)
-    expect_refusal(`"2026-04-02":`, `"2026-04-01":`, `"weather.*.*, line 86": appears twice`)
+    expect_refusal(`01": 8.0`, `01": -9999`, `"weather.Leeds.2026-04-01": must be -90 to 60`)
+    expect_refusal(`"2026-04-02":`, `"2026-04-01":`, `"weather.Leeds.2026-04-01": appears twice`)
+  })
+}
+
+test "a bad temperature in a case on one line is named by its station and date" with scenarios {
+  (bad, reason) = each(("-99.9", "must be -90 to 60"), ("null", "is null"))
+  input = json.encode(short_case([shop("Otley", [reading(1, 3, 2700)])]))
+  with_tool(() => {
+    expect run_command("", input: input.replace(`-02":15.00`, `-02":` + bad))
+      == CommandResult { exit_code: 1, stderr: "restate: \"weather.town.2026-01-02\": {reason}\n" }
   })
 }
 
