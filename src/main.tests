@@ -2,7 +2,7 @@
 import tasks
 import server/scenarios { CommandResult, run_command, start_command }
 import ./changes { Change, Standby }
-import ./helpers { closure, day, equipment, reading, shop, short_case }
+import ./helpers { closure, day, equipment, mild_weather, reading, shop, short_case }
 
 const example_bytes: [u8] = embed "../examples/chain.json"
 const example_report: [u8] = embed "../examples/chain.txt"
@@ -122,6 +122,46 @@ test "a bad temperature in a case on one line is named by its station and date" 
   with_tool(() => {
     expect run_command("", input: input.replace(`-02":15.00`, `-02":` + bad))
       == CommandResult { exit_code: 1, stderr: "restate: \"weather.town.2026-01-02\": {reason}\n" }
+  })
+}
+
+// The station is one that no store uses, and day 9 is outside the term. They're checked all the
+// same.
+test "any bad temperature is named, however the case is written" with scenarios {
+  (bad, reason) = each(
+    ("60.01", "must be -90 to 60"),
+    ("1e400", "is out of range"),
+    ("null", "is null"),
+    (`"warm"`, "must be a number"),
+    ("[8]", "must be a number"),
+    ("NaN", "must be a number"),  // Python writes these two, though they aren't JSON.
+    ("-Infinity", "must be a number"),
+    ("8.125", "must have at most 2 digits after the point"),
+  )
+  long = "Leeds ".repeat(30)
+  (written, station) =
+    each(("St. Ives", "St. Ives"), (`Z\u00fcrich`, "Zürich"), (long[..], long[..]))
+  date = day(each(1, 9))
+
+  var case = short_case([shop("Otley", [reading(1, 3, 2700)])])
+  case.weather["STATION"] = mild_weather(9)
+  case.weather["STATION"][date] = 33.33
+  valid = each(json.encode(case), json.pretty(json.encode(case))).replace("STATION", written)
+  with_tool(() => {
+    expect run_command("", input: valid.replace("33.33", bad))
+      == CommandResult { exit_code: 1, stderr: "restate: \"weather.{station}.{date}\": {reason}\n" }
+  })
+}
+
+test "whatever else is wrong in the weather names its station too" with scenarios {
+  with_tool(() => {
+    expect_refusal(
+      `"2026-04-02":`,
+      `"2026-04-31":`,
+      `"weather.Leeds.2026-04-31": its name must be a date, such as 2026-01-02`,
+    )
+    expect_refusal(`"Leeds": {`, `"York": null, "Leeds": {`, `"weather.York": is null`)
+    expect_refusal(`"Leeds": {`, `"Leeds": {}, "Leeds": {`, `"weather.Leeds": appears twice`)
   })
 }
 
