@@ -79,7 +79,8 @@ Energy takes up to four decimal places, prices six, and the rest two. The guaran
 A case is refused if it has an unknown field, a repeated id, a day with no weather, readings or
 closures that overlap, a reading that crosses the edge of a period, hours outside 0 to 24, a negative
 baseline, a standby load over its limit, or figures too large for exact arithmetic (about 9 trillion
-kWh).
+kWh). A bad temperature is named by its station and date, as in
+`"weather.Leeds.2026-06-02": must be -90 to 60`.
 
 ## What's proved, and what's tested
 Proved of `restate`, for every case that gets a statement:
