@@ -68,6 +68,10 @@ A **change** has an `id`, a `from`, a `to` unless it's permanent, and `what` it 
 | `hours` | `extra_per_day`, which is negative for shorter hours, and adds to any other change of hours. |
 | `closure` | Optionally `kwh_per_day` and `kwh_per_degree_day`, for all that the closed store would have used. |
 
+**A change that passes the threshold alone carries no small ones with it.** Only small changes count
+jointly, so more load can mean a lower baseline. Against a threshold of 50 kWh a day, changes of 45
+and 50 add 95, but 45 and 51 add only 51.
+
 On each day of the term, a closure's standby load has to be zero, or no more than the restated
 baseline that the store would have had if it were open. That counts its other changes by the usual
 rules, so neither the contractor's work nor a change below the threshold is in it. Otherwise the case

@@ -22,7 +22,7 @@ test "small changes that don't pass leave it alone" {
   expect restated([equipment("a", 30), equipment("b", 200)]) == 1200
 }
 
-// This is open question 2 in NOTES.md.
+// README.md warns of this.
 test "a change that grows past the threshold leaves the small ones behind" {
   expect restated([equipment("a", 45), equipment("b", 50)]) == 1095
   expect restated([equipment("a", 45), equipment("b", 51)]) == 1051
