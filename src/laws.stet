@@ -147,6 +147,8 @@ proof fn marked_period(period: Period, marked: Store, given: Store) {
   }
 
   prove total_read(period, marked.readings) == total_read(period, with_figures(marked.readings))
+
+  // The same goes for the given readings, since a null adds nothing.
   prove total_read(period, given.readings) == total_read(period, with_figures(given.readings))
 }
 
@@ -205,7 +207,6 @@ proof fn closed_period(
   if has_accepted_days(period, given.changes, temperatures, basis)
       and has_accepted_days(period, closed.changes, temperatures, basis) {
     spec added = closed.changes[given.changes.size..]
-    prove closed.changes == given.changes + added
     prove every date in days_of(period) {
       restated_use(date, degrees_on(date, basis.formula, temperatures), closed.changes, basis)
         <= restated_use(date, degrees_on(date, basis.formula, temperatures), given.changes, basis)
