@@ -7,6 +7,7 @@ import ./readings { Reading }
 import ./restatement { Case, Contract }
 import ./store { Store }
 import ./units { Kwh, Money, Usage }
+import ./years { Year }
 
 // Counts days from the start of 2026, so day(1) is 1 January.
 pub fn day(number: Int) -> Date {
@@ -46,6 +47,10 @@ pub fn closure(id: Str, kwh_per_day: Usage, from: Int = 1, to: Int? = none) -> C
 }
 
 pub fn period(from: Int, to: Int) -> Period { Period { from: day(from), to: day(to) } }
+
+pub fn year(from: Int, to: Int, guaranteed_kwh: Guarantee = 0, fee_paid: Money = 0) -> Year {
+  Year { from: day(from), to: day(to), guaranteed_kwh, fee_paid }
+}
 
 pub fn reading(from: Int, to: Int, kwh: Usage?) -> Reading {
   Reading { from: day(from), to: day(to), kwh }

@@ -4,6 +4,13 @@ import time { Date }
 pub type Problem =
   | no_periods
   | periods_not_consecutive(Date)
+  | no_years
+  | first_year_misplaced(Date)  // This is when it should start.
+  | years_not_consecutive(Date)
+  | last_year_misplaced(Date)  // This is when it should end.
+  | year_splits_period(Date)
+  | years_guarantees_differ
+  | years_payments_differ
   | duplicate_store
   | unknown_station(Text)
   | readings_overlap(Date)
@@ -22,6 +29,13 @@ pub Problem is Shown {
       :no_periods => "the contract has no periods"
       :periods_not_consecutive(from) =>
         "the period from {from} doesn't follow on from the one before"
+      :no_years => "the contract is yearly, but has no years"
+      :first_year_misplaced(from) => "the first year has to start with the term, on {from}"
+      :years_not_consecutive(from) => "the year from {from} doesn't follow on from the one before"
+      :last_year_misplaced(to) => "the last year has to end with the term, on {to}"
+      :year_splits_period(to) => "the year to {to} ends partway through a period"
+      :years_guarantees_differ => "the years' guarantees don't add up to the term's"
+      :years_payments_differ => "the years' payments don't add up to the term's"
       :duplicate_store => "it's listed twice"
       :unknown_station(name) => "there's no weather for its station, \"{name}\""
       :readings_overlap(date) => "two readings cover {date}"
