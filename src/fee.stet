@@ -30,7 +30,7 @@ spec fn is_rounded(cents: Int, exact: Int, scale: Int) -> Bool {
   -scale < 2 * (cents * scale - exact) <= scale
 }
 
-fn value_of(kwh: Int, price: Price, percent: Percent) -> Money {
+pub fn value_of(kwh: Int, price: Price, percent: Percent) -> Money {
   require kwh >= 0
   claim if succeeds {
     is_rounded(result.units, kwh * price.units * percent.units, 100_000_000)
