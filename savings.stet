@@ -3,6 +3,7 @@
 
 pub module
 
+import ./src/by_year
 import ./src/changes
 import ./src/decisions
 import ./src/fee
@@ -13,6 +14,8 @@ import ./src/readings
 import ./src/restatement
 import ./src/store
 import ./src/units
+import ./src/year_fee
+import ./src/years
 
 pub fn restate(case: Case) -> Statement fails Refusal uses nothing {
   // So all that's proved in src/ holds here too.
@@ -26,6 +29,9 @@ pub type Case = restatement.Case
 pub type Contract = restatement.Contract
 pub type Period = periods.Period
 pub type Terms = fee.Terms
+pub type Yearly = years.Yearly
+pub type Year = years.Year
+pub type PenaltyCap = years.PenaltyCap
 pub type Temperatures = formula.Temperatures
 pub type Store = store.Store
 pub type Formula = formula.Formula
@@ -42,6 +48,9 @@ pub type Statement = restatement.Statement
 pub type Outcome = fee.Outcome
 pub type Settlement = fee.Settlement
 pub type StoreStatement = restatement.StoreStatement
+pub type YearStatement = by_year.YearStatement
+pub type YearOutcome = year_fee.YearOutcome
+pub type StoreYear = by_year.StoreYear
 pub type StoreResult = store.StoreResult
 pub type PeriodResult = store.PeriodResult
 pub type Savings = store.Savings

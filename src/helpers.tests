@@ -7,7 +7,7 @@ import ./readings { Reading }
 import ./restatement { Case, Contract }
 import ./store { Store }
 import ./units { Kwh, Money, Usage }
-import ./years { Year }
+import ./years { Year, Yearly }
 
 // Counts days from the start of 2026, so day(1) is 1 January.
 pub fn day(number: Int) -> Date {
@@ -88,4 +88,27 @@ pub fn short_case(
     weather: Map.of_pairs([("town", mild_weather(3 * period_count))]),
     stores,
   }
+}
+
+// A short case whose term, guarantee and payment are those of these years together.
+pub fn yearly_case(
+  stores: [Store],
+  years: [Year],
+  carry_surplus: Bool = false,
+  ease_for_closures: Bool = false,
+) -> Case {
+  days = years.sum(each => each.from.through(each.to).size)
+  var case = short_case(
+    stores,
+    period_count: days / 3,
+    guaranteed_kwh: years.sum(each => each.guaranteed_kwh),
+    fee_paid: years.sum(each => each.fee_paid),
+  )
+  case.contract.yearly = Yearly { years, carry_surplus, ease_for_closures }
+  case
+}
+
+// One reading for each period of a short case.
+pub fn readings_of(figures: [Usage?]) -> List<Reading> {
+  List.filled_by(figures.size, at => reading(3 * at + 1, 3 * at + 3, figures[at]))
 }

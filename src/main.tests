@@ -2,7 +2,9 @@
 import tasks
 import server/scenarios { CommandResult, run_command, start_command }
 import ./changes { Change, Standby }
-import ./helpers { closure, day, equipment, mild_weather, reading, shop, short_case }
+import ./helpers {
+  closure, day, equipment, mild_weather, reading, readings_of, shop, short_case, year, yearly_case,
+}
 
 const example_bytes: [u8] = embed "../examples/chain.json"
 const example_report: [u8] = embed "../examples/chain.txt"
@@ -79,6 +81,85 @@ test "the JSON shows a missing period's loss in its savings" with scenarios {
         + `"agreed_baseline":3000.000000,"restated_baseline":3300.000000,`
         + `"metered":{"missing":"2026-01-01"},`
         + `"savings":{"original":-200.250000,"restated":0.000000}}`
+  })
+}
+
+test "the JSON ends with the years, each rounded and shared out by itself" with scenarios {
+  stores = [
+    shop("Ilkley", readings_of([2499.4, 2899.4])),
+    shop("Otley", readings_of([2799.4, 3050.8])),
+  ]
+  case = yearly_case(stores, [year(1, 3, 600, 80), year(4, 6, 50, 0)])
+  term = `{"savings_kwh":750,"meets_guarantee":false,"shortfall_kwh":1,`
+    + `"share":75.00,"penalty":0.10,"fee":74.90}`
+  first = `{"savings_kwh":701,"meets_guarantee":true,"shortfall_kwh":0,`
+    + `"share":70.10,"penalty":0.00,"fee":70.10,`
+    + `"guaranteed_kwh":600,"surplus_used_kwh":0,"surplus_left_kwh":0,"penalty_waived":0.00}`
+  second = `{"savings_kwh":49,"meets_guarantee":false,"shortfall_kwh":1,`
+    + `"share":4.90,"penalty":0.10,"fee":4.80,`
+    + `"guaranteed_kwh":50,"surplus_used_kwh":0,"surplus_left_kwh":0,"penalty_waived":0.00}`
+  with_tool(() => {
+    printed = json.parse(run_command("--json", input: json.encode(case)).stdout).json()
+    expect printed.starts_with(
+      `{"term":{"from":"2026-01-01","to":"2026-01-06"},"original":`
+        + term
+        + `,"restated":`
+        + term
+        + `,"fee_paid":80.00,"settlement":{"recover":5.10},`
+        + `"stores":[{"id":"Ilkley","original_kwh":601,"restated_kwh":601,`
+    )
+    expect printed.contains(`{"id":"Otley","original_kwh":149,"restated_kwh":149,`)
+    expect printed.ends_with(
+      `"years":[{"from":"2026-01-01","to":"2026-01-03","original":`
+        + first
+        + `,"restated":`
+        + first
+        + `,"fee_paid":80.00,"settlement":{"recover":9.90},`
+        + `"stores":[{"id":"Ilkley","original_kwh":501,"restated_kwh":501},`
+        + `{"id":"Otley","original_kwh":200,"restated_kwh":200}]},`
+        + `{"from":"2026-01-04","to":"2026-01-06","original":`
+        + second
+        + `,"restated":`
+        + second
+        + `,"fee_paid":0.00,"settlement":{"top_up":4.80},`
+        + `"stores":[{"id":"Ilkley","original_kwh":100,"restated_kwh":100},`
+        + `{"id":"Otley","original_kwh":-51,"restated_kwh":-51}]}]}`
+    )
+  })
+}
+
+test "the JSON has no years unless the contract does" with scenarios {
+  with_tool(() => expect not run_command("--json chain.json").stdout.contains("years"))
+}
+
+test "years that don't fit the term are refused" with scenarios {
+  (good, bad, message) = each(
+    (
+      `"2026-01-03","guaranteed_kwh":400,"fee_paid":50.00},{"from":"2026-01-04"`,
+      `"2026-01-04","guaranteed_kwh":400,"fee_paid":50.00},{"from":"2026-01-05"`,
+      "the year to 2026-01-04 ends partway through a period",
+    ),
+    (":800", ":801", "the years' guarantees don't add up to the term's"),
+    (":100.00", ":100.01", "the years' payments don't add up to the term's"),
+    (
+      `"2026-01-06","guaranteed_kwh"`,
+      `"2026-01-03","guaranteed_kwh"`,
+      `"contract.yearly.years[1]": a year can't end before it starts`,
+    ),
+    (`,"fee_paid":50.00`, "", `"contract.yearly.years[0].fee_paid": is needed`),
+    (`,"guaranteed_kwh":400`, "", `"contract.yearly.years[0].guaranteed_kwh": is needed`),
+    (":400", ":-400", `"contract.yearly.years[0].guaranteed_kwh": must be at least 0`),
+    (
+      ":50.00",
+      `:50.00,"penalty_cap":-0.01`,
+      `"contract.yearly.years[0].penalty_cap": must be at least 0`,
+    ),
+  )
+  stores = [shop("Ilkley", readings_of([2500, 2500]))]
+  input = json.encode(yearly_case(stores, [year(1, 3, 400, 50), year(4, 6, 400, 50)]))
+  with_tool(() => {
+    expect run_command("", input: input.replace(good, bad))
+      == CommandResult { exit_code: 1, stderr: "restate: {message}\n" }
   })
 }
 

@@ -1,5 +1,6 @@
 // Restates the whole chain: `restate` takes a Case and returns a Statement. It uses no ports.
 import json { Json }
+import ./by_year { YearStatement, settle_years }
 import ./fee { Outcome, Settlement, is_outcome, is_settlement }
 import ./formula { Temperatures }
 import ./periods { Period, is_term, term_of }
@@ -7,8 +8,15 @@ import ./problem { Problem }
 import ./store { Store, StoreResult, is_sound, original_savings, restate_store, restated_savings }
 import ./units { Energy, Money, Percent, per_kwh }
 import ./whole_kwh { apportion, is_within_a_kwh }
+import ./year_fee { whole_term }
+import ./years { Yearly, check_dates, check_totals }
 
-pub data Contract { periods: List<Period>, threshold_percent: Percent, fee: fee.Terms }
+pub data Contract {
+  periods: List<Period>,
+  threshold_percent: Percent,
+  fee: fee.Terms,
+  yearly: Yearly? = none,  // Without this, the term is settled as a whole.
+}
 
 pub data Case {
   contract: Contract,
@@ -26,7 +34,8 @@ pub data Statement {
   restated: Outcome,
   fee_paid: Money,
   settlement: Settlement,
-  stores: List<StoreStatement>,  // In order of id.
+  stores: List<StoreStatement>,        // In order of id.
+  years: List<YearStatement>? = none,  // For a yearly contract. The figures above are their sums.
 }
 
 pub Case is Json
@@ -42,9 +51,9 @@ pub Refusal is Shown {
 }
 
 pub fn restate(case: Case) -> Statement fails Refusal uses nothing {
-  claim if succeeds {
-    result.stores.size == case.stores.size and is_apportioned(result.stores)
-  }
+  spec is_one_term = case.contract.yearly is none
+  claim if succeeds { result.stores.size == case.stores.size }
+  claim if succeeds and is_one_term { is_apportioned(result.stores) }
 
   claim if succeeds {
     every one in result.stores {
@@ -66,7 +75,7 @@ pub fn restate(case: Case) -> Statement fails Refusal uses nothing {
   }
 
   // The savings that the fee is paid on follow from the case alone.
-  claim if succeeds {
+  claim if succeeds and is_one_term {
     result.original.savings_kwh
         == case.stores.sum(given => original_for(given, case)).floor_div(per_kwh)
       and result.restated.savings_kwh
@@ -76,17 +85,26 @@ pub fn restate(case: Case) -> Statement fails Refusal uses nothing {
   claim if succeeds { is_term(result.term, case.contract.periods) }
   claim if succeeds { result.fee_paid == case.fee_paid }
   claim if succeeds {
-    is_outcome(result.original, case.contract.fee, result.stores.sum(one => one.original_kwh))
-      and is_outcome(result.restated, case.contract.fee, result.stores.sum(one => one.restated_kwh))
-      and is_settlement(result.settlement, result.restated.fee, case.fee_paid)
+    is_settlement(result.settlement, result.restated.fee, case.fee_paid)
   }
 
-  term = term_of(case.contract.periods) catch problem { fail Refusal { store: none, problem } }
+  claim if succeeds and is_one_term {
+    is_outcome(result.original, case.contract.fee, result.stores.sum(one => one.original_kwh))
+      and is_outcome(result.restated, case.contract.fee, result.stores.sum(one => one.restated_kwh))
+  }
+
+  term = checked_term(case) catch problem { fail Refusal { store: none, problem } }
 
   stores = in_order_of_id(case.stores)
   results = stores.map(one => {
     restate_one(one, case) catch problem { fail Refusal { store: one.id, problem } }
   })
+
+  if case.contract.yearly is some(yearly) {
+    return conclude_yearly(case, yearly, term, stores, results) catch problem {
+      fail Refusal { store: none, problem }
+    }
+  }
 
   listed = in_whole_kwh(stores, results)
   prove listed.sum(one => one.exact.savings.original.units)
@@ -126,6 +144,17 @@ pub spec fn is_apportioned(stores: [StoreStatement]) -> Bool {
       is_within_a_kwh(one.original_kwh, one.exact.savings.original)
         and is_within_a_kwh(one.restated_kwh, one.exact.savings.restated)
     }
+}
+
+// Returns the term, once its periods and any years are known to fit it.
+fn checked_term(case: Case) -> Period {
+  term = term_of(case.contract.periods)
+  if case.contract.yearly is some(yearly) {
+    check_dates(yearly.years, term, case.contract.periods)
+    check_totals(yearly.years, case.contract.fee.guaranteed_kwh, case.fee_paid)
+  }
+
+  term
 }
 
 // Rounding breaks ties by position, so sorting keeps the input's order out of the result.
@@ -182,4 +211,31 @@ fn conclude(case: Case, term: Period, take stores: List<StoreStatement>) -> Stat
   restated = fee.outcome(case.contract.fee, units.to_int(stores.sum(one => i128(one.restated_kwh))))
   settlement = fee.settle(restated.fee, case.fee_paid)
   Statement { term, original, restated, fee_paid: case.fee_paid, settlement, stores }
+}
+
+fn conclude_yearly(
+  case: Case,
+  yearly: Yearly,
+  term: Period,
+  stores: [Store],
+  results: [StoreResult],
+) -> Statement {
+  require stores.size == results.size
+
+  settled = settle_years(yearly, case.contract.fee, stores, results)
+  restated = whole_term(settled.map(year => year.restated))
+  Statement {
+    term,
+    original: whole_term(settled.map(year => year.original)),
+    restated,
+    fee_paid: case.fee_paid,
+    settlement: fee.settle(restated.fee, case.fee_paid),
+    stores: List.filled_by(stores.size, at => StoreStatement {
+      id: stores[at].id,
+      original_kwh: units.to_int(settled.sum(year => i128(year.stores[at].original_kwh))),
+      restated_kwh: units.to_int(settled.sum(year => i128(year.stores[at].restated_kwh))),
+      exact: results[at],
+    }),
+    years: settled,
+  }
 }

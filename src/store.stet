@@ -62,13 +62,16 @@ pub fn restate_store(
     results.push(period_result(period, agreed, restated, tallies[at]))
   }
 
-  savings = Savings {
-    original: to_energy(results.sum(each => i128(each.savings.original.units))),
-    restated: to_energy(results.sum(each => i128(each.savings.restated.units))),
-  }
-
+  savings = total_savings(results)
   decisions = explain(store.changes, term, temperatures, yardstick)
   StoreResult { savings, periods: results, decisions }
+}
+
+pub fn total_savings(periods: [PeriodResult]) -> Savings {
+  Savings {
+    original: to_energy(periods.sum(each => i128(each.savings.original.units))),
+    restated: to_energy(periods.sum(each => i128(each.savings.restated.units))),
+  }
 }
 
 // The store's savings are exactly those of its periods, each of which is sound.
