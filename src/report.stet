@@ -1,10 +1,12 @@
 // Lays a Statement out for people to read.
 import unicode { format_table }
+import ./by_year { YearStatement }
 import ./changes { Ruling }
 import ./decisions { Decision }
 import ./fee { Outcome, Settlement }
 import ./restatement { Statement, StoreStatement }
 import ./units { Energy, Money }
+import ./year_fee { YearOutcome }
 
 pub fn report(statement: Statement) -> Text {
   var sections: List<Text> = [
@@ -32,7 +34,9 @@ pub fn report(statement: Statement) -> Text {
     sections.push(format_table([header] + gaps, [:left, :left, :left, :right, :right]))
   }
 
-  sections.push(fee_table(statement.original, statement.restated))
+  if statement.years is some(years) { sections.append(years.map(year_table)) }
+  heading = if statement.years is none { "" } else { "Whole term" }
+  sections.push(fee_table(heading, statement.original, statement.restated))
   sections.push("Already paid: {money(statement.fee_paid)}\n{verdict(statement.settlement)}\n")
   sections.join("\n")
 }
@@ -87,10 +91,33 @@ fn gap_rows(one: StoreStatement) -> List<List<Text>> {
   rows
 }
 
-fn fee_table(original: Outcome, restated: Outcome) -> Text {
+fn year_table(year: YearStatement) -> Text {
   rows: List<List<Text>> = [
-    ["", "Original", "Restated"],
-    ["Guarantee", guarantee(original), guarantee(restated)],
+    ["{year.from} to {year.to}", "Original", "Restated"],
+    year_row("Savings in kWh", year, each => each.savings_kwh.with_commas()),
+    year_row("Guarantee in kWh", year, each => each.guaranteed_kwh.with_commas()),
+    year_row("Surplus used in kWh", year, each => each.surplus_used_kwh.with_commas()),
+    year_row("Surplus left in kWh", year, each => each.surplus_left_kwh.with_commas()),
+    year_row("Guarantee", year, each => guarantee(each.meets_guarantee)),
+    year_row("Shortfall in kWh", year, each => each.shortfall_kwh.with_commas()),
+    year_row("Share of savings", year, each => money(each.share)),
+    year_row("Less penalty", year, each => money(each.penalty)),
+    year_row("Fee", year, each => money(each.fee)),
+    year_row("Penalty waived", year, each => money(each.penalty_waived)),
+    ["Already paid", "", money(year.fee_paid)],
+    ["Balance", "", money(year.restated.fee - year.fee_paid)],
+  ]
+  format_table(rows, [:left, :right, :right])
+}
+
+fn year_row(label: Str, year: YearStatement, cell: fn(YearOutcome) -> Text) -> List<Text> {
+  [label, cell(year.original), cell(year.restated)]
+}
+
+fn fee_table(heading: Str, original: Outcome, restated: Outcome) -> Text {
+  rows: List<List<Text>> = [
+    [heading, "Original", "Restated"],
+    ["Guarantee", guarantee(original.meets_guarantee), guarantee(restated.meets_guarantee)],
     [
       "Shortfall in kWh",
       original.shortfall_kwh.with_commas(),
@@ -103,8 +130,8 @@ fn fee_table(original: Outcome, restated: Outcome) -> Text {
   format_table(rows, [:left, :right, :right])
 }
 
-fn guarantee(outcome: Outcome) -> Text {
-  if outcome.meets_guarantee { "met" } else { "missed" }
+fn guarantee(is_met: Bool) -> Text {
+  if is_met { "met" } else { "missed" }
 }
 
 fn verdict(settlement: Settlement) -> Text {

@@ -1,4 +1,8 @@
-import ./helpers { closure, equipment, mild_weather, period, reading, shop, short_case }
+import ./helpers {
+  closure, equipment, mild_weather, period, reading, readings_of, shop, short_case, year,
+  yearly_case,
+}
+import ./years { Year }
 
 // This chain's totals all differ, so none can be printed in another's place. It has every ruling,
 // and misses its guarantee both before and after the restatement.
@@ -212,6 +216,167 @@ test "a standby load that ties, or is zero, gets a statement" {
 
     Already paid: 0.00
     Top up: the chain pays the contractor 70.00.
+
+    """
+}
+
+test "each year has a table, with its own prices, surplus and cap" {
+  ilkley =
+    shop("Ilkley", readings_of([2000, 2700, 2800]), [equipment("freezers removed", -100, to: 3)])
+  listed = [
+    year(1, 3, 400, 100),
+    Year { ..year(4, 6, 500, 20), price_per_kwh: 0.3 },
+    Year { ..year(7, 9, 600, 30), shortfall_price_per_kwh: 0.2, penalty_cap: 45 },
+  ]
+  expect report(restatement.restate(yearly_case([ilkley], listed, carry_surplus: true))) == """
+    Refrigeration savings, 2026-01-01 to 2026-01-09
+
+    Savings in kWh  Original  Restated
+    Ilkley             1,500     1,200
+    Whole chain        1,500     1,200
+
+    Store   Change            From        To          Baseline kWh  Ruling
+    Ilkley  freezers removed  2026-01-01  2026-01-03          -300  adjusted: passes the threshold alone
+
+    2026-01-01 to 2026-01-03  Original  Restated
+    Savings in kWh               1,000       700
+    Guarantee in kWh               400       400
+    Surplus used in kWh              0         0
+    Surplus left in kWh            600       300
+    Guarantee                      met       met
+    Shortfall in kWh                 0         0
+    Share of savings            100.00     70.00
+    Less penalty                  0.00      0.00
+    Fee                         100.00     70.00
+    Penalty waived                0.00      0.00
+    Already paid                          100.00
+    Balance                               -30.00
+
+    2026-01-04 to 2026-01-06  Original  Restated
+    Savings in kWh                 300       300
+    Guarantee in kWh               500       500
+    Surplus used in kWh            200       200
+    Surplus left in kWh            400       100
+    Guarantee                      met       met
+    Shortfall in kWh                 0         0
+    Share of savings             36.00     36.00
+    Less penalty                  0.00      0.00
+    Fee                          36.00     36.00
+    Penalty waived                0.00      0.00
+    Already paid                           20.00
+    Balance                                16.00
+
+    2026-01-07 to 2026-01-09  Original  Restated
+    Savings in kWh                 200       200
+    Guarantee in kWh               600       600
+    Surplus used in kWh            400       100
+    Surplus left in kWh              0         0
+    Guarantee                      met    missed
+    Shortfall in kWh                 0       300
+    Share of savings             20.00     20.00
+    Less penalty                  0.00     45.00
+    Fee                          20.00    -25.00
+    Penalty waived                0.00     15.00
+    Already paid                           30.00
+    Balance                               -55.00
+
+    Whole term        Original  Restated
+    Guarantee              met    missed
+    Shortfall in kWh         0       300
+    Share of savings    156.00    126.00
+    Less penalty          0.00     45.00
+    Fee                 156.00     81.00
+
+    Already paid: 150.00
+    Recover: the contractor pays the chain 69.00.
+
+    """
+}
+
+test "surplus never repays an earlier year, and a closure eases nothing unless it's agreed" {
+  ilkley =
+    shop("Ilkley", readings_of([3200, 2400, 2900, 1950]), [closure("refit", 0, from: 12, to: 12)])
+  listed = [
+    year(1, 3, 300, 0),
+    year(4, 6, 400, 60),
+    year(7, 9, 300, 10),
+    Year { ..year(10, 12, 300, 0), penalty_cap: 0 },
+  ]
+  expect report(restatement.restate(yearly_case([ilkley], listed, carry_surplus: true))) == """
+    Refrigeration savings, 2026-01-01 to 2026-01-12
+
+    Savings in kWh  Original  Restated
+    Ilkley             1,550       550
+    Whole chain        1,550       550
+
+    Store   Change  From        To          Baseline kWh  Ruling
+    Ilkley  refit   2026-01-12  2026-01-12        -1,000  adjusted: closure
+
+    2026-01-01 to 2026-01-03  Original  Restated
+    Savings in kWh                -200      -200
+    Guarantee in kWh               300       300
+    Surplus used in kWh              0         0
+    Surplus left in kWh              0         0
+    Guarantee                   missed    missed
+    Shortfall in kWh               500       500
+    Share of savings              0.00      0.00
+    Less penalty                 50.00     50.00
+    Fee                         -50.00    -50.00
+    Penalty waived                0.00      0.00
+    Already paid                            0.00
+    Balance                               -50.00
+
+    2026-01-04 to 2026-01-06  Original  Restated
+    Savings in kWh                 600       600
+    Guarantee in kWh               400       400
+    Surplus used in kWh              0         0
+    Surplus left in kWh            200       200
+    Guarantee                      met       met
+    Shortfall in kWh                 0         0
+    Share of savings             60.00     60.00
+    Less penalty                  0.00      0.00
+    Fee                          60.00     60.00
+    Penalty waived                0.00      0.00
+    Already paid                           60.00
+    Balance                                 0.00
+
+    2026-01-07 to 2026-01-09  Original  Restated
+    Savings in kWh                 100       100
+    Guarantee in kWh               300       300
+    Surplus used in kWh            200       200
+    Surplus left in kWh              0         0
+    Guarantee                      met       met
+    Shortfall in kWh                 0         0
+    Share of savings             10.00     10.00
+    Less penalty                  0.00      0.00
+    Fee                          10.00     10.00
+    Penalty waived                0.00      0.00
+    Already paid                           10.00
+    Balance                                 0.00
+
+    2026-01-10 to 2026-01-12  Original  Restated
+    Savings in kWh               1,050        50
+    Guarantee in kWh               300       300
+    Surplus used in kWh              0         0
+    Surplus left in kWh            750         0
+    Guarantee                      met    missed
+    Shortfall in kWh                 0       250
+    Share of savings            105.00      5.00
+    Less penalty                  0.00      0.00
+    Fee                         105.00      5.00
+    Penalty waived                0.00     25.00
+    Already paid                            0.00
+    Balance                                 5.00
+
+    Whole term        Original  Restated
+    Guarantee           missed    missed
+    Shortfall in kWh       500       750
+    Share of savings    175.00     75.00
+    Less penalty         50.00     50.00
+    Fee                 125.00     25.00
+
+    Already paid: 70.00
+    Recover: the contractor pays the chain 45.00.
 
     """
 }
