@@ -10,6 +10,11 @@ import ./units { MicroKwh }
 
 pub data DayBaseline { standing: Standing, agreed: MicroKwh, restated: MicroKwh }
 
+// What a closure takes off the agreed baseline. A closed store's restated one is its standby load.
+pub fn DayBaseline.lost_to_closure(self) -> MicroKwh {
+  if @standing.is_closed { max(@agreed - @restated, 0) } else { 0 }
+}
+
 pub fn baseline_on(
   date: Date,
   exposure: Exposure,

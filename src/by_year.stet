@@ -1,10 +1,10 @@
 // Settles a term year by year, from its stores' exact results.
 import time { Date }
-import ./fee { Settlement, Terms }
+import ./fee { Guarantee, Settlement, Terms }
 import ./store { PeriodResult, Store, StoreResult }
 import ./units { Money, to_energy, to_int }
 import ./whole_kwh { apportion }
-import ./year_fee { YearOutcome, year_outcome }
+import ./year_fee { YearOutcome, eased, year_outcome }
 import ./years { Year, Yearly }
 
 // A store's part of one year's whole kilowatt-hours.
@@ -43,7 +43,7 @@ pub fn settle_years(
     restated = year_outcome(
       terms,
       year,
-      year.guaranteed_kwh,
+      if yearly.ease_for_closures { eased_guarantee(year, results) } else { year.guaranteed_kwh },
       to_int(listed.sum(one => i128(one.restated_kwh))),
       restated_surplus,
       yearly.carry_surplus,
@@ -76,6 +76,14 @@ fn share_out(year: Year, stores: [Store], results: [StoreResult]) -> List<StoreY
     original_kwh: original[at],
     restated_kwh: restated[at],
   })
+}
+
+fn eased_guarantee(year: Year, results: [StoreResult]) -> Guarantee {
+  baseline =
+    results.sum(one => in_year(year, one.periods).sum(each => i128(each.agreed_baseline.units)))
+  lost =
+    results.sum(one => in_year(year, one.periods).sum(each => i128(each.lost_to_closures.units)))
+  eased(year.guaranteed_kwh, baseline, lost)
 }
 
 fn in_year(year: Year, periods: [PeriodResult]) -> [PeriodResult] {

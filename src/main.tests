@@ -128,8 +128,11 @@ test "the JSON ends with the years, each rounded and shared out by itself" with 
   })
 }
 
-test "the JSON has no years unless the contract does" with scenarios {
-  with_tool(() => expect not run_command("--json chain.json").stdout.contains("years"))
+test "the JSON has nothing about years or easing unless the contract does" with scenarios {
+  with_tool(() => {
+    printed = run_command("--json chain.json").stdout
+    expect not printed.contains("years") and not printed.contains("lost")
+  })
 }
 
 test "years that don't fit the term are refused" with scenarios {

@@ -1,4 +1,5 @@
 // Restates one store's savings, period by period.
+import json { Json }
 import ./baseline { baseline_on }
 import ./changes { Change, Yardstick }
 import ./decisions { Decision, explain }
@@ -31,7 +32,10 @@ pub data PeriodResult {
   restated_baseline: Energy,
   metered: Metered,
   savings: Savings,
+  lost_to_closures: Energy = 0,  // The part of the agreed baseline that its closed days lose.
 }
+
+pub PeriodResult is Json { skip lost_to_closures }
 
 pub data StoreResult { savings: Savings, periods: List<PeriodResult>, decisions: List<Decision> }
 
@@ -58,8 +62,8 @@ pub fn restate_store(
         and has_baselines(results[done], store.changes, temperatures, yardstick.basis())
     }
 
-    (agreed, restated) = baselines(period, temperatures, yardstick, store.changes)
-    results.push(period_result(period, agreed, restated, tallies[at]))
+    (agreed, restated, lost) = baselines(period, temperatures, yardstick, store.changes)
+    results.push(period_result(period, agreed, restated, lost, tallies[at]))
   }
 
   savings = total_savings(results)
@@ -200,13 +204,13 @@ fn check_change_ids(changes: [Change]) {
   }
 }
 
-// Returns the period's agreed and restated baselines.
+// Returns the period's agreed and restated baselines, and what its closed days lose.
 fn baselines(
   period: Period,
   temperatures: Temperatures,
   yardstick: Yardstick,
   changes: [Change],
-) -> (Energy, Energy) {
+) -> (Energy, Energy, Energy) {
   claim if succeeds {
     result.0.units == agreed_baseline(period, yardstick.formula, temperatures)
   }
@@ -219,7 +223,7 @@ fn baselines(
     has_accepted_days(period, changes, temperatures, yardstick.basis())
   }
 
-  var agreed: MicroKwh = 0, restated: MicroKwh = 0
+  var agreed: MicroKwh = 0, restated: MicroKwh = 0, lost: MicroKwh = 0
   for at, date in period.dates() {
     invariant agreed == days_of(period)[..at].sum(
       each => rules.agreed_use(
@@ -240,18 +244,26 @@ fn baselines(
     day = baseline_on(date, yardstick.formula.exposure_on(date, temperatures), yardstick, changes)
     agreed += to_energy(day.agreed).units
     restated += to_energy(day.restated).units
+    lost += day.lost_to_closure()
   }
 
-  (to_energy(agreed), to_energy(restated))
+  (to_energy(agreed), to_energy(restated), to_energy(lost))
 }
 
-fn period_result(period: Period, agreed: Energy, restated: Energy, tally: Tally) -> PeriodResult {
+fn period_result(
+  period: Period,
+  agreed: Energy,
+  restated: Energy,
+  lost: Energy,
+  tally: Tally,
+) -> PeriodResult {
   PeriodResult {
     period,
     agreed_baseline: agreed,
     restated_baseline: restated,
     metered: tally.metered,
     savings: Savings { original: saved(agreed, tally), restated: saved(restated, tally) },
+    lost_to_closures: lost,
   }
 }
 

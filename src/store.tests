@@ -24,6 +24,20 @@ test "a closure takes back what the shut store seemed to save" {
   expect found.savings == Savings { original: 1500, restated: -300 }
 }
 
+test "each closed day loses its agreed baseline less its standby load, and never gains" {
+  listed = [
+    equipment("freezer", 300),
+    closure("flood", 100, from: 9, to: 11),
+    closure("holiday", 1250, from: 12, to: 12),
+  ]
+  expect restated([], listed).periods.map(each => each.lost_to_closures) == [1800, 900]
+}
+
+test "only closures lose any baseline" {
+  found = restated(both_read(), [equipment("removed", -400)])
+  expect found.periods.map(each => each.lost_to_closures) == [0, 0]
+}
+
 test "a period with a missing reading earns nothing, whatever changed" {
   found =
     restated([reading(1, 10, 8000), reading(11, 19, 1)], [equipment("freezer", 200, from: 11)])

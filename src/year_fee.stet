@@ -1,6 +1,6 @@
 // Works out one year's fee, with the surplus that it uses or leaves, and adds the years' up.
 import ./fee { Guarantee, Outcome, Terms, value_of }
-import ./units { Money, to_int }
+import ./units { MicroKwh, Money, to_int }
 import ./years { Year }
 
 // What the chain's savings for one year come to. It starts with the fields of an Outcome.
@@ -15,6 +15,14 @@ pub data YearOutcome {
   surplus_used_kwh: Int,
   surplus_left_kwh: Int,  // All that later years can use, whichever year it came from.
   penalty_waived: Money,
+}
+
+// Cuts a guarantee by the fraction of the baseline that's lost, and rounds the result up.
+pub fn eased(guaranteed_kwh: Guarantee, baseline: MicroKwh, lost: MicroKwh) -> Guarantee {
+  require 0 <= lost <= baseline
+
+  if baseline == 0 { return guaranteed_kwh }
+  Int(i128(guaranteed_kwh).mul_div(baseline - lost, baseline, :ceiling) else never)
 }
 
 // `surplus_kwh` is what earlier years left.

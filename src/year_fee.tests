@@ -69,6 +69,18 @@ test "a cap that isn't reached changes nothing, and one that is doesn't spare th
   expect settled(700, 100, Year { ..year(1, 3), penalty_cap: 0 }).surplus_left_kwh == 0
 }
 
+test "an eased guarantee is rounded up, however little is over" {
+  expect eased(1000, 9000, 1800) == 800
+  expect eased(1000, 9_000_000_000, 1_799_999_999) == 801
+  expect eased(1000, 9000, 0) == 1000 and eased(1000, 9000, 9000) == 0
+}
+
+test "a baseline of zero eases nothing" { expect eased(1000, 0, 0) == 1000 }
+
+test "easing is exact for the largest figures" {
+  expect eased(Int.max_value(), i128(1) << 100, i128(1) << 99) == 1 << 62
+}
+
 test "the term is the sum of its years, and meets its guarantee only if they all do" {
   expect whole_term([settled(1000), settled(1200)]).meets_guarantee
   expect whole_term([settled(-100), settled(900), settled(9000)]) == Outcome {
