@@ -7,7 +7,8 @@ import subprocess
 import time
 from datetime import date, timedelta
 from decimal import Decimal
-from math import floor
+from fractions import Fraction
+from math import ceil, floor
 
 STORES, CHANGES_EACH, STATIONS, THRESHOLD_PERCENT = 1000, 12, 20, 5
 CHECK_EVERY = 40  # Python is too slow to redo every store.
@@ -64,6 +65,17 @@ def make_store(index):
     }
 
 
+def lost_to_closure(store, days):
+    formula, closure = store["formula"], store["changes"][0]
+    fixed = formula["kwh_per_day"] + formula["kwh_per_open_hour"] * formula["open_hours"]
+    lost = 0
+    for day in days:
+        if closure["from"] <= day <= closure["to"]:
+            degrees = max(weather[store["station"]][str(day)] - formula["base_celsius"], 0)
+            lost += max(fixed + formula["kwh_per_degree_day"] * degrees - closure["what"]["kwh_per_day"], 0)
+    return lost
+
+
 def expected_savings(store):
     formula = store["formula"]
     degrees = {day: max(weather[store["station"]][str(day)] - formula["base_celsius"], 0) for day in term}
@@ -116,14 +128,19 @@ case = {
     "weather": weather,
     "stores": stores,
 }
-with open("large.json", "w") as file:
-    json.dump(case, file, default=lambda value: float(value) if isinstance(value, Decimal) else str(value))
 
-began = time.monotonic()
-output = subprocess.check_output([os.environ["PROGRAM"], "--json", "large.json"])
-print(f"{STORES} stores over {len(term)} days took {time.monotonic() - began:.1f} s")
 
-statement = json.loads(output, parse_float=Decimal)
+def restate(name):
+    with open(name, "w") as file:
+        json.dump(case, file, default=lambda value: float(value) if isinstance(value, Decimal) else str(value))
+
+    began = time.monotonic()
+    output = subprocess.check_output([os.environ["PROGRAM"], "--json", name])
+    print(f"{name}: {STORES} stores over {len(term)} days took {time.monotonic() - began:.1f} s")
+    return json.loads(output, parse_float=Decimal)
+
+
+statement = restate("large.json")
 exact = [store["exact"]["savings"]["restated"] for store in statement["stores"]]
 whole = [store["restated_kwh"] for store in statement["stores"]]
 assert len(whole) == STORES and min(whole) < 0 < max(whole)
@@ -133,3 +150,33 @@ for index in range(0, STORES, CHECK_EVERY):
 
 report = subprocess.check_output([os.environ["PROGRAM"], "large.json"], text=True)
 assert f"{sum(whole):,}" in report
+
+# The same chain, settled year by year.
+GUARANTEE_EACH = 50_000_000
+case["contract"]["yearly"] = {
+    "years": [
+        {"from": date(year, 1, 1), "to": date(year, 12, 31), "guaranteed_kwh": GUARANTEE_EACH, "fee_paid": 5_000_000}
+        for year in range(2016, 2026)
+    ],
+    "carry_surplus": True,
+    "ease_for_closures": True,
+}
+yearly = restate("yearly.json")
+years = yearly["years"]
+assert len(years) == 10
+assert [store["exact"] for store in yearly["stores"]] == [store["exact"] for store in statement["stores"]]
+for at, year in enumerate(years):
+    months = slice(12 * at, 12 * at + 12)
+    results = [store["exact"]["periods"][months] for store in statement["stores"]]
+    exact = [sum(period["savings"]["restated"] for period in result) for result in results]
+    whole = [store["restated_kwh"] for store in year["stores"]]
+    assert sum(whole) == year["restated"]["savings_kwh"] == floor(sum(exact))
+    assert all(abs(kwh - figure) < 1 for kwh, figure in zip(whole, exact))
+
+    days = [day for period in periods[months] for day in period]
+    baseline = Fraction(sum(period["agreed_baseline"] for result in results for period in result))
+    lost = Fraction(sum(lost_to_closure(store, days) for store in stores))
+    assert year["restated"]["guaranteed_kwh"] == ceil(GUARANTEE_EACH * (1 - lost / baseline)) < GUARANTEE_EACH
+
+for field in ["savings_kwh", "shortfall_kwh", "share", "penalty", "fee"]:
+    assert yearly["restated"][field] == sum(year["restated"][field] for year in years)

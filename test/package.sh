@@ -19,6 +19,19 @@ fn main() {
   _ = savings.restate(savings.Case { ..case, stores: case.stores + case.stores }) catch refusal {
     Console.print("{refusal}")
   }
+
+  term = savings.restate(case).term
+  only = savings.Year {
+    from: term.from,
+    to: term.to,
+    guaranteed_kwh: case.contract.fee.guaranteed_kwh,
+    fee_paid: case.fee_paid,
+    penalty_cap: 700,
+  }
+  contract = savings.Contract { ..case.contract, yearly: savings.Yearly { years: [only] } }
+  if savings.restate(savings.Case { ..case, contract }).years is some(years) {
+    Console.print("waived {years[0].restated.penalty_waived}")
+  }
 }
 END
 
@@ -26,4 +39,5 @@ stet run src/main.stet < "$library/examples/chain.json" > out
 diff - out << 'END'
 recover 1713.17
 store "Harrogate": it's listed twice
+waived 27.44
 END

@@ -22,6 +22,9 @@ examples=$(dirname "$0")/../examples
 expect_exit 0 "$PROGRAM" "$examples/chain.json"
 diff "$examples/chain.txt" out
 
+expect_exit 0 "$PROGRAM" "$examples/yearly.json"
+diff "$examples/yearly.txt" out
+
 expect_exit 0 "$PROGRAM" --json "$examples/chain.json"
 expect_text out '"recover": 1713.17'
 
