@@ -26,7 +26,7 @@ pub data Outcome {
 pub type Settlement = top_up(Money) | recover(Money) | settled
 
 // Says whether `cents` is `exact / scale` to the nearest cent, with halves going up.
-spec fn is_rounded(cents: Int, exact: Int, scale: Int) -> Bool {
+pub spec fn is_rounded(cents: Int, exact: Int, scale: Int) -> Bool {
   -scale < 2 * (cents * scale - exact) <= scale
 }
 

@@ -30,3 +30,14 @@ pub spec fn is_term(term: Period, periods: [Period]) -> Bool {
       periods[at].from.day_number() == periods[at - 1].to.day_number() + 1
     }
 }
+
+pub spec fn are_in_order(periods: [Period]) -> Bool {
+  every at, period in periods {
+    every earlier in 0..at { periods[earlier].to.day_number() < period.from.day_number() }
+  }
+}
+
+pub proof fn periods_are_in_order(term: Period, periods: [Period]) {
+  require is_term(term, periods)
+  claim are_in_order(periods)
+}

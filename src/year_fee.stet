@@ -1,7 +1,7 @@
 // Works out one year's fee, with the surplus that it uses or leaves, and adds the years' up.
-import ./fee { Guarantee, Outcome, Terms, value_of }
+import ./fee { Guarantee, Outcome, Terms, is_rounded, value_of }
 import ./units { MicroKwh, Money, to_int }
-import ./years { Year }
+import ./years { Year, Yearly }
 
 // What the chain's savings for one year come to. It starts with the fields of an Outcome.
 pub data YearOutcome {
@@ -20,9 +20,19 @@ pub data YearOutcome {
 // Cuts a guarantee by the fraction of the baseline that's lost, and rounds the result up.
 pub fn eased(guaranteed_kwh: Guarantee, baseline: MicroKwh, lost: MicroKwh) -> Guarantee {
   require 0 <= lost <= baseline
+  claim result == cut_by(guaranteed_kwh, baseline, lost)
+  claim result <= guaranteed_kwh
 
   if baseline == 0 { return guaranteed_kwh }
   Int(i128(guaranteed_kwh).mul_div(baseline - lost, baseline, :ceiling) else never)
+}
+
+pub spec fn cut_by(guaranteed_kwh: Int, baseline: Int, lost: Int) -> Int {
+  if baseline > 0 {
+    (guaranteed_kwh * (baseline - lost)).ceil_div(baseline)
+  } else {
+    guaranteed_kwh
+  }
 }
 
 // `surplus_kwh` is what earlier years left.
@@ -34,6 +44,15 @@ pub fn year_outcome(
   surplus_kwh: Int,
   carry_surplus: Bool,
 ) -> YearOutcome {
+  require surplus_kwh >= 0
+  claim if succeeds {
+    result.savings_kwh == savings_kwh and result.guaranteed_kwh == guaranteed_kwh
+  }
+
+  claim if succeeds {
+    is_year_outcome(result, terms, year, surplus_kwh, carry_surplus)
+  }
+
   excess = i128(savings_kwh) - guaranteed_kwh
   needed = to_int(max(-excess, 0))
   used = min(needed, surplus_kwh)
@@ -59,7 +78,46 @@ pub fn year_outcome(
   }
 }
 
+// The rest of the outcome follows from its savings and its guarantee.
+pub spec fn is_year_outcome(
+  found: YearOutcome,
+  terms: Terms,
+  year: Year,
+  surplus_kwh: Int,
+  carry_surplus: Bool,
+) -> Bool {
+  covered = found.savings_kwh + surplus_kwh
+  above = max(found.savings_kwh - found.guaranteed_kwh, 0)
+  price = (year.price_per_kwh else terms.price_per_kwh).units
+  shortfall_price = (year.shortfall_price_per_kwh else terms.shortfall_price_per_kwh).units
+  shared = max(found.savings_kwh, 0) * price * terms.contractor_share_percent.units
+  due = found.penalty.units + found.penalty_waived.units
+  found.meets_guarantee == (covered >= found.guaranteed_kwh)
+    and found.shortfall_kwh == max(found.guaranteed_kwh - covered, 0)
+    and found.surplus_used_kwh == min(max(found.guaranteed_kwh - found.savings_kwh, 0), surplus_kwh)
+    and found.surplus_left_kwh
+      == surplus_kwh - found.surplus_used_kwh + (if carry_surplus { above } else { 0 })
+    and is_rounded(found.share.units, shared, 100_000_000)
+    and is_rounded(due, found.shortfall_kwh * shortfall_price, 10_000)
+    and found.penalty.units
+      == (if year.penalty_cap is some(cap) { min(due, cap.units) } else { due })
+    and found.fee.units == found.share.units - found.penalty.units
+}
+
+// There's an outcome for each year, which starts with the surplus that the one before it left.
+pub spec fn are_outcomes(found: [YearOutcome], terms: Terms, yearly: Yearly) -> Bool {
+  found.size == yearly.years.size and every at, year in yearly.years {
+    is_year_outcome(found[at], terms, year, surplus_before(found, at), yearly.carry_surplus)
+  }
+}
+
+pub spec fn surplus_before(outcomes: [YearOutcome], at: Int) -> Int {
+  if 0 < at <= outcomes.size { outcomes[at - 1].surplus_left_kwh } else { 0 }
+}
+
 pub fn whole_term(outcomes: [YearOutcome]) -> Outcome {
+  claim if succeeds { is_sum_of(result, outcomes) }
+
   Outcome {
     savings_kwh: to_int(outcomes.sum(each => i128(each.savings_kwh))),
     meets_guarantee: outcomes.all(each => each.meets_guarantee),
@@ -68,4 +126,13 @@ pub fn whole_term(outcomes: [YearOutcome]) -> Outcome {
     penalty: Money.units(to_int(outcomes.sum(each => i128(each.penalty.units)))),
     fee: Money.units(to_int(outcomes.sum(each => i128(each.fee.units)))),
   }
+}
+
+pub spec fn is_sum_of(found: Outcome, outcomes: [YearOutcome]) -> Bool {
+  found.savings_kwh == outcomes.sum(each => each.savings_kwh)
+    and found.meets_guarantee == (every each in outcomes { each.meets_guarantee })
+    and found.shortfall_kwh == outcomes.sum(each => each.shortfall_kwh)
+    and found.share.units == outcomes.sum(each => each.share.units)
+    and found.penalty.units == outcomes.sum(each => each.penalty.units)
+    and found.fee.units == outcomes.sum(each => each.fee.units)
 }
