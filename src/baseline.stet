@@ -4,7 +4,8 @@ import ./changes { Change, Standing, Yardstick }
 import ./formula { Exposure }
 import ./problem { Problem }
 import ./rules {
-  agreed_use, is_accepted, is_possible, open_use, restated_use, role_on, total_use, use_of,
+  agreed_use, is_accepted, is_possible, lost_use, open_use, restated_use, role_on, total_use,
+  use_of,
 }
 import ./units { MicroKwh }
 
@@ -28,6 +29,11 @@ pub fn baseline_on(
     result.agreed == agreed_use(yardstick.formula, 1, exposure.degree_days.units)
       and result.restated
         == restated_use(date, exposure.degree_days.units, changes, yardstick.basis())
+  }
+
+  claim if succeeds {
+    result.lost_to_closure()
+      == lost_use(date, exposure.degree_days.units, changes, yardstick.basis())
   }
 
   // No other day is refused, so the contractor's changes can't get one refused either.

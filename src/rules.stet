@@ -90,6 +90,13 @@ pub spec fn open_use(date: Date, degree_days: Int, changes: [Change], basis: Bas
     }
 }
 
+// A closed day loses its agreed baseline less its standby load, or nothing if that's negative.
+pub spec fn lost_use(date: Date, degree_days: Int, changes: [Change], basis: Basis) -> Int {
+  if not changes.any(change => role_on(date, change, basis) == :closure) { return 0 }
+  standby = total_use(:closure, date, changes, basis, 1, degree_days)
+  max(agreed_use(basis.formula, 1, degree_days) - standby, 0)
+}
+
 // The day's changes can all be true, neither baseline is negative, and any standby load is zero or
 // no more than the store's baseline if it were open.
 pub spec fn is_accepted(date: Date, degree_days: Int, changes: [Change], basis: Basis) -> Bool {
@@ -162,4 +169,14 @@ pub spec fn restated_baseline(
 ) -> Int {
   days_of(period)
     .sum(date => restated_use(date, degrees_on(date, basis.formula, temperatures), changes, basis))
+}
+
+pub spec fn lost_baseline(
+  period: Period,
+  changes: [Change],
+  temperatures: Temperatures,
+  basis: Basis,
+) -> Int {
+  days_of(period)
+    .sum(date => lost_use(date, degrees_on(date, basis.formula, temperatures), changes, basis))
 }

@@ -10,7 +10,7 @@ import ./readings {
   Metered, Reading, Tally, is_fully_read, is_metered, meter, reads_no_day_twice, total_read,
 }
 import ./rules {
-  agreed_baseline, basis_for, days_of, days_of_term, degrees_on, has_accepted_days,
+  agreed_baseline, basis_for, days_of, days_of_term, degrees_on, has_accepted_days, lost_baseline,
   restated_baseline,
 }
 import ./units { Energy, MicroKwh, Percent, to_energy }
@@ -108,6 +108,7 @@ spec fn has_baselines(
   found.agreed_baseline.units == agreed_baseline(found.period, basis.formula, temperatures)
     and found.restated_baseline.units
       == restated_baseline(found.period, changes, temperatures, basis)
+    and found.lost_to_closures.units == lost_baseline(found.period, changes, temperatures, basis)
     and has_accepted_days(found.period, changes, temperatures, basis)
 }
 
@@ -220,6 +221,10 @@ fn baselines(
   }
 
   claim if succeeds {
+    result.2.units == lost_baseline(period, changes, temperatures, yardstick.basis())
+  }
+
+  claim if succeeds {
     has_accepted_days(period, changes, temperatures, yardstick.basis())
   }
 
@@ -234,6 +239,14 @@ fn baselines(
     )
     invariant restated == days_of(period)[..at].sum(
       each => rules.restated_use(
+        each,
+        degrees_on(each, yardstick.formula, temperatures),
+        changes,
+        yardstick.basis(),
+      )
+    )
+    invariant lost == days_of(period)[..at].sum(
+      each => rules.lost_use(
         each,
         degrees_on(each, yardstick.formula, temperatures),
         changes,
