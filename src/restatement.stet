@@ -1,6 +1,6 @@
 // Restates the whole chain: `restate` takes a Case and returns a Statement. It uses no ports.
 import json { Json }
-import ./by_year { YearStatement, settle_years }
+import ./by_year { YearStatement, are_years, has_ordered_periods, settle_years }
 import ./fee { Outcome, Settlement, is_outcome, is_settlement }
 import ./formula { Temperatures }
 import ./periods { Period, is_term, term_of }
@@ -8,8 +8,8 @@ import ./problem { Problem }
 import ./store { Store, StoreResult, is_sound, original_savings, restate_store, restated_savings }
 import ./units { Energy, Money, Percent, per_kwh }
 import ./whole_kwh { apportion, is_within_a_kwh }
-import ./year_fee { whole_term }
-import ./years { Yearly, check_dates, check_totals }
+import ./year_fee { is_sum_of, whole_term }
+import ./years { Yearly, add_up_to, check_dates, check_totals, fill_term }
 
 pub data Contract {
   periods: List<Period>,
@@ -93,6 +93,13 @@ pub fn restate(case: Case) -> Statement fails Refusal uses nothing {
       and is_outcome(result.restated, case.contract.fee, result.stores.sum(one => one.restated_kwh))
   }
 
+  claim if succeeds and is_one_term { result.years is none }
+  claim if succeeds and case.contract.yearly is some(yearly) {
+    fill_term(yearly.years, result.term, case.contract.periods)
+      and add_up_to(yearly.years, case.contract.fee.guaranteed_kwh, case.fee_paid)
+      and is_settled_by_year(result, yearly, case.contract.fee)
+  }
+
   term = checked_term(case) catch problem { fail Refusal { store: none, problem } }
 
   stores = in_order_of_id(case.stores)
@@ -101,6 +108,7 @@ pub fn restate(case: Case) -> Statement fails Refusal uses nothing {
   })
 
   if case.contract.yearly is some(yearly) {
+    proof periods.periods_are_in_order(term, case.contract.periods)
     return conclude_yearly(case, yearly, term, stores, results) catch problem {
       fail Refusal { store: none, problem }
     }
@@ -141,9 +149,29 @@ pub spec fn is_apportioned(stores: [StoreStatement]) -> Bool {
     and stores.sum(one => one.restated_kwh)
       == stores.sum(one => one.exact.savings.restated.units).floor_div(per_kwh)
     and every one in stores {
-      is_within_a_kwh(one.original_kwh, one.exact.savings.original)
-        and is_within_a_kwh(one.restated_kwh, one.exact.savings.restated)
+      is_within_a_kwh(one.original_kwh, one.exact.savings.original.units)
+        and is_within_a_kwh(one.restated_kwh, one.exact.savings.restated.units)
     }
+}
+
+// The years follow from the stores' exact figures, and the term's figures are the sums of theirs.
+pub spec fn is_settled_by_year(found: Statement, yearly: Yearly, terms: fee.Terms) -> Bool {
+  found.years is some(settled)
+    and are_years(settled, yearly, terms, found.stores.map(one => one.exact))
+    and is_sum_of(found.original, settled.map(each => each.original))
+    and is_sum_of(found.restated, settled.map(each => each.restated))
+    and sums_years(found.stores, settled)
+    and every each in settled {
+      every at, one in found.stores { each.stores[at].id == one.id }
+    }
+}
+
+// Each store's whole kilowatt-hours are the sum of its years'.
+pub spec fn sums_years(stores: [StoreStatement], settled: [YearStatement]) -> Bool {
+  every each in settled { each.stores.size == stores.size } and every at, one in stores {
+    one.original_kwh == settled.sum(each => each.stores[at].original_kwh)
+      and one.restated_kwh == settled.sum(each => each.stores[at].restated_kwh)
+  }
 }
 
 // Returns the term, once its periods and any years are known to fit it.
@@ -221,21 +249,52 @@ fn conclude_yearly(
   results: [StoreResult],
 ) -> Statement {
   require stores.size == results.size
+  proved require every one in results { has_ordered_periods(one) }
+  claim if succeeds { is_settled_by_year(result, yearly, case.contract.fee) }
+  claim if succeeds {
+    result.term == term
+      and result.fee_paid == case.fee_paid
+      and is_settlement(result.settlement, result.restated.fee, case.fee_paid)
+  }
+
+  claim if succeeds {
+    result.stores.size == stores.size
+      and every at, one in result.stores { one.id == stores[at].id and one.exact == results[at] }
+  }
 
   settled = settle_years(yearly, case.contract.fee, stores, results)
+  listed = over_all_years(settled, stores, results)
+  prove listed.map(one => one.exact) == results
+
+  original = whole_term(settled.map(year => year.original))
   restated = whole_term(settled.map(year => year.restated))
+  settlement = fee.settle(restated.fee, case.fee_paid)
   Statement {
     term,
-    original: whole_term(settled.map(year => year.original)),
+    original,
     restated,
     fee_paid: case.fee_paid,
-    settlement: fee.settle(restated.fee, case.fee_paid),
-    stores: List.filled_by(stores.size, at => StoreStatement {
-      id: stores[at].id,
-      original_kwh: units.to_int(settled.sum(year => i128(year.stores[at].original_kwh))),
-      restated_kwh: units.to_int(settled.sum(year => i128(year.stores[at].restated_kwh))),
-      exact: results[at],
-    }),
+    settlement,
+    stores: listed,
     years: settled,
   }
+}
+
+fn over_all_years(
+  settled: [YearStatement],
+  stores: [Store],
+  results: [StoreResult],
+) -> List<StoreStatement> {
+  require stores.size == results.size, every each in settled { each.stores.size == stores.size }
+  claim if succeeds { result.size == stores.size and sums_years(result, settled) }
+  claim if succeeds {
+    every at, one in result { one.id == stores[at].id and one.exact == results[at] }
+  }
+
+  List.filled_by(stores.size, at => StoreStatement {
+    id: stores[at].id,
+    original_kwh: units.to_int(settled.sum(year => i128(year.stores[at].original_kwh))),
+    restated_kwh: units.to_int(settled.sum(year => i128(year.stores[at].restated_kwh))),
+    exact: results[at],
+  })
 }

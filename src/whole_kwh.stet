@@ -9,7 +9,7 @@ type Fraction = Int where 0 <= it < per_kwh
 pub fn apportion(exact: [Energy]) -> List<Int> {
   claim result.size == exact.size
   claim result.sum() == exact.sum(energy => energy.units).floor_div(per_kwh)
-  claim every at, energy in exact { is_within_a_kwh(result[at], energy) }
+  claim every at, energy in exact { is_within_a_kwh(result[at], energy.units) }
 
   fractions: List<Fraction> = exact.map(energy => energy.units.floor_mod(per_kwh))
   spare = Int(fractions.sum(fraction => i128(fraction)) / per_kwh)
@@ -22,7 +22,7 @@ pub fn apportion(exact: [Energy]) -> List<Int> {
   for at, energy in exact {
     invariant shares.size == at
     invariant 0 <= spare_for_ties <= fractions[at..].count(fraction => fraction == cutoff)
-    invariant every done in 0..at { is_within_a_kwh(shares[done], exact[done]) }
+    invariant every done in 0..at { is_within_a_kwh(shares[done], exact[done].units) }
     invariant shares.sum() + spare_for_ties + fractions[at..].count(fraction => fraction > cutoff)
       == exact[..at].sum(each => each.units.floor_div(per_kwh)) + spare
 
@@ -41,8 +41,8 @@ pub fn apportion(exact: [Energy]) -> List<Int> {
 }
 
 // This is strict, so a figure that's already whole, such as 0, is left as it is.
-pub spec fn is_within_a_kwh(kwh: Int, exact: Energy) -> Bool {
-  -per_kwh < kwh * per_kwh - exact.units < per_kwh
+pub spec fn is_within_a_kwh(kwh: Int, micro_kwh: Int) -> Bool {
+  -per_kwh < kwh * per_kwh - micro_kwh < per_kwh
 }
 
 // Finds, by bisection, the smallest fraction that gets one of the spare kilowatt-hours.
