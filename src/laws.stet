@@ -24,19 +24,21 @@ pub proof fn contractors_work_never_moves_the_fee(case: Case, stores: List<Store
   claim if restate(case) returns a and restate(other) returns b { is_same_money(a, b) }
 
   prove every at, one in stores {
-    original_for(one, other) == original_for(case.stores[at], case)
-      and restated_for(one, other) == restated_for(case.stores[at], case)
+    original_for(one, other, case.contract.periods)
+        == original_for(case.stores[at], case, case.contract.periods)
+      and restated_for(one, other, case.contract.periods)
+        == restated_for(case.stores[at], case, case.contract.periods)
   } by {
     alike_stores_save_the_same(one, case.stores[at], case)
   }
 
   // The original savings are equal, and so are the restated ones.
-  prove stores.sum(one => original_for(one, other))
-    == case.stores.sum(one => original_for(one, case))
+  prove stores.sum(one => original_for(one, other, case.contract.periods))
+    == case.stores.sum(one => original_for(one, case, case.contract.periods))
 
   // Equal savings come to the same fee.
-  prove stores.sum(one => restated_for(one, other))
-    == case.stores.sum(one => restated_for(one, case))
+  prove stores.sum(one => restated_for(one, other, case.contract.periods))
+    == case.stores.sum(one => restated_for(one, case, case.contract.periods))
 }
 
 pub proof fn order_of_stores_never_moves_the_fee(case: Case, stores: List<Store>) {
@@ -54,7 +56,9 @@ pub proof fn only_the_chains_changes_move_the_fee(case: Case) {
 
   claim if restate(case) returns found { found.restated == found.original }
 
-  prove every one in case.stores { restated_for(one, case) == original_for(one, case) } by {
+  prove every one in case.stores {
+    restated_for(one, case, case.contract.periods) == original_for(one, case, case.contract.periods)
+  } by {
     unchanged_store(one, case)
   }
 }
@@ -99,16 +103,18 @@ pub proof fn marking_days_missing_never_raises_the_fee(case: Case, stores: List<
   }
 
   prove every at, one in stores {
-    original_for(one, marked) <= original_for(case.stores[at], case)
-      and restated_for(one, marked) <= restated_for(case.stores[at], case)
+    original_for(one, marked, case.contract.periods)
+        <= original_for(case.stores[at], case, case.contract.periods)
+      and restated_for(one, marked, case.contract.periods)
+        <= restated_for(case.stores[at], case, case.contract.periods)
   } by {
     marked_store_saves_no_more(one, case.stores[at], case)
   }
 
-  prove stores.sum(one => original_for(one, marked))
-    <= case.stores.sum(one => original_for(one, case))
-  prove stores.sum(one => restated_for(one, marked))
-    <= case.stores.sum(one => restated_for(one, case))
+  prove stores.sum(one => original_for(one, marked, case.contract.periods))
+    <= case.stores.sum(one => original_for(one, case, case.contract.periods))
+  prove stores.sum(one => restated_for(one, marked, case.contract.periods))
+    <= case.stores.sum(one => restated_for(one, case, case.contract.periods))
 }
 
 // It has all of the given store's readings, and the same ones with figures.
@@ -126,8 +132,10 @@ spec fn with_figures(readings: [Reading]) -> [Reading] {
 
 proof fn marked_store_saves_no_more(marked: Store, given: Store, case: Case) {
   require only_adds_nulls(marked, given)
-  claim original_for(marked, case) <= original_for(given, case)
-  claim restated_for(marked, case) <= restated_for(given, case)
+  claim original_for(marked, case, case.contract.periods)
+    <= original_for(given, case, case.contract.periods)
+  claim restated_for(marked, case, case.contract.periods)
+    <= restated_for(given, case, case.contract.periods)
 
   prove every period in case.contract.periods {
     total_read(period, marked.readings) == total_read(period, given.readings)
@@ -253,8 +261,8 @@ spec fn by_chain(changes: [Change]) -> [Change] {
 
 proof fn alike_stores_save_the_same(a: Store, b: Store, case: Case) {
   require is_alike(a, b)
-  claim original_for(a, case) == original_for(b, case)
-  claim restated_for(a, case) == restated_for(b, case)
+  claim original_for(a, case, case.contract.periods) == original_for(b, case, case.contract.periods)
+  claim restated_for(a, case, case.contract.periods) == restated_for(b, case, case.contract.periods)
 
   prove every period in case.contract.periods {
     is_fully_read(period, a.readings) == is_fully_read(period, b.readings)
@@ -340,7 +348,8 @@ proof fn same_total(
 
 proof fn unchanged_store(one: Store, case: Case) {
   require every change in one.changes { is_by_contractor(change) }
-  claim restated_for(one, case) == original_for(one, case)
+  claim restated_for(one, case, case.contract.periods)
+    == original_for(one, case, case.contract.periods)
 
   if case.weather.get(one.station) is some(temperatures) {
     spec basis =

@@ -1,15 +1,21 @@
 // Restates the whole chain: `restate` takes a Case and returns a Statement. It uses no ports.
+part restatement_proofs
+
 import json { Json }
-import ./by_year { YearStatement, are_years, has_ordered_periods, settle_years }
+import ./by_year {
+  YearStatement, agreed_in, are_years, has_ordered_periods, lost_in, original_in, restated_in,
+  settle_years,
+}
 import ./fee { Outcome, Settlement, is_outcome, is_settlement }
 import ./formula { Temperatures }
 import ./periods { Period, is_term, term_of }
 import ./problem { Problem }
+import ./rules { Basis, agreed_baseline, basis_for, lost_baseline }
 import ./store { Store, StoreResult, is_sound, original_savings, restate_store, restated_savings }
 import ./units { Energy, Money, Percent, per_kwh }
 import ./whole_kwh { apportion, is_within_a_kwh }
-import ./year_fee { is_sum_of, whole_term }
-import ./years { Yearly, add_up_to, check_dates, check_totals, fill_term }
+import ./year_fee { cut_by, is_sum_of, whole_term }
+import ./years { Year, Yearly, add_up_to, check_dates, check_totals, fill_term, periods_in }
 
 pub data Contract {
   periods: List<Period>,
@@ -77,9 +83,13 @@ pub fn restate(case: Case) -> Statement fails Refusal uses nothing {
   // The savings that the fee is paid on follow from the case alone.
   claim if succeeds and is_one_term {
     result.original.savings_kwh
-        == case.stores.sum(given => original_for(given, case)).floor_div(per_kwh)
+        == case.stores
+          .sum(given => original_for(given, case, case.contract.periods))
+          .floor_div(per_kwh)
       and result.restated.savings_kwh
-        == case.stores.sum(given => restated_for(given, case)).floor_div(per_kwh)
+        == case.stores
+          .sum(given => restated_for(given, case, case.contract.periods))
+          .floor_div(per_kwh)
   }
 
   claim if succeeds { is_term(result.term, case.contract.periods) }
@@ -100,6 +110,12 @@ pub fn restate(case: Case) -> Statement fails Refusal uses nothing {
       and is_settled_by_year(result, yearly, case.contract.fee)
   }
 
+  claim if succeeds and case.contract.yearly is some(yearly) and result.years is some(settled) {
+    every at, year in yearly.years {
+      is_year_for(settled[at], year, yearly.ease_for_closures, case)
+    }
+  }
+
   term = checked_term(case) catch problem { fail Refusal { store: none, problem } }
 
   stores = in_order_of_id(case.stores)
@@ -109,6 +125,7 @@ pub fn restate(case: Case) -> Statement fails Refusal uses nothing {
 
   if case.contract.yearly is some(yearly) {
     proof periods.periods_are_in_order(term, case.contract.periods)
+    proof years_follow_from_the_case(yearly, case, stores, results)
     return conclude_yearly(case, yearly, term, stores, results) catch problem {
       fail Refusal { store: none, problem }
     }
@@ -116,11 +133,19 @@ pub fn restate(case: Case) -> Statement fails Refusal uses nothing {
 
   listed = in_whole_kwh(stores, results)
   prove listed.sum(one => one.exact.savings.original.units)
-    == stores.sum(given => original_for(given, case))
+    == stores.sum(given => original_for(given, case, case.contract.periods))
   prove listed.sum(one => one.exact.savings.restated.units)
-    == stores.sum(given => restated_for(given, case))
-  proof permutation_sum(stores, case.stores, given => original_for(given, case))
-  proof permutation_sum(stores, case.stores, given => restated_for(given, case))
+    == stores.sum(given => restated_for(given, case, case.contract.periods))
+  proof permutation_sum(
+    stores,
+    case.stores,
+    given => original_for(given, case, case.contract.periods),
+  )
+  proof permutation_sum(
+    stores,
+    case.stores,
+    given => restated_for(given, case, case.contract.periods),
+  )
   conclude(case, term, listed) catch problem { fail Refusal { store: none, problem } }
 }
 
@@ -130,15 +155,52 @@ pub spec fn is_result_for(found: StoreResult, given: Store, case: Case) -> Bool 
     and is_sound(found, given, case.contract.periods, temperatures, case.contract.threshold_percent)
 }
 
-// A store's exact savings. `is_result_for` rules out a station that has no weather.
-pub spec fn original_for(given: Store, case: Case) -> Int {
+// A store's exact figures for the periods that are `counted`, which are the term's or a year's.
+// `is_result_for` rules out a station that has no weather.
+pub spec fn original_for(given: Store, case: Case, counted: [Period]) -> Int {
   temperatures = case.weather.get(given.station) else return 0
-  original_savings(given, case.contract.periods, temperatures)
+  original_savings(given, counted, temperatures)
 }
 
-pub spec fn restated_for(given: Store, case: Case) -> Int {
+pub spec fn restated_for(given: Store, case: Case, counted: [Period]) -> Int {
   temperatures = case.weather.get(given.station) else return 0
-  restated_savings(given, case.contract.periods, temperatures, case.contract.threshold_percent)
+  restated_savings(given, counted, temperatures, basis_of(given, case, temperatures))
+}
+
+pub spec fn agreed_for(given: Store, case: Case, counted: [Period]) -> Int {
+  temperatures = case.weather.get(given.station) else return 0
+  counted.sum(period => agreed_baseline(period, given.formula, temperatures))
+}
+
+pub spec fn lost_for(given: Store, case: Case, counted: [Period]) -> Int {
+  temperatures = case.weather.get(given.station) else return 0
+  counted.sum(
+    period => lost_baseline(
+      period,
+      given.changes,
+      temperatures,
+      basis_of(given, case, temperatures),
+    )
+  )
+}
+
+// The threshold is measured over the whole term, whichever periods are counted.
+pub spec fn basis_of(given: Store, case: Case, temperatures: Temperatures) -> Basis {
+  basis_for(given.formula, case.contract.periods, temperatures, case.contract.threshold_percent)
+}
+
+// The year's savings and guarantees are the ones that the case's own figures come to.
+pub spec fn is_year_for(found: YearStatement, year: Year, eases: Bool, case: Case) -> Bool {
+  counted = periods_in(year, case.contract.periods)
+  baseline = case.stores.sum(given => agreed_for(given, case, counted))
+  lost = case.stores.sum(given => lost_for(given, case, counted))
+  found.original.savings_kwh
+      == case.stores.sum(given => original_for(given, case, counted)).floor_div(per_kwh)
+    and found.restated.savings_kwh
+      == case.stores.sum(given => restated_for(given, case, counted)).floor_div(per_kwh)
+    and found.original.guaranteed_kwh == year.guaranteed_kwh
+    and found.restated.guaranteed_kwh
+      == (if eases { cut_by(year.guaranteed_kwh, baseline, lost) } else { year.guaranteed_kwh })
 }
 
 // The chain's kilowatt-hours are its stores' exact savings, rounded down once, and each store's are
@@ -207,8 +269,8 @@ fn in_order_of_id(given: [Store]) -> List<Store> {
 fn restate_one(one: Store, case: Case) -> StoreResult {
   claim if succeeds { is_result_for(result, one, case) }
   claim if succeeds {
-    result.savings.original.units == original_for(one, case)
-      and result.savings.restated.units == restated_for(one, case)
+    result.savings.original.units == original_for(one, case, case.contract.periods)
+      and result.savings.restated.units == restated_for(one, case, case.contract.periods)
   }
 
   temperatures = case.weather.get(one.station) else fail Problem.unknown_station(one.station)
@@ -250,7 +312,12 @@ fn conclude_yearly(
 ) -> Statement {
   require stores.size == results.size
   proved require every one in results { has_ordered_periods(one) }
+  proved require every year in yearly.years { same_totals(year, case, results) }
   claim if succeeds { is_settled_by_year(result, yearly, case.contract.fee) }
+  claim if succeeds and result.years is some(found) {
+    every at, year in yearly.years { is_year_for(found[at], year, yearly.ease_for_closures, case) }
+  }
+
   claim if succeeds {
     result.term == term
       and result.fee_paid == case.fee_paid

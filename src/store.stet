@@ -125,25 +125,25 @@ spec fn is_sound_period(found: PeriodResult, period: Period, readings: [Reading]
 }
 
 // What a period earns against a baseline, in millionths of a kWh.
-spec fn earned(period: Period, readings: [Reading], baseline: Int) -> Int {
+pub spec fn earned(period: Period, readings: [Reading], baseline: Int) -> Int {
   shown = baseline - total_read(period, readings)
   if is_fully_read(period, readings) { shown } else { min(shown, 0) }
 }
 
-pub spec fn original_savings(store: Store, periods: [Period], temperatures: Temperatures) -> Int {
-  periods.sum(
+// `counted` is all of the term's periods, or a year's.
+pub spec fn original_savings(store: Store, counted: [Period], temperatures: Temperatures) -> Int {
+  counted.sum(
     period => earned(period, store.readings, agreed_baseline(period, store.formula, temperatures))
   )
 }
 
 pub spec fn restated_savings(
   store: Store,
-  periods: [Period],
+  counted: [Period],
   temperatures: Temperatures,
-  threshold: Percent,
+  basis: rules.Basis,
 ) -> Int {
-  basis = basis_for(store.formula, periods, temperatures, threshold)
-  periods.sum(
+  counted.sum(
     period => earned(
       period,
       store.readings,
@@ -160,10 +160,20 @@ pub proof fn sound_savings(
   threshold: Percent,
 ) {
   require is_sound(found, store, periods, temperatures, threshold)
-  claim found.savings.original.units == original_savings(store, periods, temperatures)
-  claim found.savings.restated.units == restated_savings(store, periods, temperatures, threshold)
 
   spec basis = basis_for(store.formula, periods, temperatures, threshold)
+  claim found.savings.original.units == original_savings(store, periods, temperatures)
+  claim found.savings.restated.units == restated_savings(store, periods, temperatures, basis)
+  claim every at, period in periods {
+    found.periods[at].savings.original.units
+        == earned(period, store.readings, agreed_baseline(period, store.formula, temperatures))
+      and found.periods[at].savings.restated.units == earned(
+        period,
+        store.readings,
+        restated_baseline(period, store.changes, temperatures, basis),
+      )
+  }
+
   prove every at, period in periods {
     found.periods[at].savings.original.units
       == earned(period, store.readings, agreed_baseline(period, store.formula, temperatures))

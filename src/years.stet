@@ -58,6 +58,10 @@ pub spec fn is_in_year(period: Period, year: Year) -> Bool {
     and period.to.day_number() <= year.to.day_number()
 }
 
+pub spec fn periods_in(year: Year, periods: [Period]) -> [Period] {
+  periods.filter(period => is_in_year(period, year))
+}
+
 // No period is left out of the years, or counted in two of them.
 pub proof fn each_period_is_in_one_year(years: [Year], term: Period, periods: [Period]) {
   require is_term(term, periods), fill_term(years, term, periods)

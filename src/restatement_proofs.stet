@@ -1,0 +1,163 @@
+// Lemmas that tie each year's figures to the case.
+part of restatement
+
+proof fn years_follow_from_the_case(
+  yearly: Yearly,
+  case: Case,
+  stores: [Store],
+  results: [StoreResult],
+) {
+  require is_permutation(stores, case.stores), stores.size == results.size
+  require every at, given in stores { is_result_for(results[at], given, case) }
+  claim every year in yearly.years { same_totals(year, case, results) }
+
+  prove every year in yearly.years { same_totals(year, case, results) } by {
+    chains_year(year, case, stores, results)
+  }
+}
+
+spec fn same_totals(year: Year, case: Case, results: [StoreResult]) -> Bool {
+  counted = periods_in(year, case.contract.periods)
+  results.sum(one => original_in(year, one))
+      == case.stores.sum(given => original_for(given, case, counted))
+    and results.sum(one => restated_in(year, one))
+      == case.stores.sum(given => restated_for(given, case, counted))
+    and results.sum(one => agreed_in(year, one))
+      == case.stores.sum(given => agreed_for(given, case, counted))
+    and results.sum(one => lost_in(year, one))
+      == case.stores.sum(given => lost_for(given, case, counted))
+}
+
+proof fn chains_year(year: Year, case: Case, stores: [Store], results: [StoreResult]) {
+  require is_permutation(stores, case.stores), stores.size == results.size
+  require every at, given in stores { is_result_for(results[at], given, case) }
+  claim same_totals(year, case, results)
+
+  spec counted = periods_in(year, case.contract.periods)
+  prove every at, given in stores {
+    original_in(year, results[at]) == original_for(given, case, counted)
+      and restated_in(year, results[at]) == restated_for(given, case, counted)
+      and agreed_in(year, results[at]) == agreed_for(given, case, counted)
+      and lost_in(year, results[at]) == lost_for(given, case, counted)
+  } by {
+    stores_year(year, case, given, results[at])
+  }
+
+  same_sum(
+    results,
+    one => original_in(year, one),
+    stores,
+    case.stores,
+    given => original_for(given, case, counted),
+  )
+  same_sum(
+    results,
+    one => restated_in(year, one),
+    stores,
+    case.stores,
+    given => restated_for(given, case, counted),
+  )
+  same_sum(
+    results,
+    one => agreed_in(year, one),
+    stores,
+    case.stores,
+    given => agreed_for(given, case, counted),
+  )
+  same_sum(
+    results,
+    one => lost_in(year, one),
+    stores,
+    case.stores,
+    given => lost_for(given, case, counted),
+  )
+}
+
+proof fn same_sum(
+  results: [StoreResult],
+  found: fn(StoreResult) -> Int,
+  stores: [Store],
+  given: [Store],
+  expected: fn(Store) -> Int,
+) {
+  require is_permutation(stores, given), stores.size == results.size
+  require every at, one in stores { found(results[at]) == expected(one) }
+  claim results.sum(found) == given.sum(expected)
+
+  prove results.sum(found) == stores.sum(expected)
+
+  permutation_sum(stores, given, expected)
+}
+
+proof fn stores_year(year: Year, case: Case, given: Store, found: StoreResult) {
+  require is_result_for(found, given, case)
+
+  spec counted = periods_in(year, case.contract.periods)
+  claim original_in(year, found) == original_for(given, case, counted)
+  claim restated_in(year, found) == restated_for(given, case, counted)
+  claim agreed_in(year, found) == agreed_for(given, case, counted)
+  claim lost_in(year, found) == lost_for(given, case, counted)
+
+  if case.weather.get(given.station) is some(temperatures) {
+    spec basis = basis_of(given, case, temperatures)
+    store.sound_savings(
+      found, given, case.contract.periods, temperatures, case.contract.threshold_percent,
+    )
+    same_year(
+      year,
+      found.periods,
+      case.contract.periods,
+      each => each.savings.original.units,
+      period => store.earned(
+        period,
+        given.readings,
+        agreed_baseline(period, given.formula, temperatures),
+      ),
+    )
+    same_year(
+      year,
+      found.periods,
+      case.contract.periods,
+      each => each.savings.restated.units,
+      period => store.earned(
+        period,
+        given.readings,
+        rules.restated_baseline(period, given.changes, temperatures, basis),
+      ),
+    )
+    same_year(
+      year,
+      found.periods,
+      case.contract.periods,
+      each => each.agreed_baseline.units,
+      period => agreed_baseline(period, given.formula, temperatures),
+    )
+    same_year(
+      year,
+      found.periods,
+      case.contract.periods,
+      each => each.lost_to_closures.units,
+      period => lost_baseline(period, given.changes, temperatures, basis),
+    )
+  }
+}
+
+proof fn same_year(
+  year: Year,
+  results: [store.PeriodResult],
+  term: [Period],
+  found: fn(store.PeriodResult) -> Int,
+  expected: fn(Period) -> Int,
+) {
+  require results.size == term.size
+  require every at, period in term {
+    results[at].period == period and found(results[at]) == expected(period)
+  }
+
+  claim results.filter(each => years.is_in_year(each.period, year)).sum(found)
+    == periods_in(year, term).sum(expected)
+
+  if term.size > 0 {
+    same_year(year, results[..term.size - 1], term[..term.size - 1], found, expected)
+  }
+}
