@@ -1,18 +1,27 @@
 // What must never move the money. These are about whole results, from `restate` unless they say
 // otherwise.
 import time { Date }
+import ./by_year { YearStatement }
 import ./changes { Change }
 import ./fee { Outcome, Terms, is_outcome }
 import ./formula { Temperatures }
 import ./periods { Period }
 import ./readings { Reading, is_fully_read, total_read }
-import ./restatement { Case, Statement, is_result_for, original_for, restate, restated_for }
+import ./restatement {
+  Case, Statement, agreed_for, is_result_for, is_year_for, lost_for, original_for, restate,
+  restated_for,
+}
 import ./rules {
   Basis, Role, basis_for, days_of, degrees_on, has_accepted_days, is_accepted, is_by_contractor,
-  restated_baseline, restated_use, role_on, total_use, use_of,
+  lost_baseline, lost_use, restated_baseline, restated_use, role_on, total_use, use_of,
 }
 import ./store { Store, StoreResult, restate_store }
 import ./units { Percent }
+import ./year_laws {
+  earns_no_more, has_same_closures, has_same_savings, original_years, restated_years, same_years,
+  saves_no_more, saving_more_never_lowers_a_fee,
+}
+import ./years { Year, Yearly, periods_in }
 
 // Adding, removing or altering any of the contractor's changes leaves the money as it was, and so
 // does listing a store's readings or changes in another order.
@@ -23,22 +32,14 @@ pub proof fn contractors_work_never_moves_the_fee(case: Case, stores: List<Store
   spec other = Case { ..case, stores }
   claim if restate(case) returns a and restate(other) returns b { is_same_money(a, b) }
 
-  prove every at, one in stores {
-    original_for(one, other, case.contract.periods)
-        == original_for(case.stores[at], case, case.contract.periods)
-      and restated_for(one, other, case.contract.periods)
-        == restated_for(case.stores[at], case, case.contract.periods)
+  alike_chains(case, stores, case.contract.periods)
+  prove every year in years_of(case) {
+    has_same_totals(case, other, periods_in(year, case.contract.periods))
   } by {
-    alike_stores_save_the_same(one, case.stores[at], case)
+    alike_chains(case, stores, periods_in(year, case.contract.periods))
   }
 
-  // The original savings are equal, and so are the restated ones.
-  prove stores.sum(one => original_for(one, other, case.contract.periods))
-    == case.stores.sum(one => original_for(one, case, case.contract.periods))
-
-  // Equal savings come to the same fee.
-  prove stores.sum(one => restated_for(one, other, case.contract.periods))
-    == case.stores.sum(one => restated_for(one, case, case.contract.periods))
+  same_totals_come_to_the_same_money(case, stores)
 }
 
 pub proof fn order_of_stores_never_moves_the_fee(case: Case, stores: List<Store>) {
@@ -46,6 +47,20 @@ pub proof fn order_of_stores_never_moves_the_fee(case: Case, stores: List<Store>
 
   spec other = Case { ..case, stores }
   claim if restate(case) returns a and restate(other) returns b { is_same_money(a, b) }
+
+  reordered_chain(case, stores, case.contract.periods)
+  prove every year in years_of(case) {
+    has_same_totals(case, other, periods_in(year, case.contract.periods))
+  } by {
+    reordered_chain(case, stores, periods_in(year, case.contract.periods))
+  }
+
+  same_totals_come_to_the_same_money(case, stores)
+}
+
+proof fn reordered_chain(case: Case, stores: List<Store>, counted: [Period]) {
+  require is_permutation(stores, case.stores)
+  claim has_same_totals(case, Case { ..case, stores }, counted)
 }
 
 // If the chain changed nothing, restating changes nothing.
@@ -54,12 +69,19 @@ pub proof fn only_the_chains_changes_move_the_fee(case: Case) {
     every change in one.changes { is_by_contractor(change) }
   }
 
-  claim if restate(case) returns found { found.restated == found.original }
+  claim if restate(case) returns found {
+    found.restated == found.original and restated_years(found) == original_years(found)
+  }
 
-  prove every one in case.stores {
-    restated_for(one, case, case.contract.periods) == original_for(one, case, case.contract.periods)
-  } by {
-    unchanged_store(one, case)
+  unchanged_chain(case, case.contract.periods)
+  if case.contract.yearly is some(yearly) and restate(case) returns found {
+    prove every year in yearly.years {
+      is_unchanged(case, periods_in(year, case.contract.periods))
+    } by {
+      unchanged_chain(case, periods_in(year, case.contract.periods))
+    }
+
+    same_years(restated_years(found), original_years(found), case.contract.fee, yearly)
   }
 }
 
@@ -99,22 +121,89 @@ pub proof fn marking_days_missing_never_raises_the_fee(case: Case, stores: List<
 
   spec marked = Case { ..case, stores }
   claim if restate(case) returns before and restate(marked) returns after {
-    after.original.fee <= before.original.fee and after.restated.fee <= before.restated.fee
+    after.original.fee <= before.original.fee
+      and after.restated.fee <= before.restated.fee
+      and earns_no_more(original_years(after), original_years(before))
+      and earns_no_more(restated_years(after), restated_years(before))
   }
+
+  marked_chain(case, stores, case.contract.periods)
+  if restate(case) returns before and restate(marked) returns after {
+    if case.contract.yearly is some(yearly) {
+      prove every year in yearly.years {
+        has_no_more_savings(marked, case, periods_in(year, case.contract.periods))
+      } by {
+        marked_chain(case, stores, periods_in(year, case.contract.periods))
+      }
+
+      if after.years is some(less) and before.years is some(more) {
+        fewer_kwh(less, more, marked, case, yearly)
+      }
+
+      saving_more_never_lowers_a_fee(case, stores)
+    } else {
+      fee.saving_more_never_earns_less(case.contract.fee, after.original, before.original)
+      fee.saving_more_never_earns_less(case.contract.fee, after.restated, before.restated)
+    }
+  }
+}
+
+proof fn fewer_kwh(less: [YearStatement], more: [YearStatement], a: Case, b: Case, yearly: Yearly) {
+  require a.contract.periods == b.contract.periods,
+    less.size == yearly.years.size,
+    more.size == yearly.years.size
+  require every at, year in yearly.years {
+    has_no_more_savings(a, b, periods_in(year, b.contract.periods))
+      and is_year_for(less[at], year, yearly.ease_for_closures, a)
+      and is_year_for(more[at], year, yearly.ease_for_closures, b)
+  }
+
+  claim saves_no_more(less.map(each => each.original), more.map(each => each.original))
+  claim saves_no_more(less.map(each => each.restated), more.map(each => each.restated))
+
+  prove every at, year in yearly.years {
+    less[at].original.savings_kwh <= more[at].original.savings_kwh
+      and less[at].restated.savings_kwh <= more[at].restated.savings_kwh
+  } by {
+    fewer_in_year(less[at], more[at], a, b, year, yearly.ease_for_closures)
+  }
+}
+
+proof fn fewer_in_year(
+  less: YearStatement,
+  more: YearStatement,
+  a: Case,
+  b: Case,
+  year: Year,
+  eases: Bool,
+) {
+  require a.contract.periods == b.contract.periods,
+    has_no_more_savings(a, b, periods_in(year, b.contract.periods))
+  require is_year_for(less, year, eases, a), is_year_for(more, year, eases, b)
+  claim less.original.savings_kwh <= more.original.savings_kwh
+  claim less.restated.savings_kwh <= more.restated.savings_kwh
+}
+
+spec fn has_no_more_savings(a: Case, b: Case, counted: [Period]) -> Bool {
+  a.stores.sum(one => original_for(one, a, counted))
+      <= b.stores.sum(one => original_for(one, b, counted))
+    and a.stores.sum(one => restated_for(one, a, counted))
+      <= b.stores.sum(one => restated_for(one, b, counted))
+}
+
+proof fn marked_chain(case: Case, stores: List<Store>, counted: [Period]) {
+  require stores.size == case.stores.size
+  require every at, one in stores { only_adds_nulls(one, case.stores[at]) }
+
+  spec marked = Case { ..case, stores }
+  claim has_no_more_savings(marked, case, counted)
 
   prove every at, one in stores {
-    original_for(one, marked, case.contract.periods)
-        <= original_for(case.stores[at], case, case.contract.periods)
-      and restated_for(one, marked, case.contract.periods)
-        <= restated_for(case.stores[at], case, case.contract.periods)
+    original_for(one, marked, counted) <= original_for(case.stores[at], case, counted)
+      and restated_for(one, marked, counted) <= restated_for(case.stores[at], case, counted)
   } by {
-    marked_store_saves_no_more(one, case.stores[at], case)
+    marked_store_saves_no_more(one, case.stores[at], case, counted)
   }
-
-  prove stores.sum(one => original_for(one, marked, case.contract.periods))
-    <= case.stores.sum(one => original_for(one, case, case.contract.periods))
-  prove stores.sum(one => restated_for(one, marked, case.contract.periods))
-    <= case.stores.sum(one => restated_for(one, case, case.contract.periods))
 }
 
 // It has all of the given store's readings, and the same ones with figures.
@@ -130,14 +219,12 @@ spec fn with_figures(readings: [Reading]) -> [Reading] {
   readings.filter(reading => reading.kwh is not none)
 }
 
-proof fn marked_store_saves_no_more(marked: Store, given: Store, case: Case) {
+proof fn marked_store_saves_no_more(marked: Store, given: Store, case: Case, counted: [Period]) {
   require only_adds_nulls(marked, given)
-  claim original_for(marked, case, case.contract.periods)
-    <= original_for(given, case, case.contract.periods)
-  claim restated_for(marked, case, case.contract.periods)
-    <= restated_for(given, case, case.contract.periods)
+  claim original_for(marked, case, counted) <= original_for(given, case, counted)
+  claim restated_for(marked, case, counted) <= restated_for(given, case, counted)
 
-  prove every period in case.contract.periods {
+  prove every period in counted {
     total_read(period, marked.readings) == total_read(period, given.readings)
       and if is_fully_read(period, marked.readings) { is_fully_read(period, given.readings) }
   } by {
@@ -244,7 +331,35 @@ proof fn closed_day(date: Date, degree_days: Int, given: [Change], added: [Chang
 }
 
 spec fn is_same_money(a: Statement, b: Statement) -> Bool {
-  a.original == b.original and a.restated == b.restated and a.settlement == b.settlement
+  a.original == b.original
+    and a.restated == b.restated
+    and a.settlement == b.settlement
+    and original_years(a) == original_years(b)
+    and restated_years(a) == restated_years(b)
+}
+
+spec fn has_same_totals(a: Case, b: Case, counted: [Period]) -> Bool {
+  has_same_savings(a, b, counted) and has_same_closures(a, b, counted)
+}
+
+proof fn same_totals_come_to_the_same_money(case: Case, stores: List<Store>) {
+  spec other = Case { ..case, stores }
+
+  require has_same_totals(case, other, case.contract.periods)
+  require every year in years_of(case) {
+    has_same_totals(case, other, periods_in(year, case.contract.periods))
+  }
+
+  claim if restate(case) returns a and restate(other) returns b { is_same_money(a, b) }
+
+  if case.contract.yearly is some(yearly) and restate(case) returns a and restate(other) returns b {
+    same_years(original_years(a), original_years(b), case.contract.fee, yearly)
+    same_years(restated_years(a), restated_years(b), case.contract.fee, yearly)
+  }
+}
+
+spec fn years_of(case: Case) -> [Year] {
+  if case.contract.yearly is some(yearly) { yearly.years } else { [] }
 }
 
 // The stores differ only in their ids, the contractor's changes and the order of their lists.
@@ -259,12 +374,30 @@ spec fn by_chain(changes: [Change]) -> [Change] {
   changes.filter(change => not is_by_contractor(change))
 }
 
-proof fn alike_stores_save_the_same(a: Store, b: Store, case: Case) {
-  require is_alike(a, b)
-  claim original_for(a, case, case.contract.periods) == original_for(b, case, case.contract.periods)
-  claim restated_for(a, case, case.contract.periods) == restated_for(b, case, case.contract.periods)
+proof fn alike_chains(case: Case, stores: List<Store>, counted: [Period]) {
+  require stores.size == case.stores.size
+  require every at, one in stores { is_alike(one, case.stores[at]) }
 
-  prove every period in case.contract.periods {
+  spec other = Case { ..case, stores }
+  claim has_same_totals(case, other, counted)
+
+  prove every at, one in stores {
+    original_for(one, other, counted) == original_for(case.stores[at], case, counted)
+      and restated_for(one, other, counted) == restated_for(case.stores[at], case, counted)
+      and agreed_for(one, other, counted) == agreed_for(case.stores[at], case, counted)
+      and lost_for(one, other, counted) == lost_for(case.stores[at], case, counted)
+  } by {
+    alike_stores_save_the_same(one, case.stores[at], case, counted)
+  }
+}
+
+proof fn alike_stores_save_the_same(a: Store, b: Store, case: Case, counted: [Period]) {
+  require is_alike(a, b)
+  claim original_for(a, case, counted) == original_for(b, case, counted)
+  claim restated_for(a, case, counted) == restated_for(b, case, counted)
+  claim lost_for(a, case, counted) == lost_for(b, case, counted)
+
+  prove every period in counted {
     is_fully_read(period, a.readings) == is_fully_read(period, b.readings)
       and total_read(period, a.readings) == total_read(period, b.readings)
   } by {
@@ -274,9 +407,11 @@ proof fn alike_stores_save_the_same(a: Store, b: Store, case: Case) {
   if case.weather.get(a.station) is some(temperatures) {
     spec basis =
       basis_for(a.formula, case.contract.periods, temperatures, case.contract.threshold_percent)
-    prove every period in case.contract.periods {
+    prove every period in counted {
       restated_baseline(period, a.changes, temperatures, basis)
-        == restated_baseline(period, b.changes, temperatures, basis)
+          == restated_baseline(period, b.changes, temperatures, basis)
+        and lost_baseline(period, a.changes, temperatures, basis)
+          == lost_baseline(period, b.changes, temperatures, basis)
     } by {
       same_baseline(period, a.changes, b.changes, temperatures, basis)
     }
@@ -299,10 +434,14 @@ proof fn same_baseline(
   require is_permutation(by_chain(a), by_chain(b))
   claim restated_baseline(period, a, temperatures, basis)
     == restated_baseline(period, b, temperatures, basis)
+  claim lost_baseline(period, a, temperatures, basis)
+    == lost_baseline(period, b, temperatures, basis)
 
   prove every date in days_of(period) {
     restated_use(date, degrees_on(date, basis.formula, temperatures), a, basis)
-      == restated_use(date, degrees_on(date, basis.formula, temperatures), b, basis)
+        == restated_use(date, degrees_on(date, basis.formula, temperatures), b, basis)
+      and lost_use(date, degrees_on(date, basis.formula, temperatures), a, basis)
+        == lost_use(date, degrees_on(date, basis.formula, temperatures), b, basis)
   } by {
     same_day(date, degrees_on(date, basis.formula, temperatures), a, b, basis)
   }
@@ -311,6 +450,7 @@ proof fn same_baseline(
 proof fn same_day(date: Date, degree_days: Int, a: [Change], b: [Change], basis: Basis) {
   require is_permutation(by_chain(a), by_chain(b))
   claim restated_use(date, degree_days, a, basis) == restated_use(date, degree_days, b, basis)
+  claim lost_use(date, degree_days, a, basis) == lost_use(date, degree_days, b, basis)
 
   prove a.any(change => role_on(date, change, basis) == :closure)
     == by_chain(a).any(change => role_on(date, change, basis) == :closure)
@@ -346,21 +486,44 @@ proof fn same_total(
     == total_use(role, date, by_chain(b), basis, days, degree_days)
 }
 
-proof fn unchanged_store(one: Store, case: Case) {
+spec fn is_unchanged(case: Case, counted: [Period]) -> Bool {
+  case.stores.sum(one => restated_for(one, case, counted))
+      == case.stores.sum(one => original_for(one, case, counted))
+    and case.stores.sum(one => lost_for(one, case, counted)) == 0
+}
+
+proof fn unchanged_chain(case: Case, counted: [Period]) {
+  require every one in case.stores {
+    every change in one.changes { is_by_contractor(change) }
+  }
+
+  claim is_unchanged(case, counted)
+
+  prove every one in case.stores {
+    restated_for(one, case, counted) == original_for(one, case, counted)
+      and lost_for(one, case, counted) == 0
+  } by {
+    unchanged_store(one, case, counted)
+  }
+}
+
+proof fn unchanged_store(one: Store, case: Case, counted: [Period]) {
   require every change in one.changes { is_by_contractor(change) }
-  claim restated_for(one, case, case.contract.periods)
-    == original_for(one, case, case.contract.periods)
+  claim restated_for(one, case, counted) == original_for(one, case, counted)
+  claim lost_for(one, case, counted) == 0
 
   if case.weather.get(one.station) is some(temperatures) {
     spec basis =
       basis_for(one.formula, case.contract.periods, temperatures, case.contract.threshold_percent)
-    prove every period in case.contract.periods {
+    prove every period in counted {
       restated_baseline(period, one.changes, temperatures, basis)
-        == rules.agreed_baseline(period, one.formula, temperatures)
+          == rules.agreed_baseline(period, one.formula, temperatures)
+        and lost_baseline(period, one.changes, temperatures, basis) == 0
     } by {
       prove every date in days_of(period) {
         restated_use(date, degrees_on(date, one.formula, temperatures), one.changes, basis)
-          == rules.agreed_use(one.formula, 1, degrees_on(date, one.formula, temperatures))
+            == rules.agreed_use(one.formula, 1, degrees_on(date, one.formula, temperatures))
+          and lost_use(date, degrees_on(date, one.formula, temperatures), one.changes, basis) == 0
       }
     }
   }

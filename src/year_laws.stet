@@ -334,3 +334,26 @@ proof fn better_outcome(
   prove more.penalty.units + more.penalty_waived.units
     <= less.penalty.units + less.penalty_waived.units
 }
+
+// The same savings and guarantees come to the same outcomes.
+pub proof fn same_years(a: [YearOutcome], b: [YearOutcome], terms: Terms, yearly: Yearly) {
+  require are_outcomes(a, terms, yearly), are_outcomes(b, terms, yearly)
+  require every at, each in a {
+    each.savings_kwh == b[at].savings_kwh and each.guaranteed_kwh == b[at].guaranteed_kwh
+  }
+
+  claim a == b
+
+  prove every at, each in a { each == b[at] } by { same_year(a, b, terms, yearly, at) }
+}
+
+proof fn same_year(a: [YearOutcome], b: [YearOutcome], terms: Terms, yearly: Yearly, at: Int) {
+  require are_outcomes(a, terms, yearly), are_outcomes(b, terms, yearly), 0 <= at < a.size
+  require every other, each in a {
+    each.savings_kwh == b[other].savings_kwh and each.guaranteed_kwh == b[other].guaranteed_kwh
+  }
+
+  claim a[at] == b[at]
+
+  if at > 0 { same_year(a, b, terms, yearly, at - 1) }
+}
