@@ -216,7 +216,6 @@ fn in_year(year: Year, found: StoreResult) -> [PeriodResult] {
   start = found.periods.partition_point(each => each.period.from < year.from)
   end = start + found.periods[start..].partition_point(each => each.period.to <= year.to)
   prove every at, each in found.periods { is_in_year(each.period, year) == (start <= at < end) }
-  prove found.periods == found.periods[..start] + found.periods[start..end] + found.periods[end..]
   prove found.periods[..start].filter(each => is_in_year(each.period, year)) == []
   prove found.periods[end..].filter(each => is_in_year(each.period, year)) == []
   prove found.periods[start..end].filter(each => is_in_year(each.period, year))

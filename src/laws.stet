@@ -33,6 +33,8 @@ pub proof fn contractors_work_never_moves_the_fee(case: Case, stores: List<Store
   claim if restate(case) returns a and restate(other) returns b { is_same_money(a, b) }
 
   alike_chains(case, stores, case.contract.periods)
+
+  // The same goes for each year's periods.
   prove every year in years_of(case) {
     has_same_totals(case, other, periods_in(year, case.contract.periods))
   } by {
@@ -48,19 +50,7 @@ pub proof fn order_of_stores_never_moves_the_fee(case: Case, stores: List<Store>
   spec other = Case { ..case, stores }
   claim if restate(case) returns a and restate(other) returns b { is_same_money(a, b) }
 
-  reordered_chain(case, stores, case.contract.periods)
-  prove every year in years_of(case) {
-    has_same_totals(case, other, periods_in(year, case.contract.periods))
-  } by {
-    reordered_chain(case, stores, periods_in(year, case.contract.periods))
-  }
-
   same_totals_come_to_the_same_money(case, stores)
-}
-
-proof fn reordered_chain(case: Case, stores: List<Store>, counted: [Period]) {
-  require is_permutation(stores, case.stores)
-  claim has_same_totals(case, Case { ..case, stores }, counted)
 }
 
 // If the chain changed nothing, restating changes nothing.

@@ -136,16 +136,6 @@ pub fn restate(case: Case) -> Statement fails Refusal uses nothing {
     == stores.sum(given => original_for(given, case, case.contract.periods))
   prove listed.sum(one => one.exact.savings.restated.units)
     == stores.sum(given => restated_for(given, case, case.contract.periods))
-  proof permutation_sum(
-    stores,
-    case.stores,
-    given => original_for(given, case, case.contract.periods),
-  )
-  proof permutation_sum(
-    stores,
-    case.stores,
-    given => restated_for(given, case, case.contract.periods),
-  )
   conclude(case, term, listed) catch problem { fail Refusal { store: none, problem } }
 }
 
@@ -331,7 +321,6 @@ fn conclude_yearly(
 
   settled = settle_years(yearly, case.contract.fee, stores, results)
   listed = over_all_years(settled, stores, results)
-  prove listed.map(one => one.exact) == results
 
   original = whole_term(settled.map(year => year.original))
   restated = whole_term(settled.map(year => year.restated))

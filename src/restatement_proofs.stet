@@ -85,8 +85,6 @@ proof fn same_sum(
   claim results.sum(found) == given.sum(expected)
 
   prove results.sum(found) == stores.sum(expected)
-
-  permutation_sum(stores, given, expected)
 }
 
 proof fn stores_year(year: Year, case: Case, given: Store, found: StoreResult) {

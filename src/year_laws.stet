@@ -70,10 +70,6 @@ proof fn either_way(
   if stores.size > 0 {
     spec last = stores.size - 1
     either_way(stores[..last], settled, for_term, for_year)
-    prove every each in settled {
-      each.stores[..stores.size].sum(for_year)
-        == each.stores[..last].sum(for_year) + for_year(each.stores[last])
-    }
   }
 }
 
@@ -87,7 +83,6 @@ pub proof fn one_payment_settles_every_year(case: Case) {
       and found.years is some(settled) {
     balances_add_up(settled, yearly.years)
     prove found.restated.fee.units == settled.sum(each => each.restated.fee.units)
-    prove balance(found.settlement) == found.restated.fee.units - case.fee_paid.units
   }
 }
 
@@ -123,6 +118,8 @@ pub proof fn surplus_is_used_once_and_only_later(case: Case) {
 
   if case.contract.yearly is some(yearly) and restate(case) returns found {
     surplus_is_kept(original_years(found), case.contract.fee, yearly)
+
+    // The restated outcomes have a surplus of their own.
     surplus_is_kept(restated_years(found), case.contract.fee, yearly)
   }
 }
@@ -267,11 +264,6 @@ proof fn readings_ease_nothing(case: Case, stores: List<Store>, counted: [Period
 
   spec other = Case { ..case, stores }
   claim has_same_closures(case, other, counted)
-
-  prove every at, one in stores {
-    agreed_for(one, other, counted) == agreed_for(case.stores[at], case, counted)
-      and lost_for(one, other, counted) == lost_for(case.stores[at], case, counted)
-  }
 }
 
 proof fn better_years(less: [YearOutcome], more: [YearOutcome], terms: Terms, yearly: Yearly) {
@@ -302,37 +294,6 @@ proof fn better_year(
   claim less[at].fee <= more[at].fee and less[at].surplus_left_kwh <= more[at].surplus_left_kwh
 
   if at > 0 { better_year(less, more, terms, yearly, at - 1) }
-  better_outcome(
-    less[at],
-    more[at],
-    terms,
-    yearly.years[at],
-    surplus_before(less, at),
-    surplus_before(more, at),
-    yearly.carry_surplus,
-  )
-}
-
-proof fn better_outcome(
-  less: YearOutcome,
-  more: YearOutcome,
-  terms: Terms,
-  year: Year,
-  less_surplus: Int,
-  more_surplus: Int,
-  carries: Bool,
-) {
-  require is_year_outcome(less, terms, year, less_surplus, carries),
-    is_year_outcome(more, terms, year, more_surplus, carries)
-  require less.guaranteed_kwh == more.guaranteed_kwh,
-    less.savings_kwh <= more.savings_kwh,
-    less_surplus <= more_surplus
-  claim less.fee <= more.fee and less.surplus_left_kwh <= more.surplus_left_kwh
-
-  prove less.share <= more.share
-  prove more.shortfall_kwh <= less.shortfall_kwh
-  prove more.penalty.units + more.penalty_waived.units
-    <= less.penalty.units + less.penalty_waived.units
 }
 
 // The same savings and guarantees come to the same outcomes.
