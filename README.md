@@ -32,6 +32,8 @@ store and the problem. It reads and writes nothing.
 
 A Statement has the outcome against the agreed baseline (`original`) and the restated one, the
 `settlement`, and each store's whole kilowatt-hours, periods, and the ruling on each of its changes.
+For a yearly contract it has the `years` too. A period's `lost_to_closures` is only in the library,
+and not in the JSON.
 
 ## A case
 The JSON has the same fields as the types, as in [examples/chain.json](examples/chain.json). Every
@@ -42,6 +44,7 @@ The JSON has the same fields as the types, as in [examples/chain.json](examples/
 | `contract.periods` | The measurement periods, in order and with no gaps. Together they're the term. |
 | `contract.threshold_percent` | The part of a store's agreed baseline that changes have to exceed. |
 | `contract.fee` | `price_per_kwh`, `contractor_share_percent`, `guaranteed_kwh` for the whole term, and `shortfall_price_per_kwh`. |
+| `contract.yearly` | Optionally, the years to settle by. See below. |
 | `fee_paid` | What the contractor has had for this term, less anything that it has paid back. |
 | `weather` | For each station, the mean temperature in °C on every day of the term. |
 | `stores` | Each has an `id`, a weather `station`, a `formula`, `readings` and any `changes`. |
@@ -86,6 +89,59 @@ baseline, a standby load over its limit, or figures too large for exact arithmet
 kWh). A bad temperature is named by its station and date, as in
 `"weather.Leeds.2026-06-02": must be -90 to 60`.
 
+## Settling year by year
+Give the contract a `yearly`. This one is from [examples/yearly.json](examples/yearly.json), whose
+years are three days long to keep it short:
+
+    "yearly": {
+      "years": [
+        {"from": "2026-06-01", "to": "2026-06-03", "guaranteed_kwh": 600, "fee_paid": 70},
+        {"from": "2026-06-04", "to": "2026-06-06", "guaranteed_kwh": 900, "fee_paid": 144,
+         "price_per_kwh": 0.3, "penalty_cap": 15}
+      ],
+      "carry_surplus": true,
+      "ease_for_closures": true
+    }
+
+A year is any run of whole periods. It may have its own `price_per_kwh` and
+`shortfall_price_per_kwh`, and a `penalty_cap`. The case is refused unless the years fill the term in
+order, and their guarantees and payments add up to the term's. Both switches default to false.
+
+Each year is worked out in order, with original and restated kept apart:
+1. Its savings are rounded and shared among the stores as if it were a term. The threshold is still
+   measured over the whole term.
+2. With `ease_for_closures`, its restated guarantee is cut by the fraction of the chain's agreed
+   baseline that closed days lose, and rounded up. Each loses its agreed baseline less its standby
+   load, or nothing if that's negative.
+3. With `carry_surplus`, savings above that guarantee are kept to cover later years' shortfalls.
+4. Its share is on its own savings alone. Any penalty above its cap is waived, and it settles against
+   its own `fee_paid`.
+
+In the example, the first year leaves a surplus of 100 kWh. In the second, a closure loses 900 kWh of
+a baseline of 3,000, so [the report](examples/yearly.txt) has:
+
+    2026-06-04 to 2026-06-06  Original  Restated
+    Savings in kWh               1,200       300
+    Guarantee in kWh               900       630
+    Surplus used in kWh              0       100
+    Surplus left in kWh            400         0
+    Guarantee                      met    missed
+    Shortfall in kWh                 0       230
+    Share of savings            144.00     36.00
+    Less penalty                  0.00     15.00
+    Fee                         144.00     21.00
+    Penalty waived                0.00      8.00
+    Already paid                          144.00
+    Balance                              -123.00
+
+The term's figures, and each store's whole kilowatt-hours, are the sums of the years'. So a store is
+within 1 kWh of its exact savings for each year, but can be further off for the term. The term meets
+its guarantee only if every year does, and one payment settles them all.
+
+`--json` ends with `years`, each with its `from`, `to`, `original`, `restated`, `fee_paid`,
+`settlement` and `stores`. A year's outcomes add `guaranteed_kwh` (as eased), `surplus_used_kwh`,
+`surplus_left_kwh` and `penalty_waived`.
+
 ## What's proved, and what's tested
 Proved of `restate`, for every case that gets a statement:
 - Every store is listed exactly once, in order of id, with its own figures. The periods fill the
@@ -100,22 +156,37 @@ Proved of `restate`, for every case that gets a statement:
   first such day is named. A period's savings are its baseline less the sum of its figures, except
   that a missing period's are never above zero. No figure crosses the edge of a period. A store's
   savings are the sum of its periods'.
-- The stores' whole kilowatt-hours, losses included, add up exactly to the chain's, which is their
-  exact total rounded down. Each store's is less than 1 kWh from its exact savings.
-- The guarantee is met exactly when the chain's savings reach it. The fee is the share less the
-  penalty, each to the nearest cent, and saving more never earns less. Paying the settlement leaves
-  the contractor with exactly the restated fee.
+- The stores' whole kilowatt-hours, losses included, add up exactly to the chain's. With no years,
+  that's their exact total rounded down, and each store's is less than 1 kWh from its exact savings.
+- With no years, the guarantee is met exactly when the chain's savings reach it. The fee is the share
+  less the penalty, each to the nearest cent, and saving more never earns less.
+- Paying the settlement leaves the contractor with exactly the restated fee.
 - Adding closures to a store never raises its baseline for any period. This one is stated of
   `restate_store`, which `restate` calls for each store.
-- Adding null readings never raises the original or the restated fee.
+- Adding null readings never raises the original or the restated fee, or any year's.
 - Adding, removing or altering the contractor's changes never moves a baseline, the chain's savings,
-  the fee or the settlement. If the chain made no changes, the restated fee is the original one.
-- The order of the stores, readings and changes never moves the chain's savings, the fee or the
-  settlement.
+  the fee, the settlement or a year's outcome. If the chain made no changes, the restated fee is the
+  original one, and so is each year's.
+- The order of the stores, readings and changes never moves the chain's savings, the fee, the
+  settlement or a year's outcome.
 
 The baseline is proved against [src/rules.stet](src/rules.stet), which puts NOTES.md's reading of the
 contract into arithmetic and calls none of the code. No proof says that it's the right reading. The
 last four points are in [src/laws.stet](src/laws.stet).
+
+Also proved, for every yearly case that gets a statement:
+- Each period is in exactly one year, and the years' guarantees and payments add up to the term's.
+- The stores add up exactly to each year's whole kilowatt-hours, which is their exact total for its
+  periods, rounded down. Each store's is less than 1 kWh from its exact savings for the year.
+- Each year's easing, surplus, shortfall, share, capped penalty and settlement are as steps 2 to 4
+  above say.
+- The years add up exactly to the term's savings, shortfall, share, penalty, fee and settlement, and
+  to each store's kilowatt-hours. The term meets its guarantee exactly when every year does.
+- Up to any year, no more shortfall is covered than the years before it saved over their guarantees.
+  Carrying surplus changes no year's share.
+- Other readings that save at least as much in every year never lower any year's fee, or the term's.
+
+The last two are in [src/year_laws.stet](src/year_laws.stet).
 
 The proofs start at a `Case` and stop at a `Statement`, and they'd allow any case to be refused. So
 these are only tested:
@@ -127,6 +198,7 @@ these are only tested:
 - The command: reading JSON, the report, the JSON that it prints and its exit codes.
 
 The tests compare generated chains with a plain model, and run 1,000 stores over ten years, which
-takes about 2 seconds, checking 25 of them against separate arithmetic.
+takes about 2 seconds, checking 25 of them against separate arithmetic. They then settle that chain
+year by year, which takes about as long.
 
 Checked at run time: the input's ranges, and the reasons for refusal above.
