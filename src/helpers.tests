@@ -56,6 +56,10 @@ pub fn reading(from: Int, to: Int, kwh: Usage?) -> Reading {
   Reading { from: day(from), to: day(to), kwh }
 }
 
+pub fn reissue(from: Int, to: Int, kwh: Usage?, issued: Int) -> Reading {
+  Reading { ..reading(from, to, kwh), issued: day(issued) }
+}
+
 // It's 15 °C on each of the first `days` days.
 pub fn mild_weather(days: Int) -> Temperatures {
   Map.of(day(1).through(day(days)), date => (date, 15))

@@ -5,8 +5,9 @@ import ./problem { Problem }
 import ./units { Energy, MicroKwh, Usage, to_energy, to_micro }
 
 // What was used from `from` to `to`, both included. With no `kwh`, it marks those days as missing,
-// even if another reading covers them.
-pub data Reading { from: Date, to: Date, kwh: Usage? }
+// even if another reading covers them. `issued` tells the versions of a bill apart, as
+// reissues.stet describes.
+pub data Reading { from: Date, to: Date, kwh: Usage?, issued: Date? = none }
   where from <= to, "a reading can't end before it starts"
 
 // A period's whole use, or else its first day that's missing.

@@ -1,4 +1,4 @@
-import ./helpers { closure, day, equipment, mild_weather, period, reading, shop }
+import ./helpers { closure, day, equipment, mild_weather, period, reading, reissue, shop }
 
 // Two periods of ten days, each with an agreed baseline of 10,000 kWh.
 fn restated(readings: [Reading], changes: [Change]) -> StoreResult {
@@ -50,6 +50,12 @@ test "a period with a missing reading earns nothing, whatever changed" {
   }
 
   expect found.savings == Savings { original: 2000, restated: 2000 }
+}
+
+test "a reissued bill is counted in place of the earlier one" {
+  found = restated(both_read() + [reissue(1, 10, 8400, issued: 45)], [])
+  expect found.periods.map(each => each.metered) == [:kwh(8400), :kwh(10_500)]
+  expect found.savings == Savings { original: 1100, restated: 1100 }
 }
 
 test "a change that's entered twice is refused" {

@@ -1,0 +1,42 @@
+import ./helpers { reading, reissue }
+
+test "the latest version of a bill replaces the rest, whether it's higher or lower" {
+  latest = reissue(1, 3, each(2400, 3200), issued: 370)
+  var given: List<Reading> = [
+    reissue(1, 3, 2900, issued: 4),
+    latest,
+    reading(1, 3, 2500),
+    reissue(1, 3, 3100, issued: 365),
+  ]
+  if each(false, true) { given.reverse() }
+
+  expect without_replaced(given) == [latest]
+}
+
+test "a reading with no date of issue is earlier than any that has one" {
+  dated = reissue(1, 3, 2600, issued: each(-700_000, 2, 2_000_000))
+  expect without_replaced([dated, reading(1, 3, 2500)]) == [dated]
+}
+
+test "a tie between readings that are both replaced does no harm" {
+  latest = reissue(1, 3, 2700, issued: 9)
+  tied = each(reading(1, 3, 2500), reissue(1, 3, 2500, issued: 8))
+  expect without_replaced([tied, latest, tied]) == [latest]
+}
+
+test "a figure and a null that tie for the latest both count" {
+  tied: List<Reading> = [reissue(1, 3, 2700, issued: 9), reissue(1, 3, none, issued: 9)]
+  expect without_replaced([reading(1, 3, 2500)] + tied) == tied
+}
+
+test "a reading with other dates replaces nothing" {
+  (from, to) = each((1, 2), (2, 3), (0, 4), (4, 6))
+  given: List<Reading> = [reading(1, 3, 2500), reissue(from, to, none, issued: 9)]
+  expect without_replaced(given) == given
+}
+
+test "a figure replaces a null that was issued before it" {
+  arrived = reissue(1, 3, 2700, issued: 9)
+  expect without_replaced([reading(1, 3, none), arrived, reissue(1, 3, none, issued: 8)])
+    == [arrived]
+}
