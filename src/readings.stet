@@ -131,7 +131,7 @@ spec fn is_in_order(readings: [Reading]) -> Bool {
 }
 
 // Returns the readings that have figures.
-fn in_order_of_date(readings: [Reading]) -> List<Reading> {
+pub fn in_order_of_date(readings: [Reading]) -> List<Reading> {
   claim if succeeds { is_in_order(result) }
   claim if succeeds {
     is_permutation(result, readings.filter(reading => reading.kwh is not none))

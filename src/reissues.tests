@@ -10,33 +10,55 @@ test "the latest version of a bill replaces the rest, whether it's higher or low
   ]
   if each(false, true) { given.reverse() }
 
-  expect without_replaced(given) == [latest]
+  expect readings_that_count(given) == [latest]
 }
 
 test "a reading with no date of issue is earlier than any that has one" {
   dated = reissue(1, 3, 2600, issued: each(-700_000, 2, 2_000_000))
-  expect without_replaced([dated, reading(1, 3, 2500)]) == [dated]
+  expect readings_that_count([dated, reading(1, 3, 2500)]) == [dated]
 }
 
 test "a tie between readings that are both replaced does no harm" {
   latest = reissue(1, 3, 2700, issued: 9)
   tied = each(reading(1, 3, 2500), reissue(1, 3, 2500, issued: 8))
-  expect without_replaced([tied, latest, tied]) == [latest]
+  expect readings_that_count([tied, latest, tied]) == [latest]
 }
 
 test "a figure and a null that tie for the latest both count" {
   tied: List<Reading> = [reissue(1, 3, 2700, issued: 9), reissue(1, 3, none, issued: 9)]
-  expect without_replaced([reading(1, 3, 2500)] + tied) == tied
+  expect readings_that_count([reading(1, 3, 2500)] + tied) == tied
 }
 
 test "a reading with other dates replaces nothing" {
   (from, to) = each((1, 2), (2, 3), (0, 4), (4, 6))
   given: List<Reading> = [reading(1, 3, 2500), reissue(from, to, none, issued: 9)]
-  expect without_replaced(given) == given
+  expect readings_that_count(given) == given
 }
 
 test "a figure replaces a null that was issued before it" {
   arrived = reissue(1, 3, 2700, issued: 9)
-  expect without_replaced([reading(1, 3, none), arrived, reissue(1, 3, none, issued: 8)])
+  expect readings_that_count([reading(1, 3, none), arrived, reissue(1, 3, none, issued: 8)])
     == [arrived]
+}
+
+test "a bill's last figure still counts when a null withdraws it" {
+  last = reissue(1, 3, 3200, issued: 8)
+  null = reissue(1, 3, none, issued: 9)
+  expect readings_that_count([reading(1, 3, 3900), last, null]) == [null, last]
+}
+
+test "withdrawn figures that tie count for nothing" {
+  null = reissue(1, 3, none, issued: 9)
+  expect readings_that_count([reading(1, 3, 3200), reading(1, 3, each(3200, 3300)), null]) == [null]
+}
+
+test "a withdrawn figure gives way to one that overlaps it, but not to its neighbors" {
+  (from, to) = each((3, 4), (5, 5), (6, 7), (3, 7))
+  old_bill = reading(4, 6, 3200)
+  null = reissue(4, 6, none, issued: 9)
+  overlapping: List<Reading> = [reading(8, 9, 1), reading(from, to, 1), reading(1, 2, 1), null]
+  expect readings_that_count([old_bill] + overlapping) == overlapping
+
+  neighbors: List<Reading> = [reading(7, 9, 1), reading(1, 3, 1), null]
+  expect readings_that_count([old_bill] + neighbors) == neighbors + [old_bill]
 }

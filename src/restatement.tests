@@ -1,8 +1,10 @@
 import ./helpers {
-  closure, day, equipment, mild_weather, period, reading, readings_of, shop, year, yearly_case,
+  closure, day, equipment, mild_weather, period, reading, readings_of, reissue, shop, year,
+  yearly_case,
 }
 import ./readings { Reading }
 import ./changes
+import ./units { Usage }
 
 // Ten days, for which each store's agreed baseline is 10,000 kWh. The contractor gets 10 cents for
 // each kWh saved, and pays 30 cents for each that it's short of 3,000.
@@ -107,6 +109,25 @@ test "neither an unread day nor a null hides a loss that the figures show" {
     [reading(1, 10, 12_000), reading(5, 5, none)],
   )
   expect restate(chain([shop("a", given)])).restated.fee == -1500
+}
+
+test "a null that's issued later takes away a saving, but hides no loss" {
+  (kwh, savings) = each((Usage(6000), 0), (Usage(12_000), -2000))
+  found = restate(chain([shop("a", [reading(1, 10, kwh), reissue(1, 10, none, issued: 40)])]))
+  expect found.original.savings_kwh == savings and found.restated.savings_kwh == savings
+  expect found.stores[0].exact.periods[0].metered == :missing(day(1))
+}
+
+// To drop either would raise the fee above what it is without that one's null.
+test "two withdrawn figures that overlap are refused" {
+  given: List<Reading> = [
+    reading(1, 10, 12_000),
+    reissue(1, 10, none, issued: 40),
+    reading(2, 10, 11_000),
+    reissue(2, 10, none, issued: 40),
+  ]
+  expect restate(chain([shop("a", given)])) fails Refusal { problem: :readings_overlap(date), .. }
+    and date == day(2)
 }
 
 test "each store gets the weather of its own station" {

@@ -9,7 +9,7 @@ import ./problem { Problem }
 import ./readings {
   Metered, Reading, Tally, is_fully_read, is_metered, meter, reads_no_day_twice, total_read,
 }
-import ./reissues { without_replaced }
+import ./reissues { readings_that_count }
 import ./rules {
   agreed_baseline, basis_for, days_of, days_of_term, degrees_on, has_accepted_days, lost_baseline,
   restated_baseline,
@@ -52,7 +52,7 @@ pub fn restate_store(
   term = term_of(periods)
   exposure = store.formula.exposure_over(term.dates(), temperatures)
   yardstick = Yardstick(store.formula, exposure, threshold)
-  tallies = meter(periods, without_replaced(store.readings))
+  tallies = meter(periods, readings_that_count(store.readings))
   prove yardstick.basis() == basis_for(store.formula, periods, temperatures, threshold)
 
   var results = List<PeriodResult>()
