@@ -2,8 +2,10 @@
 import tasks
 import server/scenarios { CommandResult, run_command, start_command }
 import ./changes { Change, Standby }
+import ./readings { Reading }
 import ./helpers {
-  closure, day, equipment, mild_weather, reading, readings_of, shop, short_case, year, yearly_case,
+  closure, day, equipment, mild_weather, reading, readings_of, reissue, shop, short_case, year,
+  yearly_case,
 }
 
 const example_bytes: [u8] = embed "../examples/chain.json"
@@ -166,6 +168,61 @@ test "years that don't fit the term are refused" with scenarios {
   })
 }
 
+test "the JSON has only the latest version of a bill" with scenarios {
+  given = [
+    reissue(1, 3, 2900, issued: 4),
+    reissue(1, 3, 2599.5, issued: 370),
+    reissue(1, 3, 3100, issued: 365),
+  ]
+  case = short_case([shop("Otley", given)], guaranteed_kwh: 300, fee_paid: 10)
+  dates = `{"from":"2026-01-01","to":"2026-01-03"}`
+  outcome = `{"savings_kwh":400,"meets_guarantee":true,"shortfall_kwh":0,`
+    + `"share":40.00,"penalty":0.00,"fee":40.00}`
+  savings = `"savings":{"original":400.500000,"restated":400.500000}`
+  with_tool(() => {
+    expect json.parse(run_command("--json", input: json.encode(case)).stdout).json()
+      == `{"term":`
+        + dates
+        + `,"original":`
+        + outcome
+        + `,"restated":`
+        + outcome
+        + `,"fee_paid":10.00,"settlement":{"top_up":30.00},`
+        + `"stores":[{"id":"Otley","original_kwh":400,"restated_kwh":400,"exact":{`
+        + savings
+        + `,"periods":[{"period":`
+        + dates
+        + `,"agreed_baseline":3000.000000,"restated_baseline":3000.000000,`
+        + `"metered":{"kwh":2599.500000},`
+        + savings
+        + `}],"decisions":[]}}]}`
+  })
+}
+
+fn expect_readings_refused(given: [Reading], message: Str) {
+  case = short_case([shop("Otley", given)], period_count: 2, guaranteed_kwh: 600, fee_paid: 90)
+  expect run_command("", input: json.encode(case))
+    == CommandResult { exit_code: 1, stderr: "restate: store \"Otley\": {message}\n" }
+}
+
+test "a reissue that ties, has other dates or crosses an edge is refused" with scenarios {
+  first = readings_of([2500, 2600])
+  with_tool(() => {
+    expect_readings_refused(
+      first + [reissue(4, 6, 2650, issued: 31), reissue(4, 6, 2700, issued: 31)],
+      "two readings cover 2026-01-04",
+    )
+    expect_readings_refused(
+      first + [reissue(4, 5, 1800, issued: 31)],
+      "two readings cover 2026-01-04",
+    )
+    expect_readings_refused(
+      [reading(1, 6, 5100), reissue(1, 6, 5200, issued: 31)],
+      "the reading from 2026-01-01 crosses the edge of a period",
+    )
+  })
+}
+
 // Runs the example with one piece of it replaced, and expects this message and no output.
 fn expect_refusal(good: Str, bad: Str, message: Str) {
   expect run_command("", input: example().replace(good, bad))
@@ -247,6 +304,21 @@ test "whatever else is wrong in the weather names its station too" with scenario
     )
     expect_refusal(`"Leeds": {`, `"York": null, "Leeds": {`, `"weather.York": is null`)
     expect_refusal(`"Leeds": {`, `"Leeds": {}, "Leeds": {`, `"weather.Leeds": appears twice`)
+  })
+}
+
+test "a reading's date of issue is a date or null" with scenarios {
+  (bad, reason) = each(
+    (`"2026-06-31"`, "must be a date, such as 2026-01-02"),
+    (`"2026-07-01T09:00:00Z"`, "must be a date, such as 2026-01-02"),
+    (`""`, "must be a date, such as 2026-01-02"),
+    ("20260701", "must be a string"),
+    ("false", "must be a string"),
+  )
+  with_tool(() => {
+    expect report_with("17310", `17310, "issued": null`).bytes == example_report
+    expect report_with("17310", `17310, "issued": "2031-01-01"`).bytes == example_report
+    expect_refusal("17310", `17310, "issued": ` + bad, `"stores[1].readings[0].issued": ` + reason)
   })
 }
 
