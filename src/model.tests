@@ -4,7 +4,8 @@ import random
 import ./changes { Change, Equipment, Party, Ruling, Standby }
 import ./fee
 import ./formula { Formula, Temperatures }
-import ./helpers { day, hours, period, reading, year }
+import ./helpers { day, hours, period, reading, reissue, shop, short_case, year }
+import ./readings { Reading }
 import ./restatement { Case, Contract, restate }
 import ./store { Store }
 import ./units { Celsius, Energy, Kwh, Money, Percent, Usage }
@@ -481,4 +482,136 @@ test "extreme years get an answer or a refusal, and never a panic" (
   }
 
   _ = restate(case) catch refusal { expect refusal.problem == :too_large }
+}
+
+// Reissues are tried on one shop, whose baseline is 3,000 kWh a period. It has a few bills, with
+// several versions of each, so that ties and overlaps are common.
+type Issue = Int where 0 <= it <= 3
+type Thousands = Int where 0 <= it <= 4
+
+table Span      | from: Int | to: Int {
+  first_period  | 1         | 3
+  first_day     | 1         | 1
+  next_two_days | 2         | 3
+  second_period | 4         | 6
+  across_edge   | 3         | 4
+  after_term    | 7         | 9
+}
+
+// An `issue` of 0 means that there's no date, and `thousands` of 0 that there's no figure.
+data Version { issue: Issue, thousands: Thousands }
+type Versions = List<Version> where it.size <= 4
+data Bill { span: Span, versions: Versions }
+type Bills = List<Bill> where it.size <= 3
+data Row { span: Span, issue: Issue, kwh: Int? }
+
+fn rows_of(bills: [Bill]) -> List<Row> {
+  bills.flat_map(bill => bill.versions.map(version => Row {
+    span: bill.span,
+    issue: version.issue,
+    kwh: if version.thousands == 0 { none } else { version.thousands * 1000 },
+  }))
+}
+
+fn Row.reading(self) -> Reading {
+  figure = @kwh.map(kwh => Usage(kwh))
+  if @issue == 0 { return helpers.reading(@span.from, @span.to, figure) }
+  reissue(@span.from, @span.to, figure, issued: @issue)
+}
+
+fn Row.covers(self, today: Int) -> Bool { @span.from <= today <= @span.to }
+
+fn Row.is_replaced(self, rows: [Row]) -> Bool {
+  rows.any(other => other.span == @span and other.issue > @issue)
+}
+
+fn figures_that_count(rows: [Row]) -> List<Row> {
+  figures = rows.filter(row => row.kwh is not none)
+  last = figures.filter(row => not row.is_replaced(figures))
+  standing = last.filter(row => not row.is_replaced(rows))
+  standing + last.filter(row => {
+    row.is_replaced(rows)
+      and last.count(other => other.span == row.span) == 1
+      and not standing.any(
+        other => billed_days.any(today => row.covers(today) and other.covers(today))
+      )
+  })
+}
+
+const billed_days = [1, 2, 3, 4, 5, 6, 7, 8, 9]
+
+fn billed_case(rows: [Row]) -> Case {
+  short_case([shop("a", rows.map(row => row.reading()))], period_count: 2, guaranteed_kwh: 1500)
+}
+
+test "reissued readings match the model, in any order" (bills: Bills, seed: u64) {
+  rows = rows_of(bills)
+  figures = figures_that_count(rows)
+  nulls = rows.filter(row => row.kwh is none and not row.is_replaced(rows))
+  var case = billed_case(rows), rng = random.new(seed)
+  rng.shuffle(edit case.stores[0].readings)
+
+  if billed_days.any(today => figures.count(row => row.covers(today)) > 1) {
+    expect restate(case) fails restatement.Refusal { problem: :readings_overlap(_), .. }
+  } else if figures.any(row => row.span == :across_edge) {
+    expect restate(case) fails restatement.Refusal { problem: :reading_crosses_periods(_), .. }
+  } else {
+    expected = [[1, 2, 3], [4, 5, 6]].map(days => {
+      shown = 3000 - figures.filter(row => days.has(row.span.from)).sum(row => row.kwh else 0)
+      is_read = days.all(today => {
+        figures.any(row => row.covers(today)) and not nulls.any(row => row.covers(today))
+      })
+
+      Energy(if is_read { shown } else { min(shown, 0) })
+    })
+
+    expect restate(case).stores[0].exact.periods.map(each => each.savings.restated) == expected[..]
+  }
+}
+
+// Tries a null for each span and date of issue, unless the rows are refused without one.
+fn expect_no_null_raises_the_fee(rows: [Row]) {
+  before = restate(billed_case(rows)) catch _ { return }
+  for span in Span.all {
+    for issue in 0..=3 {
+      after = restate(billed_case(rows + [Row { span, issue, kwh: none }])) catch refusal {
+        // It may have withdrawn a figure that another withdrawn one was giving way to.
+        expect refusal.problem is :readings_overlap(_)
+        continue
+      }
+
+      expect after.restated.fee <= before.restated.fee
+    }
+  }
+}
+
+test "whenever a null is issued, it doesn't raise the fee" (bills: Bills) {
+  expect_no_null_raises_the_fee(rows_of(bills))
+}
+
+test "a null doesn't raise the fee of a bill that took the place of a withdrawn one" {
+  expect_no_null_raises_the_fee([
+    Row { span: :first_period, issue: 0, kwh: 2000 },
+    Row { span: :first_period, issue: 1, kwh: none },
+    Row { span: :next_two_days, issue: 2, kwh: 4000 },
+  ])
+}
+
+test "earlier versions of every reading change nothing in a statement" (
+  world: World,
+  plan: Plan,
+  earlier: Versions,
+) {
+  var case = if each(false, true) { build_yearly(world, plan) } else { build(world) }
+  expected = restate(case)
+  for edit one in case.stores {
+    one.readings = one.readings.flat_map(given => {
+      latest: List<Reading> = [Reading { ..given, issued: day(4) }]
+      if given.kwh is none { return latest }
+      latest + rows_of([Bill { span: :first_day, versions: earlier }])
+        .map(row => Reading { ..row.reading(), from: given.from, to: given.to })
+    })
+  }
+
+  expect restate(case) == expected
 }
