@@ -20,6 +20,11 @@ fn main() {
     Console.print("{refusal}")
   }
 
+  var reissued = copy case
+  bill = reissued.stores[0].readings[0]
+  reissued.stores[0].readings.push(savings.Reading { ..bill, issued: bill.to })
+  Console.print("counted once: {savings.restate(reissued) == savings.restate(case)}")
+
   term = savings.restate(case).term
   only = savings.Year {
     from: term.from,
@@ -39,5 +44,6 @@ stet run src/main.stet < "$library/examples/chain.json" > out
 diff - out << 'END'
 recover 1713.17
 store "Harrogate": it's listed twice
+counted once: true
 waived 27.44
 END
