@@ -6,7 +6,8 @@ import ./changes { Change }
 import ./fee { Outcome, Terms, is_outcome }
 import ./formula { Temperatures }
 import ./periods { Period }
-import ./readings { Reading, is_fully_read, total_read }
+import ./readings { Reading, is_fully_read, reads_no_day_twice, total_read }
+import ./reissues { has_more_nulls, in_force, is_replaced, with_figures }
 import ./restatement {
   Case, Statement, agreed_for, is_result_for, is_year_for, lost_for, original_for, restate,
   restated_for,
@@ -75,7 +76,8 @@ pub proof fn only_the_chains_changes_move_the_fee(case: Case) {
   }
 }
 
-// Whatever else was read, nobody is paid for a period that has a reading with no figure.
+// Whatever else was read, nobody is paid for a period that has a reading with no figure, unless
+// that has been replaced.
 pub proof fn missing_readings_earn_nothing(case: Case) {
   claim if restate(case) returns found {
     every given in case.stores {
@@ -87,6 +89,10 @@ pub proof fn missing_readings_earn_nothing(case: Case) {
 
   prove every given: Store, exact: StoreResult {
     if is_result_for(exact, given, case) { pays_for_no_gap(exact, given.readings) }
+  } by {
+    prove every reading in given.readings {
+      is_replaced(reading, given.readings) or in_force(given.readings).has(reading)
+    }
   }
 }
 
@@ -100,11 +106,15 @@ spec fn pays_for_no_gap(found: StoreResult, readings: [Reading]) -> Bool {
 
 spec fn lacks_a_figure(period: Period, readings: [Reading]) -> Bool {
   any reading in readings {
-    reading.kwh is none and reading.from <= period.to and period.from <= reading.to
+    reading.kwh is none
+      and reading.from <= period.to
+      and period.from <= reading.to
+      and not is_replaced(reading, readings)
   }
 }
 
-// Adding null readings, for any days of any stores, leaves the contractor no better off.
+// Adding null readings, for any days of any stores and whenever they were issued, leaves the
+// contractor no better off.
 pub proof fn marking_days_missing_never_raises_the_fee(case: Case, stores: List<Store>) {
   require stores.size == case.stores.size
   require every at, one in stores { only_adds_nulls(one, case.stores[at]) }
@@ -117,8 +127,9 @@ pub proof fn marking_days_missing_never_raises_the_fee(case: Case, stores: List<
       and earns_no_more(restated_years(after), restated_years(before))
   }
 
-  marked_chain(case, stores, case.contract.periods)
   if restate(case) returns before and restate(marked) returns after {
+    prove counts_no_day_twice(case.stores) and counts_no_day_twice(stores)
+    marked_chain(case, stores, case.contract.periods)
     if case.contract.yearly is some(yearly) {
       prove every year in yearly.years {
         has_no_more_savings(marked, case, periods_in(year, case.contract.periods))
@@ -181,8 +192,14 @@ spec fn has_no_more_savings(a: Case, b: Case, counted: [Period]) -> Bool {
       <= b.stores.sum(one => restated_for(one, b, counted))
 }
 
+spec fn counts_no_day_twice(stores: [Store]) -> Bool {
+  every one in stores { reads_no_day_twice(in_force(one.readings)) }
+}
+
 proof fn marked_chain(case: Case, stores: List<Store>, counted: [Period]) {
-  require stores.size == case.stores.size
+  require stores.size == case.stores.size,
+    counts_no_day_twice(case.stores),
+    counts_no_day_twice(stores)
   require every at, one in stores { only_adds_nulls(one, case.stores[at]) }
 
   spec marked = Case { ..case, stores }
@@ -196,45 +213,46 @@ proof fn marked_chain(case: Case, stores: List<Store>, counted: [Period]) {
   }
 }
 
-// It has all of the given store's readings, and the same ones with figures.
 spec fn only_adds_nulls(marked: Store, given: Store) -> Bool {
   marked.station == given.station
     and marked.formula == given.formula
     and marked.changes == given.changes
-    and is_permutation(with_figures(marked.readings), with_figures(given.readings))
-    and every reading in given.readings { marked.readings.has(reading) }
-}
-
-spec fn with_figures(readings: [Reading]) -> [Reading] {
-  readings.filter(reading => reading.kwh is not none)
+    and has_more_nulls(marked.readings, given.readings)
 }
 
 proof fn marked_store_saves_no_more(marked: Store, given: Store, case: Case, counted: [Period]) {
   require only_adds_nulls(marked, given)
+  require reads_no_day_twice(in_force(marked.readings)),
+    reads_no_day_twice(in_force(given.readings))
   claim original_for(marked, case, counted) <= original_for(given, case, counted)
   claim restated_for(marked, case, counted) <= restated_for(given, case, counted)
 
+  spec after = in_force(marked.readings)
+  spec before = in_force(given.readings)
+  reissues.nulls_hide_no_figure(marked.readings, given.readings)
+  reissues.nulls_stay(marked.readings, given.readings)
   prove every period in counted {
-    total_read(period, marked.readings) == total_read(period, given.readings)
-      and if is_fully_read(period, marked.readings) { is_fully_read(period, given.readings) }
+    total_read(period, after) == total_read(period, before)
+      and if is_fully_read(period, after) { is_fully_read(period, before) }
   } by {
-    marked_period(period, marked, given)
+    marked_period(period, after, before)
   }
 }
 
-proof fn marked_period(period: Period, marked: Store, given: Store) {
-  require only_adds_nulls(marked, given)
-  claim total_read(period, marked.readings) == total_read(period, given.readings)
-  claim if is_fully_read(period, marked.readings) { is_fully_read(period, given.readings) }
+proof fn marked_period(period: Period, marked: [Reading], given: [Reading]) {
+  require is_permutation(with_figures(marked), with_figures(given))
+  require reissues.keeps_nulls(marked, given)
+  claim total_read(period, marked) == total_read(period, given)
+  claim if is_fully_read(period, marked) { is_fully_read(period, given) }
 
-  prove every reading in marked.readings {
-    if reading.kwh is not none { given.readings.has(reading) }
+  prove every reading in marked {
+    if reading.kwh is not none { given.has(reading) }
   }
 
-  prove total_read(period, marked.readings) == total_read(period, with_figures(marked.readings))
+  prove total_read(period, marked) == total_read(period, with_figures(marked))
 
   // The same goes for the given readings, since a null adds nothing.
-  prove total_read(period, given.readings) == total_read(period, with_figures(given.readings))
+  prove total_read(period, given) == total_read(period, with_figures(given))
 }
 
 // Whatever its dates and standby load, a closure raises none of its store's periods' baselines. A
@@ -387,11 +405,12 @@ proof fn alike_stores_save_the_same(a: Store, b: Store, case: Case, counted: [Pe
   claim restated_for(a, case, counted) == restated_for(b, case, counted)
   claim lost_for(a, case, counted) == lost_for(b, case, counted)
 
+  reissues.order_is_ignored(a.readings, b.readings)
   prove every period in counted {
-    is_fully_read(period, a.readings) == is_fully_read(period, b.readings)
-      and total_read(period, a.readings) == total_read(period, b.readings)
+    is_fully_read(period, in_force(a.readings)) == is_fully_read(period, in_force(b.readings))
+      and total_read(period, in_force(a.readings)) == total_read(period, in_force(b.readings))
   } by {
-    same_readings(period, a.readings, b.readings)
+    same_readings(period, in_force(a.readings), in_force(b.readings))
   }
 
   if case.weather.get(a.station) is some(temperatures) {

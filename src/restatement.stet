@@ -10,6 +10,7 @@ import ./fee { Outcome, Settlement, is_outcome, is_settlement }
 import ./formula { Temperatures }
 import ./periods { Period, is_term, term_of }
 import ./problem { Problem }
+import ./reissues { in_force }
 import ./rules { Basis, agreed_baseline, basis_for, lost_baseline }
 import ./store { Store, StoreResult, is_sound, original_savings, restate_store, restated_savings }
 import ./units { Energy, Money, Percent, per_kwh }

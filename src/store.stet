@@ -9,7 +9,7 @@ import ./problem { Problem }
 import ./readings {
   Metered, Reading, Tally, is_fully_read, is_metered, meter, reads_no_day_twice, total_read,
 }
-import ./reissues { readings_that_count }
+import ./reissues { in_force, readings_that_count }
 import ./rules {
   agreed_baseline, basis_for, days_of, days_of_term, degrees_on, has_accepted_days, lost_baseline,
   restated_baseline,
@@ -59,7 +59,7 @@ pub fn restate_store(
   for at, period in periods {
     invariant results.size == at
     invariant every done in 0..at {
-      is_sound_period(results[done], periods[done], store.readings)
+      is_sound_period(results[done], periods[done], in_force(store.readings))
         and has_baselines(results[done], store.changes, temperatures, yardstick.basis())
     }
 
@@ -89,11 +89,11 @@ pub spec fn is_sound(
 ) -> Bool {
   basis = basis_for(store.formula, periods, temperatures, threshold)
   found.periods.size == periods.size
-    and reads_no_day_twice(store.readings)
+    and reads_no_day_twice(in_force(store.readings))
     and store.changes.all_distinct(change => change.id)
     and every date in days_of_term(periods) { temperatures.has(date) }
     and every at, period in periods {
-      is_sound_period(found.periods[at], period, store.readings)
+      is_sound_period(found.periods[at], period, in_force(store.readings))
         and has_baselines(found.periods[at], store.changes, temperatures, basis)
     }
     and found.savings.original.units == found.periods.sum(each => each.savings.original.units)
@@ -134,7 +134,11 @@ pub spec fn earned(period: Period, readings: [Reading], baseline: Int) -> Int {
 // `counted` is all of the term's periods, or a year's.
 pub spec fn original_savings(store: Store, counted: [Period], temperatures: Temperatures) -> Int {
   counted.sum(
-    period => earned(period, store.readings, agreed_baseline(period, store.formula, temperatures))
+    period => earned(
+      period,
+      in_force(store.readings),
+      agreed_baseline(period, store.formula, temperatures),
+    )
   )
 }
 
@@ -147,7 +151,7 @@ pub spec fn restated_savings(
   counted.sum(
     period => earned(
       period,
-      store.readings,
+      in_force(store.readings),
       restated_baseline(period, store.changes, temperatures, basis),
     )
   )
@@ -166,30 +170,36 @@ pub proof fn sound_savings(
   claim found.savings.original.units == original_savings(store, periods, temperatures)
   claim found.savings.restated.units == restated_savings(store, periods, temperatures, basis)
   claim every at, period in periods {
-    found.periods[at].savings.original.units
-        == earned(period, store.readings, agreed_baseline(period, store.formula, temperatures))
+    found.periods[at].savings.original.units == earned(
+      period,
+      in_force(store.readings),
+      agreed_baseline(period, store.formula, temperatures),
+    )
       and found.periods[at].savings.restated.units == earned(
         period,
-        store.readings,
+        in_force(store.readings),
         restated_baseline(period, store.changes, temperatures, basis),
       )
   }
 
   prove every at, period in periods {
-    found.periods[at].savings.original.units
-      == earned(period, store.readings, agreed_baseline(period, store.formula, temperatures))
+    found.periods[at].savings.original.units == earned(
+      period,
+      in_force(store.readings),
+      agreed_baseline(period, store.formula, temperatures),
+    )
   } by {
-    period_savings(found.periods[at], period, store.readings)
+    period_savings(found.periods[at], period, in_force(store.readings))
   }
 
   prove every at, period in periods {
     found.periods[at].savings.restated.units == earned(
       period,
-      store.readings,
+      in_force(store.readings),
       restated_baseline(period, store.changes, temperatures, basis),
     )
   } by {
-    period_savings(found.periods[at], period, store.readings)
+    period_savings(found.periods[at], period, in_force(store.readings))
   }
 }
 
