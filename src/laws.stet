@@ -7,7 +7,7 @@ import ./fee { Outcome, Terms, is_outcome }
 import ./formula { Temperatures }
 import ./periods { Period }
 import ./readings { Reading, is_fully_read, reads_no_day_twice, total_read }
-import ./reissues { has_more_nulls, in_force, is_replaced, with_figures }
+import ./reissues { has_more_nulls, in_force, is_replaced, is_same_bill, tidied, with_figures }
 import ./restatement {
   Case, Statement, agreed_for, is_result_for, is_year_for, lost_for, original_for, restate,
   restated_for,
@@ -29,6 +29,62 @@ import ./years { Year, Yearly, periods_in }
 pub proof fn contractors_work_never_moves_the_fee(case: Case, stores: List<Store>) {
   require stores.size == case.stores.size
   require every at, one in stores { is_alike(one, case.stores[at]) }
+
+  spec other = Case { ..case, stores }
+  claim if restate(case) returns a and restate(other) returns b { is_same_money(a, b) }
+
+  prove every at, one in stores { counts_alike(one, case.stores[at]) } by {
+    reissues.order_is_ignored(one.readings, case.stores[at].readings)
+  }
+
+  alike_chains_come_to_the_same_money(case, stores)
+}
+
+// However often a bill is reissued, no more than one of its figures counts. If its latest version
+// has one, it's that.
+pub proof fn a_bill_is_counted_once(case: Case) {
+  claim if restate(case) returns _ {
+    every one in case.stores {
+      every reading in one.readings { is_counted_once(reading, one.readings) }
+    }
+  }
+
+  if restate(case) returns _ {
+    prove counts_no_day_twice(case.stores)
+    prove every one in case.stores {
+      every reading in one.readings { is_counted_once(reading, one.readings) }
+    } by {
+      reissues.one_figure_a_bill(reading, in_force(one.readings))
+    }
+  }
+}
+
+spec fn is_counted_once(reading: Reading, readings: [Reading]) -> Bool {
+  in_force(readings).count(other => other.kwh is not none and is_same_bill(other, reading)) <= 1
+    and (is_replaced(reading, readings) or in_force(readings).has(reading))
+}
+
+// The money is what it would be if every reading that a figure replaces were deleted by hand.
+pub proof fn earlier_versions_never_move_the_fee(case: Case, stores: List<Store>) {
+  require stores.size == case.stores.size
+  require every at, one in stores {
+    year_laws.differs_in_readings(one, case.stores[at])
+      and one.readings == tidied(case.stores[at].readings)
+  }
+
+  spec other = Case { ..case, stores }
+  claim if restate(case) returns a and restate(other) returns b { is_same_money(a, b) }
+
+  prove every at, one in stores { counts_alike(one, case.stores[at]) } by {
+    reissues.tidying_changes_nothing(case.stores[at].readings)
+  }
+
+  alike_chains_come_to_the_same_money(case, stores)
+}
+
+proof fn alike_chains_come_to_the_same_money(case: Case, stores: List<Store>) {
+  require stores.size == case.stores.size
+  require every at, one in stores { counts_alike(one, case.stores[at]) }
 
   spec other = Case { ..case, stores }
   claim if restate(case) returns a and restate(other) returns b { is_same_money(a, b) }
@@ -378,13 +434,21 @@ spec fn is_alike(a: Store, b: Store) -> Bool {
     and is_permutation(by_chain(a.changes), by_chain(b.changes))
 }
 
+// As `is_alike`, but they may also differ in the readings that don't count.
+spec fn counts_alike(a: Store, b: Store) -> Bool {
+  a.station == b.station
+    and a.formula == b.formula
+    and is_permutation(in_force(a.readings), in_force(b.readings))
+    and is_permutation(by_chain(a.changes), by_chain(b.changes))
+}
+
 spec fn by_chain(changes: [Change]) -> [Change] {
   changes.filter(change => not is_by_contractor(change))
 }
 
 proof fn alike_chains(case: Case, stores: List<Store>, counted: [Period]) {
   require stores.size == case.stores.size
-  require every at, one in stores { is_alike(one, case.stores[at]) }
+  require every at, one in stores { counts_alike(one, case.stores[at]) }
 
   spec other = Case { ..case, stores }
   claim has_same_totals(case, other, counted)
@@ -400,12 +464,11 @@ proof fn alike_chains(case: Case, stores: List<Store>, counted: [Period]) {
 }
 
 proof fn alike_stores_save_the_same(a: Store, b: Store, case: Case, counted: [Period]) {
-  require is_alike(a, b)
+  require counts_alike(a, b)
   claim original_for(a, case, counted) == original_for(b, case, counted)
   claim restated_for(a, case, counted) == restated_for(b, case, counted)
   claim lost_for(a, case, counted) == lost_for(b, case, counted)
 
-  reissues.order_is_ignored(a.readings, b.readings)
   prove every period in counted {
     is_fully_read(period, in_force(a.readings)) == is_fully_read(period, in_force(b.readings))
       and total_read(period, in_force(a.readings)) == total_read(period, in_force(b.readings))

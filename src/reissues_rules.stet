@@ -119,6 +119,49 @@ pub spec fn with_figures(readings: [Reading]) -> [Reading] {
   readings.filter(reading => reading.kwh is not none)
 }
 
+// What's left once every reading that a figure replaces is deleted.
+pub spec fn tidied(readings: [Reading]) -> [Reading] {
+  readings.filter(reading => not is_replaced_by_figure(reading, readings))
+}
+
+pub proof fn tidying_changes_nothing(readings: [Reading]) {
+  claim is_permutation(in_force(tidied(readings)), in_force(readings))
+
+  spec left = tidied(readings)
+  prove every each in left { counts(each, left) == counts(each, readings) } by {
+    counts_when_tidied(each, readings)
+  }
+
+  prove every each in readings {
+    if counts(each, readings) { not is_replaced_by_figure(each, readings) }
+  }
+
+  filter_same(left, each => counts(each, left), each => counts(each, readings))
+  prove is_permutation(
+    left.filter(each => counts(each, readings)),
+    readings.filter(each => counts(each, readings)),
+  )
+  those_that_count(left)
+  those_that_count(readings)
+}
+
+proof fn counts_when_tidied(reading: Reading, readings: [Reading]) {
+  require tidied(readings).has(reading)
+  claim counts(reading, tidied(readings)) == counts(reading, readings)
+
+  spec left = tidied(readings)
+  prove every each in left { is_replaced(each, left) == is_replaced(each, readings) } by {
+    has_latest_version(each, readings)
+  }
+
+  prove every other in readings {
+    if ties_with(other, reading) { not is_replaced_by_figure(other, readings) }
+  }
+
+  prove left.count(other => ties_with(other, reading))
+    == readings.count(other => ties_with(other, reading))
+}
+
 // It has all of the given readings, and the same ones with figures.
 pub spec fn has_more_nulls(marked: [Reading], given: [Reading]) -> Bool {
   is_permutation(with_figures(marked), with_figures(given))
