@@ -95,6 +95,7 @@ proof fn alike_chains_come_to_the_same_money(case: Case, stores: List<Store>) {
   prove every year in years_of(case) {
     has_same_totals(case, other, periods_in(year, case.contract.periods))
   } by {
+    // The lemma holds for any periods.
     alike_chains(case, stores, periods_in(year, case.contract.periods))
   }
 

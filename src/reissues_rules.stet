@@ -151,6 +151,7 @@ proof fn counts_when_tidied(reading: Reading, readings: [Reading]) {
 
   spec left = tidied(readings)
   prove every each in left { is_replaced(each, left) == is_replaced(each, readings) } by {
+    // A bill's latest version is never deleted, and it replaces all that any other does.
     has_latest_version(each, readings)
   }
 
@@ -247,6 +248,8 @@ proof fn same_figures(figure: Reading, marked: [Reading], given: [Reading]) {
 
   prove marked.count(other => ties_with(other, figure))
     == with_figures(marked).count(other => ties_with(other, figure))
+
+  // The same goes for the given readings, since only figures tie.
   prove given.count(other => ties_with(other, figure))
     == with_figures(given).count(other => ties_with(other, figure))
   prove every each in marked { each.kwh is none or given.has(each) }
@@ -274,9 +277,6 @@ proof fn counted_before(figure: Reading, marked: [Reading], given: [Reading]) {
   stands_alone(figure, marked)
   prove every other in given {
     if overlap(other, figure) and not is_replaced(other, given) { other == figure }
-  } by {
-    prove with_figures(given).has(other)
-    prove counts(other, marked) and marked.has(other)
   }
 }
 
