@@ -55,7 +55,8 @@ A **formula** gives a day's agreed baseline:
 
 A **reading** is the `kwh` used `from` one day `to` another, within one period. Leave a missing one
 out, or give it no `kwh`, or a `kwh` of null. A null counts even where another reading covers its
-days, so take it out once the figure arrives. Readings outside the term earn nothing.
+days, so take it out once the figure arrives, unless that [replaces it](#reissued-readings). Readings
+outside the term earn nothing.
 
 A period with a missing reading earns no savings, but counts the loss that its figures already show.
 That's the whole period's baseline less every figure that arrived, if it's negative, worked out
@@ -88,6 +89,30 @@ closures that overlap, a reading that crosses the edge of a period, hours outsid
 baseline, a standby load over its limit, or figures too large for exact arithmetic (about 9 trillion
 kWh). A bad temperature is named by its station and date, as in
 `"weather.Leeds.2026-06-02": must be -90 to 60`.
+
+## Reissued readings
+Suppliers reissue bills, and you can leave every version in. Give a reading an `issued` date, which
+may be inside or outside the term:
+
+    {"from": "2026-07-01", "to": "2026-07-31", "kwh": 21000},
+    {"from": "2026-07-01", "to": "2026-07-31", "kwh": 25000, "issued": "2026-09-14"}
+
+July counts as 25,000 kWh. A reading is replaced when its store has another with the same `from`, the
+same `to` and a later `issued`, whether that's higher or lower, and outside the term too. One with no
+`issued`, or an `issued` of null, is earlier than any that has one. The report and the JSON don't list
+what was replaced, and a reading belongs to the year of its `from` and `to`, whenever it was issued.
+
+- If two tie for the latest, neither replaces the other, so two figures are refused as overlapping. A
+  tie between readings that are both replaced does no harm.
+- Readings with different dates never replace each other, even if they overlap. A figure that counts is
+  still refused if it crosses the edge of a period.
+- A figure replaces an earlier null, so its period can earn savings again.
+- **A null that's issued later makes its period missing, but hides no loss.** The last figure before
+  it is *withdrawn*: it earns nothing, but still counts towards the period's loss, since marking days
+  as missing must never raise the fee. A withdrawn figure is left out only if it ties with another,
+  or overlaps one that hasn't been replaced. Any others that overlap each other are refused.
+
+Apart from that, a replaced reading counts for nothing.
 
 ## Settling year by year
 Give the contract a `yearly`. This one is from [examples/yearly.json](examples/yearly.json), whose
@@ -143,7 +168,9 @@ its guarantee only if every year does, and one payment settles them all.
 `surplus_left_kwh` and `penalty_waived`.
 
 ## What's proved, and what's tested
-Proved of `restate`, for every case that gets a statement:
+Proved of `restate`, for every case that gets a statement. Its readings and figures here are the ones
+that count, which are proved to be just those that [Reissued readings](#reissued-readings) describes.
+In a store with no `issued`, that's all of them.
 - Every store is listed exactly once, in order of id, with its own figures. The periods fill the
   term, no day is read twice, and no two of a store's changes share an id.
 - A period's baselines are the sums of its days', from the store's own formula, changes and weather
@@ -163,7 +190,11 @@ Proved of `restate`, for every case that gets a statement:
 - Paying the settlement leaves the contractor with exactly the restated fee.
 - Adding closures to a store never raises its baseline for any period. This one is stated of
   `restate_store`, which `restate` calls for each store.
-- Adding null readings never raises the original or the restated fee, or any year's.
+- However often a bill is reissued, at most one of its figures counts, and a version that isn't
+  replaced always does. Deleting all the readings that figures replace never moves the chain's savings,
+  the fee, the settlement or a year's outcome.
+- Adding null readings, whenever they were issued, never raises the original or the restated fee, or
+  any year's.
 - Adding, removing or altering the contractor's changes never moves a baseline, the chain's savings,
   the fee, the settlement or a year's outcome. If the chain made no changes, the restated fee is the
   original one, and so is each year's.
@@ -171,8 +202,9 @@ Proved of `restate`, for every case that gets a statement:
   settlement or a year's outcome.
 
 The baseline is proved against [src/rules.stet](src/rules.stet), which puts NOTES.md's reading of the
-contract into arithmetic and calls none of the code. No proof says that it's the right reading. The
-last four points are in [src/laws.stet](src/laws.stet).
+contract into arithmetic and calls none of the code. [src/reissues_rules.stet](src/reissues_rules.stet)
+does the same for reissues. No proof says that either is the right reading. The last five points are
+in [src/laws.stet](src/laws.stet).
 
 Also proved, for every yearly case that gets a statement:
 - Each period is in exactly one year, and the years' guarantees and payments add up to the term's.
@@ -199,6 +231,7 @@ these are only tested:
 
 The tests compare generated chains with a plain model, and run 1,000 stores over ten years, which
 takes about 2 seconds, checking 25 of them against separate arithmetic. They then settle that chain
-year by year, which takes about as long.
+year by year, which takes about as long. Daily readings for 500 stores over three years, each reissued
+once, take about a second.
 
 Checked at run time: the input's ranges, and the reasons for refusal above.
