@@ -84,11 +84,12 @@ noticed,** so check each one. Hours on a closed day aren't checked.
 
 Energy takes up to four decimal places, prices six, and the rest two. The guarantee is whole.
 
-A case is refused if it has an unknown field, a repeated id, a day with no weather, readings or
-closures that overlap, a reading that crosses the edge of a period, hours outside 0 to 24, a negative
+A case is refused if it has an unknown field, a repeated id, a day with no weather, figures or
+closures that overlap, a figure that crosses the edge of a period, hours outside 0 to 24, a negative
 baseline, a standby load over its limit, or figures too large for exact arithmetic (about 9 trillion
 kWh). A bad temperature is named by its station and date, as in
-`"weather.Leeds.2026-06-02": must be -90 to 60`.
+`"weather.Leeds.2026-06-02": must be -90 to 60`. A null may cross the edge of a period, and makes
+every period that it touches missing.
 
 ## Reissued readings
 Suppliers reissue bills, and you can leave every version in. Give a reading an `issued` date, which
@@ -168,17 +169,18 @@ its guarantee only if every year does, and one payment settles them all.
 `surplus_left_kwh` and `penalty_waived`.
 
 ## What's proved, and what's tested
-Proved of `restate`, for every case that gets a statement. Its readings and figures here are the ones
-that count, which are proved to be just those that [Reissued readings](#reissued-readings) describes.
-In a store with no `issued`, that's all of them.
-- Every store is listed exactly once, in order of id, with its own figures. The periods fill the
-  term, no day is read twice, and no two of a store's changes share an id.
+These are proved of `restate`, for every case that gets a statement. A rule that compares two cases
+holds when both get one. A *figure* is a reading with a `kwh`, and a *null* is one without.
+- The readings that count are just those that [Reissued readings](#reissued-readings) describes. In a
+  store with no `issued`, that's all of them. The rules on days and periods below are about these.
+- Every store is listed exactly once, in order of id, with its own results. The periods fill the
+  term, no day has two figures, and no two of a store's changes share an id.
 - A period's baselines are the sums of its days', from the store's own formula, changes and weather
   station. On a day when it's closed, the restated baseline is its standby load. Otherwise the
   chain's large changes adjust it, and the small ones either all do, if they jointly pass the
   threshold, or none does.
-- No day of the term has overlapping closures, impossible hours at an open store, a negative
-  baseline, or a standby load over its limit.
+- A case is refused if any day of the term has overlapping closures, impossible hours at an open
+  store, a negative baseline, or a standby load over its limit.
 - A period is called missing exactly when one of its days has no reading, or has a null one. The
   first such day is named. A period's savings are its baseline less the sum of its figures, except
   that a missing period's are never above zero. No figure crosses the edge of a period. A store's
@@ -190,14 +192,16 @@ In a store with no `issued`, that's all of them.
 - Paying the settlement leaves the contractor with exactly the restated fee.
 - Adding closures to a store never raises its baseline for any period. This one is stated of
   `restate_store`, which `restate` calls for each store.
-- However often a bill is reissued, at most one of its figures counts, and a version that isn't
-  replaced always does. Deleting all the readings that figures replace never moves the chain's savings,
-  the fee, the settlement or a year's outcome.
-- Adding null readings, whenever they were issued, never raises the original or the restated fee, or
-  any year's.
-- Adding, removing or altering the contractor's changes never moves a baseline, the chain's savings,
-  the fee, the settlement or a year's outcome. If the chain made no changes, the restated fee is the
-  original one, and so is each year's.
+- However often a bill is reissued for the same dates, at most one of its figures counts, and its
+  latest version always counts. Deleting every version that has a later figure never moves the chain's
+  savings, the fee, the settlement or a year's outcome.
+- Adding nulls, whenever they were issued, never raises the original or the restated fee, or any
+  year's. But a null can get a refused case accepted, by withdrawing a figure that ties or overlaps
+  with another, and that figure's loss then isn't counted.
+- Adding, removing or altering the contractor's equipment changes never moves a baseline, the chain's
+  savings, the fee, the settlement or a year's outcome. Hours and closures are always the chain's
+  changes, even if they're for the contractor's works. If the chain made no changes, the restated fee
+  is the original one, and so is each year's.
 - The order of the stores, readings and changes never moves the chain's savings, the fee, the
   settlement or a year's outcome.
 
@@ -216,7 +220,8 @@ Also proved, for every yearly case that gets a statement:
   to each store's kilowatt-hours. The term meets its guarantee exactly when every year does.
 - Up to any year, no more shortfall is covered than the years before it saved over their guarantees.
   Carrying surplus changes no year's share.
-- Other readings that save at least as much in every year never lower any year's fee, or the term's.
+- If only the readings change, and no year saves less, then no year's fee falls, and nor does the
+  term's.
 
 The last two are in [src/year_laws.stet](src/year_laws.stet).
 
