@@ -47,3 +47,47 @@ costs 0.10 a kWh. To *withdraw* a bill is to add a null with the same dates and 
 
 The owner has already settled one more, which works as README.md warns: with a threshold of 5% and
 2,500 for 1–3 July, changes of 45 and 50 kWh a day give a fee of 207.00, but 45 and 51 give 180.60.
+
+## 2027-01-07, at a3cb46e
+A second review of the same code, which looked where the first didn't. **No bug was found.**
+
+### What was tried
+- About 110 ways to spell the input: exponents, quoted numbers, timestamps, escaped and repeated keys,
+  a `type` that comes last or twice, nulls for lists, a byte-order mark, UTF-16 and deep nesting. Each
+  was read as its plain meaning or refused.
+- 10,000 generated cases, many with several figures near the limits of their types. Nothing panicked.
+  In the 6,313 that got a statement, every cell of the report matched the JSON, and each store's
+  rulings added up to the change in its baseline.
+- 3,000 cases with no `issued`, against a build from before reissues (2bc5cf6). The reports, JSON,
+  refusals and exit codes were identical.
+- 20,001 shuffled stores that tied at half a kWh, saved and then lost. The spare ones went by id.
+- From another project, a Case and a Statement written as JSON and read back. The Case is unchanged.
+  The Statement differs, as the JSON leaves out `lost_to_closures`, but it prints the same JSON.
+- Size. 50,000 stores took 2 s. 1,000 stores over ten years took under 1 s with a station each, or
+  with a settlement every week. Time grows with a store's days times its changes, so that chain took
+  14 s with a closure every Sunday, and 30 s with longer hours every Saturday too. With a change on
+  every day it took 96 s, but that's 3.65 million changes, so it isn't counted as a bug.
+
+### For the owner to decide
+These follow the six above, and use the same store, with 2,500 kWh for 1–3 July. Its fee is 150.00.
+
+7. **Should ids that look the same be refused?** List the store twice, as `"A"` and `"A "`, or as "Café"
+   with its accent encoded in each of the two ways. Its savings count twice, and the fee is 300.00.
+8. **Should a store with no opening hours count as closed?** Make its baseline 760 a day and 20 for each
+   of 12 hours. Shut it for 4–6 July, with a reading of 0. As a closure, the fee is 50.00. As -12 hours,
+   it keeps a baseline of 760 a day, and the fee is 278.00.
+9. **Should a small removal undo part of a large addition?** The threshold is 5%. Add 60 kWh a day from
+   1 July, and remove 45 of it from 4 July. The fee is 186.00, as if nothing had been removed. Enter the
+   same facts as 60 until 3 July and then 15, and it's 168.00.
+10. **Should a closed day need a reading?** Close the store for good on 3 July, with a last bill of 1,500
+    for 1–2 July. Both periods are listed as missing, and the fee is -50.00 with the guarantee missed.
+    Adding a reading of 0 for 3 July makes it 50.00.
+11. **Should a later year's weather change an earlier year's fee?** Make each period a year with half the
+    guarantee, and add 10 kWh a degree day for the first alone. With a base of 5 °C, and 15 °C in the
+    first year and 5 °C in the second, the first year's fee is 50.00. Make 6 July 6 °C, and the change
+    passes the threshold, so it's 80.00. That follows from measuring over the whole term, as agreed.
+12. **Should anything warn of these slips, which raise the fee?**
+    - An `issued` of 2062 for 2026 beats every real correction. A reissue at 5,000 is ignored, and the
+      fee stays at 150.00 rather than -150.00.
+    - Fahrenheit is accepted up to 60. With 950 a day and 10 a degree day above 5 °C, giving 50 for
+      10 °C raises the fee to 390.00.
