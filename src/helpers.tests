@@ -60,6 +60,11 @@ pub fn reissue(from: Int, to: Int, kwh: Usage?, issued: Int) -> Reading {
   Reading { ..reading(from, to, kwh), issued: day(issued) }
 }
 
+// A bill that's issued on day 30, and the null that withdraws it on day 60.
+pub fn withdrawn_bill(from: Int, to: Int, kwh: Usage) -> List<Reading> {
+  [reissue(from, to, kwh, issued: 30), reissue(from, to, none, issued: 60)]
+}
+
 // It's 15 °C on each of the first `days` days.
 pub fn mild_weather(days: Int) -> Temperatures {
   Map.of(day(1).through(day(days)), date => (date, 15))

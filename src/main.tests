@@ -4,8 +4,8 @@ import server/scenarios { CommandResult, run_command, start_command }
 import ./changes { Change, Standby }
 import ./readings { Reading }
 import ./helpers {
-  closure, day, equipment, mild_weather, reading, readings_of, reissue, shop, short_case, year,
-  yearly_case,
+  closure, day, equipment, mild_weather, reading, readings_of, reissue, shop, short_case,
+  withdrawn_bill, year, yearly_case,
 }
 
 const example_bytes: [u8] = embed "../examples/chain.json"
@@ -219,6 +219,18 @@ test "a reissue that ties, has other dates or crosses an edge is refused" with s
     expect_readings_refused(
       [reading(1, 6, 5100), reissue(1, 6, 5200, issued: 31)],
       "the reading from 2026-01-01 crosses the edge of a period",
+    )
+  })
+}
+
+test "a withdrawn figure that ties with or overlaps another is refused" with scenarios {
+  bill = withdrawn_bill(1, 3, 5000)
+  given = bill + [reading(4, 6, 2000)]
+  with_tool(() => {
+    expect_readings_refused(given + bill, "two readings cover 2026-01-01")
+    expect_readings_refused(
+      given + [reissue(2, 2, 1700, issued: 90)],
+      "two readings cover 2026-01-02",
     )
   })
 }
