@@ -7,7 +7,9 @@ import ./fee { Outcome, Terms, is_outcome }
 import ./formula { Temperatures }
 import ./periods { Period }
 import ./readings { Reading, is_fully_read, reads_no_day_twice, total_read }
-import ./reissues { has_more_nulls, in_force, is_replaced, is_same_bill, tidied, with_figures }
+import ./reissues {
+  has_more_nulls, in_force, is_replaced, is_same_bill, last_words, tidied, with_figures,
+}
 import ./restatement {
   Case, Statement, agreed_for, is_result_for, is_year_for, lost_for, original_for, restate,
   restated_for,
@@ -16,7 +18,7 @@ import ./rules {
   Basis, Role, basis_for, days_of, degrees_on, has_accepted_days, is_accepted, is_by_contractor,
   lost_baseline, lost_use, restated_baseline, restated_use, role_on, total_use, use_of,
 }
-import ./store { Store, StoreResult, restate_store }
+import ./store { PeriodResult, Store, StoreResult, restate_store }
 import ./units { Percent }
 import ./year_laws {
   earns_no_more, has_same_closures, has_same_savings, original_years, restated_years, same_years,
@@ -62,6 +64,35 @@ pub proof fn a_bill_is_counted_once(case: Case) {
 spec fn is_counted_once(reading: Reading, readings: [Reading]) -> Bool {
   in_force(readings).count(other => other.kwh is not none and is_same_bill(other, reading)) <= 1
     and (is_replaced(reading, readings) or in_force(readings).has(reading))
+}
+
+// Whatever else is listed, a figure counts against its period until later figures cover all of its
+// days, and no longer.
+pub proof fn a_loss_counts_until_it_is_billed_again(case: Case) {
+  claim if restate(case) returns found {
+    every given in case.stores {
+      any one in found.stores {
+        one.id == given.id and keeps_every_loss(one.exact, given.readings)
+      }
+    }
+  }
+}
+
+spec fn keeps_every_loss(found: StoreResult, readings: [Reading]) -> Bool {
+  every each in found.periods {
+    is_charged_with(each, total_read(each.period, last_words(readings)))
+  }
+}
+
+spec fn is_charged_with(found: PeriodResult, used: Int) -> Bool {
+  original = found.agreed_baseline.units - used
+  restated = found.restated_baseline.units - used
+  if found.metered is :kwh(_) {
+    found.savings.original.units == original and found.savings.restated.units == restated
+  } else {
+    found.savings.original.units == min(original, 0)
+      and found.savings.restated.units == min(restated, 0)
+  }
 }
 
 // The money is what it would be if every reading that a figure replaces were deleted by hand.

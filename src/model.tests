@@ -569,6 +569,19 @@ test "reissued readings match the model, in any order" (bills: Bills, seed: u64)
   }
 }
 
+test "repeating a reading changes nothing, or is refused" (bills: Bills) {
+  rows = rows_of(bills)
+  expected = restate(billed_case(rows)) catch _ { return }
+  for row in rows {
+    found = restate(billed_case(rows + [row])) catch refusal {
+      expect row.kwh is not none and refusal.problem == :readings_overlap(day(row.span.from))
+      continue
+    }
+
+    expect found == expected
+  }
+}
+
 // Tries a null for each span and date of issue, unless the rows are refused without one.
 fn expect_no_null_raises_the_fee(rows: [Row]) {
   before = restate(billed_case(rows)) catch _ { return }

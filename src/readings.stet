@@ -94,7 +94,7 @@ spec fn has_gap(first: Int, end: Int, readings: [Reading]) -> Bool {
   }
 }
 
-spec fn is_read_by(day: Int, reading: Reading) -> Bool {
+pub spec fn is_read_by(day: Int, reading: Reading) -> Bool {
   reading.kwh is not none and reading.from.day_number() <= day <= reading.to.day_number()
 }
 

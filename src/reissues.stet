@@ -3,7 +3,9 @@
 part reissues_rules
 
 import time { Date }
-import ./readings { Reading, in_order_of_date, is_in_order, overlap, reads_no_day_twice }
+import ./readings {
+  Reading, in_order_of_date, is_in_order, is_read_by, overlap, reads_no_day_twice,
+}
 
 type Bill = (Date, Date)
 

@@ -17,10 +17,12 @@ spec fn withdrawn_in(readings: [Reading]) -> [Reading] {
 
 pub spec fn is_same_bill(a: Reading, b: Reading) -> Bool { a.from == b.from and a.to == b.to }
 
+spec fn is_issued_after(later: Reading, earlier: Reading) -> Bool {
+  later.issued is some(date) and if earlier.issued is some(before) { before < date }
+}
+
 spec fn is_later_version(later: Reading, earlier: Reading) -> Bool {
-  is_same_bill(later, earlier)
-    and later.issued is some(date)
-    and if earlier.issued is some(before) { before < date }
+  is_same_bill(later, earlier) and is_issued_after(later, earlier)
 }
 
 pub spec fn is_replaced(reading: Reading, readings: [Reading]) -> Bool {
@@ -46,6 +48,24 @@ spec fn still_counts(withdrawn: Reading, readings: [Reading]) -> Bool {
 
 spec fn ties_with(other: Reading, figure: Reading) -> Bool {
   other.kwh is not none and is_same_bill(other, figure) and other.issued == figure.issued
+}
+
+// The figures that have a day which no later figure covers. This looks at neither bills nor nulls,
+// so that it can judge the rules above.
+pub spec fn last_words(readings: [Reading]) -> [Reading] {
+  with_figures(readings).filter(figure => is_last_word(figure, readings))
+}
+
+spec fn is_last_word(figure: Reading, readings: [Reading]) -> Bool {
+  any day in figure.from.day_number()..=figure.to.day_number() {
+    is_latest_on(day, figure, readings)
+  }
+}
+
+spec fn is_latest_on(day: Int, figure: Reading, readings: [Reading]) -> Bool {
+  is_read_by(day, figure) and every other in readings {
+    not (is_read_by(day, other) and is_issued_after(other, figure))
+  }
 }
 
 spec fn is_uncontested(figure: Reading, withdrawn: [Reading], taken: [Reading]) -> Bool {
