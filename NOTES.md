@@ -1,8 +1,7 @@
 # Notes
 
 ## Open questions about the spec
-1. Should a reissue with no figure cancel the loss that the earlier figure showed? The ticket on reissues says that a replaced reading counts for nothing, but then adding a null could raise the fee, against rule 2. Rule 2 is kept: the period is missing, and that figure still counts towards its loss.
-2. Should a null be replaced by a figure that's issued later for the same dates? It is, as that ticket says of any reading, so the period can earn savings again. Rule 2 is taken to mean a null that hasn't been replaced.
+None.
 
 ## Rules that must always hold
 1. The contractor's own work never moves a store's baseline, not even by tipping other changes over the threshold.
@@ -15,6 +14,8 @@
 8. A surplus kilowatt-hour covers at most one kilowatt-hour of shortfall, only in a later year, and never earns a second share.
 9. However often a bill is reissued, its electricity is counted once.
 10. In a case with no `issued`, no reading is replaced.
+11. A withdrawn figure's loss counts until all of its days are billed again, or else the case is refused.
+12. Repeating a store, a change or a reading never changes the fee.
 
 ## Other rules
 - The threshold is a percentage of one store's agreed baseline for the whole term. A change's size is what it would add or remove if it lasted the whole term, with the term's weather. So a change doesn't drift across the threshold with the seasons, and a short one isn't small just for being short. Stores are never pooled.
@@ -26,8 +27,8 @@
 - To mark days as missing is to add a null and leave the figures in. Deleting a figure, or overwriting it with null, can raise the fee, since the loss that only that figure showed goes with it.
 - Days that have both a figure and a null aren't refused. Their period is missing and the report lists it, even if the null is only a placeholder that was left in, unless the null has been replaced.
 - A reading is replaced when its store has another with the same `from`, the same `to` and a later `issued`, inside or outside the term. One with no `issued` is earlier than any that has one. Readings that tie for the latest, or overlap with other dates, don't replace each other.
-- A replaced reading counts for nothing, with one exception. A bill's last figure is *withdrawn* if a null replaces it, and then still counts towards its period's loss. So it's still refused if it crosses the edge of a period, or overlaps a withdrawn figure that counts too.
-- A withdrawn figure counts for nothing if it ties with another figure, or overlaps one that hasn't been replaced. Without the null that case would be refused, so there's no fee for the null to raise.
+- A later figure replaces a null, so its period can earn savings again.
+- A later null alone doesn't cancel a figure's loss. A bill's last figure is *withdrawn* if a null replaces it, and then still counts towards its period's loss. So it's still refused if it crosses the edge of a period, or ties with or overlaps another figure that counts. Any other replaced reading counts for nothing.
 - Missing readings never reduce a guarantee. Closures do only with `ease_for_closures`, and only a year's restated one, by the fraction of the chain's agreed baseline for that year that its closed days lose. The result is rounded up.
 - A closed day loses its agreed baseline less its standby load, or nothing if that's negative, so one day never offsets another. A store's missing periods count in both what's lost and the chain's baseline.
 - A year is any run of whole periods. The years have to fill the term in order, and their guarantees and payments have to add up to the term's. A fault in them is reported ahead of any in a store.
@@ -41,6 +42,6 @@
 - While a store is closed, its other changes are set aside, except that they decide how high its standby load may be. A standby load that comes to zero on a day is accepted on that day, even if it has a part that follows the weather.
 - A store's changes are listed by their first day, and then by id.
 - Missing weather is refused rather than treated as a missing reading, because the threshold needs the whole term's.
-- Two figures that count for the same day are refused even outside the term.
+- Two figures that count for the same day are refused even outside the term. The first such day is named.
 - Temperatures outside -90 to 60 °C are refused, which catches the placeholders that weather files use for a gap.
 - A bad temperature is reported ahead of any other fault in the input, and NaN and Infinity count as bad temperatures. Any other text that isn't JSON is reported by its position alone.

@@ -110,8 +110,8 @@ what was replaced, and a reading belongs to the year of its `from` and `to`, whe
 - A figure replaces an earlier null, so its period can earn savings again.
 - **A null that's issued later makes its period missing, but hides no loss.** The last figure before
   it is *withdrawn*: it earns nothing, but still counts towards the period's loss, since marking days
-  as missing must never raise the fee. A withdrawn figure is left out only if it ties with another,
-  or overlaps one that hasn't been replaced. Any others that overlap each other are refused.
+  as missing must never raise the fee. If it ties with or overlaps another figure that counts, the
+  case is refused, as in `two readings cover 2026-06-01`.
 
 Apart from that, a replaced reading counts for nothing.
 

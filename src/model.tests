@@ -527,15 +527,7 @@ fn Row.is_replaced(self, rows: [Row]) -> Bool {
 
 fn figures_that_count(rows: [Row]) -> List<Row> {
   figures = rows.filter(row => row.kwh is not none)
-  last = figures.filter(row => not row.is_replaced(figures))
-  standing = last.filter(row => not row.is_replaced(rows))
-  standing + last.filter(row => {
-    row.is_replaced(rows)
-      and last.count(other => other.span == row.span) == 1
-      and not standing.any(
-        other => billed_days.any(today => row.covers(today) and other.covers(today))
-      )
-  })
+  figures.filter(row => not row.is_replaced(figures))
 }
 
 const billed_days = [1, 2, 3, 4, 5, 6, 7, 8, 9]

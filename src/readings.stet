@@ -98,7 +98,7 @@ pub spec fn is_read_by(day: Int, reading: Reading) -> Bool {
   reading.kwh is not none and reading.from.day_number() <= day <= reading.to.day_number()
 }
 
-pub spec fn overlap(a: Reading, b: Reading) -> Bool {
+spec fn overlap(a: Reading, b: Reading) -> Bool {
   a.kwh is not none
     and b.kwh is not none
     and a.from.day_number() <= b.to.day_number()
@@ -122,7 +122,7 @@ spec fn use_in(period: Period, reading: Reading) -> Int {
 }
 
 // Each reading has a figure, and ends before any later one starts.
-pub spec fn is_in_order(readings: [Reading]) -> Bool {
+spec fn is_in_order(readings: [Reading]) -> Bool {
   every at, reading in readings {
     reading.kwh is not none and every earlier in 0..at {
       readings[earlier].to.day_number() < reading.from.day_number()
@@ -131,7 +131,7 @@ pub spec fn is_in_order(readings: [Reading]) -> Bool {
 }
 
 // Returns the readings that have figures.
-pub fn in_order_of_date(readings: [Reading]) -> List<Reading> {
+fn in_order_of_date(readings: [Reading]) -> List<Reading> {
   claim if succeeds { is_in_order(result) }
   claim if succeeds {
     is_permutation(result, readings.filter(reading => reading.kwh is not none))

@@ -3,70 +3,32 @@
 part reissues_rules
 
 import time { Date }
-import ./readings {
-  Reading, in_order_of_date, is_in_order, is_read_by, overlap, reads_no_day_twice,
-}
+import ./readings { Reading, is_read_by, reads_no_day_twice }
 
 type Bill = (Date, Date)
 
 fn bill_of(reading: Reading) -> Bill { (reading.from, reading.to) }
 
-// Returns the readings that haven't been replaced, and then the withdrawn figures that still count.
-// Fails if two figures that haven't been replaced overlap.
+// Returns the readings that haven't been replaced, and the figures that are withdrawn.
 pub fn readings_that_count(readings: [Reading]) -> List<Reading> {
-  claim if succeeds { result == in_force(readings) }
-  claim if readings.all(reading => reading.issued is none) { succeeds and result == readings }
+  claim result == in_force(readings)
+  claim if readings.all(reading => reading.issued is none) { result == readings }
 
-  latest = LatestIssues(readings)
-  standing = readings.filter(reading => not latest.replaces(reading))
-  prove standing == standing_in(readings)
-  prove if readings.all(reading => reading.issued is none) { standing == readings }
-  if standing.size == readings.size { return standing }
-
-  // A figure is withdrawn if only nulls replace it. To drop it would let a null hide a loss, and to
-  // keep it earns nothing, since the null makes its period missing.
-  latest_figures = LatestIssues(readings.filter(reading => reading.kwh is not none))
-  withdrawn = readings.filter(reading => {
-    reading.kwh is not none and latest.replaces(reading) and not latest_figures.replaces(reading)
-  })
-
-  prove every each in readings {
-    is_withdrawn(each, readings)
-      == (each.kwh is not none and latest.replaces(each) and not latest_figures.replaces(each))
-  }
-
-  prove withdrawn == withdrawn_in(readings)
-
-  taken = in_order_of_date(standing)
-  proof same_contests(readings, taken)
-  standing + uncontested(withdrawn, taken)
+  issues = Issues(readings)
+  readings.filter(reading => not issues.of_all.replaces(reading) or issues.withdraws(reading))
 }
 
-// Leaves out the withdrawn figures that tie, or overlap one that's `taken`. Without their nulls
-// they'd be refused, so no fee has ever counted them.
-fn uncontested(withdrawn: [Reading], taken: [Reading]) -> List<Reading> {
-  proved require is_in_order(taken), every figure in withdrawn { figure.kwh is not none }
-  claim result == withdrawn.filter(figure => is_uncontested(figure, withdrawn, taken))
+type Issues { of_all: LatestIssues, of_figures: LatestIssues }
 
-  var copies = Map<Bill, Int>()
-  for at, figure in withdrawn {
-    invariant every each: Reading {
-      (copies.get(bill_of(each)) else 0)
-        == withdrawn[..at].count(other => is_same_bill(other, each))
-    }
-
-    copies.increment(bill_of(figure))
-  }
-
-  withdrawn.filter(figure => copies.get(bill_of(figure)) == 1 and not overlaps_any(figure, taken))
+fn Issues.new(readings: [Reading]) -> Issues {
+  figures = readings.filter(reading => reading.kwh is not none)
+  Issues { of_all: LatestIssues(readings), of_figures: LatestIssues(figures) }
 }
 
-fn overlaps_any(figure: Reading, taken: [Reading]) -> Bool {
-  proved require is_in_order(taken), figure.kwh is not none
-  claim result == any other in taken { overlap(other, figure) }
-
-  next = taken.partition_point(other => other.to < figure.from)
-  next < taken.size and taken[next].from <= figure.to
+// A figure is withdrawn if only nulls replace it. To drop it would let a null hide a loss, and to
+// keep it earns nothing, since the null makes its period missing.
+fn Issues.withdraws(self, reading: Reading) -> Bool {
+  reading.kwh is not none and @of_all.replaces(reading) and not @of_figures.replaces(reading)
 }
 
 // When each bill was last issued. A bill is left out if none of its versions says.

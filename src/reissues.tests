@@ -1,4 +1,4 @@
-import ./helpers { reading, reissue }
+import ./helpers { reading, reissue, withdrawn_bill }
 
 test "the latest version of a bill replaces the rest, whether it's higher or lower" {
   latest = reissue(1, 3, each(2400, 3200), issued: 370)
@@ -44,21 +44,17 @@ test "a figure replaces a null that was issued before it" {
 test "a bill's last figure still counts when a null withdraws it" {
   last = reissue(1, 3, 3200, issued: 8)
   null = reissue(1, 3, none, issued: 9)
-  expect readings_that_count([reading(1, 3, 3900), last, null]) == [null, last]
+  expect readings_that_count([reading(1, 3, 3900), last, null]) == [last, null]
 }
 
-test "withdrawn figures that tie count for nothing" {
+test "withdrawn figures that tie both count" {
   null = reissue(1, 3, none, issued: 9)
-  expect readings_that_count([reading(1, 3, 3200), reading(1, 3, each(3200, 3300)), null]) == [null]
+  given: List<Reading> = [reading(1, 3, 3200), reading(1, 3, each(3200, 3300)), null]
+  expect readings_that_count(given) == given
 }
 
-test "a withdrawn figure gives way to one that overlaps it, but not to its neighbors" {
-  (from, to) = each((3, 4), (5, 5), (6, 7), (3, 7))
-  old_bill = reading(4, 6, 3200)
-  null = reissue(4, 6, none, issued: 9)
-  overlapping: List<Reading> = [reading(8, 9, 1), reading(from, to, 1), reading(1, 2, 1), null]
-  expect readings_that_count([old_bill] + overlapping) == overlapping
-
-  neighbors: List<Reading> = [reading(7, 9, 1), reading(1, 3, 1), null]
-  expect readings_that_count([old_bill] + neighbors) == neighbors + [old_bill]
+test "a withdrawn figure gives way neither to one that overlaps it, nor to its neighbors" {
+  (from, to) = each((3, 4), (5, 5), (6, 7), (3, 7), (3, 3), (7, 7))
+  given = withdrawn_bill(4, 6, 3200) + [reading(8, 9, 1), reading(from, to, 1), reading(1, 2, 1)]
+  expect readings_that_count(given) == given
 }
