@@ -3,6 +3,7 @@ import tasks
 import server/scenarios { CommandResult, run_command, start_command }
 import ./changes { Change, Standby }
 import ./readings { Reading }
+import ./store { Store }
 import ./helpers {
   closure, day, equipment, mild_weather, reading, readings_of, reissue, shop, short_case,
   withdrawn_bill, year, yearly_case,
@@ -232,6 +233,21 @@ test "a withdrawn figure that ties with or overlaps another is refused" with sce
       given + [reissue(2, 2, 1700, issued: 90)],
       "two readings cover 2026-01-02",
     )
+  })
+}
+
+// Two periods, with a guarantee of 500 kWh and nothing paid.
+fn run_on(stores: [Store], options: Str = "") -> CommandResult {
+  run_command(options, input: json.encode(short_case(stores, period_count: 2, guaranteed_kwh: 500)))
+}
+
+test "withdrawn bills outside the term change nothing" with scenarios {
+  given = readings_of([2500, 2000])
+  outside = withdrawn_bill(10, 12, 900) + withdrawn_bill(11, 13, 900)
+  with_tool(() => {
+    run = run_on([shop("A", given + outside)])
+    expect run == run_on([shop("A", given)])
+    expect run.stdout.ends_with("Top up: the chain pays the contractor 150.00.\n")
   })
 }
 
