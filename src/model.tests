@@ -4,7 +4,7 @@ import random
 import ./changes { Change, Equipment, Party, Ruling, Standby }
 import ./fee
 import ./formula { Formula, Temperatures }
-import ./helpers { day, hours, period, reading, reissue, shop, short_case, year }
+import ./helpers { day, hours, period, reading, reissue, shop, short_case, withdrawn_bill, year }
 import ./readings { Reading }
 import ./restatement { Case, Contract, restate }
 import ./store { Store }
@@ -572,6 +572,21 @@ test "repeating a reading changes nothing, or is refused" (bills: Bills) {
 
     expect found == expected
   }
+}
+
+type FewDays = Int where 0 <= it <= 3
+data Outside { is_before: Bool, gap: FewDays, extra_days: FewDays, kwh: Usage }
+
+test "withdrawn figures outside the term change nothing" (world: World, outside: List<Outside>) {
+  var case = build(world)
+  case.stores[0].readings += [reading(-5, 0, 900), reading(7, 12, 900)]
+  expected = restate(case)
+  for bill in outside {
+    from = if bill.is_before { -bill.gap - bill.extra_days } else { 7 + bill.gap }
+    case.stores[0].readings += withdrawn_bill(from, from + bill.extra_days, bill.kwh)
+  }
+
+  expect restate(case) == expected
 }
 
 // Tries a null for each span and date of issue, unless the rows are refused without one.
