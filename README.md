@@ -112,6 +112,7 @@ what was replaced, and a reading belongs to the year of its `from` and `to`, whe
   it is *withdrawn*: it earns nothing, but still counts towards the period's loss, since marking days
   as missing must never raise the fee. If it ties with or overlaps another figure that counts, the
   case is refused, as in `two readings cover 2026-06-01`.
+- A withdrawn figure that's wholly outside the term counts for nothing, and clashes with nothing.
 
 Apart from that, a replaced reading counts for nothing.
 

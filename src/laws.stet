@@ -5,7 +5,7 @@ import ./by_year { YearStatement }
 import ./changes { Change }
 import ./fee { Outcome, Terms, is_outcome }
 import ./formula { Temperatures }
-import ./periods { Period }
+import ./periods { Period, term_for }
 import ./readings { Reading, is_fully_read, reads_no_day_twice, total_read }
 import ./reissues {
   has_more_nulls, in_force, is_replaced, is_same_bill, last_words, tidied, with_figures,
@@ -35,8 +35,9 @@ pub proof fn contractors_work_never_moves_the_fee(case: Case, stores: List<Store
   spec other = Case { ..case, stores }
   claim if restate(case) returns a and restate(other) returns b { is_same_money(a, b) }
 
-  prove every at, one in stores { counts_alike(one, case.stores[at]) } by {
-    reissues.order_is_ignored(one.readings, case.stores[at].readings)
+  spec term = term_for(case.contract.periods)
+  prove every at, one in stores { counts_alike(one, case.stores[at], term) } by {
+    reissues.order_is_ignored(one.readings, case.stores[at].readings, term)
   }
 
   alike_chains_come_to_the_same_money(case, stores)
@@ -45,25 +46,27 @@ pub proof fn contractors_work_never_moves_the_fee(case: Case, stores: List<Store
 // However often a bill is reissued, no more than one of its figures counts. If its latest version
 // has one, it's that.
 pub proof fn a_bill_is_counted_once(case: Case) {
+  spec term = term_for(case.contract.periods)
   claim if restate(case) returns _ {
     every one in case.stores {
-      every reading in one.readings { is_counted_once(reading, one.readings) }
+      every reading in one.readings { is_counted_once(reading, one.readings, term) }
     }
   }
 
   if restate(case) returns _ {
-    prove counts_no_day_twice(case.stores)
+    prove counts_no_day_twice(case.stores, term)
     prove every one in case.stores {
-      every reading in one.readings { is_counted_once(reading, one.readings) }
+      every reading in one.readings { is_counted_once(reading, one.readings, term) }
     } by {
-      reissues.one_figure_a_bill(reading, in_force(one.readings))
+      reissues.one_figure_a_bill(reading, in_force(one.readings, term))
     }
   }
 }
 
-spec fn is_counted_once(reading: Reading, readings: [Reading]) -> Bool {
-  in_force(readings).count(other => other.kwh is not none and is_same_bill(other, reading)) <= 1
-    and (is_replaced(reading, readings) or in_force(readings).has(reading))
+spec fn is_counted_once(reading: Reading, readings: [Reading], term: Period) -> Bool {
+  in_force(readings, term).count(other => other.kwh is not none and is_same_bill(other, reading))
+      <= 1
+    and (is_replaced(reading, readings) or in_force(readings, term).has(reading))
 }
 
 // Whatever else is listed, a figure counts against its period until later figures cover all of its
@@ -106,16 +109,19 @@ pub proof fn earlier_versions_never_move_the_fee(case: Case, stores: List<Store>
   spec other = Case { ..case, stores }
   claim if restate(case) returns a and restate(other) returns b { is_same_money(a, b) }
 
-  prove every at, one in stores { counts_alike(one, case.stores[at]) } by {
-    reissues.tidying_changes_nothing(case.stores[at].readings)
+  spec term = term_for(case.contract.periods)
+  prove every at, one in stores { counts_alike(one, case.stores[at], term) } by {
+    reissues.tidying_changes_nothing(case.stores[at].readings, term)
   }
 
   alike_chains_come_to_the_same_money(case, stores)
 }
 
 proof fn alike_chains_come_to_the_same_money(case: Case, stores: List<Store>) {
+  spec term = term_for(case.contract.periods)
+
   require stores.size == case.stores.size
-  require every at, one in stores { counts_alike(one, case.stores[at]) }
+  require every at, one in stores { counts_alike(one, case.stores[at], term) }
 
   spec other = Case { ..case, stores }
   claim if restate(case) returns a and restate(other) returns b { is_same_money(a, b) }
@@ -167,6 +173,7 @@ pub proof fn only_the_chains_changes_move_the_fee(case: Case) {
 // Whatever else was read, nobody is paid for a period that has a reading with no figure, unless
 // that has been replaced.
 pub proof fn missing_readings_earn_nothing(case: Case) {
+  spec term = term_for(case.contract.periods)
   claim if restate(case) returns found {
     every given in case.stores {
       any one in found.stores {
@@ -179,7 +186,7 @@ pub proof fn missing_readings_earn_nothing(case: Case) {
     if is_result_for(exact, given, case) { pays_for_no_gap(exact, given.readings) }
   } by {
     prove every reading in given.readings {
-      is_replaced(reading, given.readings) or in_force(given.readings).has(reading)
+      is_replaced(reading, given.readings) or in_force(given.readings, term).has(reading)
     }
   }
 }
@@ -216,7 +223,8 @@ pub proof fn marking_days_missing_never_raises_the_fee(case: Case, stores: List<
   }
 
   if restate(case) returns before and restate(marked) returns after {
-    prove counts_no_day_twice(case.stores) and counts_no_day_twice(stores)
+    spec term = term_for(case.contract.periods)
+    prove counts_no_day_twice(case.stores, term) and counts_no_day_twice(stores, term)
     marked_chain(case, stores, case.contract.periods)
     if case.contract.yearly is some(yearly) {
       prove every year in yearly.years {
@@ -280,14 +288,16 @@ spec fn has_no_more_savings(a: Case, b: Case, counted: [Period]) -> Bool {
       <= b.stores.sum(one => restated_for(one, b, counted))
 }
 
-spec fn counts_no_day_twice(stores: [Store]) -> Bool {
-  every one in stores { reads_no_day_twice(in_force(one.readings)) }
+spec fn counts_no_day_twice(stores: [Store], term: Period) -> Bool {
+  every one in stores { reads_no_day_twice(in_force(one.readings, term)) }
 }
 
 proof fn marked_chain(case: Case, stores: List<Store>, counted: [Period]) {
+  spec term = term_for(case.contract.periods)
+
   require stores.size == case.stores.size,
-    counts_no_day_twice(case.stores),
-    counts_no_day_twice(stores)
+    counts_no_day_twice(case.stores, term),
+    counts_no_day_twice(stores, term)
   require every at, one in stores { only_adds_nulls(one, case.stores[at]) }
 
   spec marked = Case { ..case, stores }
@@ -309,16 +319,19 @@ spec fn only_adds_nulls(marked: Store, given: Store) -> Bool {
 }
 
 proof fn marked_store_saves_no_more(marked: Store, given: Store, case: Case, counted: [Period]) {
+  spec term = term_for(case.contract.periods)
+
   require only_adds_nulls(marked, given)
-  require reads_no_day_twice(in_force(marked.readings)),
-    reads_no_day_twice(in_force(given.readings))
+  require reads_no_day_twice(in_force(marked.readings, term)),
+    reads_no_day_twice(in_force(given.readings, term))
+
   claim original_for(marked, case, counted) <= original_for(given, case, counted)
   claim restated_for(marked, case, counted) <= restated_for(given, case, counted)
 
-  spec after = in_force(marked.readings)
-  spec before = in_force(given.readings)
-  reissues.nulls_hide_no_figure(marked.readings, given.readings)
-  reissues.nulls_stay(marked.readings, given.readings)
+  spec after = in_force(marked.readings, term)
+  spec before = in_force(given.readings, term)
+  reissues.nulls_hide_no_figure(marked.readings, given.readings, term)
+  reissues.nulls_stay(marked.readings, given.readings, term)
   prove every period in counted {
     total_read(period, after) == total_read(period, before)
       and if is_fully_read(period, after) { is_fully_read(period, before) }
@@ -467,10 +480,10 @@ spec fn is_alike(a: Store, b: Store) -> Bool {
 }
 
 // As `is_alike`, but they may also differ in the readings that don't count.
-spec fn counts_alike(a: Store, b: Store) -> Bool {
+spec fn counts_alike(a: Store, b: Store, term: Period) -> Bool {
   a.station == b.station
     and a.formula == b.formula
-    and is_permutation(in_force(a.readings), in_force(b.readings))
+    and is_permutation(in_force(a.readings, term), in_force(b.readings, term))
     and is_permutation(by_chain(a.changes), by_chain(b.changes))
 }
 
@@ -479,8 +492,10 @@ spec fn by_chain(changes: [Change]) -> [Change] {
 }
 
 proof fn alike_chains(case: Case, stores: List<Store>, counted: [Period]) {
+  spec term = term_for(case.contract.periods)
+
   require stores.size == case.stores.size
-  require every at, one in stores { counts_alike(one, case.stores[at]) }
+  require every at, one in stores { counts_alike(one, case.stores[at], term) }
 
   spec other = Case { ..case, stores }
   claim has_same_totals(case, other, counted)
@@ -496,16 +511,21 @@ proof fn alike_chains(case: Case, stores: List<Store>, counted: [Period]) {
 }
 
 proof fn alike_stores_save_the_same(a: Store, b: Store, case: Case, counted: [Period]) {
-  require counts_alike(a, b)
+  spec term = term_for(case.contract.periods)
+
+  require counts_alike(a, b, term)
+
   claim original_for(a, case, counted) == original_for(b, case, counted)
   claim restated_for(a, case, counted) == restated_for(b, case, counted)
   claim lost_for(a, case, counted) == lost_for(b, case, counted)
 
   prove every period in counted {
-    is_fully_read(period, in_force(a.readings)) == is_fully_read(period, in_force(b.readings))
-      and total_read(period, in_force(a.readings)) == total_read(period, in_force(b.readings))
+    is_fully_read(period, in_force(a.readings, term))
+        == is_fully_read(period, in_force(b.readings, term))
+      and total_read(period, in_force(a.readings, term))
+        == total_read(period, in_force(b.readings, term))
   } by {
-    same_readings(period, in_force(a.readings), in_force(b.readings))
+    same_readings(period, in_force(a.readings, term), in_force(b.readings, term))
   }
 
   if case.weather.get(a.station) is some(temperatures) {

@@ -527,7 +527,8 @@ fn Row.is_replaced(self, rows: [Row]) -> Bool {
 
 fn figures_that_count(rows: [Row]) -> List<Row> {
   figures = rows.filter(row => row.kwh is not none)
-  figures.filter(row => not row.is_replaced(figures))
+  last = figures.filter(row => not row.is_replaced(figures))
+  last.filter(row => not row.is_replaced(rows) or term.any(today => row.covers(today)))
 }
 
 const billed_days = [1, 2, 3, 4, 5, 6, 7, 8, 9]

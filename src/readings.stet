@@ -105,7 +105,7 @@ spec fn overlap(a: Reading, b: Reading) -> Bool {
     and b.from.day_number() <= a.to.day_number()
 }
 
-spec fn touches(reading: Reading, period: Period) -> Bool {
+pub spec fn touches(reading: Reading, period: Period) -> Bool {
   reading.kwh is not none
     and reading.from.day_number() <= period.to.day_number()
     and period.from.day_number() <= reading.to.day_number()

@@ -3,19 +3,23 @@
 part reissues_rules
 
 import time { Date }
-import ./readings { Reading, is_read_by, reads_no_day_twice }
+import ./periods { Period }
+import ./readings { Reading, is_read_by, reads_no_day_twice, touches }
 
 type Bill = (Date, Date)
 
 fn bill_of(reading: Reading) -> Bill { (reading.from, reading.to) }
 
-// Returns the readings that haven't been replaced, and the figures that are withdrawn.
-pub fn readings_that_count(readings: [Reading]) -> List<Reading> {
-  claim result == in_force(readings)
+// Returns the readings that haven't been replaced, and the withdrawn figures that touch the term.
+pub fn readings_that_count(readings: [Reading], term: Period) -> List<Reading> {
+  claim result == in_force(readings, term)
   claim if readings.all(reading => reading.issued is none) { result == readings }
 
   issues = Issues(readings)
-  readings.filter(reading => not issues.of_all.replaces(reading) or issues.withdraws(reading))
+  readings.filter(reading => {
+    if issues.withdraws(reading) { return reading.from <= term.to and term.from <= reading.to }
+    not issues.of_all.replaces(reading)
+  })
 }
 
 type Issues { of_all: LatestIssues, of_figures: LatestIssues }

@@ -3,12 +3,12 @@
 part of reissues
 
 // The readings that a store's savings follow from.
-pub spec fn in_force(readings: [Reading]) -> [Reading] {
-  readings.filter(reading => counts(reading, readings))
+pub spec fn in_force(readings: [Reading], term: Period) -> [Reading] {
+  readings.filter(reading => counts(reading, readings, term))
 }
 
-spec fn counts(reading: Reading, readings: [Reading]) -> Bool {
-  not is_replaced(reading, readings) or is_withdrawn(reading, readings)
+spec fn counts(reading: Reading, readings: [Reading], term: Period) -> Bool {
+  not is_replaced(reading, readings) or (is_withdrawn(reading, readings) and touches(reading, term))
 }
 
 pub spec fn is_same_bill(a: Reading, b: Reading) -> Bool { a.from == b.from and a.to == b.to }
@@ -53,17 +53,17 @@ spec fn is_latest_on(day: Int, figure: Reading, readings: [Reading]) -> Bool {
   }
 }
 
-pub proof fn order_is_ignored(a: [Reading], b: [Reading]) {
+pub proof fn order_is_ignored(a: [Reading], b: [Reading], term: Period) {
   require is_permutation(a, b)
-  claim is_permutation(in_force(a), in_force(b))
+  claim is_permutation(in_force(a, term), in_force(b, term))
 
   prove every each: Reading { is_replaced(each, a) == is_replaced(each, b) }
   prove every each: Reading {
     is_replaced_by_figure(each, a) == is_replaced_by_figure(each, b)
   }
 
-  prove every each in a { counts(each, a) == counts(each, b) }
-  prove a.filter(each => counts(each, a)) == a.filter(each => counts(each, b))
+  prove every each in a { counts(each, a, term) == counts(each, b, term) }
+  prove a.filter(each => counts(each, a, term)) == a.filter(each => counts(each, b, term))
 }
 
 // Every bill has a version that isn't replaced.
@@ -86,28 +86,28 @@ pub spec fn tidied(readings: [Reading]) -> [Reading] {
   readings.filter(reading => not is_replaced_by_figure(reading, readings))
 }
 
-pub proof fn tidying_changes_nothing(readings: [Reading]) {
-  claim is_permutation(in_force(tidied(readings)), in_force(readings))
+pub proof fn tidying_changes_nothing(readings: [Reading], term: Period) {
+  claim is_permutation(in_force(tidied(readings), term), in_force(readings, term))
 
   spec left = tidied(readings)
-  prove every each in left { counts(each, left) == counts(each, readings) } by {
-    counts_when_tidied(each, readings)
+  prove every each in left { counts(each, left, term) == counts(each, readings, term) } by {
+    counts_when_tidied(each, readings, term)
   }
 
   prove every each in readings {
-    if counts(each, readings) { not is_replaced_by_figure(each, readings) }
+    if counts(each, readings, term) { not is_replaced_by_figure(each, readings) }
   }
 
-  filter_same(left, each => counts(each, left), each => counts(each, readings))
+  filter_same(left, each => counts(each, left, term), each => counts(each, readings, term))
   prove is_permutation(
-    left.filter(each => counts(each, readings)),
-    readings.filter(each => counts(each, readings)),
+    left.filter(each => counts(each, readings, term)),
+    readings.filter(each => counts(each, readings, term)),
   )
 }
 
-proof fn counts_when_tidied(reading: Reading, readings: [Reading]) {
+proof fn counts_when_tidied(reading: Reading, readings: [Reading], term: Period) {
   require tidied(readings).has(reading)
-  claim counts(reading, tidied(readings)) == counts(reading, readings)
+  claim counts(reading, tidied(readings), term) == counts(reading, readings, term)
 
   spec left = tidied(readings)
   prove every each in left { is_replaced(each, left) == is_replaced(each, readings) } by {
@@ -131,22 +131,22 @@ pub spec fn keeps_nulls(marked: [Reading], given: [Reading]) -> Bool {
   }
 }
 
-pub proof fn nulls_stay(marked: [Reading], given: [Reading]) {
+pub proof fn nulls_stay(marked: [Reading], given: [Reading], term: Period) {
   require has_more_nulls(marked, given)
-  claim keeps_nulls(in_force(marked), in_force(given))
+  claim keeps_nulls(in_force(marked, term), in_force(given, term))
 
-  prove every null in in_force(given) {
+  prove every null in in_force(given, term) {
     if null.kwh is none {
-      any other in in_force(marked) { other.kwh is none and is_same_bill(other, null) }
+      any other in in_force(marked, term) { other.kwh is none and is_same_bill(other, null) }
     }
   } by {
-    null_stays(null, marked, given)
+    null_stays(null, marked, given, term)
   }
 }
 
-proof fn null_stays(null: Reading, marked: [Reading], given: [Reading]) {
-  require has_more_nulls(marked, given), null.kwh is none, in_force(given).has(null)
-  claim any other in in_force(marked) { other.kwh is none and is_same_bill(other, null) }
+proof fn null_stays(null: Reading, marked: [Reading], given: [Reading], term: Period) {
+  require has_more_nulls(marked, given), null.kwh is none, in_force(given, term).has(null)
+  claim any other in in_force(marked, term) { other.kwh is none and is_same_bill(other, null) }
 
   prove marked.has(null) and not is_replaced(null, given)
 
@@ -156,10 +156,10 @@ proof fn null_stays(null: Reading, marked: [Reading], given: [Reading]) {
 }
 
 // Unless one of the lists is refused, the same figures count in both.
-pub proof fn nulls_hide_no_figure(marked: [Reading], given: [Reading]) {
+pub proof fn nulls_hide_no_figure(marked: [Reading], given: [Reading], term: Period) {
   require has_more_nulls(marked, given)
-  require reads_no_day_twice(in_force(marked)), reads_no_day_twice(in_force(given))
-  claim is_permutation(with_figures(in_force(marked)), with_figures(in_force(given)))
+  require reads_no_day_twice(in_force(marked, term)), reads_no_day_twice(in_force(given, term))
+  claim is_permutation(with_figures(in_force(marked, term)), with_figures(in_force(given, term)))
 }
 
 pub proof fn one_figure_a_bill(bill: Reading, readings: [Reading]) {

@@ -8,7 +8,7 @@ import ./by_year {
 }
 import ./fee { Outcome, Settlement, is_outcome, is_settlement }
 import ./formula { Temperatures }
-import ./periods { Period, is_term, term_of }
+import ./periods { Period, is_term, term_for, term_of }
 import ./problem { Problem }
 import ./reissues { in_force }
 import ./rules { Basis, agreed_baseline, basis_for, lost_baseline }
@@ -150,12 +150,18 @@ pub spec fn is_result_for(found: StoreResult, given: Store, case: Case) -> Bool 
 // `is_result_for` rules out a station that has no weather.
 pub spec fn original_for(given: Store, case: Case, counted: [Period]) -> Int {
   temperatures = case.weather.get(given.station) else return 0
-  original_savings(given, counted, temperatures)
+  original_savings(given, term_for(case.contract.periods), counted, temperatures)
 }
 
 pub spec fn restated_for(given: Store, case: Case, counted: [Period]) -> Int {
   temperatures = case.weather.get(given.station) else return 0
-  restated_savings(given, counted, temperatures, basis_of(given, case, temperatures))
+  restated_savings(
+    given,
+    term_for(case.contract.periods),
+    counted,
+    temperatures,
+    basis_of(given, case, temperatures),
+  )
 }
 
 pub spec fn agreed_for(given: Store, case: Case, counted: [Period]) -> Int {

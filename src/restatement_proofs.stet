@@ -108,7 +108,7 @@ proof fn stores_year(year: Year, case: Case, given: Store, found: StoreResult) {
       each => each.savings.original.units,
       period => store.earned(
         period,
-        in_force(given.readings),
+        in_force(given.readings, term_for(case.contract.periods)),
         agreed_baseline(period, given.formula, temperatures),
       ),
     )
@@ -119,7 +119,7 @@ proof fn stores_year(year: Year, case: Case, given: Store, found: StoreResult) {
       each => each.savings.restated.units,
       period => store.earned(
         period,
-        in_force(given.readings),
+        in_force(given.readings, term_for(case.contract.periods)),
         rules.restated_baseline(period, given.changes, temperatures, basis),
       ),
     )

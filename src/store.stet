@@ -4,7 +4,7 @@ import ./baseline { baseline_on }
 import ./changes { Change, Yardstick }
 import ./decisions { Decision, explain }
 import ./formula { Formula, Temperatures }
-import ./periods { Period, term_of }
+import ./periods { Period, term_for, term_of }
 import ./problem { Problem }
 import ./readings {
   Metered, Reading, Tally, is_fully_read, is_metered, meter, reads_no_day_twice, total_read,
@@ -52,14 +52,14 @@ pub fn restate_store(
   term = term_of(periods)
   exposure = store.formula.exposure_over(term.dates(), temperatures)
   yardstick = Yardstick(store.formula, exposure, threshold)
-  tallies = meter(periods, readings_that_count(store.readings))
+  tallies = meter(periods, readings_that_count(store.readings, term))
   prove yardstick.basis() == basis_for(store.formula, periods, temperatures, threshold)
 
   var results = List<PeriodResult>()
   for at, period in periods {
     invariant results.size == at
     invariant every done in 0..at {
-      is_sound_period(results[done], periods[done], in_force(store.readings))
+      is_sound_period(results[done], periods[done], in_force(store.readings, term))
         and has_baselines(results[done], store.changes, temperatures, yardstick.basis())
     }
 
@@ -87,13 +87,14 @@ pub spec fn is_sound(
   temperatures: Temperatures,
   threshold: Percent,
 ) -> Bool {
+  term = term_for(periods)
   basis = basis_for(store.formula, periods, temperatures, threshold)
   found.periods.size == periods.size
-    and reads_no_day_twice(in_force(store.readings))
+    and reads_no_day_twice(in_force(store.readings, term))
     and store.changes.all_distinct(change => change.id)
     and every date in days_of_term(periods) { temperatures.has(date) }
     and every at, period in periods {
-      is_sound_period(found.periods[at], period, in_force(store.readings))
+      is_sound_period(found.periods[at], period, in_force(store.readings, term))
         and has_baselines(found.periods[at], store.changes, temperatures, basis)
     }
     and found.savings.original.units == found.periods.sum(each => each.savings.original.units)
@@ -132,11 +133,16 @@ pub spec fn earned(period: Period, readings: [Reading], baseline: Int) -> Int {
 }
 
 // `counted` is all of the term's periods, or a year's.
-pub spec fn original_savings(store: Store, counted: [Period], temperatures: Temperatures) -> Int {
+pub spec fn original_savings(
+  store: Store,
+  term: Period,
+  counted: [Period],
+  temperatures: Temperatures,
+) -> Int {
   counted.sum(
     period => earned(
       period,
-      in_force(store.readings),
+      in_force(store.readings, term),
       agreed_baseline(period, store.formula, temperatures),
     )
   )
@@ -144,6 +150,7 @@ pub spec fn original_savings(store: Store, counted: [Period], temperatures: Temp
 
 pub spec fn restated_savings(
   store: Store,
+  term: Period,
   counted: [Period],
   temperatures: Temperatures,
   basis: rules.Basis,
@@ -151,7 +158,7 @@ pub spec fn restated_savings(
   counted.sum(
     period => earned(
       period,
-      in_force(store.readings),
+      in_force(store.readings, term),
       restated_baseline(period, store.changes, temperatures, basis),
     )
   )
@@ -166,18 +173,19 @@ pub proof fn sound_savings(
 ) {
   require is_sound(found, store, periods, temperatures, threshold)
 
+  spec term = term_for(periods)
   spec basis = basis_for(store.formula, periods, temperatures, threshold)
-  claim found.savings.original.units == original_savings(store, periods, temperatures)
-  claim found.savings.restated.units == restated_savings(store, periods, temperatures, basis)
+  claim found.savings.original.units == original_savings(store, term, periods, temperatures)
+  claim found.savings.restated.units == restated_savings(store, term, periods, temperatures, basis)
   claim every at, period in periods {
     found.periods[at].savings.original.units == earned(
       period,
-      in_force(store.readings),
+      in_force(store.readings, term),
       agreed_baseline(period, store.formula, temperatures),
     )
       and found.periods[at].savings.restated.units == earned(
         period,
-        in_force(store.readings),
+        in_force(store.readings, term),
         restated_baseline(period, store.changes, temperatures, basis),
       )
   }
@@ -185,21 +193,21 @@ pub proof fn sound_savings(
   prove every at, period in periods {
     found.periods[at].savings.original.units == earned(
       period,
-      in_force(store.readings),
+      in_force(store.readings, term),
       agreed_baseline(period, store.formula, temperatures),
     )
   } by {
-    period_savings(found.periods[at], period, in_force(store.readings))
+    period_savings(found.periods[at], period, in_force(store.readings, term))
   }
 
   prove every at, period in periods {
     found.periods[at].savings.restated.units == earned(
       period,
-      in_force(store.readings),
+      in_force(store.readings, term),
       restated_baseline(period, store.changes, temperatures, basis),
     )
   } by {
-    period_savings(found.periods[at], period, in_force(store.readings))
+    period_savings(found.periods[at], period, in_force(store.readings, term))
   }
 }
 
