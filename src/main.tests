@@ -251,6 +251,98 @@ test "withdrawn bills outside the term change nothing" with scenarios {
   })
 }
 
+test "a bill that's withdrawn and billed again in parts earns its savings" with scenarios {
+  parts = [reissue(1, 1, 800, issued: 60), reissue(2, 3, 1600, issued: 90)]
+  given = withdrawn_bill(1, 3, 2500) + parts + [reading(4, 6, 2000)]
+  with_tool(() => {
+    expect run_on([shop("A", given)]).stdout == """
+      Refrigeration savings, 2026-01-01 to 2026-01-06
+
+      Savings in kWh  Original  Restated
+      A                  1,600     1,600
+      Whole chain        1,600     1,600
+
+                        Original  Restated
+      Guarantee              met       met
+      Shortfall in kWh         0         0
+      Share of savings    160.00    160.00
+      Less penalty          0.00      0.00
+      Fee                 160.00    160.00
+
+      Already paid: 0.00
+      Top up: the chain pays the contractor 160.00.
+
+      """
+  })
+}
+
+test "a rebilled bill may tie, cross an edge, or have a part withdrawn in turn" with scenarios {
+  second = reading(4, 6, 2000)
+  merged = withdrawn_bill(1, 1, 5000)
+    + withdrawn_bill(1, 1, 5000)
+    + withdrawn_bill(2, 3, 5000)
+    + [reissue(1, 3, 2700, issued: 90), second]
+  misdated =
+    withdrawn_bill(1, 4, 2500) + [reissue(1, 3, 2500, issued: 90), reissue(4, 6, 2000, issued: 90)]
+  parts: List<Reading> = [
+    reissue(1, 1, 800, issued: 90),
+    reissue(2, 3, 2600, issued: 90),
+    reissue(2, 3, none, issued: 120),
+  ]
+  stores = [
+    shop("merged", merged),
+    shop("misdated", misdated),
+    shop("part withdrawn", withdrawn_bill(1, 3, 9000) + parts + [second]),
+    shop(" padded ", readings_of([2500, 2000])),
+  ]
+  with_tool(() => {
+    found = json.decode_strict<restatement.Statement>(run_on(stores, "--json").stdout)
+    expect found.stores.map(one => one.id) == [" padded ", "merged", "misdated", "part withdrawn"]
+    expect found.stores.map(one => one.exact.periods[0].metered)
+      == [:kwh(2500), :kwh(2700), :kwh(2500), :missing(day(2))]
+    expect found.stores.all(one => one.exact.periods[1].metered == :kwh(2000))
+    expect found.stores.map(one => one.restated_kwh) == [1500, 1300, 1500, 600]
+    expect found.original == found.restated and found.settlement == :top_up(490)
+  })
+}
+
+test "a null stands if it withdraws nothing, ties with a figure or isn't rebilled" with scenarios {
+  second = reading(4, 6, 2000)
+  dead = [reissue(2, 2, none, issued: 30), reissue(1, 3, 2500, issued: 90), second]
+  stores = [
+    shop("dead meter", dead),
+    shop("tied", withdrawn_bill(1, 3, 2500) + [reissue(1, 3, 2400, issued: 60), second]),
+    shop("withdrawn", withdrawn_bill(1, 3, 5000) + [second]),
+  ]
+  with_tool(() => {
+    expect run_on(stores).stdout == """
+      Refrigeration savings, 2026-01-01 to 2026-01-06
+
+      Savings in kWh  Original  Restated
+      dead meter         1,000     1,000
+      tied               1,000     1,000
+      withdrawn         -1,000    -1,000
+      Whole chain        1,000     1,000
+
+      Store       Period with no savings    First day with no reading  Original kWh  Restated kWh
+      dead meter  2026-01-01 to 2026-01-03  2026-01-02                            0             0
+      tied        2026-01-01 to 2026-01-03  2026-01-01                            0             0
+      withdrawn   2026-01-01 to 2026-01-03  2026-01-01                       -2,000        -2,000
+
+                        Original  Restated
+      Guarantee              met       met
+      Shortfall in kWh         0         0
+      Share of savings    100.00    100.00
+      Less penalty          0.00      0.00
+      Fee                 100.00    100.00
+
+      Already paid: 0.00
+      Top up: the chain pays the contractor 100.00.
+
+      """
+  })
+}
+
 // Runs the example with one piece of it replaced, and expects this message and no output.
 fn expect_refusal(good: Str, bad: Str, message: Str) {
   expect run_command("", input: example().replace(good, bad))
