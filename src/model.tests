@@ -590,6 +590,38 @@ test "withdrawn figures outside the term change nothing" (world: World, outside:
   expect restate(case) == expected
 }
 
+// A supplier bills days 0 to 7 in parts, each of which ends at a cut, and then withdraws them all.
+// The next round is issued on the day of those nulls, or the day after.
+data Round { cuts: [Bool; 7], kwh: Usage, is_repeated: Bool, is_prompt: Bool }
+
+fn Round.readings(self, issued: Int) -> List<Reading> {
+  var listed = List<Reading>(), from = 0
+  for to in 0..=7 {
+    if to < 7 and not @cuts[to] { continue }
+    listed.push(reissue(from, to, @kwh, issued))
+    listed.push(reissue(from, to, none, issued + if @is_prompt { 2 } else { 1 }))
+    from = to + 1
+  }
+
+  if @is_repeated { listed + listed } else { listed }
+}
+
+test "bills that were withdrawn and billed again, however they were cut, change nothing" (
+  world: World,
+  rounds: List<Round>,
+  seed: u64,
+) {
+  var case = build(world), rng = random.new(seed)
+  case.stores[0].readings = [(-1, 0), (1, 3), (4, 4), (5, 6), (7, 9)].map(
+    ((from, to)) => reissue(from, to, 1200, issued: 2 * rounds.size)
+  )
+  expected = restate(case)
+  for at, round in rounds { case.stores[0].readings += round.readings(issued: 2 * at) }
+  rng.shuffle(edit case.stores[0].readings)
+
+  expect restate(case) == expected
+}
+
 // Tries a null for each span and date of issue, unless the rows are refused without one.
 fn expect_no_null_raises_the_fee(rows: [Row]) {
   before = restate(billed_case(rows)) catch _ { return }
