@@ -29,6 +29,8 @@ None.
 - A reading is replaced when its store has another with the same `from`, the same `to` and a later `issued`, inside or outside the term. One with no `issued` is earlier than any that has one. Readings that tie for the latest, or overlap with other dates, don't replace each other.
 - A later figure replaces a null, so its period can earn savings again.
 - A later null alone doesn't cancel a figure's loss. A bill's last figure is *withdrawn* if a null replaces it, and then still counts towards its period's loss. So it's still refused if it crosses the edge of a period, or ties with or overlaps another figure that counts. Any other replaced reading counts for nothing.
+- A withdrawn bill is *rebilled* once every one of its days, even outside the term, is covered by figures issued on the day of its latest null or later, whatever has become of those since. All of its versions, nulls included, are then replaced and count for nothing. A null that withdraws no figure is never rebilled.
+- A further null for a rebilled bill, issued after the new figures, undoes the rebilling. The old figure then clashes with them, and the case is refused.
 - A withdrawn figure that's wholly outside the term counts for nothing, and clashes with nothing.
 - Missing readings never reduce a guarantee. Closures do only with `ease_for_closures`, and only a year's restated one, by the fraction of the chain's agreed baseline for that year that its closed days lose. The result is rounded up.
 - A closed day loses its agreed baseline less its standby load, or nothing if that's negative, so one day never offsets another. A store's missing periods count in both what's lost and the chain's baseline.

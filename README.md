@@ -105,13 +105,19 @@ what was replaced, and a reading belongs to the year of its `from` and `to`, whe
 
 - If two tie for the latest, neither replaces the other, so two figures are refused as overlapping. A
   tie between readings that are both replaced does no harm.
-- Readings with different dates never replace each other, even if they overlap. A figure that counts is
-  still refused if it crosses the edge of a period.
+- Readings with different dates don't replace each other, even if they overlap, unless one is withdrawn
+  and rebilled. A figure that counts is still refused if it crosses the edge of a period.
 - A figure replaces an earlier null, so its period can earn savings again.
 - **A null that's issued later makes its period missing, but hides no loss.** The last figure before
   it is *withdrawn*: it earns nothing, but still counts towards the period's loss, since marking days
   as missing must never raise the fee. If it ties with or overlaps another figure that counts, the
   case is refused, as in `two readings cover 2026-06-01`.
+- **A withdrawn bill is *rebilled* once all of its days are covered by figures issued on the day of its
+  latest null or later.** Their dates may split it, or reach beyond it. All of its own versions, nulls
+  included, are then replaced and count for nothing, even if they tie or cross the edge of a period.
+  The new figures follow the usual rules, and if one is withdrawn in turn, the old bill stays rebilled.
+  A bill that's only partly covered overlaps them, and is refused. A null that withdraws no figure
+  still marks its days.
 - A withdrawn figure that's wholly outside the term counts for nothing, and clashes with nothing.
 
 Apart from that, a replaced reading counts for nothing.

@@ -8,7 +8,8 @@ import ./formula { Temperatures }
 import ./periods { Period, term_for }
 import ./readings { Reading, is_fully_read, reads_no_day_twice, total_read }
 import ./reissues {
-  has_more_nulls, in_force, is_replaced, is_same_bill, last_words, tidied, with_figures,
+  has_more_nulls, in_force, is_rebilled, is_replaced, is_same_bill, last_words, tidied,
+  with_figures,
 }
 import ./restatement {
   Case, Statement, agreed_for, is_result_for, is_year_for, lost_for, original_for, restate,
@@ -66,7 +67,9 @@ pub proof fn a_bill_is_counted_once(case: Case) {
 spec fn is_counted_once(reading: Reading, readings: [Reading], term: Period) -> Bool {
   in_force(readings, term).count(other => other.kwh is not none and is_same_bill(other, reading))
       <= 1
-    and (is_replaced(reading, readings) or in_force(readings, term).has(reading))
+    and (is_replaced(reading, readings)
+      or (reading.kwh is none and is_rebilled(reading, readings))
+      or in_force(readings, term).has(reading))
 }
 
 // Whatever else is listed, a figure counts against its period until later figures cover all of its
@@ -186,7 +189,9 @@ pub proof fn missing_readings_earn_nothing(case: Case) {
     if is_result_for(exact, given, case) { pays_for_no_gap(exact, given.readings) }
   } by {
     prove every reading in given.readings {
-      is_replaced(reading, given.readings) or in_force(given.readings, term).has(reading)
+      is_replaced(reading, given.readings)
+        or is_rebilled(reading, given.readings)
+        or in_force(given.readings, term).has(reading)
     }
   }
 }
@@ -205,6 +210,7 @@ spec fn lacks_a_figure(period: Period, readings: [Reading]) -> Bool {
       and reading.from <= period.to
       and period.from <= reading.to
       and not is_replaced(reading, readings)
+      and not is_rebilled(reading, readings)
   }
 }
 

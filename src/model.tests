@@ -503,7 +503,7 @@ data Version { issue: Issue, thousands: Thousands }
 type Versions = List<Version> where it.size <= 4
 data Bill { span: Span, versions: Versions }
 type Bills = List<Bill> where it.size <= 3
-data Row { span: Span, issue: Issue, kwh: Int? }
+data Row { span: Span, issue: Int, kwh: Int? }
 
 fn rows_of(bills: [Bill]) -> List<Row> {
   bills.flat_map(bill => bill.versions.map(version => Row {
@@ -525,9 +525,18 @@ fn Row.is_replaced(self, rows: [Row]) -> Bool {
   rows.any(other => other.span == @span and other.issue > @issue)
 }
 
+fn Row.is_rebilled(self, rows: [Row]) -> Bool {
+  own = rows.filter(row => row.span == @span)
+  last_figure = own.filter(row => row.kwh is not none).map(row => row.issue).max() else return false
+  last_null = own.filter(row => row.kwh is none).map(row => row.issue).max() else return false
+  last_figure < last_null and billed_days.filter(today => @covers(today)).all(today => {
+    rows.any(row => row.kwh is not none and row.covers(today) and row.issue >= last_null)
+  })
+}
+
 fn figures_that_count(rows: [Row]) -> List<Row> {
   figures = rows.filter(row => row.kwh is not none)
-  last = figures.filter(row => not row.is_replaced(figures))
+  last = figures.filter(row => not row.is_replaced(figures) and not row.is_rebilled(rows))
   last.filter(row => not row.is_replaced(rows) or term.any(today => row.covers(today)))
 }
 
@@ -537,15 +546,16 @@ fn billed_case(rows: [Row]) -> Case {
   short_case([shop("a", rows.map(row => row.reading()))], period_count: 2, guaranteed_kwh: 1500)
 }
 
-test "reissued readings match the model, in any order" (bills: Bills, seed: u64) {
-  rows = rows_of(bills)
+fn expect_rows_to_match_the_model(rows: [Row], seed: u64) {
   figures = figures_that_count(rows)
-  nulls = rows.filter(row => row.kwh is none and not row.is_replaced(rows))
+  nulls =
+    rows.filter(row => row.kwh is none and not row.is_replaced(rows) and not row.is_rebilled(rows))
   var case = billed_case(rows), rng = random.new(seed)
   rng.shuffle(edit case.stores[0].readings)
 
-  if billed_days.any(today => figures.count(row => row.covers(today)) > 1) {
-    expect restate(case) fails restatement.Refusal { problem: :readings_overlap(_), .. }
+  if billed_days.first_where(today => figures.count(row => row.covers(today)) > 1) is some(first) {
+    expect restate(case) fails restatement.Refusal { problem: :readings_overlap(date), .. }
+      and date == day(first)
   } else if figures.any(row => row.span == :across_edge) {
     expect restate(case) fails restatement.Refusal { problem: :reading_crosses_periods(_), .. }
   } else {
@@ -562,8 +572,34 @@ test "reissued readings match the model, in any order" (bills: Bills, seed: u64)
   }
 }
 
-test "repeating a reading changes nothing, or is refused" (bills: Bills) {
-  rows = rows_of(bills)
+test "reissued readings match the model, in any order" (bills: Bills, seed: u64) {
+  expect_rows_to_match_the_model(rows_of(bills), seed)
+}
+
+// Those bills are seldom rebilled. Here each span has at most one figure, which is usually
+// withdrawn a day or two after it's issued, and the last bills may cover them all.
+data Attempt { issue: Issue, thousands: Thousands, withdrawn_after: Issue }
+data History { attempts: [Attempt?; 6], last_issue: Issue?, is_split: Bool }
+
+fn History.rows(self) -> List<Row> {
+  var rows = List<Row>()
+  for at, span in Span.all {
+    attempt = @attempts[at] else continue
+    rows.push(Row { span, issue: attempt.issue, kwh: attempt.thousands * 1000 })
+    rows.push(Row { span, issue: attempt.issue + attempt.withdrawn_after, kwh: none })
+  }
+
+  issue = @last_issue else return rows
+  first: List<Span> = if @is_split { [:first_day, :next_two_days] } else { [:first_period] }
+  rows + (first + [:second_period]).map(span => Row { span, issue: 3 + issue, kwh: 1000 })
+}
+
+test "rebilled readings match the model, in any order" (history: History, seed: u64) {
+  expect_rows_to_match_the_model(history.rows(), seed)
+}
+
+test "repeating a reading changes nothing, or is refused" (bills: Bills, history: History) {
+  rows = each(rows_of(bills), history.rows())
   expected = restate(billed_case(rows)) catch _ { return }
   for row in rows {
     found = restate(billed_case(rows + [row])) catch refusal {
@@ -612,11 +648,17 @@ test "bills that were withdrawn and billed again, however they were cut, change 
   seed: u64,
 ) {
   var case = build(world), rng = random.new(seed)
-  case.stores[0].readings = [(-1, 0), (1, 3), (4, 4), (5, 6), (7, 9)].map(
+  last_bills = [(-1, 0), (1, 3), (4, 4), (5, 6), (7, 9)].map(
     ((from, to)) => reissue(from, to, 1200, issued: 2 * rounds.size)
   )
+  var earlier = List<Reading>()
+  for at, round in rounds { earlier += round.readings(issued: 2 * at) }
+
+  // A null with the same dates and day of issue as one of the last bills still marks its days.
+  ties = earlier.filter(null => last_bills.any(bill => null == Reading { ..bill, kwh: none }))
+  case.stores[0].readings = last_bills + ties
   expected = restate(case)
-  for at, round in rounds { case.stores[0].readings += round.readings(issued: 2 * at) }
+  case.stores[0].readings = last_bills + earlier
   rng.shuffle(edit case.stores[0].readings)
 
   expect restate(case) == expected
@@ -626,9 +668,9 @@ test "bills that were withdrawn and billed again, however they were cut, change 
 fn expect_no_null_raises_the_fee(rows: [Row]) {
   before = restate(billed_case(rows)) catch _ { return }
   for span in Span.all {
-    for issue in 0..=3 {
+    for issue in 0..=7 {
       after = restate(billed_case(rows + [Row { span, issue, kwh: none }])) catch refusal {
-        // It may have withdrawn a figure that another withdrawn one was giving way to.
+        // It may have withdrawn a rebilled bill again, after its new figures were issued.
         expect refusal.problem is :readings_overlap(_)
         continue
       }
@@ -638,14 +680,16 @@ fn expect_no_null_raises_the_fee(rows: [Row]) {
   }
 }
 
-test "whenever a null is issued, it doesn't raise the fee" (bills: Bills) {
+test "whenever a null is issued, it doesn't raise the fee" (bills: Bills, history: History) {
   expect_no_null_raises_the_fee(rows_of(bills))
+  expect_no_null_raises_the_fee(history.rows())
 }
 
 test "a null doesn't raise the fee of a bill that took the place of a withdrawn one" {
   expect_no_null_raises_the_fee([
     Row { span: :first_period, issue: 0, kwh: 2000 },
     Row { span: :first_period, issue: 1, kwh: none },
+    Row { span: :first_day, issue: 2, kwh: 1000 },
     Row { span: :next_two_days, issue: 2, kwh: 4000 },
   ])
 }

@@ -3,6 +3,7 @@
 part reissues_rules
 
 import time { Date }
+import ./day_set { DaySet }
 import ./periods { Period }
 import ./readings { Reading, is_read_by, reads_no_day_twice, touches }
 
@@ -10,16 +11,52 @@ type Bill = (Date, Date)
 
 fn bill_of(reading: Reading) -> Bill { (reading.from, reading.to) }
 
-// Returns the readings that haven't been replaced, and the withdrawn figures that touch the term.
+// Returns the readings that haven't been replaced, and the withdrawn figures that touch the term,
+// leaving out every version of a bill that's been rebilled.
 pub fn readings_that_count(readings: [Reading], term: Period) -> List<Reading> {
   claim result == in_force(readings, term)
   claim if readings.all(reading => reading.issued is none) { result == readings }
 
   issues = Issues(readings)
+  rebilled = rebilled_bills(readings, issues)
   readings.filter(reading => {
+    if rebilled.has(bill_of(reading)) { return false }
     if issues.withdraws(reading) { return reading.from <= term.to and term.from <= reading.to }
     not issues.of_all.replaces(reading)
   })
+}
+
+// The withdrawn bills whose days are all covered by figures that are no older than their last null.
+fn rebilled_bills(readings: [Reading], issues: Issues) -> Set<Bill> {
+  withdrawn = Set.of(readings.filter(reading => issues.withdraws(reading)).map(bill_of))
+  if withdrawn.is_empty() { return Set() }
+
+  last_nulls = readings.filter(reading => {
+    withdrawn.has(bill_of(reading)) and not issues.of_all.replaces(reading)
+  })
+
+  figures = readings.filter(reading => reading.kwh is not none)
+  billed_since(last_nulls.sorted_by(issue_day), figures.sorted_by(issue_day))
+}
+
+// Goes back through time, so that each figure is only added once.
+fn billed_since(nulls: [Reading], figures: [Reading]) -> Set<Bill> {
+  var covered = Set<Bill>(), billed = DaySet(), left = figures.size
+  for null in reverse nulls {
+    while left > 0 and issue_day(figures[left - 1]) >= issue_day(null) {
+      left -= 1
+      billed.add(figures[left].from, figures[left].to)
+    }
+
+    if billed.has_all(null.from, null.to) { covered.add(bill_of(null)) }
+  }
+
+  covered
+}
+
+// A reading with no `issued` is earlier than any that has one.
+fn issue_day(reading: Reading) -> Int {
+  if reading.issued is some(date) { date.day_number() } else { Int.min_value() }
 }
 
 type Issues { of_all: LatestIssues, of_figures: LatestIssues }

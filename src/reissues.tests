@@ -68,3 +68,36 @@ test "a withdrawn figure counts only if it has a day in the term" {
   outside = each(withdrawn_bill(-1, 0, 3200), withdrawn_bill(10, 11, 3200))
   expect readings_that_count(outside, term) == [outside[1]]
 }
+
+test "only figures from the day of a bill's latest null or later rebill it" {
+  old_bill = withdrawn_bill(1, 3, 3200) + [reissue(1, 3, none, issued: 40)]
+  rest = reissue(2, 3, 1600, issued: 90)
+  prompt: List<Reading> = [reissue(1, 1, 800, issued: each(60, 61, 2_000_000)), rest]
+  expect readings_that_count(old_bill + prompt, term) == prompt
+
+  early: List<Reading> = [each(reissue(1, 1, 800, issued: 59), reading(1, 1, 800)), rest]
+  expect readings_that_count(old_bill + early, term) == withdrawn_bill(1, 3, 3200) + early
+}
+
+test "a bill isn't rebilled while any day has no new figure, even outside the term" {
+  gap = each(0..=3)
+  given = withdrawn_bill(0, 3, 3200)
+    + List.filled_by(4, at => reissue(at, at, if at == gap { none } else { 800 }, issued: 90))
+  expect readings_that_count(given, term) == given
+}
+
+test "a bill stays rebilled when a new figure is withdrawn, even outside the term" {
+  inside = reissue(1, 3, 2400, issued: 90)
+  null = reissue(-2, 0, none, issued: 120)
+  given = withdrawn_bill(0, 3, 3200) + [inside, reissue(-2, 0, 800, issued: 90), null]
+  expect readings_that_count(given, term) == [inside, null]
+}
+
+test "a figure that ties with its null isn't withdrawn, and so can't be rebilled" {
+  given: List<Reading> = [
+    reissue(1, 3, 3200, issued: 9),
+    reissue(1, 3, none, issued: 9),
+    reissue(1, 4, 1, issued: 90),
+  ]
+  expect readings_that_count(given, term) == given
+}

@@ -8,6 +8,7 @@ pub spec fn in_force(readings: [Reading], term: Period) -> [Reading] {
 }
 
 spec fn counts(reading: Reading, readings: [Reading], term: Period) -> Bool {
+  if is_rebilled(reading, readings) { return false }
   not is_replaced(reading, readings) or (is_withdrawn(reading, readings) and touches(reading, term))
 }
 
@@ -33,6 +34,26 @@ spec fn is_withdrawn(reading: Reading, readings: [Reading]) -> Bool {
   reading.kwh is not none
     and is_replaced(reading, readings)
     and not is_replaced_by_figure(reading, readings)
+}
+
+// It's a version of a withdrawn bill, whose days have all been billed since its latest null.
+pub spec fn is_rebilled(reading: Reading, readings: [Reading]) -> Bool {
+  any figure in readings {
+    is_same_bill(figure, reading) and is_withdrawn(figure, readings)
+  }
+    and any null in readings {
+      is_same_bill(null, reading)
+        and not is_replaced(null, readings)
+        and is_billed_since(null, readings)
+    }
+}
+
+spec fn is_billed_since(null: Reading, readings: [Reading]) -> Bool {
+  every day in null.from.day_number()..=null.to.day_number() {
+    any figure in readings {
+      is_read_by(day, figure) and not is_issued_after(null, figure)
+    }
+  }
 }
 
 // The figures that have a day which no later figure covers. This looks at neither bills nor nulls,
