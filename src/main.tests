@@ -343,6 +343,19 @@ test "a null stands if it withdraws nothing, ties with a figure or isn't rebille
   })
 }
 
+test "ids that differ only in the space around them are refused as repeats" with scenarios {
+  given = readings_of([2500, 2000])
+  freezers = [equipment("freezer", 100, to: 6), equipment("freezer\u{a0}", 100, to: 6)]
+  with_tool(() => {
+    expect run_on([shop("A ", given), shop("7", given), shop(" A", given)])
+      == CommandResult { exit_code: 1, stderr: "restate: store \"A \": it's listed twice\n" }
+    expect run_on([shop("A", given, freezers)]) == CommandResult {
+      exit_code: 1,
+      stderr: "restate: store \"A\": two changes have the id \"freezer\u{a0}\"\n",
+    }
+  })
+}
+
 // Runs the example with one piece of it replaced, and expects this message and no output.
 fn expect_refusal(good: Str, bad: Str, message: Str) {
   expect run_command("", input: example().replace(good, bad))
