@@ -2,6 +2,7 @@
 part restatement_proofs
 
 import json { Json }
+import unicode
 import ./by_year {
   YearStatement, agreed_in, are_years, has_ordered_periods, lost_in, original_in, restated_in,
   settle_years,
@@ -68,7 +69,8 @@ pub fn restate(case: Case) -> Statement fails Refusal uses nothing {
     }
   }
 
-  // No store is left out, and none is listed twice.
+  // No store is left out, and none is listed twice, even with white space around its id.
+  claim if succeeds { case.stores.all_distinct(one => unicode.trim(one.id)) }
   claim if succeeds {
     every given in case.stores {
       any one in result.stores { one.id == given.id and is_result_for(one.exact, given, case) }

@@ -172,3 +172,40 @@ test "a fault in the years is reported ahead of one in a store" {
   case.fee_paid = 1
   expect restate(case) fails Refusal { store: none, problem: :years_payments_differ }
 }
+
+table Space      | chars: Str {
+  nothing        | ""
+  plain          | " "
+  tab            | "\t"
+  line_end       | "\r\n"
+  no_break       | "\u{a0}"
+  other_no_break | "\u{202f} \u{2007}"
+  ideographic    | "\u{3000}"
+}
+
+// Capitals, accents and space inside an id all make it another one.
+table Stem | chars: Str {
+  blank    | ""
+  joined   | "ab"
+  capital  | "Ab"
+  accented | "àb"
+  spaced   | "a b"
+}
+
+data Padded { before: Space, stem: Stem, after: Space }
+type PaddedIds = List<Padded> where it.size <= 4
+
+test "ids are refused just when they match without their padding, and are otherwise kept" (
+  padded: PaddedIds,
+) {
+  given = padded.map(id => "{id.before.chars}{id.stem.chars}{id.after.chars}")
+  of_stores = chain(given.map(id => shop(id, [])))
+  of_changes = chain([shop("a", [], given.map(id => equipment(id, 100)))])
+  if Set.of(padded.map(id => id.stem)).size < padded.size {
+    expect restate(of_stores) fails Refusal { problem: :duplicate_store, .. }
+    expect restate(of_changes) fails Refusal { problem: :duplicate_change(_), .. }
+  } else {
+    expect restate(of_stores).stores.map(one => one.id) == given.sorted()
+    expect restate(of_changes).stores[0].exact.decisions.map(one => one.change) == given.sorted()
+  }
+}

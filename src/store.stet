@@ -1,5 +1,6 @@
 // Restates one store's savings, period by period.
 import json { Json }
+import unicode
 import ./baseline { baseline_on }
 import ./changes { Change, Yardstick }
 import ./decisions { Decision, explain }
@@ -91,7 +92,7 @@ pub spec fn is_sound(
   basis = basis_for(store.formula, periods, temperatures, threshold)
   found.periods.size == periods.size
     and reads_no_day_twice(in_force(store.readings, term))
-    and store.changes.all_distinct(change => change.id)
+    and store.changes.all_distinct(change => unicode.trim(change.id))
     and every date in days_of_term(periods) { temperatures.has(date) }
     and every at, period in periods {
       is_sound_period(found.periods[at], period, in_force(store.readings, term))
@@ -222,7 +223,7 @@ proof fn period_savings(found: PeriodResult, period: Period, readings: [Reading]
 // A change that was entered twice would be counted twice. Sorting keeps the input's order out of
 // the refusal.
 fn check_change_ids(changes: [Change]) {
-  claim if succeeds { changes.all_distinct(change => change.id) }
+  claim if succeeds { changes.all_distinct(change => unicode.trim(change.id)) }
 
   ids = changes.map(change => change.id).sorted()
   for at in 1..ids.size {
