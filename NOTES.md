@@ -15,7 +15,7 @@ None.
 9. However often a bill is reissued, its electricity is counted once.
 10. In a case with no `issued`, no reading is replaced.
 11. A withdrawn figure's loss counts until all of its days are billed again, or else the case is refused.
-12. Repeating a store, a change or a reading never changes the fee.
+12. Repeating a store, a change or a reading never changes the fee, even with white space around an id.
 
 ## Other rules
 - The threshold is a percentage of one store's agreed baseline for the whole term. A change's size is what it would add or remove if it lasted the whole term, with the term's weather. So a change doesn't drift across the threshold with the seasons, and a short one isn't small just for being short. Stores are never pooled.
@@ -43,6 +43,7 @@ None.
 - The share and the shortfall penalty are each rounded to the cent, once for the term or else once for each year, with halves going up.
 - A change that began before the term counts from the term's first day. One that's wholly outside it is listed and ignored.
 - While a store is closed, its other changes are set aside, except that they decide how high its standby load may be. A standby load that comes to zero on a day is accepted on that day, even if it has a part that follows the weather.
+- Two stores' ids, or two of one store's changes', are a repeat if they differ only in Unicode white space at either end. The refusal names the one that sorts second, as it was given.
 - A store's changes are listed by their first day, and then by id.
 - Missing weather is refused rather than treated as a missing reading, because the threshold needs the whole term's.
 - Two figures that count for the same day are refused even outside the term. The first such day is named.

@@ -91,6 +91,11 @@ kWh). A bad temperature is named by its station and date, as in
 `"weather.Leeds.2026-06-02": must be -90 to 60`. A null may cross the edge of a period, and makes
 every period that it touches missing.
 
+Two ids that differ only in white space at either end, including tabs and no-break spaces, are a
+repeated id. That goes for stores, and for one store's changes. An id with such space and no twin is
+sorted and printed as given. **Other look-alikes aren't noticed,** such as ids that differ in capitals,
+accents or zero-width characters, so each of those counts.
+
 ## Reissued readings
 Suppliers reissue bills, and you can leave every version in. Give a reading an `issued` date, which
 may be inside or outside the term:

@@ -9,6 +9,7 @@ import ./by_year {
 }
 import ./fee { Outcome, Settlement, is_outcome, is_settlement }
 import ./formula { Temperatures }
+import ./ids { repeated_id }
 import ./periods { Period, is_term, term_for, term_of }
 import ./problem { Problem }
 import ./reissues { in_force }
@@ -249,20 +250,18 @@ fn checked_term(case: Case) -> Period {
 // Rounding breaks ties by position, so sorting keeps the input's order out of the result.
 fn in_order_of_id(given: [Store]) -> List<Store> {
   claim if succeeds { is_permutation(result, given) }
+  claim if succeeds { given.all_distinct(one => unicode.trim(one.id)) }
   claim if succeeds {
     every at, one in result {
       every earlier in 0..at { result[earlier].id < one.id }
     }
   }
 
-  stores = given.sorted_by(one => one.id[..])
-  for at in 1..stores.size {
-    if stores[at].id == stores[at - 1].id {
-      fail Refusal { store: stores[at].id, problem: :duplicate_store }
-    }
+  if repeated_id(given.map(one => one.id)) is some(id) {
+    fail Refusal { store: id, problem: :duplicate_store }
   }
 
-  stores
+  given.sorted_by(one => one.id[..])
 }
 
 fn restate_one(one: Store, case: Case) -> StoreResult {

@@ -5,6 +5,7 @@ import ./baseline { baseline_on }
 import ./changes { Change, Yardstick }
 import ./decisions { Decision, explain }
 import ./formula { Formula, Temperatures }
+import ./ids { repeated_id }
 import ./periods { Period, term_for, term_of }
 import ./problem { Problem }
 import ./readings {
@@ -220,19 +221,10 @@ proof fn period_savings(found: PeriodResult, period: Period, readings: [Reading]
   prove is_fully_read(period, readings) == (found.metered is :kwh(_))
 }
 
-// A change that was entered twice would be counted twice. Sorting keeps the input's order out of
-// the refusal.
 fn check_change_ids(changes: [Change]) {
   claim if succeeds { changes.all_distinct(change => unicode.trim(change.id)) }
 
-  ids = changes.map(change => change.id).sorted()
-  for at in 1..ids.size {
-    invariant every later in 0..min(at, ids.size) {
-      every earlier in 0..later { ids[earlier] < ids[later] }
-    }
-
-    if ids[at] == ids[at - 1] { fail Problem.duplicate_change(ids[at]) }
-  }
+  if repeated_id(changes.map(change => change.id)) is some(id) { fail Problem.duplicate_change(id) }
 }
 
 // Returns the period's agreed and restated baselines, and what its closed days lose.

@@ -1,0 +1,16 @@
+// A store or a change that was entered twice would be counted twice, so their ids can't repeat.
+import unicode
+
+// Returns the first id that repeats an earlier one, ignoring white space at either end. Sorting
+// keeps the input's order out of the answer.
+pub fn repeated_id(ids: [Text]) -> Text? {
+  claim (result is none) == ids.all_distinct(id => unicode.trim(id))
+
+  in_order = ids.sorted()
+  var seen = Set<Text>()
+  for id in in_order {
+    if not seen.add(unicode.trim(id)) { return id }
+  }
+
+  none
+}
