@@ -1,5 +1,5 @@
 #!/usr/bin/env python3
-"""Restates daily readings for 500 stores over three years, each reissued once."""
+"""Restates daily readings for 500 stores over three years, each reissued, withdrawn or rebilled."""
 import json
 import os
 import random
@@ -16,12 +16,13 @@ term = [day for period in periods for day in period]
 first = [{day: rng.randrange(900, 1100) for day in term} for _ in range(STORES)]
 
 
-def restate(name, reissue):
+def restate(name, reissue, others=()):
     """Gives each first figure a later version, and returns each store's whole kilowatt-hours."""
     stores = []
     for index, figures in enumerate(first):
         readings = [{"from": day, "to": day, "kwh": kwh} for day, kwh in figures.items()]
         readings += [{**each, "kwh": reissue(each["kwh"]), "issued": "2027-01-05"} for each in readings]
+        readings += others
         rng.shuffle(readings)
         formula = {
             "kwh_per_day": BASELINE,
@@ -58,4 +59,16 @@ assert restate("reissued", lambda kwh: 1950 - kwh) == [
 # Nulls take away every period's saving, and leave its loss.
 assert restate("withdrawn", lambda kwh: None) == [
     sum(min(sum(BASELINE - figures[day] for day in days), 0) for days in periods) for figures in first
+]
+
+# Each month's bill takes the place of its withdrawn days.
+monthly = [{"from": days[0], "to": days[-1], "kwh": 990 * len(days), "issued": "2027-01-05"} for days in periods]
+assert restate("merged", lambda kwh: None, monthly) == [10 * len(term)] * STORES
+
+# Every day also starts a bill that's misdated to end in 9999, and withdrawn on a day of its own.
+misdated = [{"from": day, "to": "9999-12-31", "kwh": 5000} for day in term]
+misdated += [{**each, "kwh": None, "issued": each["from"]} for each in misdated]
+misdated += [{"from": str(starts[-1]), "to": "9999-12-31", "kwh": 0, "issued": "2027-01-05"}]
+assert restate("split", lambda kwh: kwh, misdated) == [
+    sum(BASELINE - kwh for kwh in figures.values()) for figures in first
 ]
