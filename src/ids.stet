@@ -8,7 +8,12 @@ pub fn repeated_id(ids: [Text]) -> Text? {
 
   in_order = ids.sorted()
   var seen = Set<Text>()
-  for id in in_order {
+  for at, id in in_order {
+    invariant in_order[..at].all_distinct(each => unicode.trim(each))
+    invariant every key: Text {
+      seen.has(key) == any each in in_order[..at] { unicode.trim(each) == key }
+    }
+
     if not seen.add(unicode.trim(id)) { return id }
   }
 

@@ -5,10 +5,10 @@ import ./by_year { YearStatement }
 import ./changes { Change }
 import ./fee { Outcome, Terms, is_outcome }
 import ./formula { Temperatures }
-import ./periods { Period, term_for }
+import ./periods { Period, are_within, periods_are_within, term_for }
 import ./readings { Reading, is_fully_read, reads_no_day_twice, total_read }
 import ./reissues {
-  has_more_nulls, in_force, is_rebilled, is_replaced, is_same_bill, last_words, tidied,
+  figures_in, has_more_nulls, in_force, is_rebilled, is_replaced, is_same_bill, last_words, tidied,
   with_figures,
 }
 import ./restatement {
@@ -16,10 +16,11 @@ import ./restatement {
   restated_for,
 }
 import ./rules {
-  Basis, Role, basis_for, days_of, degrees_on, has_accepted_days, is_accepted, is_by_contractor,
-  lost_baseline, lost_use, restated_baseline, restated_use, role_on, total_use, use_of,
+  Basis, Role, agreed_baseline, basis_for, days_of, degrees_on, has_accepted_days, is_accepted,
+  is_by_contractor, lost_baseline, lost_use, restated_baseline, restated_use, role_on, total_use,
+  use_of,
 }
-import ./store { PeriodResult, Store, StoreResult, restate_store }
+import ./store { PeriodResult, Store, StoreResult, earned, restate_store }
 import ./units { Percent }
 import ./year_laws {
   earns_no_more, has_same_closures, has_same_savings, original_years, restated_years, same_years,
@@ -82,6 +83,42 @@ pub proof fn a_loss_counts_until_it_is_billed_again(case: Case) {
       }
     }
   }
+
+  if restate(case) returns found {
+    periods_are_within(found.term, case.contract.periods)
+    prove every given: Store, exact: StoreResult {
+      if is_result_for(exact, given, case) { keeps_every_loss(exact, given.readings) }
+    } by {
+      store_keeps_every_loss(exact, given, case)
+    }
+  }
+}
+
+proof fn store_keeps_every_loss(found: StoreResult, given: Store, case: Case) {
+  spec term = term_for(case.contract.periods)
+
+  require is_result_for(found, given, case), are_within(case.contract.periods, term)
+
+  claim keeps_every_loss(found, given.readings)
+
+  reissues.last_words_count(given.readings, term)
+  prove every period in case.contract.periods {
+    total_read(period, in_force(given.readings, term))
+      == total_read(period, last_words(given.readings))
+  } by {
+    same_use(period, term, in_force(given.readings, term), last_words(given.readings))
+  }
+}
+
+proof fn same_use(period: Period, term: Period, a: [Reading], b: [Reading]) {
+  require term.from <= period.from, period.to <= term.to
+  require is_permutation(figures_in(term, a), figures_in(term, b))
+  claim total_read(period, a) == total_read(period, b)
+
+  prove total_read(period, a) == total_read(period, figures_in(term, a))
+
+  // The same goes for b, since no other reading adds anything.
+  prove total_read(period, b) == total_read(period, figures_in(term, b))
 }
 
 spec fn keeps_every_loss(found: StoreResult, readings: [Reading]) -> Bool {
@@ -231,6 +268,7 @@ pub proof fn marking_days_missing_never_raises_the_fee(case: Case, stores: List<
   if restate(case) returns before and restate(marked) returns after {
     spec term = term_for(case.contract.periods)
     prove counts_no_day_twice(case.stores, term) and counts_no_day_twice(stores, term)
+    periods_are_within(before.term, case.contract.periods)
     marked_chain(case, stores, case.contract.periods)
     if case.contract.yearly is some(yearly) {
       prove every year in yearly.years {
@@ -305,6 +343,7 @@ proof fn marked_chain(case: Case, stores: List<Store>, counted: [Period]) {
     counts_no_day_twice(case.stores, term),
     counts_no_day_twice(stores, term)
   require every at, one in stores { only_adds_nulls(one, case.stores[at]) }
+  require are_within(counted, term)
 
   spec marked = Case { ..case, stores }
   claim has_no_more_savings(marked, case, counted)
@@ -327,7 +366,7 @@ spec fn only_adds_nulls(marked: Store, given: Store) -> Bool {
 proof fn marked_store_saves_no_more(marked: Store, given: Store, case: Case, counted: [Period]) {
   spec term = term_for(case.contract.periods)
 
-  require only_adds_nulls(marked, given)
+  require only_adds_nulls(marked, given), are_within(counted, term)
   require reads_no_day_twice(in_force(marked.readings, term)),
     reads_no_day_twice(in_force(given.readings, term))
 
@@ -342,24 +381,30 @@ proof fn marked_store_saves_no_more(marked: Store, given: Store, case: Case, cou
     total_read(period, after) == total_read(period, before)
       and if is_fully_read(period, after) { is_fully_read(period, before) }
   } by {
-    marked_period(period, after, before)
+    marked_period(period, term, after, before)
+  }
+
+  if case.weather.get(given.station) is some(temperatures) {
+    sum_le(
+      counted,
+      period => earned(period, after, agreed_baseline(period, given.formula, temperatures)),
+      period => earned(period, before, agreed_baseline(period, given.formula, temperatures)),
+    )
   }
 }
 
-proof fn marked_period(period: Period, marked: [Reading], given: [Reading]) {
-  require is_permutation(with_figures(marked), with_figures(given))
-  require reissues.keeps_nulls(marked, given)
+proof fn marked_period(period: Period, term: Period, marked: [Reading], given: [Reading]) {
+  require term.from <= period.from, period.to <= term.to
+  require is_permutation(figures_in(term, marked), figures_in(term, given))
+  require reissues.keeps_nulls(marked, given, term)
   claim total_read(period, marked) == total_read(period, given)
   claim if is_fully_read(period, marked) { is_fully_read(period, given) }
 
   prove every reading in marked {
-    if reading.kwh is not none { given.has(reading) }
+    if readings.touches(reading, term) { given.has(reading) }
   }
 
-  prove total_read(period, marked) == total_read(period, with_figures(marked))
-
-  // The same goes for the given readings, since a null adds nothing.
-  prove total_read(period, given) == total_read(period, with_figures(given))
+  same_use(period, term, marked, given)
 }
 
 // Whatever its dates and standby load, a closure raises none of its store's periods' baselines. A
@@ -647,7 +692,7 @@ proof fn unchanged_store(one: Store, case: Case, counted: [Period]) {
       basis_for(one.formula, case.contract.periods, temperatures, case.contract.threshold_percent)
     prove every period in counted {
       restated_baseline(period, one.changes, temperatures, basis)
-          == rules.agreed_baseline(period, one.formula, temperatures)
+          == agreed_baseline(period, one.formula, temperatures)
         and lost_baseline(period, one.changes, temperatures, basis) == 0
     } by {
       prove every date in days_of(period) {

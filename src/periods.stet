@@ -47,3 +47,14 @@ pub proof fn periods_are_in_order(term: Period, periods: [Period]) {
   require is_term(term, periods)
   claim are_in_order(periods)
 }
+
+pub spec fn are_within(periods: [Period], term: Period) -> Bool {
+  every period in periods { term.from <= period.from and period.to <= term.to }
+}
+
+pub proof fn periods_are_within(term: Period, periods: [Period]) {
+  require is_term(term, periods)
+  claim term == term_for(periods) and are_within(periods, term)
+
+  periods_are_in_order(term, periods)
+}

@@ -1,6 +1,6 @@
 // Picks the readings that count, when a store's list holds several versions of a bill. A bill is
 // known by its `from` and `to`.
-part reissues_rules
+part reissues_proofs, reissues_rules
 
 import time { Date }
 import ./day_set { DaySet }
@@ -19,6 +19,7 @@ pub fn readings_that_count(readings: [Reading], term: Period) -> List<Reading> {
 
   issues = Issues(readings)
   rebilled = rebilled_bills(readings, issues)
+  prove if readings.all(reading => reading.issued is none) { in_force(readings, term) == readings }
   readings.filter(reading => {
     if rebilled.has(bill_of(reading)) { return false }
     if issues.withdraws(reading) { return reading.from <= term.to and term.from <= reading.to }
@@ -28,26 +29,64 @@ pub fn readings_that_count(readings: [Reading], term: Period) -> List<Reading> {
 
 // The withdrawn bills whose days are all covered by figures that are no older than their last null.
 fn rebilled_bills(readings: [Reading], issues: Issues) -> Set<Bill> {
+  proved require issues.describe(readings)
+  claim every each: Reading { result.has(bill_of(each)) == is_rebilled(each, readings) }
+
   withdrawn = Set.of(readings.filter(reading => issues.withdraws(reading)).map(bill_of))
+  prove every each: Reading {
+    withdrawn.has(bill_of(each)) == is_of_withdrawn_bill(each, readings)
+  }
+
   if withdrawn.is_empty() { return Set() }
 
-  last_nulls = readings.filter(reading => {
-    withdrawn.has(bill_of(reading)) and not issues.of_all.replaces(reading)
-  })
+  last_nulls = readings
+    .filter(reading => withdrawn.has(bill_of(reading)) and not issues.of_all.replaces(reading))
+    .sorted_by(issue_day)
+  prove every each: Reading {
+    last_nulls.has(each)
+      == (readings.has(each)
+        and is_of_withdrawn_bill(each, readings)
+        and not is_replaced(each, readings))
+  }
 
-  figures = readings.filter(reading => reading.kwh is not none)
-  billed_since(last_nulls.sorted_by(issue_day), figures.sorted_by(issue_day))
+  figures = readings.filter(reading => reading.kwh is not none).sorted_by(issue_day)
+  prove every null: Reading {
+    is_billed_since(null, figures) == is_billed_since(null, readings)
+  }
+
+  billed_since(last_nulls, figures)
 }
 
 // Goes back through time, so that each figure is only added once.
 fn billed_since(nulls: [Reading], figures: [Reading]) -> Set<Bill> {
+  proved require is_in_order_of_issue(nulls), is_in_order_of_issue(figures)
+  proved require every figure in figures { figure.kwh is not none }
+  claim every each: Reading {
+    result.has(bill_of(each))
+      == any null in nulls { is_same_bill(null, each) and is_billed_since(null, figures) }
+  }
+
   var covered = Set<Bill>(), billed = DaySet(), left = figures.size
-  for null in reverse nulls {
+  for at, null in reverse nulls {
+    invariant 0 <= left <= figures.size and has_days_of(billed, figures[left..])
+    invariant every later in left..figures.size {
+      every earlier in 0..at { issue_day(nulls[earlier]) <= issue_day(figures[later]) }
+    }
+
+    invariant every each: Reading {
+      covered.has(bill_of(each))
+        == any done in nulls[at..] { is_same_bill(done, each) and is_billed_since(done, figures) }
+    }
+
     while left > 0 and issue_day(figures[left - 1]) >= issue_day(null) {
+      invariant 0 <= left <= figures.size and has_days_of(billed, figures[left..])
+      invariant every later in left..figures.size { issue_day(null) <= issue_day(figures[later]) }
+
       left -= 1
       billed.add(figures[left].from, figures[left].to)
     }
 
+    proof billed_so_far(null, figures, left, billed)
     if billed.has_all(null.from, null.to) { covered.add(bill_of(null)) }
   }
 
@@ -62,6 +101,8 @@ fn issue_day(reading: Reading) -> Int {
 type Issues { of_all: LatestIssues, of_figures: LatestIssues }
 
 fn Issues.new(readings: [Reading]) -> Issues {
+  claim result.describe(readings)
+
   figures = readings.filter(reading => reading.kwh is not none)
   Issues { of_all: LatestIssues(readings), of_figures: LatestIssues(figures) }
 }

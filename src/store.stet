@@ -211,6 +211,11 @@ pub proof fn sound_savings(
   } by {
     period_savings(found.periods[at], period, in_force(store.readings, term))
   }
+
+  spec counted = in_force(store.readings, term)
+  prove found.periods.sum(each => each.savings.original.units) == periods.sum(
+    period => earned(period, counted, agreed_baseline(period, store.formula, temperatures))
+  )
 }
 
 proof fn period_savings(found: PeriodResult, period: Period, readings: [Reading]) {
