@@ -8,8 +8,8 @@ import ./formula { Temperatures }
 import ./periods { Period, are_within, periods_are_within, term_for }
 import ./readings { Reading, is_fully_read, reads_no_day_twice, total_read }
 import ./reissues {
-  figures_in, has_more_nulls, in_force, is_rebilled, is_replaced, is_same_bill, last_words, tidied,
-  with_figures,
+  figures_in, has_more_nulls, has_same_members, in_force, is_rebilled, is_replaced, is_same_bill,
+  last_words, read_alike, tidied, with_figures,
 }
 import ./restatement {
   Case, Statement, agreed_for, is_result_for, is_year_for, lost_for, original_for, restate,
@@ -155,6 +155,28 @@ pub proof fn earlier_versions_never_move_the_fee(case: Case, stores: List<Store>
   }
 
   alike_chains_come_to_the_same_money(case, stores)
+}
+
+// Listing any readings more than once leaves the money as it was, unless it gets the case refused.
+pub proof fn repeated_readings_never_move_the_fee(case: Case, stores: List<Store>) {
+  require stores.size == case.stores.size
+  require every at, one in stores {
+    year_laws.differs_in_readings(one, case.stores[at])
+      and has_same_members(one.readings, case.stores[at].readings)
+  }
+
+  spec other = Case { ..case, stores }
+  claim if restate(case) returns a and restate(other) returns b { is_same_money(a, b) }
+
+  if restate(case) returns _ and restate(other) returns _ {
+    spec term = term_for(case.contract.periods)
+    prove counts_no_day_twice(case.stores, term) and counts_no_day_twice(stores, term)
+    prove every at, one in stores { counts_alike(one, case.stores[at], term) } by {
+      reissues.repeats_are_ignored(one.readings, case.stores[at].readings, term)
+    }
+
+    alike_chains_come_to_the_same_money(case, stores)
+  }
 }
 
 proof fn alike_chains_come_to_the_same_money(case: Case, stores: List<Store>) {
@@ -534,7 +556,7 @@ spec fn is_alike(a: Store, b: Store) -> Bool {
 spec fn counts_alike(a: Store, b: Store, term: Period) -> Bool {
   a.station == b.station
     and a.formula == b.formula
-    and is_permutation(in_force(a.readings, term), in_force(b.readings, term))
+    and read_alike(in_force(a.readings, term), in_force(b.readings, term))
     and is_permutation(by_chain(a.changes), by_chain(b.changes))
 }
 
@@ -594,9 +616,14 @@ proof fn alike_stores_save_the_same(a: Store, b: Store, case: Case, counted: [Pe
 }
 
 proof fn same_readings(period: Period, a: [Reading], b: [Reading]) {
-  require is_permutation(a, b)
+  require read_alike(a, b)
   claim is_fully_read(period, a) == is_fully_read(period, b)
   claim total_read(period, a) == total_read(period, b)
+
+  prove total_read(period, a) == total_read(period, with_figures(a))
+
+  // The same goes for b, since a null adds nothing.
+  prove total_read(period, b) == total_read(period, with_figures(b))
 }
 
 proof fn same_baseline(

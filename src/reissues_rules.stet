@@ -102,6 +102,46 @@ pub proof fn order_is_ignored(a: [Reading], b: [Reading], term: Period) {
   same_ones_count(a, b, term)
 }
 
+// They differ only in their order, and in how often each null is listed.
+pub spec fn read_alike(a: [Reading], b: [Reading]) -> Bool {
+  has_same_members(a, b) and is_permutation(with_figures(a), with_figures(b))
+}
+
+pub proof fn repeats_are_ignored(a: [Reading], b: [Reading], term: Period) {
+  require has_same_members(a, b)
+  require reads_no_day_twice(in_force(a, term)), reads_no_day_twice(in_force(b, term))
+  claim read_alike(in_force(a, term), in_force(b, term))
+
+  same_ones_count(a, b, term)
+  prove has_same_members(in_force(a, term), in_force(b, term))
+  same_figures_once(in_force(a, term), in_force(b, term))
+}
+
+proof fn same_figures_once(a: [Reading], b: [Reading]) {
+  require has_same_members(a, b), reads_no_day_twice(a), reads_no_day_twice(b)
+  claim is_permutation(with_figures(a), with_figures(b))
+
+  prove every each: Reading {
+    with_figures(a).count_of(each) == with_figures(b).count_of(each)
+  } by {
+    listed_once(each, a)
+    listed_once(each, b)
+  }
+}
+
+proof fn listed_once(figure: Reading, readings: [Reading]) {
+  require reads_no_day_twice(readings)
+  claim with_figures(readings).count_of(figure)
+    == if figure.kwh is not none and readings.has(figure) { 1 } else { 0 }
+
+  one_figure_a_bill(figure, readings)
+  if figure.kwh is not none {
+    prove with_figures(readings).count_of(figure) == readings.count_of(figure)
+    prove readings.count_of(figure)
+      <= readings.count(other => other.kwh is not none and is_same_bill(other, figure))
+  }
+}
+
 // Every bill has a version that isn't replaced.
 pub proof fn has_latest_version(reading: Reading, readings: [Reading]) {
   claim if is_replaced(reading, readings) {
