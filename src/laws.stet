@@ -170,7 +170,6 @@ pub proof fn repeated_readings_never_move_the_fee(case: Case, stores: List<Store
 
   if restate(case) returns _ and restate(other) returns _ {
     spec term = term_for(case.contract.periods)
-    prove counts_no_day_twice(case.stores, term) and counts_no_day_twice(stores, term)
     prove every at, one in stores { counts_alike(one, case.stores[at], term) } by {
       reissues.repeats_are_ignored(one.readings, case.stores[at].readings, term)
     }
@@ -233,7 +232,7 @@ pub proof fn only_the_chains_changes_move_the_fee(case: Case) {
 }
 
 // Whatever else was read, nobody is paid for a period that has a reading with no figure, unless
-// that has been replaced.
+// that has been replaced or rebilled.
 pub proof fn missing_readings_earn_nothing(case: Case) {
   spec term = term_for(case.contract.periods)
   claim if restate(case) returns found {

@@ -42,12 +42,6 @@ fn rebilled_bills(readings: [Reading], issues: Issues) -> Set<Bill> {
   last_nulls = readings
     .filter(reading => withdrawn.has(bill_of(reading)) and not issues.of_all.replaces(reading))
     .sorted_by(issue_day)
-  prove every each: Reading {
-    last_nulls.has(each)
-      == (readings.has(each)
-        and is_of_withdrawn_bill(each, readings)
-        and not is_replaced(each, readings))
-  }
 
   figures = readings.filter(reading => reading.kwh is not none).sorted_by(issue_day)
   prove every null: Reading {
@@ -57,7 +51,8 @@ fn rebilled_bills(readings: [Reading], issues: Issues) -> Set<Bill> {
   billed_since(last_nulls, figures)
 }
 
-// Goes back through time, so that each figure is only added once.
+// Returns the bills of the nulls whose days have all been billed since. It goes back through time,
+// so that each figure is only added once.
 fn billed_since(nulls: [Reading], figures: [Reading]) -> Set<Bill> {
   proved require is_in_order_of_issue(nulls), is_in_order_of_issue(figures)
   proved require every figure in figures { figure.kwh is not none }
@@ -79,9 +74,6 @@ fn billed_since(nulls: [Reading], figures: [Reading]) -> Set<Bill> {
     }
 
     while left > 0 and issue_day(figures[left - 1]) >= issue_day(null) {
-      invariant 0 <= left <= figures.size and has_days_of(billed, figures[left..])
-      invariant every later in left..figures.size { issue_day(null) <= issue_day(figures[later]) }
-
       left -= 1
       billed.add(figures[left].from, figures[left].to)
     }

@@ -28,10 +28,6 @@ proof fn billed_so_far(null: Reading, figures: [Reading], left: Int, billed: Day
   claim is_billed_since(null, figures)
     == every day in null.from.day_number()..=null.to.day_number() { billed.has(day) }
 
+  // The figures that are left to add are just those from before the null.
   prove every at, figure in figures { is_issued_after(null, figure) == (at < left) }
-  prove every day: Int {
-    billed.has(day) == any figure in figures {
-      is_read_by(day, figure) and not is_issued_after(null, figure)
-    }
-  }
 }

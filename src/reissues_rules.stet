@@ -113,7 +113,6 @@ pub proof fn repeats_are_ignored(a: [Reading], b: [Reading], term: Period) {
   claim read_alike(in_force(a, term), in_force(b, term))
 
   same_ones_count(a, b, term)
-  prove has_same_members(in_force(a, term), in_force(b, term))
   same_figures_once(in_force(a, term), in_force(b, term))
 }
 
@@ -125,6 +124,8 @@ proof fn same_figures_once(a: [Reading], b: [Reading]) {
     with_figures(a).count_of(each) == with_figures(b).count_of(each)
   } by {
     listed_once(each, a)
+
+    // The same goes for b, so each figure is in both once, or in neither.
     listed_once(each, b)
   }
 }
@@ -135,11 +136,6 @@ proof fn listed_once(figure: Reading, readings: [Reading]) {
     == if figure.kwh is not none and readings.has(figure) { 1 } else { 0 }
 
   one_figure_a_bill(figure, readings)
-  if figure.kwh is not none {
-    prove with_figures(readings).count_of(figure) == readings.count_of(figure)
-    prove readings.count_of(figure)
-      <= readings.count(other => other.kwh is not none and is_same_bill(other, figure))
-  }
 }
 
 // Every bill has a version that isn't replaced.
@@ -174,7 +170,6 @@ pub proof fn tidying_changes_nothing(readings: [Reading], term: Period) {
     if counts(each, readings, term) { not is_replaced_by_figure(each, readings) }
   }
 
-  filter_same(left, each => counts(each, left, term), each => counts(each, readings, term))
   prove is_permutation(
     left.filter(each => counts(each, readings, term)),
     readings.filter(each => counts(each, readings, term)),
@@ -256,12 +251,10 @@ proof fn only_last_word_counts(figure: Reading, readings: [Reading], term: Perio
 
   spec day = max(figure.from.day_number(), term.from.day_number())
   has_latest_on(day, readings)
-  prove is_read_by(day, figure)
   prove every latest in readings {
     if is_latest_on(day, latest, readings) and counts(figure, readings, term) { latest == figure }
   } by {
     last_word_counts(latest, readings, term)
-    prove in_force(readings, term).has(latest) and in_force(readings, term).has(figure)
   }
 }
 
@@ -333,13 +326,6 @@ proof fn null_stays(null: Reading, marked: [Reading], given: [Reading], term: Pe
 
   same_figures(marked, given)
   has_latest_version(null, marked)
-  prove any other in marked {
-    other.kwh is none and is_same_bill(other, null) and not is_replaced(other, marked)
-  }
-
-  prove every other in marked {
-    if is_same_bill(other, null) { not is_rebilled(other, marked) }
-  }
 }
 
 // Unless one of the lists is refused, the same figures count in both.
@@ -352,8 +338,6 @@ pub proof fn nulls_hide_no_figure(marked: [Reading], given: [Reading], term: Per
   )
 
   same_figures(marked, given)
-  permutation_filter(with_figures(marked), with_figures(given), each => is_last_word(each, marked))
-  permutation_filter(last_words(marked), last_words(given), each => touches(each, term))
   last_words_count(marked, term)
   last_words_count(given, term)
 }
@@ -364,9 +348,6 @@ proof fn same_figures(marked: [Reading], given: [Reading]) {
   claim every each: Reading { is_last_word(each, marked) == is_last_word(each, given) }
 
   prove every each in marked { each.kwh is none or given.has(each) }
-  prove every day: Int, each: Reading {
-    is_latest_on(day, each, marked) == is_latest_on(day, each, given)
-  }
 }
 
 pub proof fn one_figure_a_bill(bill: Reading, readings: [Reading]) {
