@@ -12,7 +12,7 @@ None.
 6. Nothing is counted twice, and the order in which stores, readings and changes are listed makes no difference.
 7. Closing a store never raises its baseline.
 8. A surplus kilowatt-hour covers at most one kilowatt-hour of shortfall, only in a later year, and never earns a second share.
-9. However often a bill is reissued, its electricity is counted once.
+9. However often a bill is reissued or rebilled, its electricity is counted once, and no day's is counted twice.
 10. In a case with no `issued`, no reading is replaced.
 11. A withdrawn figure's loss counts until all of its days are billed again, or else the case is refused.
 12. Repeating a store, a change or a reading never changes the fee, even with white space around an id.

@@ -109,7 +109,7 @@ same `to` and a later `issued`, whether that's higher or lower, and outside the 
 what was replaced, and a reading belongs to the year of its `from` and `to`, whenever it was issued.
 
 - If two tie for the latest, neither replaces the other, so two figures are refused as overlapping. A
-  tie between readings that are both replaced does no harm.
+  tie between readings that a later figure replaces does no harm.
 - Readings with different dates don't replace each other, even if they overlap, unless one is withdrawn
   and rebilled. A figure that counts is still refused if it crosses the edge of a period.
 - A figure replaces an earlier null, so its period can earn savings again.
@@ -180,13 +180,22 @@ its guarantee only if every year does, and one payment settles them all.
 `settlement` and `stores`. A year's outcomes add `guaranteed_kwh` (as eased), `surplus_used_kwh`,
 `surplus_left_kwh` and `penalty_waived`.
 
+## Limits
+- A figure and a null with the same dates and the same `issued` leave their period missing. So a bill
+  that's withdrawn, and billed again for the same dates on that same day, earns nothing.
+- An `issued` that's mistyped or left out can't be noticed, and nor can Fahrenheit up to 60.
+- A shut store has to be entered as a closure, not as zero hours, and its closed days still need
+  readings.
+- A small removal is a change of its own, even where it undoes part of a large addition.
+
 ## What's proved, and what's tested
 These are proved of `restate`, for every case that gets a statement. A rule that compares two cases
 holds when both get one. A *figure* is a reading with a `kwh`, and a *null* is one without.
 - The readings that count are just those that [Reissued readings](#reissued-readings) describes. In a
   store with no `issued`, that's all of them. The rules on days and periods below are about these.
 - Every store is listed exactly once, in order of id, with its own results. The periods fill the
-  term, no day has two figures, and no two of a store's changes share an id.
+  term, and no day has two figures. No two stores share an id, and nor do two of a store's changes,
+  even once the white space at either end is taken off.
 - A period's baselines are the sums of its days', from the store's own formula, changes and weather
   station. On a day when it's closed, the restated baseline is its standby load. Otherwise the
   chain's large changes adjust it, and the small ones either all do, if they jointly pass the
@@ -204,12 +213,17 @@ holds when both get one. A *figure* is a reading with a `kwh`, and a *null* is o
 - Paying the settlement leaves the contractor with exactly the restated fee.
 - Adding closures to a store never raises its baseline for any period. This one is stated of
   `restate_store`, which `restate` calls for each store.
-- However often a bill is reissued for the same dates, at most one of its figures counts, and its
-  latest version always counts. Deleting every version that has a later figure never moves the chain's
-  savings, the fee, the settlement or a year's outcome.
+- However often a bill is reissued for the same dates, at most one of its figures counts. Its latest
+  version always counts, unless that's the null of a rebilled bill. Deleting every version that has a
+  later figure for the same dates never moves the chain's savings, the fee, the settlement or a year's
+  outcome.
+- Of all the figures that are listed for a period, withdrawn or not, its savings are charged with just
+  those that have a day which no later figure covers. So a withdrawn figure's loss counts until all of
+  its days are billed again.
+- Repeating readings never moves the chain's savings, the fee, the settlement or a year's outcome.
 - Adding nulls, whenever they were issued, never raises the original or the restated fee, or any
-  year's. But a null can get a refused case accepted, by withdrawing a figure that ties or overlaps
-  with another, and that figure's loss then isn't counted.
+  year's. But a null can get a refused case accepted, by withdrawing a figure that's been billed again
+  or is outside the term.
 - Adding, removing or altering the contractor's equipment changes never moves a baseline, the chain's
   savings, the fee, the settlement or a year's outcome. Hours and closures are always the chain's
   changes, even if they're for the contractor's works. If the chain made no changes, the restated fee
@@ -219,7 +233,7 @@ holds when both get one. A *figure* is a reading with a `kwh`, and a *null* is o
 
 The baseline is proved against [src/rules.stet](src/rules.stet), which puts NOTES.md's reading of the
 contract into arithmetic and calls none of the code. [src/reissues_rules.stet](src/reissues_rules.stet)
-does the same for reissues. No proof says that either is the right reading. The last five points are
+does the same for reissues. No proof says that either is the right reading. The last seven points are
 in [src/laws.stet](src/laws.stet).
 
 Also proved, for every yearly case that gets a statement:
@@ -240,7 +254,8 @@ The last two are in [src/year_laws.stet](src/year_laws.stet).
 The proofs start at a `Case` and stop at a `Statement`, and they'd allow any case to be refused. So
 these are only tested:
 - That a valid case gets a statement, that nothing panics, and what a refusal says, including which
-  day it names.
+  day or id it names. So it's only tested that rebilled bills, and withdrawn ones outside the term,
+  don't get a case refused.
 - The list of rulings on each change, with its order, dates and amounts.
 - Which stores get the spare kilowatt-hours, and that the input's order changes nothing else in a
   statement.
@@ -248,7 +263,7 @@ these are only tested:
 
 The tests compare generated chains with a plain model, and run 1,000 stores over ten years, which
 takes about 2 seconds, checking 25 of them against separate arithmetic. They then settle that chain
-year by year, which takes about as long. Daily readings for 500 stores over three years, each reissued
-once, take about a second.
+year by year, which takes about as long. Daily readings for 500 stores over three years, each reissued,
+withdrawn or rebilled, take about a second.
 
 Checked at run time: the input's ranges, and the reasons for refusal above.
