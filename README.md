@@ -54,9 +54,9 @@ A **formula** gives a day's agreed baseline:
     kwh_per_day + kwh_per_open_hour × open_hours + kwh_per_degree_day × max(mean − base_celsius, 0)
 
 A **reading** is the `kwh` used `from` one day `to` another, within one period. Leave a missing one
-out, or give it no `kwh`, or a `kwh` of null. A null counts even where another reading covers its
-days, so take it out once the figure arrives, unless that [replaces it](#reissued-readings). Readings
-outside the term earn nothing.
+out, or give it no `kwh`, or a `kwh` of null. A null makes its period missing even where a figure
+covers its days. That isn't refused, so take the null out once the figure arrives, unless that
+[replaces it](#reissued-readings). Readings outside the term earn nothing.
 
 A period with a missing reading earns no savings, but counts the loss that its figures already show.
 That's the whole period's baseline less every figure that arrived, if it's negative, worked out
@@ -70,7 +70,7 @@ A **change** has an `id`, a `from`, a `to` unless it's permanent, and `what` it 
 |-|-|
 | `equipment` | `made_by`, which is `chain` or `contractor`, `kwh_per_day` and optionally `kwh_per_degree_day`. A removal is negative. |
 | `hours` | `extra_per_day`, which is negative for shorter hours, and adds to any other change of hours. |
-| `closure` | Optionally `kwh_per_day` and `kwh_per_degree_day`, for all that the closed store would have used. |
+| `closure` | Optionally `kwh_per_day` and `kwh_per_degree_day`, for all that the closed store would have used. That *standby load* is its baseline, and is zero if they're left out. |
 
 **A change that passes the threshold alone carries no small ones with it.** Only small changes count
 jointly, so more load can mean a lower baseline. Against a threshold of 50 kWh a day, changes of 45
@@ -87,7 +87,8 @@ Energy takes up to four decimal places, prices six, and the rest two. The guaran
 A case is refused if it has an unknown field, a repeated id, a day with no weather, figures or
 closures that overlap, a figure that crosses the edge of a period, hours outside 0 to 24, a negative
 baseline, a standby load over its limit, or figures too large for exact arithmetic (about 9 trillion
-kWh). A bad temperature is named by its station and date, as in
+kWh). So is one with a temperature outside -90 to 60 °C, which catches the placeholders that weather
+files use for a gap. A bad temperature is named by its station and date, as in
 `"weather.Leeds.2026-06-02": must be -90 to 60`. A null may cross the edge of a period, and makes
 every period that it touches missing.
 
@@ -115,11 +116,12 @@ what was replaced, and a reading belongs to the year of its `from` and `to`, whe
 - A figure replaces an earlier null, so its period can earn savings again.
 - **A null that's issued later makes its period missing, but hides no loss.** The last figure before
   it is *withdrawn*: it earns nothing, but still counts towards the period's loss, since marking days
-  as missing must never raise the fee. If it ties with or overlaps another figure that counts, the
-  case is refused, as in `two readings cover 2026-06-01`.
+  as missing must never raise the fee. If it crosses the edge of a period the case is refused, and so
+  it is if it ties with or overlaps another figure that counts, as in `two readings cover 2026-06-01`.
 - **A withdrawn bill is *rebilled* once all of its days are covered by figures issued on the day of its
-  latest null or later.** Their dates may split it, or reach beyond it. All of its own versions, nulls
-  included, are then replaced and count for nothing, even if they tie or cross the edge of a period.
+  latest null or later.** That includes any of its days that are outside the term. The new figures'
+  dates may split it, or reach beyond it. All of its own versions, nulls included, are then replaced
+  and count for nothing, even if they tie or cross the edge of a period.
   The new figures follow the usual rules, and if one is withdrawn in turn, the old bill stays rebilled.
   A bill that's only partly covered overlaps them, and is refused. A null that withdraws no figure
   still marks its days.
@@ -231,8 +233,9 @@ holds when both get one. A *figure* is a reading with a `kwh`, and a *null* is o
 - The order of the stores, readings and changes never moves the chain's savings, the fee, the
   settlement or a year's outcome.
 
-The baseline is proved against [src/rules.stet](src/rules.stet), which puts NOTES.md's reading of the
-contract into arithmetic and calls none of the code. [src/reissues_rules.stet](src/reissues_rules.stet)
+The baseline is proved against [src/rules.stet](src/rules.stet), which puts this page's and NOTES.md's
+reading of the contract into arithmetic and calls none of the code.
+[src/reissues_rules.stet](src/reissues_rules.stet)
 does the same for reissues. No proof says that either is the right reading. The last seven points are
 in [src/laws.stet](src/laws.stet).
 

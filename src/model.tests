@@ -1,4 +1,4 @@
-// Compares the library with a plain model of SPEC.md and NOTES.md, on generated chains. The term
+// Compares the library with a plain model of README.md and NOTES.md, on generated chains. The term
 // is two periods of three days, and every figure is a whole number, so that ties are common.
 import random
 import ./changes { Change, Equipment, Party, Ruling, Standby }

@@ -1,4 +1,4 @@
-// Which readings count, written from NOTES.md for the claims to use, and the lemmas about that. It
+// Which readings count, written from README.md for the claims to use, and the lemmas about that. It
 // calls none of the code.
 part of reissues
 

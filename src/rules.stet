@@ -1,6 +1,6 @@
-// What a store's baseline has to be, written from NOTES.md for the claims to use. It takes only the
-// case's own figures, and mustn't call the code that it checks. Energy is in millionths of a kWh,
-// and degree days are in hundredths.
+// What a store's baseline has to be, written from README.md and NOTES.md for the claims to use. It
+// takes only the case's own figures, and mustn't call the code that it checks. Energy is in
+// millionths of a kWh, and degree days are in hundredths.
 import time { Date }
 import ./changes { Change }
 import ./formula { Formula, Temperatures }
