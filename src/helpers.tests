@@ -74,6 +74,16 @@ pub fn shop(id: Str, readings: [Reading], changes: [Change] = []) -> Store {
   Store { id, station: "town", formula: thousand_a_day, readings, changes }
 }
 
+// A case with a threshold of 5%, and mild weather up to the end of its last period.
+pub fn case_of(stores: [Store], periods: [Period], terms: Terms, fee_paid: Money = 0) -> Case {
+  Case {
+    contract: Contract { periods, threshold_percent: 5, fee: terms },
+    fee_paid,
+    weather: Map.of_pairs([("town", mild_weather(periods.sum(each => each.dates().size)))]),
+    stores,
+  }
+}
+
 // Periods of three days, in each of which a shop's agreed baseline is 3,000 kWh. The contractor
 // gets 10 cents for each kWh saved, and pays 10 cents for each that it's short.
 pub fn short_case(
@@ -82,21 +92,33 @@ pub fn short_case(
   guaranteed_kwh: Guarantee = 0,
   fee_paid: Money = 0,
 ) -> Case {
-  Case {
-    contract: Contract {
-      periods: List.filled_by(period_count, at => period(3 * at + 1, 3 * at + 3)),
-      threshold_percent: 5,
-      fee: Terms {
-        price_per_kwh: 0.25,
-        contractor_share_percent: 40,
-        guaranteed_kwh,
-        shortfall_price_per_kwh: 0.1,
-      },
-    },
-    fee_paid,
-    weather: Map.of_pairs([("town", mild_weather(3 * period_count))]),
-    stores,
+  periods = List.filled_by(period_count, at => period(3 * at + 1, 3 * at + 3))
+  terms = Terms {
+    price_per_kwh: 0.25,
+    contractor_share_percent: 40,
+    guaranteed_kwh,
+    shortfall_price_per_kwh: 0.1,
   }
+
+  case_of(stores, periods, terms, fee_paid)
+}
+
+// A short case of two periods, with a guarantee of 500 kWh.
+pub fn six_day_case(stores: [Store], fee_paid: Money = 0) -> Case {
+  short_case(stores, period_count: 2, guaranteed_kwh: 500, fee_paid: fee_paid)
+}
+
+// One period, for which a shop's agreed baseline is 10,000 kWh. The contractor gets 10 cents for
+// each kWh saved, and pays 30 cents for each that it's short of 3,000.
+pub fn ten_day_case(stores: [Store], fee_paid: Money = 0) -> Case {
+  terms = Terms {
+    price_per_kwh: 0.2,
+    contractor_share_percent: 50,
+    guaranteed_kwh: 3000,
+    shortfall_price_per_kwh: 0.3,
+  }
+
+  case_of(stores, [period(1, 10)], terms, fee_paid)
 }
 
 // A short case whose term, guarantee and payment are those of these years together.

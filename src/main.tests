@@ -3,10 +3,9 @@ import tasks
 import server/scenarios { CommandResult, run_command, start_command }
 import ./changes { Change, Standby }
 import ./readings { Reading }
-import ./store { Store }
 import ./helpers {
   closure, day, equipment, mild_weather, reading, readings_of, reissue, shop, short_case,
-  withdrawn_bill, year, yearly_case,
+  six_day_case, withdrawn_bill, year, yearly_case,
 }
 
 const example_bytes: [u8] = embed "../examples/chain.json"
@@ -14,16 +13,29 @@ const example_report: [u8] = embed "../examples/chain.txt"
 
 fn example() -> Text { example_bytes.utf8() else panic("the example is text") }
 
-fn with_tool(scene: fn()) {
+// The example's JSON, with one piece of it replaced.
+pub fn example_with(from: Str, to: Str) -> Text { example().replace(from, to) }
+
+pub fn with_tool(scene: fn()) {
   scenarios.run(main, autostart: false, files: [("chain.json", example())], scene)
+}
+
+pub fn run_on(case: Case, options: Str = "") -> CommandResult {
+  run_command(options, input: json.encode(case))
+}
+
+pub fn report_with(from: Str, to: Str) -> Text {
+  run_command("", input: example_with(from, to)).stdout
+}
+
+// Expects the command to exit with 1, and to print nothing but this message.
+pub fn expect_refusal(input: Str, message: Str) {
+  expect run_command("", input: input)
+    == CommandResult { exit_code: 1, stderr: "restate: {message}\n" }
 }
 
 test "the example's report" with scenarios {
   with_tool(() => expect run_command("chain.json").stdout.bytes == example_report)
-}
-
-fn report_with(from: Str, to: Str) -> Text {
-  run_command("", input: example().replace(from, to)).stdout
 }
 
 test "the report ends with who pays whom" with scenarios {
@@ -73,7 +85,7 @@ test "the statement is printed as JSON, from a file or standard input" with scen
 test "the JSON shows a missing period's loss in its savings" with scenarios {
   case = short_case([shop("Otley", [reading(2, 3, 3200.25)], [equipment("freezer", 100)])])
   with_tool(() => {
-    printed = json.parse(run_command("--json", input: json.encode(case)).stdout)
+    printed = json.parse(run_on(case, "--json").stdout)
     expect printed.at("original").at("fee").json() == "-20.10"
     expect printed.at("restated").at("fee").json() == "0.00"
 
@@ -102,7 +114,7 @@ test "the JSON ends with the years, each rounded and shared out by itself" with 
     + `"share":4.90,"penalty":0.10,"fee":4.80,`
     + `"guaranteed_kwh":50,"surplus_used_kwh":0,"surplus_left_kwh":0,"penalty_waived":0.00}`
   with_tool(() => {
-    printed = json.parse(run_command("--json", input: json.encode(case)).stdout).json()
+    printed = json.parse(run_on(case, "--json").stdout).json()
     expect printed.starts_with(
       `{"term":{"from":"2026-01-01","to":"2026-01-06"},"original":`
         + term
@@ -163,10 +175,7 @@ test "years that don't fit the term are refused" with scenarios {
   )
   stores = [shop("Ilkley", readings_of([2500, 2500]))]
   input = json.encode(yearly_case(stores, [year(1, 3, 400, 50), year(4, 6, 400, 50)]))
-  with_tool(() => {
-    expect run_command("", input: input.replace(good, bad))
-      == CommandResult { exit_code: 1, stderr: "restate: {message}\n" }
-  })
+  with_tool(() => expect_refusal(input.replace(good, bad), message))
 }
 
 test "the JSON has only the latest version of a bill" with scenarios {
@@ -181,7 +190,7 @@ test "the JSON has only the latest version of a bill" with scenarios {
     + `"share":40.00,"penalty":0.00,"fee":40.00}`
   savings = `"savings":{"original":400.500000,"restated":400.500000}`
   with_tool(() => {
-    expect json.parse(run_command("--json", input: json.encode(case)).stdout).json()
+    expect json.parse(run_on(case, "--json").stdout).json()
       == `{"term":`
         + dates
         + `,"original":`
@@ -200,26 +209,27 @@ test "the JSON has only the latest version of a bill" with scenarios {
   })
 }
 
-fn expect_readings_refused(given: [Reading], message: Str) {
-  case = short_case([shop("Otley", given)], period_count: 2, guaranteed_kwh: 600, fee_paid: 90)
-  expect run_command("", input: json.encode(case))
-    == CommandResult { exit_code: 1, stderr: "restate: store \"Otley\": {message}\n" }
+// The JSON for a case whose one store has these readings.
+fn otley_with(given: [Reading]) -> Text {
+  json.encode(
+    short_case([shop("Otley", given)], period_count: 2, guaranteed_kwh: 600, fee_paid: 90)
+  )
 }
 
 test "a reissue that ties, has other dates or crosses an edge is refused" with scenarios {
   first = readings_of([2500, 2600])
   with_tool(() => {
-    expect_readings_refused(
-      first + [reissue(4, 6, 2650, issued: 31), reissue(4, 6, 2700, issued: 31)],
-      "two readings cover 2026-01-04",
+    expect_refusal(
+      otley_with(first + [reissue(4, 6, 2650, issued: 31), reissue(4, 6, 2700, issued: 31)]),
+      `store "Otley": two readings cover 2026-01-04`,
     )
-    expect_readings_refused(
-      first + [reissue(4, 5, 1800, issued: 31)],
-      "two readings cover 2026-01-04",
+    expect_refusal(
+      otley_with(first + [reissue(4, 5, 1800, issued: 31)]),
+      `store "Otley": two readings cover 2026-01-04`,
     )
-    expect_readings_refused(
-      [reading(1, 6, 5100), reissue(1, 6, 5200, issued: 31)],
-      "the reading from 2026-01-01 crosses the edge of a period",
+    expect_refusal(
+      otley_with([reading(1, 6, 5100), reissue(1, 6, 5200, issued: 31)]),
+      `store "Otley": the reading from 2026-01-01 crosses the edge of a period`,
     )
   })
 }
@@ -228,25 +238,20 @@ test "a withdrawn figure that ties with or overlaps another is refused" with sce
   bill = withdrawn_bill(1, 3, 5000)
   given = bill + [reading(4, 6, 2000)]
   with_tool(() => {
-    expect_readings_refused(given + bill, "two readings cover 2026-01-01")
-    expect_readings_refused(
-      given + [reissue(2, 2, 1700, issued: 90)],
-      "two readings cover 2026-01-02",
+    expect_refusal(otley_with(given + bill), `store "Otley": two readings cover 2026-01-01`)
+    expect_refusal(
+      otley_with(given + [reissue(2, 2, 1700, issued: 90)]),
+      `store "Otley": two readings cover 2026-01-02`,
     )
   })
-}
-
-// Two periods, with a guarantee of 500 kWh and nothing paid.
-fn run_on(stores: [Store], options: Str = "") -> CommandResult {
-  run_command(options, input: json.encode(short_case(stores, period_count: 2, guaranteed_kwh: 500)))
 }
 
 test "withdrawn bills outside the term change nothing" with scenarios {
   given = readings_of([2500, 2000])
   outside = withdrawn_bill(10, 12, 900) + withdrawn_bill(11, 13, 900)
   with_tool(() => {
-    run = run_on([shop("A", given + outside)])
-    expect run == run_on([shop("A", given)])
+    run = run_on(six_day_case([shop("A", given + outside)]))
+    expect run == run_on(six_day_case([shop("A", given)]))
     expect run.stdout.ends_with("Top up: the chain pays the contractor 150.00.\n")
   })
 }
@@ -255,7 +260,7 @@ test "a bill that's withdrawn and billed again in parts earns its savings" with 
   parts = [reissue(1, 1, 800, issued: 60), reissue(2, 3, 1600, issued: 90)]
   given = withdrawn_bill(1, 3, 2500) + parts + [reading(4, 6, 2000)]
   with_tool(() => {
-    expect run_on([shop("A", given)]).stdout == """
+    expect run_on(six_day_case([shop("A", given)])).stdout == """
       Refrigeration savings, 2026-01-01 to 2026-01-06
 
       Savings in kWh  Original  Restated
@@ -296,7 +301,7 @@ test "a rebilled bill may tie, cross an edge, or have a part withdrawn in turn" 
     shop(" padded ", readings_of([2500, 2000])),
   ]
   with_tool(() => {
-    found = json.decode_strict<restatement.Statement>(run_on(stores, "--json").stdout)
+    found = json.decode_strict<restatement.Statement>(run_on(six_day_case(stores), "--json").stdout)
     expect found.stores.map(one => one.id) == [" padded ", "merged", "misdated", "part withdrawn"]
     expect found.stores.map(one => one.exact.periods[0].metered)
       == [:kwh(2500), :kwh(2700), :kwh(2500), :missing(day(2))]
@@ -315,7 +320,7 @@ test "a null stands if it withdraws nothing, ties with a figure or isn't rebille
     shop("withdrawn", withdrawn_bill(1, 3, 5000) + [second]),
   ]
   with_tool(() => {
-    expect run_on(stores).stdout == """
+    expect run_on(six_day_case(stores)).stdout == """
       Refrigeration savings, 2026-01-01 to 2026-01-06
 
       Savings in kWh  Original  Restated
@@ -345,48 +350,47 @@ test "a null stands if it withdraws nothing, ties with a figure or isn't rebille
 
 test "ids that differ only in the space around them are refused as repeats" with scenarios {
   given = readings_of([2500, 2000])
+  stores = [shop("A ", given), shop("7", given), shop(" A", given)]
   freezers = [equipment("freezer", 100, to: 6), equipment("freezer\u{a0}", 100, to: 6)]
   with_tool(() => {
-    expect run_on([shop("A ", given), shop("7", given), shop(" A", given)])
-      == CommandResult { exit_code: 1, stderr: "restate: store \"A \": it's listed twice\n" }
-    expect run_on([shop("A", given, freezers)]) == CommandResult {
-      exit_code: 1,
-      stderr: "restate: store \"A\": two changes have the id \"freezer\u{a0}\"\n",
-    }
+    expect_refusal(json.encode(six_day_case(stores)), `store "A ": it's listed twice`)
+    expect_refusal(
+      json.encode(six_day_case([shop("A", given, freezers)])),
+      "store \"A\": two changes have the id \"freezer\u{a0}\"",
+    )
   })
-}
-
-// Runs the example with one piece of it replaced, and expects this message and no output.
-fn expect_refusal(good: Str, bad: Str, message: Str) {
-  expect run_command("", input: example().replace(good, bad))
-    == CommandResult { exit_code: 1, stderr: "restate: {message}\n" }
 }
 
 test "input that's malformed is refused, with its place" with scenarios {
   with_tool(() => {
     expect_refusal(
-      `"to": "2026-05-28"`,
-      `"until": "2026-05-28"`,
+      example_with(`"to": "2026-05-28"`, `"until": "2026-05-28"`),
       `"stores[2].changes[0]": line 78: the name at column 48 isn't allowed here`,
     )
     expect_refusal(
-      `"to": "2026-05-28"`,
-      `"to": "2026-05-08"`,
+      example_with(`"to": "2026-05-28"`, `"to": "2026-05-08"`),
       `"stores[2].changes[0]": a change can't end before it starts`,
     )
     expect_refusal(
-      `"made_by": "contractor", `,
-      "",
+      example_with(`"made_by": "contractor", `, ""),
       `"stores[0].changes[0].what.made_by": is needed`,
     )
-    expect_refusal("17310", "-17310", `"stores[1].readings[0].kwh": must be at least 0`)
     expect_refusal(
-      "17310",
-      "17310.00001",
+      example_with("17310", "-17310"),
+      `"stores[1].readings[0].kwh": must be at least 0`,
+    )
+    expect_refusal(
+      example_with("17310", "17310.00001"),
       `"stores[1].readings[0].kwh": must have at most 4 digits after the point`,
     )
-    expect_refusal(`01": 8.0`, `01": -9999`, `"weather.Leeds.2026-04-01": must be -90 to 60`)
-    expect_refusal(`"2026-04-02":`, `"2026-04-01":`, `"weather.Leeds.2026-04-01": appears twice`)
+    expect_refusal(
+      example_with(`01": 8.0`, `01": -9999`),
+      `"weather.Leeds.2026-04-01": must be -90 to 60`,
+    )
+    expect_refusal(
+      example_with(`"2026-04-02":`, `"2026-04-01":`),
+      `"weather.Leeds.2026-04-01": appears twice`,
+    )
   })
 }
 
@@ -394,8 +398,10 @@ test "a bad temperature in a case on one line is named by its station and date" 
   (bad, reason) = each(("-99.9", "must be -90 to 60"), ("null", "is null"))
   input = json.encode(short_case([shop("Otley", [reading(1, 3, 2700)])]))
   with_tool(() => {
-    expect run_command("", input: input.replace(`-02":15.00`, `-02":` + bad))
-      == CommandResult { exit_code: 1, stderr: "restate: \"weather.town.2026-01-02\": {reason}\n" }
+    expect_refusal(
+      input.replace(`-02":15.00`, `-02":` + bad),
+      `"weather.town.2026-01-02": ` + reason,
+    )
   })
 }
 
@@ -423,20 +429,24 @@ test "any bad temperature is named, however the case is written" with scenarios 
   case.weather["STATION"][date] = 33.33
   valid = each(json.encode(case), json.pretty(json.encode(case))).replace("STATION", written)
   with_tool(() => {
-    expect run_command("", input: valid.replace("33.33", bad))
-      == CommandResult { exit_code: 1, stderr: "restate: \"weather.{station}.{date}\": {reason}\n" }
+    expect_refusal(valid.replace("33.33", bad), "\"weather.{station}.{date}\": {reason}")
   })
 }
 
 test "whatever else is wrong in the weather names its station too" with scenarios {
   with_tool(() => {
     expect_refusal(
-      `"2026-04-02":`,
-      `"2026-04-31":`,
+      example_with(`"2026-04-02":`, `"2026-04-31":`),
       `"weather.Leeds.2026-04-31": its name must be a date, such as 2026-01-02`,
     )
-    expect_refusal(`"Leeds": {`, `"York": null, "Leeds": {`, `"weather.York": is null`)
-    expect_refusal(`"Leeds": {`, `"Leeds": {}, "Leeds": {`, `"weather.Leeds": appears twice`)
+    expect_refusal(
+      example_with(`"Leeds": {`, `"York": null, "Leeds": {`),
+      `"weather.York": is null`,
+    )
+    expect_refusal(
+      example_with(`"Leeds": {`, `"Leeds": {}, "Leeds": {`),
+      `"weather.Leeds": appears twice`,
+    )
   })
 }
 
@@ -451,20 +461,21 @@ test "a reading's date of issue is a date or null" with scenarios {
   with_tool(() => {
     expect report_with("17310", `17310, "issued": null`).bytes == example_report
     expect report_with("17310", `17310, "issued": "2031-01-01"`).bytes == example_report
-    expect_refusal("17310", `17310, "issued": ` + bad, `"stores[1].readings[0].issued": ` + reason)
+    expect_refusal(
+      example_with("17310", `17310, "issued": ` + bad),
+      `"stores[1].readings[0].issued": ` + reason,
+    )
   })
 }
 
 test "a period or a reading can't end before it starts" with scenarios {
   with_tool(() => {
     expect_refusal(
-      `"2026-06-30"}`,
-      `"2026-05-31"}`,
+      example_with(`"2026-06-30"}`, `"2026-05-31"}`),
       `"contract.periods[2]": a period can't end before it starts`,
     )
     expect_refusal(
-      `"2026-04-30", "kwh": 17310`,
-      `"2026-03-31", "kwh": 17310`,
+      example_with(`"2026-04-30", "kwh": 17310`, `"2026-03-31", "kwh": 17310`),
       `"stores[1].readings[0]": a reading can't end before it starts`,
     )
   })
@@ -473,10 +484,16 @@ test "a period or a reading can't end before it starts" with scenarios {
 // A default for any of these would change the settlement without a word.
 test "what the fee depends on can't be left out" with scenarios {
   with_tool(() => {
-    expect_refusal(`"fee_paid": 3763.78,`, "", `"fee_paid": is needed`)
-    expect_refusal(`, "kwh_per_day": 22`, "", `"stores[1].changes[0].what.kwh_per_day": is needed`)
-    expect_refusal(from_up_to(`"stores"`, `"weather"`), "", `"stores": is needed`)
-    expect_refusal(from_up_to(`"readings"`, `"changes"`), "", `"stores[0].readings": is needed`)
+    expect_refusal(example_with(`"fee_paid": 3763.78,`, ""), `"fee_paid": is needed`)
+    expect_refusal(
+      example_with(`, "kwh_per_day": 22`, ""),
+      `"stores[1].changes[0].what.kwh_per_day": is needed`,
+    )
+    expect_refusal(example_with(from_up_to(`"stores"`, `"weather"`), ""), `"stores": is needed`)
+    expect_refusal(
+      example_with(from_up_to(`"readings"`, `"changes"`), ""),
+      `"stores[0].readings": is needed`,
+    )
   })
 }
 
@@ -490,30 +507,41 @@ fn from_up_to(start: Str, end: Str) -> Text {
 
 test "a figure outside its range is refused" with scenarios {
   with_tool(() => {
-    expect_refusal("0.24", "-0.24", `"contract.fee.price_per_kwh": must be at least 0`)
-    expect_refusal("0.12", "-0.12", `"contract.fee.shortfall_price_per_kwh": must be at least 0`)
-    expect_refusal("35000", "-1", `"contract.fee.guaranteed_kwh": must be at least 0`)
     expect_refusal(
-      `percent": 40`,
-      `percent": 100.01`,
+      example_with("0.24", "-0.24"),
+      `"contract.fee.price_per_kwh": must be at least 0`,
+    )
+    expect_refusal(
+      example_with("0.12", "-0.12"),
+      `"contract.fee.shortfall_price_per_kwh": must be at least 0`,
+    )
+    expect_refusal(example_with("35000", "-1"), `"contract.fee.guaranteed_kwh": must be at least 0`)
+    expect_refusal(
+      example_with(`percent": 40`, `percent": 100.01`),
       `"contract.fee.contractor_share_percent": must be 0 to 100`,
     )
     expect_refusal(
-      `percent": 5`,
-      `percent": -0.01`,
+      example_with(`percent": 5`, `percent": -0.01`),
       `"contract.threshold_percent": must be 0 to 100`,
     )
-    expect_refusal(`hours": 14`, `hours": 24.01`, `"stores[0].formula.open_hours": must be 0 to 24`)
-    expect_refusal("9.25", "-9.25", `"stores[1].formula.kwh_per_open_hour": must be at least 0`)
-    expect_refusal("21.35", "-21.35", `"stores[0].formula.kwh_per_degree_day": must be at least 0`)
     expect_refusal(
-      `day": 40`,
-      `day": 40, "kwh_per_degree_day": -1`,
+      example_with(`hours": 14`, `hours": 24.01`),
+      `"stores[0].formula.open_hours": must be 0 to 24`,
+    )
+    expect_refusal(
+      example_with("9.25", "-9.25"),
+      `"stores[1].formula.kwh_per_open_hour": must be at least 0`,
+    )
+    expect_refusal(
+      example_with("21.35", "-21.35"),
+      `"stores[0].formula.kwh_per_degree_day": must be at least 0`,
+    )
+    expect_refusal(
+      example_with(`day": 40`, `day": 40, "kwh_per_degree_day": -1`),
       `"stores[2].changes[0].what.kwh_per_degree_day": must be at least 0`,
     )
     expect_refusal(
-      `day": 40`,
-      `day": -40`,
+      example_with(`day": 40`, `day": -40`),
       `"stores[2].changes[0].what.kwh_per_day": must be at least 0`,
     )
   })
@@ -522,30 +550,27 @@ test "a figure outside its range is refused" with scenarios {
 test "a case that contradicts itself is refused, with its store" with scenarios {
   with_tool(() => {
     expect_refusal(
-      `"2026-04-01": 8.0,`,
-      "",
+      example_with(`"2026-04-01": 8.0,`, ""),
       `store "Harrogate": its weather station has no temperature for 2026-04-01`,
     )
-    expect_refusal(`"id": "Otley"`, `"id": "Wetherby"`, `store "Wetherby": it's listed twice`)
     expect_refusal(
-      `"from": "2026-05-01"`,
-      `"from": "2026-05-02"`,
+      example_with(`"id": "Otley"`, `"id": "Wetherby"`),
+      `store "Wetherby": it's listed twice`,
+    )
+    expect_refusal(
+      example_with(`"from": "2026-05-01"`, `"from": "2026-05-02"`),
       "the period from 2026-05-02 doesn't follow on from the one before",
     )
     expect_refusal(
-      `820`,
-      `900000000000000`,
+      example_with(`820`, `900000000000000`),
       `store "Harrogate": the figures are too large to work out exactly`,
     )
   })
 }
 
-fn expect_standby_refusal(input: Str, store_id: Str, date: Str) {
-  expect run_command("", input: input) == CommandResult {
-    exit_code: 1,
-    stderr: "restate: store \"{store_id}\": its standby load for {date} is more than its baseline "
-      + "would be if it were open\n",
-  }
+fn standby_too_high(store_id: Str, date: Str) -> Text {
+  "store \"{store_id}\": its standby load for {date} is more than its baseline would be if it "
+    + "were open"
 }
 
 test "an impossible standby load is refused, with its store and first day" with scenarios {
@@ -560,9 +585,12 @@ test "an impossible standby load is refused, with its store and first day" with 
   warming.weather["town"] = Map.of_pairs([(day(1), 10), (day(2), 15), (day(3), 16)])
 
   with_tool(() => {
-    expect_standby_refusal(example().replace(`day": 40`, `day": 4000`), "Wetherby", "2026-05-09")
-    expect_standby_refusal(json.encode(short_case([flooded])), "Wetherby", "2026-01-02")
-    expect_standby_refusal(json.encode(warming), "Otley", "2026-01-03")
+    expect_refusal(
+      example_with(`day": 40`, `day": 4000`),
+      standby_too_high("Wetherby", "2026-05-09"),
+    )
+    expect_refusal(json.encode(short_case([flooded])), standby_too_high("Wetherby", "2026-01-02"))
+    expect_refusal(json.encode(warming), standby_too_high("Otley", "2026-01-03"))
   })
 }
 

@@ -1,5 +1,5 @@
 import ./helpers {
-  closure, equipment, mild_weather, period, reading, readings_of, reissue, shop, short_case, year,
+  case_of, closure, equipment, period, reading, readings_of, reissue, shop, short_case, year,
   yearly_case,
 }
 import ./years { Year }
@@ -21,19 +21,11 @@ fn troubled_chain() -> restatement.Case {
     closure("refit", 100, from: 9, to: 10),
   ]
   extended = [equipment("freezers", 400, from: 3), equipment("bakery", 70, from: 40)]
-  restatement.Case {
-    contract: restatement.Contract {
-      periods: [period(1, 10), period(11, 20)],
-      threshold_percent: 5,
-      fee: terms,
-    },
-    fee_paid: 1234.56,
-    weather: Map.of_pairs([("town", mild_weather(20))]),
-    stores: [
-      shop("North", [reading(1, 10, 9100), reading(11, 13, 2000)], refitted),
-      shop("South", [reading(1, 10, 8000), reading(11, 20, 11_050)], extended),
-    ],
-  }
+  stores = [
+    shop("North", [reading(1, 10, 9100), reading(11, 13, 2000)], refitted),
+    shop("South", [reading(1, 10, 8000), reading(11, 20, 11_050)], extended),
+  ]
+  case_of(stores, [period(1, 10), period(11, 20)], terms, fee_paid: 1234.56)
 }
 
 test "every figure is printed in its own place" {

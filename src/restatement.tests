@@ -1,45 +1,28 @@
 import ./helpers {
-  closure, day, equipment, mild_weather, period, reading, readings_of, reissue, shop, year,
+  closure, day, equipment, period, reading, readings_of, reissue, shop, ten_day_case, year,
   yearly_case,
 }
 import ./readings { Reading }
 import ./changes
 import ./units { Usage }
 
-// Ten days, for which each store's agreed baseline is 10,000 kWh. The contractor gets 10 cents for
-// each kWh saved, and pays 30 cents for each that it's short of 3,000.
-fn chain(stores: [Store], fee_paid: Money = 0) -> Case {
-  terms = fee.Terms {
-    price_per_kwh: 0.2,
-    contractor_share_percent: 50,
-    guaranteed_kwh: 3000,
-    shortfall_price_per_kwh: 0.3,
-  }
-
-  Case {
-    contract: Contract { periods: [period(1, 10)], threshold_percent: 5, fee: terms },
-    fee_paid,
-    weather: Map.of_pairs([("town", mild_weather(10))]),
-    stores,
-  }
-}
-
 test "a closure turns a met guarantee into a missed one, and the fee is recovered" {
   stores = [
     shop("a", [reading(1, 10, 9000)]),
     shop("b", [reading(1, 10, 7000)], [closure("refit", 0, from: 9)]),
   ]
-  found = restate(chain(stores, 400))
+  found = restate(ten_day_case(stores, 400))
   expect found.original.meets_guarantee and found.original.fee == 400
   expect found.restated.shortfall_kwh == 1000 and found.restated.fee == -100
   expect found.settlement == :recover(500)
 
   // Once that's paid, there's nothing more to settle.
-  expect restate(chain(stores, -100)).settlement == :settled
+  expect restate(ten_day_case(stores, -100)).settlement == :settled
 }
 
 test "added freezers turn a missed guarantee into a met one, and the fee is topped up" {
-  found = restate(chain([shop("a", [reading(1, 10, 7500)], [equipment("freezers", 100)])], 100))
+  found =
+    restate(ten_day_case([shop("a", [reading(1, 10, 7500)], [equipment("freezers", 100)])], 100))
   expect not found.original.meets_guarantee and found.original.fee == 100
   expect found.restated.meets_guarantee and found.restated.fee == 350
   expect found.settlement == :top_up(250)
@@ -54,7 +37,7 @@ test "whole kilowatt-hours add up, with ties broken by id and not by order" {
   ]
   if each(false, true) { stores.reverse() }
 
-  found = restate(chain(stores))
+  found = restate(ten_day_case(stores))
   expect found.stores.map(one => "{one.id} {one.restated_kwh}") == ["a 11", "b -4", "c 0", "d 0"]
   expect found.restated.savings_kwh == 7
 }
@@ -64,37 +47,37 @@ test "a store with no changes can lose its spare kilowatt-hour to one with some"
     shop("a", [reading(1, 10, 9989.4)]),
     shop("b", [reading(1, 10, 9989.5)], [equipment("freezer", 100.02)]),
   ]
-  unchanged = restate(chain(stores)).stores[0]
+  unchanged = restate(ten_day_case(stores)).stores[0]
   expect unchanged.original_kwh == 11 and unchanged.restated_kwh == 10
 }
 
 test "rounding doesn't meet a guarantee that was missed" {
-  expect restate(chain([shop("a", [reading(1, 10, 7000.0001)])])).restated.shortfall_kwh == 1
+  expect restate(ten_day_case([shop("a", [reading(1, 10, 7000.0001)])])).restated.shortfall_kwh == 1
 }
 
 test "a chain with no stores misses its whole guarantee" {
-  expect restate(chain([])).settlement == :recover(900)
+  expect restate(ten_day_case([])).settlement == :recover(900)
 }
 
 test "a refusal names the store" {
-  expect restate(chain([shop("a", []), shop("b", []), shop("a", [])])) fails Refusal {
+  expect restate(ten_day_case([shop("a", []), shop("b", []), shop("a", [])])) fails Refusal {
     store: some("a"),
     problem: :duplicate_store,
   }
 
-  expect restate(chain([Store { ..shop("a", []), station: "moon" }])) fails Refusal {
+  expect restate(ten_day_case([Store { ..shop("a", []), station: "moon" }])) fails Refusal {
     store: some("a"),
     problem: :unknown_station("moon"),
   }
 }
 
 test "a refusal names the store at fault, and not the first one" {
-  expect restate(chain([shop("a", []), Store { ..shop("b", []), station: "moon" }])) fails Refusal {
-    store: some("b"),
-    problem: :unknown_station("moon"),
-  }
+  expect restate(ten_day_case([
+    shop("a", []),
+    Store { ..shop("b", []), station: "moon" },
+  ])) fails Refusal { store: some("b"), problem: :unknown_station("moon") }
 
-  expect restate(chain([shop("a", []), shop("b", []), shop("b", [])])) fails Refusal {
+  expect restate(ten_day_case([shop("a", []), shop("b", []), shop("b", [])])) fails Refusal {
     store: some("b"),
     problem: :duplicate_store,
   }
@@ -108,12 +91,13 @@ test "neither an unread day nor a null hides a loss that the figures show" {
     [reading(1, 4, 5000), reading(6, 10, 7000)],
     [reading(1, 10, 12_000), reading(5, 5, none)],
   )
-  expect restate(chain([shop("a", given)])).restated.fee == -1500
+  expect restate(ten_day_case([shop("a", given)])).restated.fee == -1500
 }
 
 test "a null that's issued later takes away a saving, but hides no loss" {
   (kwh, savings) = each((Usage(6000), 0), (Usage(12_000), -2000))
-  found = restate(chain([shop("a", [reading(1, 10, kwh), reissue(1, 10, none, issued: 40)])]))
+  found =
+    restate(ten_day_case([shop("a", [reading(1, 10, kwh), reissue(1, 10, none, issued: 40)])]))
   expect found.original.savings_kwh == savings and found.restated.savings_kwh == savings
   expect found.stores[0].exact.periods[0].metered == :missing(day(1))
 }
@@ -126,8 +110,10 @@ test "two withdrawn figures that overlap are refused" {
     reading(2, 10, 11_000),
     reissue(2, 10, none, issued: 40),
   ]
-  expect restate(chain([shop("a", given)])) fails Refusal { problem: :readings_overlap(date), .. }
-    and date == day(2)
+  expect restate(ten_day_case([shop("a", given)])) fails Refusal {
+    problem: :readings_overlap(date),
+    ..,
+  } and date == day(2)
 }
 
 test "each store gets the weather of its own station" {
@@ -137,13 +123,13 @@ test "each store gets the weather of its own station" {
   ]
   if each(false, true) { stores.reverse() }
 
-  var case = chain(stores)
+  var case = ten_day_case(stores)
   case.weather["coast"] = Map.of(period(1, 10).dates(), date => (date, 25))
   expect restate(case).stores.map(one => one.restated_kwh) == [2000, 1000]
 }
 
 test "a period with a reading that's marked missing earns nothing, even under another reading" {
-  found = restate(chain([shop("a", [reading(1, 10, 6000), reading(4, 6, none)])]))
+  found = restate(ten_day_case([shop("a", [reading(1, 10, 6000), reading(4, 6, none)])]))
   expect found.restated.savings_kwh == 0 and not found.restated.meets_guarantee
   expect found.stores[0].exact.periods[0].metered == :missing(day(4))
 }
@@ -199,8 +185,8 @@ test "ids are refused just when they match without their padding, and are otherw
   padded: PaddedIds,
 ) {
   given = padded.map(id => "{id.before.chars}{id.stem.chars}{id.after.chars}")
-  of_stores = chain(given.map(id => shop(id, [])))
-  of_changes = chain([shop("a", [], given.map(id => equipment(id, 100)))])
+  of_stores = ten_day_case(given.map(id => shop(id, [])))
+  of_changes = ten_day_case([shop("a", [], given.map(id => equipment(id, 100)))])
   if Set.of(padded.map(id => id.stem)).size < padded.size {
     expect restate(of_stores) fails Refusal { problem: :duplicate_store, .. }
     expect restate(of_changes) fails Refusal { problem: :duplicate_change(_), .. }
