@@ -1,4 +1,7 @@
-import ./helpers { closure, day, equipment, hours, thousand_a_day }
+import json
+import server/scenarios
+import ./helpers { closure, day, equipment, hours, readings_of, shop, six_day_case, thousand_a_day }
+import ./main { expect_refusal, with_tool }
 
 const first = Date { year: 2026, month: 1, day: 1 }
 
@@ -106,4 +109,19 @@ test "hours are counted from the store's own, with temporary changes too" {
 
 test "a store may go from no hours to all of them" {
   expect restated([hours("a", -12), hours("b", 24)]) == 1240
+}
+
+test "impossible hours are refused from the day that the store reopens" with scenarios {
+  listed = [
+    hours("all night", 12, from: 2, to: 6),
+    hours("late opening", 0.01, from: 3, to: 6),
+    closure("refit", 0, from: 3, to: 4),
+  ]
+  case = six_day_case([shop("Otley", readings_of([2500, 2000]), listed)])
+  with_tool(() => {
+    expect_refusal(
+      json.encode(case),
+      `store "Otley": its hours for 2026-01-05 wouldn't be between 0 and 24`,
+    )
+  })
 }

@@ -1,3 +1,7 @@
+import server/scenarios
+import ./helpers { readings_of, shop, six_day_case }
+import ./main { run_on, with_tool }
+
 const terms = Terms {
   price_per_kwh: 0.2,
   contractor_share_percent: 40,
@@ -53,4 +57,37 @@ test "the settlement is the difference from what was paid" {
 test "figures that don't fit are refused" {
   expect outcome(terms, each(Int.min_value(), Int.max_value())) fails :too_large
   expect settle(Money.units(Int.max_value()), -1) fails :too_large
+}
+
+test "the savings are rounded down, and then the share and the penalty to the cent" with scenarios {
+  stores = [
+    shop("Ripon", readings_of([2999.5, 3000])),
+    shop("Otley", readings_of([2989.5, 3000])),
+    shop("Ilkley", readings_of([3003.5, 3000])),
+  ]
+  var case = six_day_case(stores, fee_paid: -1)
+  case.contract.fee.price_per_kwh = 0.0125
+  case.contract.fee.shortfall_price_per_kwh = 0.005
+  with_tool(() => {
+    expect run_on(case).stdout == """
+      Refrigeration savings, 2026-01-01 to 2026-01-06
+
+      Savings in kWh  Original  Restated
+      Ilkley                -3        -3
+      Otley                 10        10
+      Ripon                  0         0
+      Whole chain            7         7
+
+                        Original  Restated
+      Guarantee           missed    missed
+      Shortfall in kWh       493       493
+      Share of savings      0.04      0.04
+      Less penalty          2.47      2.47
+      Fee                  -2.43     -2.43
+
+      Already paid: -1.00
+      Recover: the contractor pays the chain 1.43.
+
+      """
+  })
 }

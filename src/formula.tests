@@ -1,4 +1,7 @@
-import ./helpers { day }
+import json
+import server/scenarios
+import ./helpers { day, readings_of, shop, six_day_case }
+import ./main { expect_refusal, with_tool }
 
 const formula = Formula {
   kwh_per_day: 400,
@@ -25,4 +28,15 @@ test "a cold day doesn't cancel a warm one" {
 
 test "a day with no temperature is refused" {
   expect baseline([day(3), day(4)]) fails :no_weather(Date { year: 2026, month: 1, day: 4 })
+}
+
+test "a gap in the middle of the term's weather is refused, with its store" with scenarios {
+  var case = six_day_case([shop("Otley", readings_of([2500, 2000]))])
+  case.weather["town"].retain((date, _) => date != day(5))
+  with_tool(() => {
+    expect_refusal(
+      json.encode(case),
+      `store "Otley": its weather station has no temperature for 2026-01-05`,
+    )
+  })
 }

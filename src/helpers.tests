@@ -38,8 +38,8 @@ pub fn equipment(
   }
 }
 
-pub fn hours(id: Str, extra_per_day: HoursChange, from: Int = 1) -> Change {
-  Change { id, from: day(from), what: :hours(ExtraHours { extra_per_day }) }
+pub fn hours(id: Str, extra_per_day: HoursChange, from: Int = 1, to: Int? = none) -> Change {
+  Change { id, from: day(from), to: to.map(day), what: :hours(ExtraHours { extra_per_day }) }
 }
 
 pub fn closure(id: Str, kwh_per_day: Usage, from: Int = 1, to: Int? = none) -> Change {

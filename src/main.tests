@@ -281,6 +281,13 @@ test "a bill that's withdrawn and billed again in parts earns its savings" with 
   })
 }
 
+test "a further null undoes a rebilling, so the old figure clashes with the new" with scenarios {
+  parts = [reissue(1, 1, 800, issued: 90), reissue(2, 3, 1600, issued: 90)]
+  given =
+    withdrawn_bill(1, 3, 2500) + parts + [reissue(1, 3, none, issued: 120), reading(4, 6, 2000)]
+  with_tool(() => expect_refusal(otley_with(given), `store "Otley": two readings cover 2026-01-01`))
+}
+
 test "a rebilled bill may tie, cross an edge, or have a part withdrawn in turn" with scenarios {
   second = reading(4, 6, 2000)
   merged = withdrawn_bill(1, 1, 5000)
