@@ -1,6 +1,6 @@
 // Picks the readings that count, when a store's list holds several versions of a bill. A bill is
 // known by its `from` and `to`.
-part reissues_proofs, reissues_rules
+part reissues_rules, proofs/reissues, proofs/reissues_rules
 
 import time { Date }
 import ./day_set { DaySet }

@@ -1,5 +1,5 @@
 // Restates the whole chain: `restate` takes a Case and returns a Statement. It uses no ports.
-part restatement_proofs
+part proofs/restatement
 
 import json { Json }
 import unicode
