@@ -1,0 +1,234 @@
+// Proves the laws on bills, losses and nulls.
+part of laws
+
+proof fn prove_a_bill_is_counted_once(case: Case) {
+  spec term = term_for(case.contract.periods)
+  claim if restate(case) returns _ {
+    every one in case.stores {
+      every reading in one.readings { is_counted_once(reading, one.readings, term) }
+    }
+  }
+
+  if restate(case) returns _ {
+    prove counts_no_day_twice(case.stores, term)
+    prove every one in case.stores {
+      every reading in one.readings { is_counted_once(reading, one.readings, term) }
+    } by {
+      reissues.one_figure_a_bill(reading, in_force(one.readings, term))
+    }
+  }
+}
+
+spec fn counts_no_day_twice(stores: [Store], term: Period) -> Bool {
+  every one in stores { reads_no_day_twice(in_force(one.readings, term)) }
+}
+
+proof fn prove_a_loss_counts_until_it_is_billed_again(case: Case) {
+  claim if restate(case) returns found {
+    every given in case.stores {
+      any one in found.stores {
+        one.id == given.id and keeps_every_loss(one.exact, given.readings)
+      }
+    }
+  }
+
+  if restate(case) returns found {
+    periods_are_within(found.term, case.contract.periods)
+    prove every given: Store, exact: StoreResult {
+      if is_result_for(exact, given, case) { keeps_every_loss(exact, given.readings) }
+    } by {
+      store_keeps_every_loss(exact, given, case)
+    }
+  }
+}
+
+proof fn store_keeps_every_loss(found: StoreResult, given: Store, case: Case) {
+  spec term = term_for(case.contract.periods)
+
+  require is_result_for(found, given, case), are_within(case.contract.periods, term)
+
+  claim keeps_every_loss(found, given.readings)
+
+  reissues.last_words_count(given.readings, term)
+  prove every period in case.contract.periods {
+    total_read(period, in_force(given.readings, term))
+      == total_read(period, last_words(given.readings))
+  } by {
+    same_use(period, term, in_force(given.readings, term), last_words(given.readings))
+  }
+}
+
+proof fn same_use(period: Period, term: Period, a: [Reading], b: [Reading]) {
+  require term.from <= period.from, period.to <= term.to
+  require is_permutation(figures_in(term, a), figures_in(term, b))
+  claim total_read(period, a) == total_read(period, b)
+
+  prove total_read(period, a) == total_read(period, figures_in(term, a))
+
+  // The same goes for b, since no other reading adds anything.
+  prove total_read(period, b) == total_read(period, figures_in(term, b))
+}
+
+proof fn prove_missing_readings_earn_nothing(case: Case) {
+  spec term = term_for(case.contract.periods)
+  claim if restate(case) returns found {
+    every given in case.stores {
+      any one in found.stores {
+        one.id == given.id and pays_for_no_gap(one.exact, given.readings)
+      }
+    }
+  }
+
+  prove every given: Store, exact: StoreResult {
+    if is_result_for(exact, given, case) { pays_for_no_gap(exact, given.readings) }
+  } by {
+    prove every reading in given.readings {
+      is_replaced(reading, given.readings)
+        or is_rebilled(reading, given.readings)
+        or in_force(given.readings, term).has(reading)
+    }
+  }
+}
+
+proof fn prove_marking_days_missing_never_raises_the_fee(case: Case, stores: List<Store>) {
+  require stores.size == case.stores.size
+  require every at, one in stores { only_adds_nulls(one, case.stores[at]) }
+
+  spec marked = Case { ..case, stores }
+  claim if restate(case) returns before and restate(marked) returns after {
+    after.original.fee <= before.original.fee
+      and after.restated.fee <= before.restated.fee
+      and earns_no_more(original_years(after), original_years(before))
+      and earns_no_more(restated_years(after), restated_years(before))
+  }
+
+  if restate(case) returns before and restate(marked) returns after {
+    spec term = term_for(case.contract.periods)
+    prove counts_no_day_twice(case.stores, term) and counts_no_day_twice(stores, term)
+    periods_are_within(before.term, case.contract.periods)
+    marked_chain(case, stores, case.contract.periods)
+    if case.contract.yearly is some(yearly) {
+      prove every year in yearly.years {
+        has_no_more_savings(marked, case, periods_in(year, case.contract.periods))
+      } by {
+        marked_chain(case, stores, periods_in(year, case.contract.periods))
+      }
+
+      if after.years is some(less) and before.years is some(more) {
+        fewer_kwh(less, more, marked, case, yearly)
+      }
+
+      saving_more_never_lowers_a_fee(case, stores)
+    } else {
+      fee.saving_more_never_earns_less(case.contract.fee, after.original, before.original)
+      fee.saving_more_never_earns_less(case.contract.fee, after.restated, before.restated)
+    }
+  }
+}
+
+proof fn fewer_kwh(less: [YearStatement], more: [YearStatement], a: Case, b: Case, yearly: Yearly) {
+  require a.contract.periods == b.contract.periods,
+    less.size == yearly.years.size,
+    more.size == yearly.years.size
+  require every at, year in yearly.years {
+    has_no_more_savings(a, b, periods_in(year, b.contract.periods))
+      and is_year_for(less[at], year, yearly.ease_for_closures, a)
+      and is_year_for(more[at], year, yearly.ease_for_closures, b)
+  }
+
+  claim saves_no_more(less.map(each => each.original), more.map(each => each.original))
+  claim saves_no_more(less.map(each => each.restated), more.map(each => each.restated))
+
+  prove every at, year in yearly.years {
+    less[at].original.savings_kwh <= more[at].original.savings_kwh
+      and less[at].restated.savings_kwh <= more[at].restated.savings_kwh
+  } by {
+    fewer_in_year(less[at], more[at], a, b, year, yearly.ease_for_closures)
+  }
+}
+
+proof fn fewer_in_year(
+  less: YearStatement,
+  more: YearStatement,
+  a: Case,
+  b: Case,
+  year: Year,
+  eases: Bool,
+) {
+  require a.contract.periods == b.contract.periods,
+    has_no_more_savings(a, b, periods_in(year, b.contract.periods))
+  require is_year_for(less, year, eases, a), is_year_for(more, year, eases, b)
+  claim less.original.savings_kwh <= more.original.savings_kwh
+  claim less.restated.savings_kwh <= more.restated.savings_kwh
+}
+
+spec fn has_no_more_savings(a: Case, b: Case, counted: [Period]) -> Bool {
+  a.stores.sum(one => original_for(one, a, counted))
+      <= b.stores.sum(one => original_for(one, b, counted))
+    and a.stores.sum(one => restated_for(one, a, counted))
+      <= b.stores.sum(one => restated_for(one, b, counted))
+}
+
+proof fn marked_chain(case: Case, stores: List<Store>, counted: [Period]) {
+  spec term = term_for(case.contract.periods)
+
+  require stores.size == case.stores.size,
+    counts_no_day_twice(case.stores, term),
+    counts_no_day_twice(stores, term)
+  require every at, one in stores { only_adds_nulls(one, case.stores[at]) }
+  require are_within(counted, term)
+
+  spec marked = Case { ..case, stores }
+  claim has_no_more_savings(marked, case, counted)
+
+  prove every at, one in stores {
+    original_for(one, marked, counted) <= original_for(case.stores[at], case, counted)
+      and restated_for(one, marked, counted) <= restated_for(case.stores[at], case, counted)
+  } by {
+    marked_store_saves_no_more(one, case.stores[at], case, counted)
+  }
+}
+
+proof fn marked_store_saves_no_more(marked: Store, given: Store, case: Case, counted: [Period]) {
+  spec term = term_for(case.contract.periods)
+
+  require only_adds_nulls(marked, given), are_within(counted, term)
+  require reads_no_day_twice(in_force(marked.readings, term)),
+    reads_no_day_twice(in_force(given.readings, term))
+
+  claim original_for(marked, case, counted) <= original_for(given, case, counted)
+  claim restated_for(marked, case, counted) <= restated_for(given, case, counted)
+
+  spec after = in_force(marked.readings, term)
+  spec before = in_force(given.readings, term)
+  reissues.nulls_hide_no_figure(marked.readings, given.readings, term)
+  reissues.nulls_stay(marked.readings, given.readings, term)
+  prove every period in counted {
+    total_read(period, after) == total_read(period, before)
+      and if is_fully_read(period, after) { is_fully_read(period, before) }
+  } by {
+    marked_period(period, term, after, before)
+  }
+
+  if case.weather.get(given.station) is some(temperatures) {
+    sum_le(
+      counted,
+      period => earned(period, after, agreed_baseline(period, given.formula, temperatures)),
+      period => earned(period, before, agreed_baseline(period, given.formula, temperatures)),
+    )
+  }
+}
+
+proof fn marked_period(period: Period, term: Period, marked: [Reading], given: [Reading]) {
+  require term.from <= period.from, period.to <= term.to
+  require is_permutation(figures_in(term, marked), figures_in(term, given))
+  require reissues.keeps_nulls(marked, given, term)
+  claim total_read(period, marked) == total_read(period, given)
+  claim if is_fully_read(period, marked) { is_fully_read(period, given) }
+
+  prove every reading in marked {
+    if readings.touches(reading, term) { given.has(reading) }
+  }
+
+  same_use(period, term, marked, given)
+}
