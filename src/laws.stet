@@ -1,12 +1,12 @@
 // The laws: what must never move the money. They're about whole results, from `restate` unless they
 // say otherwise. Each is stated by its `require` and `claim` lines, and followed by any terms that
 // it needs. Its last line only calls its proof, which is in src/proofs/.
-part proofs/change_laws, proofs/reading_laws, proofs/same_money
+part year_laws, proofs/change_laws, proofs/reading_laws, proofs/same_money, proofs/year_laws
 
 import time { Date }
-import ./by_year { YearStatement }
+import ./by_year { StoreYear, YearStatement }
 import ./changes { Change }
-import ./fee
+import ./fee { Settlement, Terms, is_settlement }
 import ./formula { Temperatures }
 import ./periods { Period, are_within, periods_are_within, term_for }
 import ./readings { Reading, is_fully_read, reads_no_day_twice, total_read }
@@ -15,8 +15,8 @@ import ./reissues {
   last_words, read_alike, tidied, with_figures,
 }
 import ./restatement {
-  Case, Statement, agreed_for, is_result_for, is_year_for, lost_for, original_for, restate,
-  restated_for,
+  Case, Contract, Statement, StoreStatement, agreed_for, is_result_for, is_settled_by_year,
+  is_year_for, lost_for, original_for, restate, restated_for,
 }
 import ./rules {
   Basis, Role, agreed_baseline, basis_for, days_of, degrees_on, has_accepted_days, is_accepted,
@@ -24,10 +24,7 @@ import ./rules {
 }
 import ./store { PeriodResult, Store, StoreResult, earned, restate_store }
 import ./units { Percent }
-import ./year_laws {
-  earns_no_more, has_same_closures, has_same_savings, original_years, restated_years, same_years,
-  saves_no_more, saving_more_never_lowers_a_fee,
-}
+import ./year_fee { YearOutcome, are_outcomes, surplus_before }
 import ./years { Year, Yearly, periods_in }
 
 // Two cases come to the same money if they agree on all of this.
@@ -37,6 +34,15 @@ spec fn is_same_money(a: Statement, b: Statement) -> Bool {
     and a.settlement == b.settlement
     and original_years(a) == original_years(b)
     and restated_years(a) == restated_years(b)
+}
+
+// The years' outcomes against one baseline. A statement with no years has none.
+spec fn original_years(found: Statement) -> [YearOutcome] {
+  if found.years is some(settled) { settled.map(each => each.original) } else { [] }
+}
+
+spec fn restated_years(found: Statement) -> [YearOutcome] {
+  if found.years is some(settled) { settled.map(each => each.restated) } else { [] }
 }
 
 // Adding, removing or altering any of the contractor's changes leaves the money as it was.
@@ -135,7 +141,7 @@ spec fn differs_in_order(a: Store, b: Store) -> Bool {
 pub proof fn repeated_readings_never_move_the_fee(case: Case, stores: List<Store>) {
   require stores.size == case.stores.size
   require every at, one in stores {
-    year_laws.differs_in_readings(one, case.stores[at])
+    differs_in_readings(one, case.stores[at])
       and has_same_members(one.readings, case.stores[at].readings)
   }
 
@@ -145,12 +151,15 @@ pub proof fn repeated_readings_never_move_the_fee(case: Case, stores: List<Store
   prove_repeated_readings_never_move_the_fee(case, stores)
 }
 
+spec fn differs_in_readings(a: Store, b: Store) -> Bool {
+  a.station == b.station and a.formula == b.formula and a.changes == b.changes
+}
+
 // The money is what it would be if every reading that a figure replaces were deleted by hand.
 pub proof fn earlier_versions_never_move_the_fee(case: Case, stores: List<Store>) {
   require stores.size == case.stores.size
   require every at, one in stores {
-    year_laws.differs_in_readings(one, case.stores[at])
-      and one.readings == tidied(case.stores[at].readings)
+    differs_in_readings(one, case.stores[at]) and one.readings == tidied(case.stores[at].readings)
   }
 
   spec other = Case { ..case, stores }
@@ -265,4 +274,8 @@ spec fn only_adds_nulls(marked: Store, given: Store) -> Bool {
     and marked.formula == given.formula
     and marked.changes == given.changes
     and has_more_nulls(marked.readings, given.readings)
+}
+
+spec fn earns_no_more(less: [YearOutcome], more: [YearOutcome]) -> Bool {
+  less.size == more.size and every at, each in less { each.fee <= more[at].fee }
 }

@@ -29,8 +29,7 @@ spec fn is_alike(a: Store, b: Store) -> Bool {
 proof fn prove_earlier_versions_never_move_the_fee(case: Case, stores: List<Store>) {
   require stores.size == case.stores.size
   require every at, one in stores {
-    year_laws.differs_in_readings(one, case.stores[at])
-      and one.readings == tidied(case.stores[at].readings)
+    differs_in_readings(one, case.stores[at]) and one.readings == tidied(case.stores[at].readings)
   }
 
   spec other = Case { ..case, stores }
@@ -47,7 +46,7 @@ proof fn prove_earlier_versions_never_move_the_fee(case: Case, stores: List<Stor
 proof fn prove_repeated_readings_never_move_the_fee(case: Case, stores: List<Store>) {
   require stores.size == case.stores.size
   require every at, one in stores {
-    year_laws.differs_in_readings(one, case.stores[at])
+    differs_in_readings(one, case.stores[at])
       and has_same_members(one.readings, case.stores[at].readings)
   }
 
@@ -96,6 +95,22 @@ proof fn alike_chains_come_to_the_same_money(case: Case, stores: List<Store>) {
 
 spec fn has_same_totals(a: Case, b: Case, counted: [Period]) -> Bool {
   has_same_savings(a, b, counted) and has_same_closures(a, b, counted)
+}
+
+// The chains' exact savings for those periods are equal.
+spec fn has_same_savings(a: Case, b: Case, counted: [Period]) -> Bool {
+  a.stores.sum(one => original_for(one, a, counted))
+      == b.stores.sum(one => original_for(one, b, counted))
+    and a.stores.sum(one => restated_for(one, a, counted))
+      == b.stores.sum(one => restated_for(one, b, counted))
+}
+
+// The chains' agreed baselines for those periods are equal, and so are the parts that they lose.
+spec fn has_same_closures(a: Case, b: Case, counted: [Period]) -> Bool {
+  a.stores.sum(one => agreed_for(one, a, counted))
+      == b.stores.sum(one => agreed_for(one, b, counted))
+    and a.stores.sum(one => lost_for(one, a, counted))
+      == b.stores.sum(one => lost_for(one, b, counted))
 }
 
 proof fn same_totals_come_to_the_same_money(case: Case, stores: List<Store>) {
