@@ -12,7 +12,7 @@ pub data Terms {
   shortfall_price_per_kwh: Price,
 }
 
-// What the chain's savings for the term come to under the contract.
+// What the chain's savings for a term or a year come to under the contract.
 pub data Outcome {
   savings_kwh: Int,
   meets_guarantee: Bool,
@@ -41,20 +41,39 @@ pub fn value_of(kwh: Int, price: Price, percent: Percent) -> Money {
   Money.units(to_int(exact.div_round(100_000_000, :half_up) else never))
 }
 
+// A term that's settled as a whole has no surplus to use, and no cap.
 pub fn outcome(terms: Terms, savings_kwh: Int) -> Outcome {
   claim if succeeds { is_outcome(result, terms, savings_kwh) }
   claim if succeeds and savings_kwh <= 0 { result.fee <= 0 }
 
-  shortfall_kwh = to_int(max(i128(terms.guaranteed_kwh) - savings_kwh, 0))
+  assess(terms, savings_kwh, surplus_kwh: 0, penalty_cap: none).outcome
+}
+
+// An outcome, and what was taken off its shortfall and its penalty.
+pub data Assessment { outcome: Outcome, surplus_used_kwh: Int, penalty_waived: Money }
+
+// Works out the fee, for a term or for a year. `surplus_kwh` is what may cover a shortfall.
+pub fn assess(terms: Terms, savings_kwh: Int, surplus_kwh: Int, penalty_cap: Money?) -> Assessment {
+  require surplus_kwh >= 0
+
+  needed = to_int(max(i128(terms.guaranteed_kwh) - savings_kwh, 0))
+  surplus_used_kwh = min(needed, surplus_kwh)
+  shortfall_kwh = needed - surplus_used_kwh
+
   share = value_of(max(savings_kwh, 0), terms.price_per_kwh, terms.contractor_share_percent)
-  penalty = value_of(shortfall_kwh, terms.shortfall_price_per_kwh, 100)
-  Outcome {
-    savings_kwh,
-    meets_guarantee: shortfall_kwh == 0,
-    shortfall_kwh,
-    share,
-    penalty,
-    fee: share - penalty,
+  full_penalty = value_of(shortfall_kwh, terms.shortfall_price_per_kwh, 100)
+  penalty = if penalty_cap is some(cap) and cap < full_penalty { cap } else { full_penalty }
+  Assessment {
+    outcome: Outcome {
+      savings_kwh,
+      meets_guarantee: shortfall_kwh == 0,
+      shortfall_kwh,
+      share,
+      penalty,
+      fee: share - penalty,
+    },
+    surplus_used_kwh,
+    penalty_waived: full_penalty - penalty,
   }
 }
 

@@ -1,5 +1,5 @@
-// Works out one year's fee, with the surplus that it uses or leaves, and adds the years' up.
-import ./fee { Guarantee, Outcome, Terms, is_rounded, value_of }
+// Applies the fee to one year, with its own terms and the surplus so far, and adds the years' up.
+import ./fee { Guarantee, Outcome, Terms, assess, is_rounded }
 import ./units { MicroKwh, Money, to_int }
 import ./years { Year, Yearly }
 
@@ -53,28 +53,26 @@ pub fn year_outcome(
     is_year_outcome(result, terms, year, surplus_kwh, carry_surplus)
   }
 
-  excess = i128(savings_kwh) - guaranteed_kwh
-  needed = to_int(max(-excess, 0))
-  used = min(needed, surplus_kwh)
-  kept = if carry_surplus { max(excess, 0) } else { 0 }
-  shortfall_kwh = needed - used
+  own_terms = Terms {
+    ..terms,
+    price_per_kwh: year.price_per_kwh else terms.price_per_kwh,
+    guaranteed_kwh,
+    shortfall_price_per_kwh: year.shortfall_price_per_kwh else terms.shortfall_price_per_kwh,
+  }
 
-  price = year.price_per_kwh else terms.price_per_kwh
-  shortfall_price = year.shortfall_price_per_kwh else terms.shortfall_price_per_kwh
-  share = value_of(max(savings_kwh, 0), price, terms.contractor_share_percent)
-  full_penalty = value_of(shortfall_kwh, shortfall_price, 100)
-  penalty = if year.penalty_cap is some(cap) and cap < full_penalty { cap } else { full_penalty }
+  found = assess(own_terms, savings_kwh, surplus_kwh, year.penalty_cap)
+  kept = if carry_surplus { max(i128(savings_kwh) - guaranteed_kwh, 0) } else { 0 }
   YearOutcome {
     savings_kwh,
-    meets_guarantee: shortfall_kwh == 0,
-    shortfall_kwh,
-    share,
-    penalty,
-    fee: share - penalty,
+    meets_guarantee: found.outcome.meets_guarantee,
+    shortfall_kwh: found.outcome.shortfall_kwh,
+    share: found.outcome.share,
+    penalty: found.outcome.penalty,
+    fee: found.outcome.fee,
     guaranteed_kwh,
-    surplus_used_kwh: used,
-    surplus_left_kwh: to_int(kept + surplus_kwh - used),
-    penalty_waived: full_penalty - penalty,
+    surplus_used_kwh: found.surplus_used_kwh,
+    surplus_left_kwh: to_int(kept + surplus_kwh - found.surplus_used_kwh),
+    penalty_waived: found.penalty_waived,
   }
 }
 
