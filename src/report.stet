@@ -6,7 +6,6 @@ import ./decisions { Decision }
 import ./fee { Outcome, Settlement }
 import ./restatement { Statement, StoreStatement }
 import ./units { Energy, Money }
-import ./year_fee { YearOutcome }
 
 pub fn report(statement: Statement) -> Text {
   var sections: List<Text> = [
@@ -92,46 +91,42 @@ fn gap_rows(one: StoreStatement) -> List<List<Text>> {
 }
 
 fn year_table(year: YearStatement) -> Text {
+  both = (year.original, year.restated)
   rows: List<List<Text>> = [
     ["{year.from} to {year.to}", "Original", "Restated"],
-    year_row("Savings in kWh", year, each => each.savings_kwh.with_commas()),
-    year_row("Guarantee in kWh", year, each => each.guaranteed_kwh.with_commas()),
-    year_row("Surplus used in kWh", year, each => each.surplus_used_kwh.with_commas()),
-    year_row("Surplus left in kWh", year, each => each.surplus_left_kwh.with_commas()),
-    year_row("Guarantee", year, each => guarantee(each.meets_guarantee)),
-    year_row("Shortfall in kWh", year, each => each.shortfall_kwh.with_commas()),
-    year_row("Share of savings", year, each => money(each.share)),
-    year_row("Less penalty", year, each => money(each.penalty)),
-    year_row("Fee", year, each => money(each.fee)),
-    year_row("Penalty waived", year, each => money(each.penalty_waived)),
+    row("Savings in kWh", both, each => each.savings_kwh.with_commas()),
+    row("Guarantee in kWh", both, each => each.guaranteed_kwh.with_commas()),
+    row("Surplus used in kWh", both, each => each.surplus_used_kwh.with_commas()),
+    row("Surplus left in kWh", both, each => each.surplus_left_kwh.with_commas()),
+  ]
+  last_rows: List<List<Text>> = [
+    row("Penalty waived", both, each => money(each.penalty_waived)),
     ["Already paid", "", money(year.fee_paid)],
     ["Balance", "", money(year.restated.fee - year.fee_paid)],
   ]
-  format_table(rows, [:left, :right, :right])
-}
-
-fn year_row(label: Str, year: YearStatement, cell: fn(YearOutcome) -> Text) -> List<Text> {
-  [label, cell(year.original), cell(year.restated)]
+  fees = fee_rows(year.original.outcome(), year.restated.outcome())
+  format_table(rows + fees + last_rows, [:left, :right, :right])
 }
 
 fn fee_table(heading: Str, original: Outcome, restated: Outcome) -> Text {
-  rows: List<List<Text>> = [
-    [heading, "Original", "Restated"],
-    ["Guarantee", guarantee(original.meets_guarantee), guarantee(restated.meets_guarantee)],
-    [
-      "Shortfall in kWh",
-      original.shortfall_kwh.with_commas(),
-      restated.shortfall_kwh.with_commas(),
-    ],
-    ["Share of savings", money(original.share), money(restated.share)],
-    ["Less penalty", money(original.penalty), money(restated.penalty)],
-    ["Fee", money(original.fee), money(restated.fee)],
-  ]
-  format_table(rows, [:left, :right, :right])
+  header: List<Text> = [heading, "Original", "Restated"]
+  format_table([header] + fee_rows(original, restated), [:left, :right, :right])
 }
 
-fn guarantee(is_met: Bool) -> Text {
-  if is_met { "met" } else { "missed" }
+fn fee_rows(original: Outcome, restated: Outcome) -> List<List<Text>> {
+  both = (original, restated)
+  [
+    row("Guarantee", both, each => if each.meets_guarantee { "met" } else { "missed" }),
+    row("Shortfall in kWh", both, each => each.shortfall_kwh.with_commas()),
+    row("Share of savings", both, each => money(each.share)),
+    row("Less penalty", both, each => money(each.penalty)),
+    row("Fee", both, each => money(each.fee)),
+  ]
+}
+
+// `both` is the original outcome, and then the restated one.
+fn row<T>(label: Str, both: (T, T), cell: fn(T) -> Text) -> List<Text> {
+  [label, cell(both.0), cell(both.1)]
 }
 
 fn verdict(settlement: Settlement) -> Text {

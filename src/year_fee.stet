@@ -17,6 +17,17 @@ pub data YearOutcome {
   penalty_waived: Money,
 }
 
+internal fn YearOutcome.outcome(self) -> Outcome {
+  Outcome {
+    savings_kwh: @savings_kwh,
+    meets_guarantee: @meets_guarantee,
+    shortfall_kwh: @shortfall_kwh,
+    share: @share,
+    penalty: @penalty,
+    fee: @fee,
+  }
+}
+
 // Cuts a guarantee by the fraction of the baseline that's lost, and rounds the result up.
 pub fn eased(guaranteed_kwh: Guarantee, baseline: MicroKwh, lost: MicroKwh) -> Guarantee {
   require 0 <= lost <= baseline
