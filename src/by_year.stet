@@ -3,8 +3,8 @@ import time { Date }
 import ./fee { Guarantee, Settlement, Terms, is_settlement }
 import ./periods { are_in_order }
 import ./store { PeriodResult, Store, StoreResult }
-import ./units { Money, per_kwh, to_energy, to_int }
-import ./whole_kwh { apportion, is_within_a_kwh }
+import ./units { Money, per_kwh, to_int }
+import ./whole_kwh { in_whole_kwh, is_within_a_kwh }
 import ./year_fee { YearOutcome, are_outcomes, cut_by, eased, is_year_outcome, year_outcome }
 import ./years { Year, Yearly, is_in_year }
 
@@ -185,12 +185,11 @@ fn share_out(year: Year, stores: [Store], results: [StoreResult]) -> List<StoreY
 
   prove saved.sum(one => one.original.units) == results.sum(one => original_in(year, one))
   prove saved.sum(one => one.restated.units) == results.sum(one => restated_in(year, one))
-  original = apportion(saved.map(one => one.original))
-  restated = apportion(saved.map(one => one.restated))
+  whole = in_whole_kwh(saved)
   List.filled_by(stores.size, at => StoreYear {
     id: stores[at].id,
-    original_kwh: original[at],
-    restated_kwh: restated[at],
+    original_kwh: whole[at].original,
+    restated_kwh: whole[at].restated,
   })
 }
 

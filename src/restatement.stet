@@ -16,7 +16,7 @@ import ./reissues { in_force }
 import ./rules { Basis, agreed_baseline, basis_for, lost_baseline }
 import ./store { Store, StoreResult, is_sound, original_savings, restate_store, restated_savings }
 import ./units { Energy, Money, Percent, per_kwh }
-import ./whole_kwh { apportion, is_within_a_kwh }
+import ./whole_kwh { WholeKwh, in_whole_kwh, is_within_a_kwh }
 import ./year_fee { cut_by, is_sum_of, whole_term }
 import ./years { Year, Yearly, add_up_to, check_dates, check_totals, fill_term, periods_in }
 
@@ -127,20 +127,17 @@ pub fn restate(case: Case) -> Statement fails Refusal uses nothing {
     restate_one(one, case) catch problem { fail Refusal { store: one.id, problem } }
   })
 
-  if case.contract.yearly is some(yearly) {
-    proof periods.periods_are_in_order(term, case.contract.periods)
-    proof years_follow_from_the_case(yearly, case, stores, results)
-    return conclude_yearly(case, yearly, term, stores, results) catch problem {
-      fail Refusal { store: none, problem }
-    }
+  proof periods.periods_are_in_order(term, case.contract.periods)
+  proof years_follow_from_the_case(case, stores, results)
+  statement = conclude(case, term, stores, results) catch problem {
+    fail Refusal { store: none, problem }
   }
 
-  listed = in_whole_kwh(stores, results)
-  prove listed.sum(one => one.exact.savings.original.units)
+  prove statement.stores.sum(one => one.exact.savings.original.units)
     == stores.sum(given => original_for(given, case, case.contract.periods))
-  prove listed.sum(one => one.exact.savings.restated.units)
+  prove statement.stores.sum(one => one.exact.savings.restated.units)
     == stores.sum(given => restated_for(given, case, case.contract.periods))
-  conclude(case, term, listed) catch problem { fail Refusal { store: none, problem } }
+  statement
 }
 
 // The figures are the ones that the store's own formula, readings, changes and station come to.
@@ -279,41 +276,12 @@ fn restate_one(one: Store, case: Case) -> StoreResult {
   found
 }
 
-fn in_whole_kwh(stores: [Store], results: [StoreResult]) -> List<StoreStatement> {
-  require stores.size == results.size
-  claim result.size == stores.size and is_apportioned(result)
-  claim every at, one in result { one.id == stores[at].id and one.exact == results[at] }
-
-  original = apportion(results.map(one => one.savings.original))
-  restated = apportion(results.map(one => one.savings.restated))
-  List.filled_by(stores.size, at => StoreStatement {
-    id: stores[at].id,
-    original_kwh: original[at],
-    restated_kwh: restated[at],
-    exact: results[at],
-  })
-}
-
-fn conclude(case: Case, term: Period, take stores: List<StoreStatement>) -> Statement {
-  original = fee.outcome(case.contract.fee, units.to_int(stores.sum(one => i128(one.original_kwh))))
-  restated = fee.outcome(case.contract.fee, units.to_int(stores.sum(one => i128(one.restated_kwh))))
-  settlement = fee.settle(restated.fee, case.fee_paid)
-  Statement { term, original, restated, fee_paid: case.fee_paid, settlement, stores }
-}
-
-fn conclude_yearly(
-  case: Case,
-  yearly: Yearly,
-  term: Period,
-  stores: [Store],
-  results: [StoreResult],
-) -> Statement {
+// Settles the term, as a whole or year by year, from its stores' exact results.
+fn conclude(case: Case, term: Period, stores: [Store], results: [StoreResult]) -> Statement {
   require stores.size == results.size
   proved require every one in results { has_ordered_periods(one) }
-  proved require every year in yearly.years { same_totals(year, case, results) }
-  claim if succeeds { is_settled_by_year(result, yearly, case.contract.fee) }
-  claim if succeeds and result.years is some(found) {
-    every at, year in yearly.years { is_year_for(found[at], year, yearly.ease_for_closures, case) }
+  proved require if case.contract.yearly is some(yearly) {
+    every year in yearly.years { same_totals(year, case, results) }
   }
 
   claim if succeeds {
@@ -327,38 +295,91 @@ fn conclude_yearly(
       and every at, one in result.stores { one.id == stores[at].id and one.exact == results[at] }
   }
 
-  settled = settle_years(yearly, case.contract.fee, stores, results)
-  listed = over_all_years(settled, stores, results)
+  claim if succeeds and case.contract.yearly is none {
+    result.years is none
+      and is_apportioned(result.stores)
+      and is_outcome(result.original, case.contract.fee, result.stores.sum(one => one.original_kwh))
+      and is_outcome(result.restated, case.contract.fee, result.stores.sum(one => one.restated_kwh))
+  }
 
-  original = whole_term(settled.map(year => year.original))
-  restated = whole_term(settled.map(year => year.restated))
-  settlement = fee.settle(restated.fee, case.fee_paid)
+  claim if succeeds and case.contract.yearly is some(yearly) {
+    is_settled_by_year(result, yearly, case.contract.fee)
+  }
+
+  claim if succeeds and case.contract.yearly is some(yearly) and result.years is some(found) {
+    every at, year in yearly.years { is_year_for(found[at], year, yearly.ease_for_closures, case) }
+  }
+
+  totals = if case.contract.yearly is some(yearly) {
+    over_all_years(settle_years(yearly, case.contract.fee, stores, results), stores.size)
+  } else {
+    as_one_term(case.contract.fee, results)
+  }
+
+  listed = List.filled_by(stores.size, at => StoreStatement {
+    id: stores[at].id,
+    original_kwh: totals.by_store[at].original,
+    restated_kwh: totals.by_store[at].restated,
+    exact: results[at],
+  })
+
+  prove listed.sum(one => one.original_kwh) == totals.by_store.sum(one => one.original)
+  prove listed.sum(one => one.restated_kwh) == totals.by_store.sum(one => one.restated)
+  prove listed.sum(one => one.exact.savings.original.units)
+    == results.sum(one => one.savings.original.units)
+  prove listed.sum(one => one.exact.savings.restated.units)
+    == results.sum(one => one.savings.restated.units)
   Statement {
     term,
-    original,
-    restated,
+    original: totals.original,
+    restated: totals.restated,
     fee_paid: case.fee_paid,
-    settlement,
+    settlement: fee.settle(totals.restated.fee, case.fee_paid),
     stores: listed,
-    years: settled,
+    years: totals.years,
   }
 }
 
-fn over_all_years(
-  settled: [YearStatement],
-  stores: [Store],
-  results: [StoreResult],
-) -> List<StoreStatement> {
-  require stores.size == results.size, every each in settled { each.stores.size == stores.size }
-  claim if succeeds { result.size == stores.size and sums_years(result, settled) }
+// The parts of a Statement that depend on how the term is settled.
+data Totals {
+  original: Outcome,
+  restated: Outcome,
+  by_store: List<WholeKwh>,
+  years: List<YearStatement>?,
+}
+
+fn as_one_term(terms: fee.Terms, results: [StoreResult]) -> Totals {
+  by_store = in_whole_kwh(results.map(one => one.savings))
+  Totals {
+    original: fee.outcome(terms, units.to_int(by_store.sum(one => i128(one.original)))),
+    restated: fee.outcome(terms, units.to_int(by_store.sum(one => i128(one.restated)))),
+    by_store,
+    years: none,
+  }
+}
+
+fn over_all_years(take settled: List<YearStatement>, store_count: Size) -> Totals {
+  require every each in settled { each.stores.size == store_count }
   claim if succeeds {
-    every at, one in result { one.id == stores[at].id and one.exact == results[at] }
+    result.years == some(old settled)
+      and is_sum_of(result.original, (old settled).map(each => each.original))
+      and is_sum_of(result.restated, (old settled).map(each => each.restated))
   }
 
-  List.filled_by(stores.size, at => StoreStatement {
-    id: stores[at].id,
-    original_kwh: units.to_int(settled.sum(year => i128(year.stores[at].original_kwh))),
-    restated_kwh: units.to_int(settled.sum(year => i128(year.stores[at].restated_kwh))),
-    exact: results[at],
-  })
+  claim if succeeds {
+    result.by_store.size == store_count and every at, one in result.by_store {
+      one.original == (old settled).sum(each => each.stores[at].original_kwh)
+        and one.restated == (old settled).sum(each => each.stores[at].restated_kwh)
+    }
+  }
+
+  Totals {
+    original: whole_term(settled.map(year => year.original)),
+    restated: whole_term(settled.map(year => year.restated)),
+    by_store: List.filled_by(store_count, at => WholeKwh {
+      original: units.to_int(settled.sum(year => i128(year.stores[at].original_kwh))),
+      restated: units.to_int(settled.sum(year => i128(year.stores[at].restated_kwh))),
+    }),
+    years: settled,
+  }
 }

@@ -1,12 +1,31 @@
 // Turns the stores' exact savings into whole kilowatt-hours that add up to the chain's.
+import ./store { Savings }
 import ./units { Energy, per_kwh }
+
+// Savings in whole kilowatt-hours, against the agreed baseline and against the restated one.
+pub data WholeKwh { original: Int, restated: Int }
+
+// Rounds the stores' savings for a term or a year, with the original and the restated kept apart.
+pub fn in_whole_kwh(exact: [Savings]) -> List<WholeKwh> {
+  claim result.size == exact.size
+  claim result.sum(one => one.original) == exact.sum(one => one.original.units).floor_div(per_kwh)
+  claim result.sum(one => one.restated) == exact.sum(one => one.restated.units).floor_div(per_kwh)
+  claim every at, one in exact {
+    is_within_a_kwh(result[at].original, one.original.units)
+      and is_within_a_kwh(result[at].restated, one.restated.units)
+  }
+
+  original = apportion(exact.map(one => one.original))
+  restated = apportion(exact.map(one => one.restated))
+  List.filled_by(exact.size, at => WholeKwh { original: original[at], restated: restated[at] })
+}
 
 type Fraction = Int where 0 <= it < per_kwh
 
 // Rounds the exact total down once, and shares it out by the largest remainder method. Each figure
 // is rounded toward minus infinity, so that losses leave positive fractions just as savings do, and
 // the kilowatt-hours that those fractions add up to go to the largest. Ties go to the earliest.
-pub fn apportion(exact: [Energy]) -> List<Int> {
+fn apportion(exact: [Energy]) -> List<Int> {
   claim result.size == exact.size
   claim result.sum() == exact.sum(energy => energy.units).floor_div(per_kwh)
   claim every at, energy in exact { is_within_a_kwh(result[at], energy.units) }

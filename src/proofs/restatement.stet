@@ -1,18 +1,17 @@
 // Lemmas that tie each year's figures to the case.
 part of restatement
 
-proof fn years_follow_from_the_case(
-  yearly: Yearly,
-  case: Case,
-  stores: [Store],
-  results: [StoreResult],
-) {
+proof fn years_follow_from_the_case(case: Case, stores: [Store], results: [StoreResult]) {
   require is_permutation(stores, case.stores), stores.size == results.size
   require every at, given in stores { is_result_for(results[at], given, case) }
-  claim every year in yearly.years { same_totals(year, case, results) }
+  claim if case.contract.yearly is some(yearly) {
+    every year in yearly.years { same_totals(year, case, results) }
+  }
 
-  prove every year in yearly.years { same_totals(year, case, results) } by {
-    chains_year(year, case, stores, results)
+  if case.contract.yearly is some(yearly) {
+    prove every year in yearly.years { same_totals(year, case, results) } by {
+      chains_year(year, case, stores, results)
+    }
   }
 }
 
