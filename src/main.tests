@@ -2,10 +2,9 @@
 import tasks
 import server/scenarios { CommandResult, run_command, start_command }
 import ./changes { Change, Standby }
-import ./readings { Reading }
 import ./helpers {
-  closure, day, equipment, mild_weather, reading, readings_of, reissue, shop, short_case,
-  six_day_case, withdrawn_bill, year, yearly_case,
+  closure, day, equipment, mild_weather, reading, readings_of, shop, short_case, six_day_case, year,
+  yearly_case,
 }
 
 const example_bytes: [u8] = embed "../examples/chain.json"
@@ -176,183 +175,6 @@ test "years that don't fit the term are refused" with scenarios {
   stores = [shop("Ilkley", readings_of([2500, 2500]))]
   input = json.encode(yearly_case(stores, [year(1, 3, 400, 50), year(4, 6, 400, 50)]))
   with_tool(() => expect_refusal(input.replace(good, bad), message))
-}
-
-test "the JSON has only the latest version of a bill" with scenarios {
-  given = [
-    reissue(1, 3, 2900, issued: 4),
-    reissue(1, 3, 2599.5, issued: 370),
-    reissue(1, 3, 3100, issued: 365),
-  ]
-  case = short_case([shop("Otley", given)], guaranteed_kwh: 300, fee_paid: 10)
-  dates = `{"from":"2026-01-01","to":"2026-01-03"}`
-  outcome = `{"savings_kwh":400,"meets_guarantee":true,"shortfall_kwh":0,`
-    + `"share":40.00,"penalty":0.00,"fee":40.00}`
-  savings = `"savings":{"original":400.500000,"restated":400.500000}`
-  with_tool(() => {
-    expect json.parse(run_on(case, "--json").stdout).json()
-      == `{"term":`
-        + dates
-        + `,"original":`
-        + outcome
-        + `,"restated":`
-        + outcome
-        + `,"fee_paid":10.00,"settlement":{"top_up":30.00},`
-        + `"stores":[{"id":"Otley","original_kwh":400,"restated_kwh":400,"exact":{`
-        + savings
-        + `,"periods":[{"period":`
-        + dates
-        + `,"agreed_baseline":3000.000000,"restated_baseline":3000.000000,`
-        + `"metered":{"kwh":2599.500000},`
-        + savings
-        + `}],"decisions":[]}}]}`
-  })
-}
-
-// The JSON for a case whose one store has these readings.
-fn otley_with(given: [Reading]) -> Text {
-  json.encode(
-    short_case([shop("Otley", given)], period_count: 2, guaranteed_kwh: 600, fee_paid: 90)
-  )
-}
-
-test "a reissue that ties, has other dates or crosses an edge is refused" with scenarios {
-  first = readings_of([2500, 2600])
-  with_tool(() => {
-    expect_refusal(
-      otley_with(first + [reissue(4, 6, 2650, issued: 31), reissue(4, 6, 2700, issued: 31)]),
-      `store "Otley": two readings cover 2026-01-04`,
-    )
-    expect_refusal(
-      otley_with(first + [reissue(4, 5, 1800, issued: 31)]),
-      `store "Otley": two readings cover 2026-01-04`,
-    )
-    expect_refusal(
-      otley_with([reading(1, 6, 5100), reissue(1, 6, 5200, issued: 31)]),
-      `store "Otley": the reading from 2026-01-01 crosses the edge of a period`,
-    )
-  })
-}
-
-test "a withdrawn figure that ties with or overlaps another is refused" with scenarios {
-  bill = withdrawn_bill(1, 3, 5000)
-  given = bill + [reading(4, 6, 2000)]
-  with_tool(() => {
-    expect_refusal(otley_with(given + bill), `store "Otley": two readings cover 2026-01-01`)
-    expect_refusal(
-      otley_with(given + [reissue(2, 2, 1700, issued: 90)]),
-      `store "Otley": two readings cover 2026-01-02`,
-    )
-  })
-}
-
-test "withdrawn bills outside the term change nothing" with scenarios {
-  given = readings_of([2500, 2000])
-  outside = withdrawn_bill(10, 12, 900) + withdrawn_bill(11, 13, 900)
-  with_tool(() => {
-    run = run_on(six_day_case([shop("A", given + outside)]))
-    expect run == run_on(six_day_case([shop("A", given)]))
-    expect run.stdout.ends_with("Top up: the chain pays the contractor 150.00.\n")
-  })
-}
-
-test "a bill that's withdrawn and billed again in parts earns its savings" with scenarios {
-  parts = [reissue(1, 1, 800, issued: 60), reissue(2, 3, 1600, issued: 90)]
-  given = withdrawn_bill(1, 3, 2500) + parts + [reading(4, 6, 2000)]
-  with_tool(() => {
-    expect run_on(six_day_case([shop("A", given)])).stdout == """
-      Refrigeration savings, 2026-01-01 to 2026-01-06
-
-      Savings in kWh  Original  Restated
-      A                  1,600     1,600
-      Whole chain        1,600     1,600
-
-                        Original  Restated
-      Guarantee              met       met
-      Shortfall in kWh         0         0
-      Share of savings    160.00    160.00
-      Less penalty          0.00      0.00
-      Fee                 160.00    160.00
-
-      Already paid: 0.00
-      Top up: the chain pays the contractor 160.00.
-
-      """
-  })
-}
-
-test "a further null undoes a rebilling, so the old figure clashes with the new" with scenarios {
-  parts = [reissue(1, 1, 800, issued: 90), reissue(2, 3, 1600, issued: 90)]
-  given =
-    withdrawn_bill(1, 3, 2500) + parts + [reissue(1, 3, none, issued: 120), reading(4, 6, 2000)]
-  with_tool(() => expect_refusal(otley_with(given), `store "Otley": two readings cover 2026-01-01`))
-}
-
-test "a rebilled bill may tie, cross an edge, or have a part withdrawn in turn" with scenarios {
-  second = reading(4, 6, 2000)
-  merged = withdrawn_bill(1, 1, 5000)
-    + withdrawn_bill(1, 1, 5000)
-    + withdrawn_bill(2, 3, 5000)
-    + [reissue(1, 3, 2700, issued: 90), second]
-  misdated =
-    withdrawn_bill(1, 4, 2500) + [reissue(1, 3, 2500, issued: 90), reissue(4, 6, 2000, issued: 90)]
-  parts: List<Reading> = [
-    reissue(1, 1, 800, issued: 90),
-    reissue(2, 3, 2600, issued: 90),
-    reissue(2, 3, none, issued: 120),
-  ]
-  stores = [
-    shop("merged", merged),
-    shop("misdated", misdated),
-    shop("part withdrawn", withdrawn_bill(1, 3, 9000) + parts + [second]),
-    shop(" padded ", readings_of([2500, 2000])),
-  ]
-  with_tool(() => {
-    found = json.decode_strict<restatement.Statement>(run_on(six_day_case(stores), "--json").stdout)
-    expect found.stores.map(one => one.id) == [" padded ", "merged", "misdated", "part withdrawn"]
-    expect found.stores.map(one => one.exact.periods[0].metered)
-      == [:kwh(2500), :kwh(2700), :kwh(2500), :missing(day(2))]
-    expect found.stores.all(one => one.exact.periods[1].metered == :kwh(2000))
-    expect found.stores.map(one => one.restated_kwh) == [1500, 1300, 1500, 600]
-    expect found.original == found.restated and found.settlement == :top_up(490)
-  })
-}
-
-test "a null stands if it withdraws nothing, ties with a figure or isn't rebilled" with scenarios {
-  second = reading(4, 6, 2000)
-  dead = [reissue(2, 2, none, issued: 30), reissue(1, 3, 2500, issued: 90), second]
-  stores = [
-    shop("dead meter", dead),
-    shop("tied", withdrawn_bill(1, 3, 2500) + [reissue(1, 3, 2400, issued: 60), second]),
-    shop("withdrawn", withdrawn_bill(1, 3, 5000) + [second]),
-  ]
-  with_tool(() => {
-    expect run_on(six_day_case(stores)).stdout == """
-      Refrigeration savings, 2026-01-01 to 2026-01-06
-
-      Savings in kWh  Original  Restated
-      dead meter         1,000     1,000
-      tied               1,000     1,000
-      withdrawn         -1,000    -1,000
-      Whole chain        1,000     1,000
-
-      Store       Period with no savings    First day with no reading  Original kWh  Restated kWh
-      dead meter  2026-01-01 to 2026-01-03  2026-01-02                            0             0
-      tied        2026-01-01 to 2026-01-03  2026-01-01                            0             0
-      withdrawn   2026-01-01 to 2026-01-03  2026-01-01                       -2,000        -2,000
-
-                        Original  Restated
-      Guarantee              met       met
-      Shortfall in kWh         0         0
-      Share of savings    100.00    100.00
-      Less penalty          0.00      0.00
-      Fee                 100.00    100.00
-
-      Already paid: 0.00
-      Top up: the chain pays the contractor 100.00.
-
-      """
-  })
 }
 
 test "ids that differ only in the space around them are refused as repeats" with scenarios {

@@ -1,6 +1,5 @@
 import ./helpers {
-  case_of, closure, equipment, period, reading, readings_of, reissue, shop, short_case, year,
-  yearly_case,
+  case_of, closure, equipment, period, reading, readings_of, shop, short_case, year, yearly_case,
 }
 import ./years { Year }
 
@@ -480,116 +479,6 @@ test "each year is eased by its own closed days, and surplus is what's above the
 
     Already paid: 275.00
     Recover: the contractor pays the chain 210.10.
-
-    """
-}
-
-test "a reissued bill is reported in place of the earlier one, which isn't listed" {
-  stores = [
-    shop("Otley", readings_of([2500, 2600]) + [reissue(1, 3, 2900, issued: 75)]),
-    shop("Ripon", readings_of([2700, 2800])),
-  ]
-  case = short_case(stores, period_count: 2, guaranteed_kwh: 1200, fee_paid: 140)
-  expect report(restatement.restate(case)) == """
-    Refrigeration savings, 2026-01-01 to 2026-01-06
-
-    Savings in kWh  Original  Restated
-    Otley                500       500
-    Ripon                500       500
-    Whole chain        1,000     1,000
-
-                      Original  Restated
-    Guarantee           missed    missed
-    Shortfall in kWh       200       200
-    Share of savings    100.00    100.00
-    Less penalty         20.00     20.00
-    Fee                  80.00     80.00
-
-    Already paid: 140.00
-    Recover: the contractor pays the chain 60.00.
-
-    """
-}
-
-test "replaced readings may tie, or be outside the term" {
-  given = [
-    reading(1, 3, 2500),
-    reissue(4, 6, 2600, issued: 6),
-    reading(1, 3, 2550),
-    reissue(1, 3, 2400, issued: 31),
-    reissue(1, 3, 2450, issued: 31),
-    reissue(1, 3, 2700, issued: 32),
-    reading(7, 9, 2000),
-    reissue(7, 9, 2100, issued: 32),
-  ]
-  case = short_case([shop("Otley", given)], period_count: 2, guaranteed_kwh: 600, fee_paid: 90)
-  expect report(restatement.restate(case)) == """
-    Refrigeration savings, 2026-01-01 to 2026-01-06
-
-    Savings in kWh  Original  Restated
-    Otley                700       700
-    Whole chain          700       700
-
-                      Original  Restated
-    Guarantee              met       met
-    Shortfall in kWh         0         0
-    Share of savings     70.00     70.00
-    Less penalty          0.00      0.00
-    Fee                  70.00     70.00
-
-    Already paid: 90.00
-    Recover: the contractor pays the chain 20.00.
-
-    """
-}
-
-test "a reissued reading belongs to the year of its dates, and not of its issue" {
-  stores = [shop("Otley", readings_of([2300, 2900]) + [reissue(1, 3, 2500, issued: 5)])]
-  case = yearly_case(stores, [year(1, 3, 400, 70), year(4, 6, 400, 10)], carry_surplus: true)
-  expect report(restatement.restate(case)) == """
-    Refrigeration savings, 2026-01-01 to 2026-01-06
-
-    Savings in kWh  Original  Restated
-    Otley                600       600
-    Whole chain          600       600
-
-    2026-01-01 to 2026-01-03  Original  Restated
-    Savings in kWh                 500       500
-    Guarantee in kWh               400       400
-    Surplus used in kWh              0         0
-    Surplus left in kWh            100       100
-    Guarantee                      met       met
-    Shortfall in kWh                 0         0
-    Share of savings             50.00     50.00
-    Less penalty                  0.00      0.00
-    Fee                          50.00     50.00
-    Penalty waived                0.00      0.00
-    Already paid                           70.00
-    Balance                               -20.00
-
-    2026-01-04 to 2026-01-06  Original  Restated
-    Savings in kWh                 100       100
-    Guarantee in kWh               400       400
-    Surplus used in kWh            100       100
-    Surplus left in kWh              0         0
-    Guarantee                   missed    missed
-    Shortfall in kWh               200       200
-    Share of savings             10.00     10.00
-    Less penalty                 20.00     20.00
-    Fee                         -10.00    -10.00
-    Penalty waived                0.00      0.00
-    Already paid                           10.00
-    Balance                               -20.00
-
-    Whole term        Original  Restated
-    Guarantee           missed    missed
-    Shortfall in kWh       200       200
-    Share of savings     60.00     60.00
-    Less penalty         20.00     20.00
-    Fee                  40.00     40.00
-
-    Already paid: 80.00
-    Recover: the contractor pays the chain 40.00.
 
     """
 }

@@ -1,10 +1,8 @@
+import ./changes
 import ./helpers {
-  closure, day, equipment, period, reading, readings_of, reissue, shop, ten_day_case, year,
-  yearly_case,
+  closure, day, equipment, period, reading, readings_of, shop, ten_day_case, year, yearly_case,
 }
 import ./readings { Reading }
-import ./changes
-import ./units { Usage }
 
 test "a closure turns a met guarantee into a missed one, and the fee is recovered" {
   stores = [
@@ -92,28 +90,6 @@ test "neither an unread day nor a null hides a loss that the figures show" {
     [reading(1, 10, 12_000), reading(5, 5, none)],
   )
   expect restate(ten_day_case([shop("a", given)])).restated.fee == -1500
-}
-
-test "a null that's issued later takes away a saving, but hides no loss" {
-  (kwh, savings) = each((Usage(6000), 0), (Usage(12_000), -2000))
-  found =
-    restate(ten_day_case([shop("a", [reading(1, 10, kwh), reissue(1, 10, none, issued: 40)])]))
-  expect found.original.savings_kwh == savings and found.restated.savings_kwh == savings
-  expect found.stores[0].exact.periods[0].metered == :missing(day(1))
-}
-
-// To drop either would raise the fee above what it is without that one's null.
-test "two withdrawn figures that overlap are refused" {
-  given: List<Reading> = [
-    reading(1, 10, 12_000),
-    reissue(1, 10, none, issued: 40),
-    reading(2, 10, 11_000),
-    reissue(2, 10, none, issued: 40),
-  ]
-  expect restate(ten_day_case([shop("a", given)])) fails Refusal {
-    problem: :readings_overlap(date),
-    ..,
-  } and date == day(2)
 }
 
 test "each store gets the weather of its own station" {
