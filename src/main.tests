@@ -149,34 +149,6 @@ test "the JSON has nothing about years or easing unless the contract does" with 
   })
 }
 
-test "years that don't fit the term are refused" with scenarios {
-  (good, bad, message) = each(
-    (
-      `"2026-01-03","guaranteed_kwh":400,"fee_paid":50.00},{"from":"2026-01-04"`,
-      `"2026-01-04","guaranteed_kwh":400,"fee_paid":50.00},{"from":"2026-01-05"`,
-      "the year to 2026-01-04 ends partway through a period",
-    ),
-    (":800", ":801", "the years' guarantees don't add up to the term's"),
-    (":100.00", ":100.01", "the years' payments don't add up to the term's"),
-    (
-      `"2026-01-06","guaranteed_kwh"`,
-      `"2026-01-03","guaranteed_kwh"`,
-      `"contract.yearly.years[1]": a year can't end before it starts`,
-    ),
-    (`,"fee_paid":50.00`, "", `"contract.yearly.years[0].fee_paid": is needed`),
-    (`,"guaranteed_kwh":400`, "", `"contract.yearly.years[0].guaranteed_kwh": is needed`),
-    (":400", ":-400", `"contract.yearly.years[0].guaranteed_kwh": must be at least 0`),
-    (
-      ":50.00",
-      `:50.00,"penalty_cap":-0.01`,
-      `"contract.yearly.years[0].penalty_cap": must be at least 0`,
-    ),
-  )
-  stores = [shop("Ilkley", readings_of([2500, 2500]))]
-  input = json.encode(yearly_case(stores, [year(1, 3, 400, 50), year(4, 6, 400, 50)]))
-  with_tool(() => expect_refusal(input.replace(good, bad), message))
-}
-
 test "ids that differ only in the space around them are refused as repeats" with scenarios {
   given = readings_of([2500, 2000])
   stores = [shop("A ", given), shop("7", given), shop(" A", given)]

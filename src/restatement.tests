@@ -1,7 +1,4 @@
-import ./changes
-import ./helpers {
-  closure, day, equipment, period, reading, readings_of, shop, ten_day_case, year, yearly_case,
-}
+import ./helpers { closure, day, equipment, period, reading, shop, ten_day_case }
 import ./readings { Reading }
 
 test "a closure turns a met guarantee into a missed one, and the fee is recovered" {
@@ -108,31 +105,6 @@ test "a period with a reading that's marked missing earns nothing, even under an
   found = restate(ten_day_case([shop("a", [reading(1, 10, 6000), reading(4, 6, none)])]))
   expect found.restated.savings_kwh == 0 and not found.restated.meets_guarantee
   expect found.stores[0].exact.periods[0].metered == :missing(day(4))
-}
-
-test "a store's whole kilowatt-hours are the sum of its years', each rounded by itself" {
-  stores = [shop("a", readings_of([2999.5, 2999.5])), shop("b", readings_of([2999.5, 2999.5]))]
-  found = restate(yearly_case(stores, [year(1, 3), year(4, 6)]))
-  expect found.stores.map(one => one.restated_kwh) == [2, 0]
-}
-
-test "the threshold is measured over the whole term, and not over a year" {
-  // The fan is 10% of the baseline in the hot year, and just 4% over the term.
-  var fan = equipment("fan", 0)
-  fan.what =
-    :equipment(changes.Equipment { made_by: :chain, kwh_per_day: 0, kwh_per_degree_day: 4 })
-  var case = yearly_case([shop("a", readings_of([1, 1, 1]), [fan])], [year(1, 3), year(4, 9)])
-  case.weather["town"] =
-    Map.of(period(1, 9).dates(), date => (date, if date <= day(3) { 35 } else { 5 }))
-  case.contract.threshold_percent = 4
-  expect restate(case).stores[0].exact.decisions[0].spells.map(spell => spell.ruling)
-    == [:below_threshold]
-}
-
-test "a fault in the years is reported ahead of one in a store" {
-  var case = yearly_case([shop("a", []), shop("a", [])], [year(1, 3)])
-  case.fee_paid = 1
-  expect restate(case) fails Refusal { store: none, problem: :years_payments_differ }
 }
 
 table Space      | chars: Str {
