@@ -1,7 +1,13 @@
 import json
 import server/scenarios
-import ./helpers { closure, day, equipment, hours, readings_of, shop, six_day_case, thousand_a_day }
-import ./main { expect_refusal, with_tool }
+import ./changes { Standby }
+import ./helpers {
+  closure, day, equipment, hours, reading, readings_of, shop, short_case, six_day_case,
+  thousand_a_day,
+}
+import ./main { example_with, expect_refusal, with_tool }
+import ./report { report }
+import ./restatement { restate }
 
 const first = Date { year: 2026, month: 1, day: 1 }
 
@@ -123,5 +129,69 @@ test "impossible hours are refused from the day that the store reopens" with sce
       json.encode(case),
       `store "Otley": its hours for 2026-01-05 wouldn't be between 0 and 24`,
     )
+  })
+}
+
+test "a standby load that ties, or is zero, gets a statement" {
+  otley = [
+    equipment("doors", -200, made_by: :contractor),
+    equipment("freezer", 100),
+    closure("holiday", 1100, from: 2, to: 2),
+  ]
+  ripon = [closure("refit", 0, from: 2), equipment("strip-out", -1200, from: 2)]
+  stores = [shop("Otley", [reading(1, 3, 2700)], otley), shop("Ripon", [reading(1, 3, 900)], ripon)]
+  expect report(restate(short_case(stores))) == """
+    Refrigeration savings, 2026-01-01 to 2026-01-03
+
+    Savings in kWh  Original  Restated
+    Otley                300       600
+    Ripon              2,100       100
+    Whole chain        2,400       700
+
+    Store  Change     From        To          Baseline kWh  Ruling
+    Otley  doors      2026-01-01  2026-01-03             0  not adjusted: the contractor's own work
+    Otley  freezer    2026-01-01  2026-01-01           100  adjusted: passes the threshold alone
+    Otley  freezer    2026-01-02  2026-01-02             0  not adjusted: the store was closed
+    Otley  freezer    2026-01-03  2026-01-03           100  adjusted: passes the threshold alone
+    Otley  holiday    2026-01-02  2026-01-02           100  adjusted: closure
+    Ripon  refit      2026-01-02  2026-01-03        -2,000  adjusted: closure
+    Ripon  strip-out  2026-01-02  2026-01-03             0  not adjusted: the store was closed
+
+                      Original  Restated
+    Guarantee              met       met
+    Shortfall in kWh         0         0
+    Share of savings    240.00     70.00
+    Less penalty          0.00      0.00
+    Fee                 240.00     70.00
+
+    Already paid: 0.00
+    Top up: the chain pays the contractor 70.00.
+
+    """
+}
+
+fn standby_too_high(store_id: Str, date: Str) -> Text {
+  "store \"{store_id}\": its standby load for {date} is more than its baseline would be if it "
+    + "were open"
+}
+
+test "an impossible standby load is refused, with its store and first day" with scenarios {
+  flooded = shop("Wetherby", [reading(1, 3, 1700)], [closure("flood", 4000, from: 2, to: 2)])
+
+  // As it warms, the standby load goes 1,000, 1,100, 1,120, and the baseline 1,050, 1,100, 1,110.
+  standby = Standby { kwh_per_day: 900, kwh_per_degree_day: 20 }
+  refit = Change { id: "refit", from: day(1), to: day(3), what: :closure(standby) }
+  var warming =
+    short_case([shop("Otley", [reading(1, 3, 2700)], [equipment("chiller", 30), refit])])
+  warming.stores[0].formula.kwh_per_day = 760
+  warming.weather["town"] = Map.of_pairs([(day(1), 10), (day(2), 15), (day(3), 16)])
+
+  with_tool(() => {
+    expect_refusal(
+      example_with(`day": 40`, `day": 4000`),
+      standby_too_high("Wetherby", "2026-05-09"),
+    )
+    expect_refusal(json.encode(short_case([flooded])), standby_too_high("Wetherby", "2026-01-02"))
+    expect_refusal(json.encode(warming), standby_too_high("Otley", "2026-01-03"))
   })
 }

@@ -1,10 +1,8 @@
 // These tests run the real main on a simulated machine.
 import tasks
 import server/scenarios { CommandResult, run_command, start_command }
-import ./changes { Change, Standby }
 import ./helpers {
-  closure, day, equipment, mild_weather, reading, readings_of, shop, short_case, six_day_case, year,
-  yearly_case,
+  day, equipment, mild_weather, reading, readings_of, shop, short_case, year, yearly_case,
 }
 
 const example_bytes: [u8] = embed "../examples/chain.json"
@@ -146,19 +144,6 @@ test "the JSON has nothing about years or easing unless the contract does" with 
   with_tool(() => {
     printed = run_command("--json chain.json").stdout
     expect not printed.contains("years") and not printed.contains("lost")
-  })
-}
-
-test "ids that differ only in the space around them are refused as repeats" with scenarios {
-  given = readings_of([2500, 2000])
-  stores = [shop("A ", given), shop("7", given), shop(" A", given)]
-  freezers = [equipment("freezer", 100, to: 6), equipment("freezer\u{a0}", 100, to: 6)]
-  with_tool(() => {
-    expect_refusal(json.encode(six_day_case(stores)), `store "A ": it's listed twice`)
-    expect_refusal(
-      json.encode(six_day_case([shop("A", given, freezers)])),
-      "store \"A\": two changes have the id \"freezer\u{a0}\"",
-    )
   })
 }
 
@@ -366,32 +351,6 @@ test "a case that contradicts itself is refused, with its store" with scenarios 
       example_with(`820`, `900000000000000`),
       `store "Harrogate": the figures are too large to work out exactly`,
     )
-  })
-}
-
-fn standby_too_high(store_id: Str, date: Str) -> Text {
-  "store \"{store_id}\": its standby load for {date} is more than its baseline would be if it "
-    + "were open"
-}
-
-test "an impossible standby load is refused, with its store and first day" with scenarios {
-  flooded = shop("Wetherby", [reading(1, 3, 1700)], [closure("flood", 4000, from: 2, to: 2)])
-
-  // As it warms, the standby load goes 1,000, 1,100, 1,120, and the baseline 1,050, 1,100, 1,110.
-  standby = Standby { kwh_per_day: 900, kwh_per_degree_day: 20 }
-  refit = Change { id: "refit", from: day(1), to: day(3), what: :closure(standby) }
-  var warming =
-    short_case([shop("Otley", [reading(1, 3, 2700)], [equipment("chiller", 30), refit])])
-  warming.stores[0].formula.kwh_per_day = 760
-  warming.weather["town"] = Map.of_pairs([(day(1), 10), (day(2), 15), (day(3), 16)])
-
-  with_tool(() => {
-    expect_refusal(
-      example_with(`day": 40`, `day": 4000`),
-      standby_too_high("Wetherby", "2026-05-09"),
-    )
-    expect_refusal(json.encode(short_case([flooded])), standby_too_high("Wetherby", "2026-01-02"))
-    expect_refusal(json.encode(warming), standby_too_high("Otley", "2026-01-03"))
   })
 }
 

@@ -1,4 +1,6 @@
-import ./helpers { day, period, reading }
+import ./helpers { day, period, reading, shop, short_case, ten_day_case }
+import ./report { report }
+import ./restatement { restate }
 
 fn two_weeks(readings: [Reading]) -> List<Metered> {
   meter([period(1, 7), period(8, 14)], readings).map(tally => tally.metered)
@@ -86,4 +88,57 @@ test "a period is missing from its first day that's unread or marked missing" (
 
   expect meter([period(1, 3), period(4, 6)], gaps + daily).map(tally => tally.metered)
     == expected[..]
+}
+
+test "neither an unread day nor a null hides a loss that the figures show" {
+  given: List<Reading> = each(
+    [reading(1, 10, 12_000)],
+    [reading(1, 9, 12_000)],
+    [reading(2, 10, 12_000)],
+    [reading(1, 4, 5000), reading(6, 10, 7000)],
+    [reading(1, 10, 12_000), reading(5, 5, none)],
+  )
+  expect restate(ten_day_case([shop("a", given)])).restated.fee == -1500
+}
+
+test "a period with a reading that's marked missing earns nothing, even under another reading" {
+  found = restate(ten_day_case([shop("a", [reading(1, 10, 6000), reading(4, 6, none)])]))
+  expect found.restated.savings_kwh == 0 and not found.restated.meets_guarantee
+  expect found.stores[0].exact.periods[0].metered == :missing(day(4))
+}
+
+test "a figure under a null can show a loss, but never a saving" {
+  stores = [
+    shop("Ilkley", [reading(1, 3, 3400), reading(2, 2, none)]),
+    shop("Otley", [reading(1, 3, 2500), reading(3, 3, none)]),
+    shop("Ripon", [reading(1, 2, 3000)]),
+    shop("Selby", [reading(1, 3, 2000)]),
+  ]
+  case = short_case(stores, guaranteed_kwh: 600, fee_paid: 100)
+  expect report(restate(case)) == """
+    Refrigeration savings, 2026-01-01 to 2026-01-03
+
+    Savings in kWh  Original  Restated
+    Ilkley              -400      -400
+    Otley                  0         0
+    Ripon                  0         0
+    Selby              1,000     1,000
+    Whole chain          600       600
+
+    Store   Period with no savings    First day with no reading  Original kWh  Restated kWh
+    Ilkley  2026-01-01 to 2026-01-03  2026-01-02                         -400          -400
+    Otley   2026-01-01 to 2026-01-03  2026-01-03                            0             0
+    Ripon   2026-01-01 to 2026-01-03  2026-01-03                            0             0
+
+                      Original  Restated
+    Guarantee              met       met
+    Shortfall in kWh         0         0
+    Share of savings     60.00     60.00
+    Less penalty          0.00      0.00
+    Fee                  60.00     60.00
+
+    Already paid: 100.00
+    Recover: the contractor pays the chain 40.00.
+
+    """
 }

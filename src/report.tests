@@ -137,80 +137,6 @@ test "a missing period's loss is shown against each baseline" {
     """
 }
 
-test "a figure under a null can show a loss, but never a saving" {
-  stores = [
-    shop("Ilkley", [reading(1, 3, 3400), reading(2, 2, none)]),
-    shop("Otley", [reading(1, 3, 2500), reading(3, 3, none)]),
-    shop("Ripon", [reading(1, 2, 3000)]),
-    shop("Selby", [reading(1, 3, 2000)]),
-  ]
-  case = short_case(stores, guaranteed_kwh: 600, fee_paid: 100)
-  expect report(restatement.restate(case)) == """
-    Refrigeration savings, 2026-01-01 to 2026-01-03
-
-    Savings in kWh  Original  Restated
-    Ilkley              -400      -400
-    Otley                  0         0
-    Ripon                  0         0
-    Selby              1,000     1,000
-    Whole chain          600       600
-
-    Store   Period with no savings    First day with no reading  Original kWh  Restated kWh
-    Ilkley  2026-01-01 to 2026-01-03  2026-01-02                         -400          -400
-    Otley   2026-01-01 to 2026-01-03  2026-01-03                            0             0
-    Ripon   2026-01-01 to 2026-01-03  2026-01-03                            0             0
-
-                      Original  Restated
-    Guarantee              met       met
-    Shortfall in kWh         0         0
-    Share of savings     60.00     60.00
-    Less penalty          0.00      0.00
-    Fee                  60.00     60.00
-
-    Already paid: 100.00
-    Recover: the contractor pays the chain 40.00.
-
-    """
-}
-
-test "a standby load that ties, or is zero, gets a statement" {
-  otley = [
-    equipment("doors", -200, made_by: :contractor),
-    equipment("freezer", 100),
-    closure("holiday", 1100, from: 2, to: 2),
-  ]
-  ripon = [closure("refit", 0, from: 2), equipment("strip-out", -1200, from: 2)]
-  stores = [shop("Otley", [reading(1, 3, 2700)], otley), shop("Ripon", [reading(1, 3, 900)], ripon)]
-  expect report(restatement.restate(short_case(stores))) == """
-    Refrigeration savings, 2026-01-01 to 2026-01-03
-
-    Savings in kWh  Original  Restated
-    Otley                300       600
-    Ripon              2,100       100
-    Whole chain        2,400       700
-
-    Store  Change     From        To          Baseline kWh  Ruling
-    Otley  doors      2026-01-01  2026-01-03             0  not adjusted: the contractor's own work
-    Otley  freezer    2026-01-01  2026-01-01           100  adjusted: passes the threshold alone
-    Otley  freezer    2026-01-02  2026-01-02             0  not adjusted: the store was closed
-    Otley  freezer    2026-01-03  2026-01-03           100  adjusted: passes the threshold alone
-    Otley  holiday    2026-01-02  2026-01-02           100  adjusted: closure
-    Ripon  refit      2026-01-02  2026-01-03        -2,000  adjusted: closure
-    Ripon  strip-out  2026-01-02  2026-01-03             0  not adjusted: the store was closed
-
-                      Original  Restated
-    Guarantee              met       met
-    Shortfall in kWh         0         0
-    Share of savings    240.00     70.00
-    Less penalty          0.00      0.00
-    Fee                 240.00     70.00
-
-    Already paid: 0.00
-    Top up: the chain pays the contractor 70.00.
-
-    """
-}
-
 test "each year has a table, with its own prices, surplus and cap" {
   ilkley =
     shop("Ilkley", readings_of([2000, 2700, 2800]), [equipment("freezers removed", -100, to: 3)])
