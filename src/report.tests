@@ -1,11 +1,14 @@
+import server/scenarios
 import ./helpers {
   case_of, closure, equipment, period, reading, readings_of, shop, short_case, year, yearly_case,
 }
+import ./main { report_with, with_tool }
+import ./restatement { Case, restate }
 import ./years { Year }
 
 // This chain's totals all differ, so none can be printed in another's place. It has every ruling,
 // and misses its guarantee both before and after the restatement.
-fn troubled_chain() -> restatement.Case {
+fn troubled_chain() -> Case {
   terms = fee.Terms {
     price_per_kwh: 2.2,
     contractor_share_percent: 50,
@@ -28,7 +31,7 @@ fn troubled_chain() -> restatement.Case {
 }
 
 test "every figure is printed in its own place" {
-  expect report(restatement.restate(troubled_chain())) == """
+  expect report(restate(troubled_chain())) == """
     Refrigeration savings, 2026-01-01 to 2026-01-20
 
     Savings in kWh  Original  Restated
@@ -65,12 +68,12 @@ test "every figure is printed in its own place" {
 }
 
 test "a chain with no changes or gaps has no tables for them" {
-  case = restatement.Case {
+  case = Case {
     ..troubled_chain(),
     stores: [shop("North", [reading(1, 10, 5000), reading(11, 20, 6000)])],
   }
 
-  expect report(restatement.restate(case)) == """
+  expect report(restate(case)) == """
     Refrigeration savings, 2026-01-01 to 2026-01-20
 
     Savings in kWh  Original  Restated
@@ -91,12 +94,12 @@ test "a chain with no changes or gaps has no tables for them" {
 }
 
 test "every unread period of every store is listed" {
-  case = restatement.Case {
+  case = Case {
     ..troubled_chain(),
     stores: [shop("North", [reading(1, 2, 5)]), shop("South", [reading(1, 10, 5)])],
   }
 
-  expect report(restatement.restate(case)).contains("""
+  expect report(restate(case)).contains("""
     North  2026-01-01 to 2026-01-10  2026-01-03                            0             0
     North  2026-01-11 to 2026-01-20  2026-01-11                            0             0
     South  2026-01-11 to 2026-01-20  2026-01-11                            0             0
@@ -110,7 +113,7 @@ test "a missing period's loss is shown against each baseline" {
     shop("Otley", otley, [equipment("freezer", 60)]),
   ]
   case = short_case(stores, period_count: 2, guaranteed_kwh: 1500, fee_paid: 210)
-  expect report(restatement.restate(case)) == """
+  expect report(restate(case)) == """
     Refrigeration savings, 2026-01-01 to 2026-01-06
 
     Savings in kWh  Original  Restated
@@ -145,7 +148,7 @@ test "each year has a table, with its own prices, surplus and cap" {
     Year { ..year(4, 6, 500, 20), price_per_kwh: 0.3 },
     Year { ..year(7, 9, 600, 30), shortfall_price_per_kwh: 0.2, penalty_cap: 45 },
   ]
-  expect report(restatement.restate(yearly_case([ilkley], listed, carry_surplus: true))) == """
+  expect report(restate(yearly_case([ilkley], listed, carry_surplus: true))) == """
     Refrigeration savings, 2026-01-01 to 2026-01-09
 
     Savings in kWh  Original  Restated
@@ -208,4 +211,28 @@ test "each year has a table, with its own prices, surplus and cap" {
     Recover: the contractor pays the chain 69.00.
 
     """
+}
+
+test "the report ends with who pays whom" with scenarios {
+  with_tool(() => {
+    expect report_with("3763.78", "2000")
+      .ends_with("Top up: the chain pays the contractor 50.61.\n")
+    expect report_with("3763.78", "2050.61")
+      .ends_with("Settled: there's nothing to recover or top up.\n")
+  })
+}
+
+test "the report shows that more has been paid back than was paid" with scenarios {
+  with_tool(() => {
+    expect report_with("3763.78", "-1000")
+      .ends_with("Already paid: -1,000.00\nTop up: the chain pays the contractor 3,050.61.\n")
+  })
+}
+
+test "the report lists a change that falls outside the term" with scenarios {
+  with_tool(() => {
+    expect report_with("2026-05-11\",", "2031-05-11\",")
+      .lines()
+      .any(line => line.contains("freezer aisle") and line.ends_with("outside the term"))
+  })
 }
