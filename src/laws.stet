@@ -11,8 +11,8 @@ import ./formula { Temperatures }
 import ./periods { Period, are_within, periods_are_within, term_for }
 import ./readings { Reading, is_fully_read, reads_no_day_twice, total_read }
 import ./reissues {
-  figures_in, has_more_nulls, has_same_members, in_force, is_rebilled, is_replaced, is_same_bill,
-  last_words, read_alike, tidied, with_figures,
+  figures_in, has_more_nulls, has_same_members, counted_readings, is_rebilled, is_replaced,
+  is_same_bill, last_words, differs_in_order_and_repeated_nulls, tidied, with_figures,
 }
 import ./restatement {
   Case, Contract, Statement, StoreStatement, agreed_for, is_result_for, is_settled_by_year,
@@ -182,11 +182,12 @@ pub proof fn a_bill_is_counted_once(case: Case) {
 }
 
 spec fn is_counted_once(reading: Reading, readings: [Reading], term: Period) -> Bool {
-  in_force(readings, term).count(other => other.kwh is not none and is_same_bill(other, reading))
+  counted_readings(readings, term)
+        .count(other => other.kwh is not none and is_same_bill(other, reading))
       <= 1
     and (is_replaced(reading, readings)
       or (reading.kwh is none and is_rebilled(reading, readings))
-      or in_force(readings, term).has(reading))
+      or counted_readings(readings, term).has(reading))
 }
 
 // Whatever else is listed, a figure counts against its period until later figures cover all of its

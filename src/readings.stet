@@ -4,9 +4,9 @@ import ./periods { Period }
 import ./problem { Problem }
 import ./units { Energy, MicroKwh, Usage, to_energy, to_micro }
 
-// What was used from `from` to `to`, both included. With no `kwh`, it marks those days as missing,
-// even if another reading covers them. `issued` tells the versions of a bill apart, as
-// reissues.stet describes.
+// What was used from `from` to `to`, both included. With a `kwh` it's a figure, and without one
+// it's a null. Unless a null has been replaced or rebilled, it marks its days as missing, even if a
+// figure covers them. `issued` tells the versions of a bill apart, as reissues.stet describes.
 pub data Reading { from: Date, to: Date, kwh: Usage?, issued: Date? = none }
   where from <= to, "a reading can't end before it starts"
 
@@ -16,7 +16,8 @@ pub type Metered = kwh(Energy) | missing(Date)
 // `total` is the sum of every figure that arrived for the period, even if it's missing.
 pub data Tally { metered: Metered, total: MicroKwh }
 
-// Returns what was metered in each period. Readings that touch none of them are left out.
+// Returns what was metered in each period, from the readings that count. Those that touch no period
+// are left out.
 pub fn meter(periods: [Period], readings: [Reading]) -> List<Tally> {
   claim if succeeds { result.size == periods.size }
   claim if succeeds {
@@ -51,7 +52,7 @@ spec fn follows_from(found: Metered, period: Period, readings: [Reading], gaps: 
   first = period.from.day_number()
   last = period.to.day_number()
   every reading in readings {
-    if touches(reading, period) { is_inside(reading, period) }
+    if figure_touches(reading, period) { is_inside(reading, period) }
   }
     and match found {
       :missing(date) => first <= date.day_number() <= last
@@ -76,7 +77,7 @@ pub spec fn total_read(period: Period, readings: [Reading]) -> Int {
 
 pub spec fn reads_no_day_twice(readings: [Reading]) -> Bool {
   every at, reading in readings {
-    every earlier in 0..at { not overlap(readings[earlier], reading) }
+    every earlier in 0..at { not figures_overlap(readings[earlier], reading) }
   }
 }
 
@@ -98,14 +99,14 @@ pub spec fn is_read_by(day: Int, reading: Reading) -> Bool {
   reading.kwh is not none and reading.from.day_number() <= day <= reading.to.day_number()
 }
 
-spec fn overlap(a: Reading, b: Reading) -> Bool {
+spec fn figures_overlap(a: Reading, b: Reading) -> Bool {
   a.kwh is not none
     and b.kwh is not none
     and a.from.day_number() <= b.to.day_number()
     and b.from.day_number() <= a.to.day_number()
 }
 
-pub spec fn touches(reading: Reading, period: Period) -> Bool {
+pub spec fn figure_touches(reading: Reading, period: Period) -> Bool {
   reading.kwh is not none
     and reading.from.day_number() <= period.to.day_number()
     and period.from.day_number() <= reading.to.day_number()
@@ -118,7 +119,7 @@ spec fn is_inside(reading: Reading, period: Period) -> Bool {
 
 // In millionths of a kWh.
 spec fn use_in(period: Period, reading: Reading) -> Int {
-  if touches(reading, period) and reading.kwh is some(kwh) { kwh.units * 100 } else { 0 }
+  if figure_touches(reading, period) and reading.kwh is some(kwh) { kwh.units * 100 } else { 0 }
 }
 
 // Each reading has a figure, and ends before any later one starts.
@@ -193,12 +194,13 @@ fn meter_period(period: Period, readings: [Reading]) -> Tally {
 
   start = readings.partition_point(reading => reading.to < period.from)
   end = readings.partition_point(reading => reading.from <= period.to)
-  prove every at, reading in readings { touches(reading, period) == (start <= at < end) }
+  prove every at, reading in readings { figure_touches(reading, period) == (start <= at < end) }
   add_up(period, readings[start..end])
 }
 
 fn add_up(period: Period, readings: [Reading]) -> Tally {
-  proved require is_in_order(readings), every reading in readings { touches(reading, period) }
+  proved require is_in_order(readings),
+    every reading in readings { figure_touches(reading, period) }
   claim if succeeds { follows_from(result.metered, period, readings, []) }
   claim if succeeds { result.total == total_read(period, readings) }
 

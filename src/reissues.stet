@@ -5,7 +5,7 @@ part reissues_rules, proofs/reissues, proofs/reissues_rules
 import time { Date }
 import ./day_set { DaySet }
 import ./periods { Period }
-import ./readings { Reading, is_read_by, reads_no_day_twice, touches }
+import ./readings { Reading, is_read_by, reads_no_day_twice, figure_touches }
 
 type Bill = (Date, Date)
 
@@ -14,12 +14,15 @@ fn bill_of(reading: Reading) -> Bill { (reading.from, reading.to) }
 // Returns the readings that haven't been replaced, and the withdrawn figures that touch the term,
 // leaving out every version of a bill that's been rebilled.
 pub fn readings_that_count(readings: [Reading], term: Period) -> List<Reading> {
-  claim result == in_force(readings, term)
+  claim result == counted_readings(readings, term)
   claim if readings.all(reading => reading.issued is none) { result == readings }
 
   issues = Issues(readings)
   rebilled = rebilled_bills(readings, issues)
-  prove if readings.all(reading => reading.issued is none) { in_force(readings, term) == readings }
+  prove if readings.all(reading => reading.issued is none) {
+    counted_readings(readings, term) == readings
+  }
+
   readings.filter(reading => {
     if rebilled.has(bill_of(reading)) { return false }
     if issues.withdraws(reading) { return reading.from <= term.to and term.from <= reading.to }

@@ -64,7 +64,7 @@ test "withdrawn figures that tie both count" {
   expect readings_that_count(given, term) == given
 }
 
-test "a withdrawn figure gives way neither to one that overlaps it, nor to its neighbors" {
+test "a withdrawn figure still counts when another overlaps it or is next to it" {
   (from, to) = each((3, 4), (5, 5), (6, 7), (3, 7), (3, 3), (7, 7))
   given = withdrawn_bill(4, 6, 3200) + [reading(8, 9, 1), reading(from, to, 1), reading(1, 2, 1)]
   expect readings_that_count(given, term) == given

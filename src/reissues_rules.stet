@@ -3,13 +3,14 @@
 part of reissues
 
 // The readings that a store's savings follow from.
-pub spec fn in_force(readings: [Reading], term: Period) -> [Reading] {
+pub spec fn counted_readings(readings: [Reading], term: Period) -> [Reading] {
   readings.filter(reading => counts(reading, readings, term))
 }
 
 spec fn counts(reading: Reading, readings: [Reading], term: Period) -> Bool {
   if is_rebilled(reading, readings) { return false }
-  not is_replaced(reading, readings) or (is_withdrawn(reading, readings) and touches(reading, term))
+  not is_replaced(reading, readings)
+    or (is_withdrawn(reading, readings) and figure_touches(reading, term))
 }
 
 pub spec fn is_same_bill(a: Reading, b: Reading) -> Bool { a.from == b.from and a.to == b.to }

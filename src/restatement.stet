@@ -12,7 +12,7 @@ import ./formula { Temperatures }
 import ./ids { repeated_id }
 import ./periods { Period, is_term, term_for, term_of }
 import ./problem { Problem }
-import ./reissues { in_force }
+import ./reissues { counted_readings }
 import ./rules { Basis, agreed_baseline, basis_for, lost_baseline }
 import ./store { Store, StoreResult, is_sound, original_savings, restate_store, restated_savings }
 import ./units { Energy, Money, Percent, per_kwh }
@@ -281,7 +281,7 @@ fn conclude(case: Case, term: Period, stores: [Store], results: [StoreResult]) -
   require stores.size == results.size
   proved require every one in results { has_ordered_periods(one) }
   proved require if case.contract.yearly is some(yearly) {
-    every year in yearly.years { same_totals(year, case, results) }
+    every year in yearly.years { results_match_case(year, case, results) }
   }
 
   claim if succeeds {

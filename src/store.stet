@@ -11,7 +11,7 @@ import ./problem { Problem }
 import ./readings {
   Metered, Reading, Tally, is_fully_read, is_metered, meter, reads_no_day_twice, total_read,
 }
-import ./reissues { in_force, readings_that_count }
+import ./reissues { counted_readings, readings_that_count }
 import ./rules {
   agreed_baseline, basis_for, days_of, days_of_term, degrees_on, has_accepted_days, lost_baseline,
   restated_baseline,
@@ -61,7 +61,7 @@ pub fn restate_store(
   for at, period in periods {
     invariant results.size == at
     invariant every done in 0..at {
-      is_sound_period(results[done], periods[done], in_force(store.readings, term))
+      is_sound_period(results[done], periods[done], counted_readings(store.readings, term))
         and has_baselines(results[done], store.changes, temperatures, yardstick.basis())
     }
 
@@ -92,11 +92,11 @@ pub spec fn is_sound(
   term = term_for(periods)
   basis = basis_for(store.formula, periods, temperatures, threshold)
   found.periods.size == periods.size
-    and reads_no_day_twice(in_force(store.readings, term))
+    and reads_no_day_twice(counted_readings(store.readings, term))
     and store.changes.all_distinct(change => unicode.trim(change.id))
     and every date in days_of_term(periods) { temperatures.has(date) }
     and every at, period in periods {
-      is_sound_period(found.periods[at], period, in_force(store.readings, term))
+      is_sound_period(found.periods[at], period, counted_readings(store.readings, term))
         and has_baselines(found.periods[at], store.changes, temperatures, basis)
     }
     and found.savings.original.units == found.periods.sum(each => each.savings.original.units)
@@ -144,7 +144,7 @@ pub spec fn original_savings(
   counted.sum(
     period => earned(
       period,
-      in_force(store.readings, term),
+      counted_readings(store.readings, term),
       agreed_baseline(period, store.formula, temperatures),
     )
   )
@@ -160,7 +160,7 @@ pub spec fn restated_savings(
   counted.sum(
     period => earned(
       period,
-      in_force(store.readings, term),
+      counted_readings(store.readings, term),
       restated_baseline(period, store.changes, temperatures, basis),
     )
   )
@@ -182,12 +182,12 @@ pub proof fn sound_savings(
   claim every at, period in periods {
     found.periods[at].savings.original.units == earned(
       period,
-      in_force(store.readings, term),
+      counted_readings(store.readings, term),
       agreed_baseline(period, store.formula, temperatures),
     )
       and found.periods[at].savings.restated.units == earned(
         period,
-        in_force(store.readings, term),
+        counted_readings(store.readings, term),
         restated_baseline(period, store.changes, temperatures, basis),
       )
   }
@@ -195,24 +195,24 @@ pub proof fn sound_savings(
   prove every at, period in periods {
     found.periods[at].savings.original.units == earned(
       period,
-      in_force(store.readings, term),
+      counted_readings(store.readings, term),
       agreed_baseline(period, store.formula, temperatures),
     )
   } by {
-    period_savings(found.periods[at], period, in_force(store.readings, term))
+    period_savings(found.periods[at], period, counted_readings(store.readings, term))
   }
 
   prove every at, period in periods {
     found.periods[at].savings.restated.units == earned(
       period,
-      in_force(store.readings, term),
+      counted_readings(store.readings, term),
       restated_baseline(period, store.changes, temperatures, basis),
     )
   } by {
-    period_savings(found.periods[at], period, in_force(store.readings, term))
+    period_savings(found.periods[at], period, counted_readings(store.readings, term))
   }
 
-  spec counted = in_force(store.readings, term)
+  spec counted = counted_readings(store.readings, term)
   prove found.periods.sum(each => each.savings.original.units) == periods.sum(
     period => earned(period, counted, agreed_baseline(period, store.formula, temperatures))
   )

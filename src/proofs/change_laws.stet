@@ -90,7 +90,7 @@ proof fn prove_only_the_chains_changes_move_the_fee(case: Case) {
       unchanged_chain(case, periods_in(year, case.contract.periods))
     }
 
-    same_years(restated_years(found), original_years(found), case.contract.fee, yearly)
+    same_outcomes(restated_years(found), original_years(found), case.contract.fee, yearly)
   }
 }
 

@@ -14,13 +14,13 @@ proof fn prove_a_bill_is_counted_once(case: Case) {
     prove every one in case.stores {
       every reading in one.readings { is_counted_once(reading, one.readings, term) }
     } by {
-      reissues.one_figure_a_bill(reading, in_force(one.readings, term))
+      reissues.one_figure_a_bill(reading, counted_readings(one.readings, term))
     }
   }
 }
 
 spec fn counts_no_day_twice(stores: [Store], term: Period) -> Bool {
-  every one in stores { reads_no_day_twice(in_force(one.readings, term)) }
+  every one in stores { reads_no_day_twice(counted_readings(one.readings, term)) }
 }
 
 proof fn prove_a_loss_counts_until_it_is_billed_again(case: Case) {
@@ -51,10 +51,10 @@ proof fn store_keeps_every_loss(found: StoreResult, given: Store, case: Case) {
 
   reissues.last_words_count(given.readings, term)
   prove every period in case.contract.periods {
-    total_read(period, in_force(given.readings, term))
+    total_read(period, counted_readings(given.readings, term))
       == total_read(period, last_words(given.readings))
   } by {
-    same_use(period, term, in_force(given.readings, term), last_words(given.readings))
+    same_use(period, term, counted_readings(given.readings, term), last_words(given.readings))
   }
 }
 
@@ -85,7 +85,7 @@ proof fn prove_missing_readings_earn_nothing(case: Case) {
     prove every reading in given.readings {
       is_replaced(reading, given.readings)
         or is_rebilled(reading, given.readings)
-        or in_force(given.readings, term).has(reading)
+        or counted_readings(given.readings, term).has(reading)
     }
   }
 }
@@ -193,14 +193,14 @@ proof fn marked_store_saves_no_more(marked: Store, given: Store, case: Case, cou
   spec term = term_for(case.contract.periods)
 
   require only_adds_nulls(marked, given), are_within(counted, term)
-  require reads_no_day_twice(in_force(marked.readings, term)),
-    reads_no_day_twice(in_force(given.readings, term))
+  require reads_no_day_twice(counted_readings(marked.readings, term)),
+    reads_no_day_twice(counted_readings(given.readings, term))
 
   claim original_for(marked, case, counted) <= original_for(given, case, counted)
   claim restated_for(marked, case, counted) <= restated_for(given, case, counted)
 
-  spec after = in_force(marked.readings, term)
-  spec before = in_force(given.readings, term)
+  spec after = counted_readings(marked.readings, term)
+  spec before = counted_readings(given.readings, term)
   reissues.nulls_hide_no_figure(marked.readings, given.readings, term)
   reissues.nulls_stay(marked.readings, given.readings, term)
   prove every period in counted {
@@ -227,7 +227,7 @@ proof fn marked_period(period: Period, term: Period, marked: [Reading], given: [
   claim if is_fully_read(period, marked) { is_fully_read(period, given) }
 
   prove every reading in marked {
-    if readings.touches(reading, term) { given.has(reading) }
+    if readings.figure_touches(reading, term) { given.has(reading) }
   }
 
   same_use(period, term, marked, given)

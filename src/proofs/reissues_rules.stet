@@ -16,23 +16,24 @@ proof fn same_ones_count(a: [Reading], b: [Reading], term: Period) {
 
 pub proof fn order_is_ignored(a: [Reading], b: [Reading], term: Period) {
   require is_permutation(a, b)
-  claim is_permutation(in_force(a, term), in_force(b, term))
+  claim is_permutation(counted_readings(a, term), counted_readings(b, term))
 
   same_ones_count(a, b, term)
 }
 
 // They differ only in their order, and in how often each null is listed.
-pub spec fn read_alike(a: [Reading], b: [Reading]) -> Bool {
+pub spec fn differs_in_order_and_repeated_nulls(a: [Reading], b: [Reading]) -> Bool {
   has_same_members(a, b) and is_permutation(with_figures(a), with_figures(b))
 }
 
 pub proof fn repeats_are_ignored(a: [Reading], b: [Reading], term: Period) {
   require has_same_members(a, b)
-  require reads_no_day_twice(in_force(a, term)), reads_no_day_twice(in_force(b, term))
-  claim read_alike(in_force(a, term), in_force(b, term))
+  require reads_no_day_twice(counted_readings(a, term)),
+    reads_no_day_twice(counted_readings(b, term))
+  claim differs_in_order_and_repeated_nulls(counted_readings(a, term), counted_readings(b, term))
 
   same_ones_count(a, b, term)
-  same_figures_once(in_force(a, term), in_force(b, term))
+  same_figures_once(counted_readings(a, term), counted_readings(b, term))
 }
 
 proof fn same_figures_once(a: [Reading], b: [Reading]) {
@@ -69,7 +70,7 @@ pub proof fn has_latest_version(reading: Reading, readings: [Reading]) {
 }
 
 pub proof fn tidying_changes_nothing(readings: [Reading], term: Period) {
-  claim is_permutation(in_force(tidied(readings), term), in_force(readings, term))
+  claim is_permutation(counted_readings(tidied(readings), term), counted_readings(readings, term))
 
   spec left = tidied(readings)
   prove every each in left { counts(each, left, term) == counts(each, readings, term) } by {
@@ -122,19 +123,19 @@ proof fn billed_when_tidied(null: Reading, readings: [Reading]) {
 }
 
 pub spec fn figures_in(term: Period, readings: [Reading]) -> [Reading] {
-  readings.filter(reading => touches(reading, term))
+  readings.filter(reading => figure_touches(reading, term))
 }
 
 // Unless the readings are refused, the term's figures that count are just its last words.
 pub proof fn last_words_count(readings: [Reading], term: Period) {
-  require reads_no_day_twice(in_force(readings, term))
+  require reads_no_day_twice(counted_readings(readings, term))
   claim is_permutation(
-    figures_in(term, in_force(readings, term)),
+    figures_in(term, counted_readings(readings, term)),
     figures_in(term, last_words(readings)),
   )
 
   prove every figure in readings {
-    if touches(figure, term) {
+    if figure_touches(figure, term) {
       counts(figure, readings, term) == is_last_word(figure, readings)
     }
   } by {
@@ -144,7 +145,7 @@ pub proof fn last_words_count(readings: [Reading], term: Period) {
 }
 
 proof fn last_word_counts(figure: Reading, readings: [Reading], term: Period) {
-  require readings.has(figure), touches(figure, term)
+  require readings.has(figure), figure_touches(figure, term)
   claim if is_last_word(figure, readings) { counts(figure, readings, term) }
 
   prove if is_rebilled(figure, readings) {
@@ -156,7 +157,9 @@ proof fn last_word_counts(figure: Reading, readings: [Reading], term: Period) {
 
 // Any other would clash with the last word on its first day in the term.
 proof fn only_last_word_counts(figure: Reading, readings: [Reading], term: Period) {
-  require reads_no_day_twice(in_force(readings, term)), readings.has(figure), touches(figure, term)
+  require reads_no_day_twice(counted_readings(readings, term)),
+    readings.has(figure),
+    figure_touches(figure, term)
   claim if counts(figure, readings, term) { is_last_word(figure, readings) }
 
   spec day = max(figure.from.day_number(), term.from.day_number())
@@ -179,23 +182,25 @@ proof fn has_latest_on(day: Int, readings: [Reading]) {
 // Each bill that has a null in `given`, and a day in the term, has a null in `marked`.
 pub spec fn keeps_nulls(marked: [Reading], given: [Reading], term: Period) -> Bool {
   every null in given {
-    if is_null_in(term, null) {
+    if null_touches(null, term) {
       any other in marked { other.kwh is none and is_same_bill(other, null) }
     }
   }
 }
 
-spec fn is_null_in(term: Period, reading: Reading) -> Bool {
+spec fn null_touches(reading: Reading, term: Period) -> Bool {
   reading.kwh is none and reading.from <= term.to and term.from <= reading.to
 }
 
 pub proof fn nulls_stay(marked: [Reading], given: [Reading], term: Period) {
-  require has_more_nulls(marked, given), reads_no_day_twice(in_force(given, term))
-  claim keeps_nulls(in_force(marked, term), in_force(given, term), term)
+  require has_more_nulls(marked, given), reads_no_day_twice(counted_readings(given, term))
+  claim keeps_nulls(counted_readings(marked, term), counted_readings(given, term), term)
 
-  prove every null in in_force(given, term) {
-    if is_null_in(term, null) {
-      any other in in_force(marked, term) { other.kwh is none and is_same_bill(other, null) }
+  prove every null in counted_readings(given, term) {
+    if null_touches(null, term) {
+      any other in counted_readings(marked, term) {
+        other.kwh is none and is_same_bill(other, null)
+      }
     }
   } by {
     nulls_rebill_nothing(null, marked, given, term)
@@ -204,8 +209,8 @@ pub proof fn nulls_stay(marked: [Reading], given: [Reading], term: Period) {
 }
 
 proof fn nulls_rebill_nothing(null: Reading, marked: [Reading], given: [Reading], term: Period) {
-  require has_more_nulls(marked, given), reads_no_day_twice(in_force(given, term))
-  require is_null_in(term, null), not is_rebilled(null, given)
+  require has_more_nulls(marked, given), reads_no_day_twice(counted_readings(given, term))
+  require null_touches(null, term), not is_rebilled(null, given)
   claim not is_rebilled(null, marked)
 
   same_figures(marked, given)
@@ -222,9 +227,11 @@ proof fn nulls_rebill_nothing(null: Reading, marked: [Reading], given: [Reading]
 }
 
 proof fn null_stays(null: Reading, marked: [Reading], given: [Reading], term: Period) {
-  require has_more_nulls(marked, given), null.kwh is none, in_force(given, term).has(null)
+  require has_more_nulls(marked, given), null.kwh is none, counted_readings(given, term).has(null)
   require not is_rebilled(null, marked)
-  claim any other in in_force(marked, term) { other.kwh is none and is_same_bill(other, null) }
+  claim any other in counted_readings(marked, term) {
+    other.kwh is none and is_same_bill(other, null)
+  }
 
   prove marked.has(null) and not is_replaced(null, given)
 
@@ -235,10 +242,11 @@ proof fn null_stays(null: Reading, marked: [Reading], given: [Reading], term: Pe
 // Unless one of the lists is refused, the same figures count in both.
 pub proof fn nulls_hide_no_figure(marked: [Reading], given: [Reading], term: Period) {
   require has_more_nulls(marked, given)
-  require reads_no_day_twice(in_force(marked, term)), reads_no_day_twice(in_force(given, term))
+  require reads_no_day_twice(counted_readings(marked, term)),
+    reads_no_day_twice(counted_readings(given, term))
   claim is_permutation(
-    figures_in(term, in_force(marked, term)),
-    figures_in(term, in_force(given, term)),
+    figures_in(term, counted_readings(marked, term)),
+    figures_in(term, counted_readings(given, term)),
   )
 
   same_figures(marked, given)

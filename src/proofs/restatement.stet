@@ -5,17 +5,18 @@ proof fn years_follow_from_the_case(case: Case, stores: [Store], results: [Store
   require is_permutation(stores, case.stores), stores.size == results.size
   require every at, given in stores { is_result_for(results[at], given, case) }
   claim if case.contract.yearly is some(yearly) {
-    every year in yearly.years { same_totals(year, case, results) }
+    every year in yearly.years { results_match_case(year, case, results) }
   }
 
   if case.contract.yearly is some(yearly) {
-    prove every year in yearly.years { same_totals(year, case, results) } by {
+    prove every year in yearly.years { results_match_case(year, case, results) } by {
       chains_year(year, case, stores, results)
     }
   }
 }
 
-spec fn same_totals(year: Year, case: Case, results: [StoreResult]) -> Bool {
+// The results add up, for this year, to what the case's own figures come to.
+spec fn results_match_case(year: Year, case: Case, results: [StoreResult]) -> Bool {
   counted = periods_in(year, case.contract.periods)
   results.sum(one => original_in(year, one))
       == case.stores.sum(given => original_for(given, case, counted))
@@ -30,7 +31,7 @@ spec fn same_totals(year: Year, case: Case, results: [StoreResult]) -> Bool {
 proof fn chains_year(year: Year, case: Case, stores: [Store], results: [StoreResult]) {
   require is_permutation(stores, case.stores), stores.size == results.size
   require every at, given in stores { is_result_for(results[at], given, case) }
-  claim same_totals(year, case, results)
+  claim results_match_case(year, case, results)
 
   spec counted = periods_in(year, case.contract.periods)
   prove every at, given in stores {
@@ -100,36 +101,36 @@ proof fn stores_year(year: Year, case: Case, given: Store, found: StoreResult) {
     store.sound_savings(
       found, given, case.contract.periods, temperatures, case.contract.threshold_percent,
     )
-    same_year(
+    same_sum_over_year(
       year,
       found.periods,
       case.contract.periods,
       each => each.savings.original.units,
       period => store.earned(
         period,
-        in_force(given.readings, term_for(case.contract.periods)),
+        counted_readings(given.readings, term_for(case.contract.periods)),
         agreed_baseline(period, given.formula, temperatures),
       ),
     )
-    same_year(
+    same_sum_over_year(
       year,
       found.periods,
       case.contract.periods,
       each => each.savings.restated.units,
       period => store.earned(
         period,
-        in_force(given.readings, term_for(case.contract.periods)),
+        counted_readings(given.readings, term_for(case.contract.periods)),
         rules.restated_baseline(period, given.changes, temperatures, basis),
       ),
     )
-    same_year(
+    same_sum_over_year(
       year,
       found.periods,
       case.contract.periods,
       each => each.agreed_baseline.units,
       period => agreed_baseline(period, given.formula, temperatures),
     )
-    same_year(
+    same_sum_over_year(
       year,
       found.periods,
       case.contract.periods,
@@ -139,7 +140,7 @@ proof fn stores_year(year: Year, case: Case, given: Store, found: StoreResult) {
   }
 }
 
-proof fn same_year(
+proof fn same_sum_over_year(
   year: Year,
   results: [store.PeriodResult],
   term: [Period],
@@ -155,6 +156,6 @@ proof fn same_year(
     == periods_in(year, term).sum(expected)
 
   if term.size > 0 {
-    same_year(year, results[..term.size - 1], term[..term.size - 1], found, expected)
+    same_sum_over_year(year, results[..term.size - 1], term[..term.size - 1], found, expected)
   }
 }

@@ -5,21 +5,21 @@ part of laws
 // does listing a store's readings or changes in another order.
 proof fn work_and_order_never_move_the_fee(case: Case, stores: List<Store>) {
   require stores.size == case.stores.size
-  require every at, one in stores { is_alike(one, case.stores[at]) }
+  require every at, one in stores { differs_in_work_and_order(one, case.stores[at]) }
 
   spec other = Case { ..case, stores }
   claim if restate(case) returns a and restate(other) returns b { is_same_money(a, b) }
 
   spec term = term_for(case.contract.periods)
-  prove every at, one in stores { counts_alike(one, case.stores[at], term) } by {
+  prove every at, one in stores { differs_in_what_is_ignored(one, case.stores[at], term) } by {
     reissues.order_is_ignored(one.readings, case.stores[at].readings, term)
   }
 
-  alike_chains_come_to_the_same_money(case, stores)
+  what_is_ignored_never_moves_the_fee(case, stores)
 }
 
 // The stores differ only in their ids, the contractor's changes and the order of their lists.
-spec fn is_alike(a: Store, b: Store) -> Bool {
+spec fn differs_in_work_and_order(a: Store, b: Store) -> Bool {
   a.station == b.station
     and a.formula == b.formula
     and is_permutation(a.readings, b.readings)
@@ -36,11 +36,11 @@ proof fn prove_earlier_versions_never_move_the_fee(case: Case, stores: List<Stor
   claim if restate(case) returns a and restate(other) returns b { is_same_money(a, b) }
 
   spec term = term_for(case.contract.periods)
-  prove every at, one in stores { counts_alike(one, case.stores[at], term) } by {
+  prove every at, one in stores { differs_in_what_is_ignored(one, case.stores[at], term) } by {
     reissues.tidying_changes_nothing(case.stores[at].readings, term)
   }
 
-  alike_chains_come_to_the_same_money(case, stores)
+  what_is_ignored_never_moves_the_fee(case, stores)
 }
 
 proof fn prove_repeated_readings_never_move_the_fee(case: Case, stores: List<Store>) {
@@ -55,39 +55,42 @@ proof fn prove_repeated_readings_never_move_the_fee(case: Case, stores: List<Sto
 
   if restate(case) returns _ and restate(other) returns _ {
     spec term = term_for(case.contract.periods)
-    prove every at, one in stores { counts_alike(one, case.stores[at], term) } by {
+    prove every at, one in stores { differs_in_what_is_ignored(one, case.stores[at], term) } by {
       reissues.repeats_are_ignored(one.readings, case.stores[at].readings, term)
     }
 
-    alike_chains_come_to_the_same_money(case, stores)
+    what_is_ignored_never_moves_the_fee(case, stores)
   }
 }
 
-// As `is_alike`, but they may also differ in the readings that don't count.
-spec fn counts_alike(a: Store, b: Store, term: Period) -> Bool {
+// They may also differ in repeated nulls, and in the readings that don't count.
+spec fn differs_in_what_is_ignored(a: Store, b: Store, term: Period) -> Bool {
   a.station == b.station
     and a.formula == b.formula
-    and read_alike(in_force(a.readings, term), in_force(b.readings, term))
+    and differs_in_order_and_repeated_nulls(
+      counted_readings(a.readings, term),
+      counted_readings(b.readings, term),
+    )
     and is_permutation(by_chain(a.changes), by_chain(b.changes))
 }
 
-proof fn alike_chains_come_to_the_same_money(case: Case, stores: List<Store>) {
+proof fn what_is_ignored_never_moves_the_fee(case: Case, stores: List<Store>) {
   spec term = term_for(case.contract.periods)
 
   require stores.size == case.stores.size
-  require every at, one in stores { counts_alike(one, case.stores[at], term) }
+  require every at, one in stores { differs_in_what_is_ignored(one, case.stores[at], term) }
 
   spec other = Case { ..case, stores }
   claim if restate(case) returns a and restate(other) returns b { is_same_money(a, b) }
 
-  alike_chains(case, stores, case.contract.periods)
+  chains_have_the_same_totals(case, stores, case.contract.periods)
 
   // The same goes for each year's periods.
   prove every year in years_of(case) {
     has_same_totals(case, other, periods_in(year, case.contract.periods))
   } by {
     // The lemma holds for any periods.
-    alike_chains(case, stores, periods_in(year, case.contract.periods))
+    chains_have_the_same_totals(case, stores, periods_in(year, case.contract.periods))
   }
 
   same_totals_come_to_the_same_money(case, stores)
@@ -124,8 +127,8 @@ proof fn same_totals_come_to_the_same_money(case: Case, stores: List<Store>) {
   claim if restate(case) returns a and restate(other) returns b { is_same_money(a, b) }
 
   if case.contract.yearly is some(yearly) and restate(case) returns a and restate(other) returns b {
-    same_years(original_years(a), original_years(b), case.contract.fee, yearly)
-    same_years(restated_years(a), restated_years(b), case.contract.fee, yearly)
+    same_outcomes(original_years(a), original_years(b), case.contract.fee, yearly)
+    same_outcomes(restated_years(a), restated_years(b), case.contract.fee, yearly)
   }
 }
 
@@ -133,11 +136,11 @@ spec fn years_of(case: Case) -> [Year] {
   if case.contract.yearly is some(yearly) { yearly.years } else { [] }
 }
 
-proof fn alike_chains(case: Case, stores: List<Store>, counted: [Period]) {
+proof fn chains_have_the_same_totals(case: Case, stores: List<Store>, counted: [Period]) {
   spec term = term_for(case.contract.periods)
 
   require stores.size == case.stores.size
-  require every at, one in stores { counts_alike(one, case.stores[at], term) }
+  require every at, one in stores { differs_in_what_is_ignored(one, case.stores[at], term) }
 
   spec other = Case { ..case, stores }
   claim has_same_totals(case, other, counted)
@@ -148,26 +151,26 @@ proof fn alike_chains(case: Case, stores: List<Store>, counted: [Period]) {
       and agreed_for(one, other, counted) == agreed_for(case.stores[at], case, counted)
       and lost_for(one, other, counted) == lost_for(case.stores[at], case, counted)
   } by {
-    alike_stores_save_the_same(one, case.stores[at], case, counted)
+    stores_save_the_same(one, case.stores[at], case, counted)
   }
 }
 
-proof fn alike_stores_save_the_same(a: Store, b: Store, case: Case, counted: [Period]) {
+proof fn stores_save_the_same(a: Store, b: Store, case: Case, counted: [Period]) {
   spec term = term_for(case.contract.periods)
 
-  require counts_alike(a, b, term)
+  require differs_in_what_is_ignored(a, b, term)
 
   claim original_for(a, case, counted) == original_for(b, case, counted)
   claim restated_for(a, case, counted) == restated_for(b, case, counted)
   claim lost_for(a, case, counted) == lost_for(b, case, counted)
 
   prove every period in counted {
-    is_fully_read(period, in_force(a.readings, term))
-        == is_fully_read(period, in_force(b.readings, term))
-      and total_read(period, in_force(a.readings, term))
-        == total_read(period, in_force(b.readings, term))
+    is_fully_read(period, counted_readings(a.readings, term))
+        == is_fully_read(period, counted_readings(b.readings, term))
+      and total_read(period, counted_readings(a.readings, term))
+        == total_read(period, counted_readings(b.readings, term))
   } by {
-    same_readings(period, in_force(a.readings, term), in_force(b.readings, term))
+    same_readings(period, counted_readings(a.readings, term), counted_readings(b.readings, term))
   }
 
   if case.weather.get(a.station) is some(temperatures) {
@@ -185,7 +188,7 @@ proof fn alike_stores_save_the_same(a: Store, b: Store, case: Case, counted: [Pe
 }
 
 proof fn same_readings(period: Period, a: [Reading], b: [Reading]) {
-  require read_alike(a, b)
+  require differs_in_order_and_repeated_nulls(a, b)
   claim is_fully_read(period, a) == is_fully_read(period, b)
   claim total_read(period, a) == total_read(period, b)
 

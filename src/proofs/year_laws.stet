@@ -214,7 +214,7 @@ proof fn better_year(
 }
 
 // The same savings and guarantees come to the same outcomes.
-proof fn same_years(a: [YearOutcome], b: [YearOutcome], terms: Terms, yearly: Yearly) {
+proof fn same_outcomes(a: [YearOutcome], b: [YearOutcome], terms: Terms, yearly: Yearly) {
   require are_outcomes(a, terms, yearly), are_outcomes(b, terms, yearly)
   require every at, each in a {
     each.savings_kwh == b[at].savings_kwh and each.guaranteed_kwh == b[at].guaranteed_kwh
@@ -222,10 +222,16 @@ proof fn same_years(a: [YearOutcome], b: [YearOutcome], terms: Terms, yearly: Ye
 
   claim a == b
 
-  prove every at, each in a { each == b[at] } by { same_year(a, b, terms, yearly, at) }
+  prove every at, each in a { each == b[at] } by { same_outcome_at(a, b, terms, yearly, at) }
 }
 
-proof fn same_year(a: [YearOutcome], b: [YearOutcome], terms: Terms, yearly: Yearly, at: Int) {
+proof fn same_outcome_at(
+  a: [YearOutcome],
+  b: [YearOutcome],
+  terms: Terms,
+  yearly: Yearly,
+  at: Int,
+) {
   require are_outcomes(a, terms, yearly), are_outcomes(b, terms, yearly), 0 <= at < a.size
   require every other, each in a {
     each.savings_kwh == b[other].savings_kwh and each.guaranteed_kwh == b[other].guaranteed_kwh
@@ -233,5 +239,5 @@ proof fn same_year(a: [YearOutcome], b: [YearOutcome], terms: Terms, yearly: Yea
 
   claim a[at] == b[at]
 
-  if at > 0 { same_year(a, b, terms, yearly, at - 1) }
+  if at > 0 { same_outcome_at(a, b, terms, yearly, at - 1) }
 }
