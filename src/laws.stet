@@ -9,7 +9,7 @@ import ./changes { Change }
 import ./fee { Settlement, Terms, is_settlement }
 import ./formula { Temperatures }
 import ./periods { Period, are_within, periods_are_within, term_for }
-import ./readings { Reading, is_fully_read, reads_no_day_twice, total_read }
+import ./readings { Reading, is_figure, is_fully_read, is_null, reads_no_day_twice, total_read }
 import ./reissues {
   figures_in, has_more_nulls, has_same_members, counted_readings, is_rebilled, is_replaced,
   is_same_bill, last_words, differs_in_order_and_repeated_nulls, tidied, with_figures,
@@ -182,12 +182,11 @@ pub proof fn a_bill_is_counted_once(case: Case) {
 }
 
 spec fn is_counted_once(reading: Reading, readings: [Reading], term: Period) -> Bool {
-  counted_readings(readings, term)
-        .count(other => other.kwh is not none and is_same_bill(other, reading))
-      <= 1
+  counted = counted_readings(readings, term)
+  counted.count(other => is_figure(other) and is_same_bill(other, reading)) <= 1
     and (is_replaced(reading, readings)
-      or (reading.kwh is none and is_rebilled(reading, readings))
-      or counted_readings(readings, term).has(reading))
+      or (is_null(reading) and is_rebilled(reading, readings))
+      or counted.has(reading))
 }
 
 // Whatever else is listed, a figure counts against its period until later figures cover all of its
@@ -221,8 +220,8 @@ spec fn is_charged_with(found: PeriodResult, used: Int) -> Bool {
   }
 }
 
-// Whatever else was read, nobody is paid for a period that has a reading with no figure, unless
-// that has been replaced or rebilled.
+// Whatever else was read, nobody is paid for a period that has a null, unless that has been
+// replaced or rebilled.
 pub proof fn missing_readings_earn_nothing(case: Case) {
   claim if restate(case) returns found {
     every given in case.stores {
@@ -237,15 +236,15 @@ pub proof fn missing_readings_earn_nothing(case: Case) {
 
 spec fn pays_for_no_gap(found: StoreResult, readings: [Reading]) -> Bool {
   every each in found.periods {
-    if lacks_a_figure(each.period, readings) {
+    if has_a_standing_null(each.period, readings) {
       each.savings.original <= 0 and each.savings.restated <= 0
     }
   }
 }
 
-spec fn lacks_a_figure(period: Period, readings: [Reading]) -> Bool {
+spec fn has_a_standing_null(period: Period, readings: [Reading]) -> Bool {
   any reading in readings {
-    reading.kwh is none
+    is_null(reading)
       and reading.from <= period.to
       and period.from <= reading.to
       and not is_replaced(reading, readings)

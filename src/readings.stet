@@ -10,6 +10,10 @@ import ./units { Energy, MicroKwh, Usage, to_energy, to_micro }
 pub data Reading { from: Date, to: Date, kwh: Usage?, issued: Date? = none }
   where from <= to, "a reading can't end before it starts"
 
+internal fn Reading.is_figure(self) -> Bool { @kwh is not none }
+
+internal fn Reading.is_null(self) -> Bool { @kwh is none }
+
 // A period's whole use, or else its first day that's missing.
 pub type Metered = kwh(Energy) | missing(Date)
 
@@ -30,7 +34,7 @@ pub fn meter(periods: [Period], readings: [Reading]) -> List<Tally> {
   claim if succeeds { reads_no_day_twice(readings) }
 
   taken = in_order_of_date(readings)
-  gaps = readings.filter(reading => reading.kwh is none)
+  gaps = readings.filter(reading => reading.is_null())
   var tallies = List<Tally>()
   for at, period in periods {
     found = meter_period(period, taken)
@@ -40,6 +44,11 @@ pub fn meter(periods: [Period], readings: [Reading]) -> List<Tally> {
 
   tallies
 }
+
+// The claims have their own words for these, so that a slip in the code's can't change them too.
+pub spec fn is_figure(reading: Reading) -> Bool { reading.kwh is not none }
+
+pub spec fn is_null(reading: Reading) -> Bool { reading.kwh is none }
 
 pub spec fn is_metered(found: Metered, period: Period, readings: [Reading]) -> Bool {
   follows_from(found, period, readings, readings)
@@ -91,23 +100,23 @@ spec fn are_read(first: Int, end: Int, readings: [Reading]) -> Bool {
 // One of those days is marked missing.
 spec fn has_gap(first: Int, end: Int, readings: [Reading]) -> Bool {
   first < end and any reading in readings {
-    reading.kwh is none and reading.from.day_number() < end and first <= reading.to.day_number()
+    is_null(reading) and reading.from.day_number() < end and first <= reading.to.day_number()
   }
 }
 
 pub spec fn is_read_by(day: Int, reading: Reading) -> Bool {
-  reading.kwh is not none and reading.from.day_number() <= day <= reading.to.day_number()
+  is_figure(reading) and reading.from.day_number() <= day <= reading.to.day_number()
 }
 
 spec fn figures_overlap(a: Reading, b: Reading) -> Bool {
-  a.kwh is not none
-    and b.kwh is not none
+  is_figure(a)
+    and is_figure(b)
     and a.from.day_number() <= b.to.day_number()
     and b.from.day_number() <= a.to.day_number()
 }
 
 pub spec fn figure_touches(reading: Reading, period: Period) -> Bool {
-  reading.kwh is not none
+  is_figure(reading)
     and reading.from.day_number() <= period.to.day_number()
     and period.from.day_number() <= reading.to.day_number()
 }
@@ -122,23 +131,23 @@ spec fn use_in(period: Period, reading: Reading) -> Int {
   if figure_touches(reading, period) and reading.kwh is some(kwh) { kwh.units * 100 } else { 0 }
 }
 
-// Each reading has a figure, and ends before any later one starts.
+// Each reading is a figure, and ends before any later one starts.
 spec fn is_in_order(readings: [Reading]) -> Bool {
   every at, reading in readings {
-    reading.kwh is not none and every earlier in 0..at {
+    is_figure(reading) and every earlier in 0..at {
       readings[earlier].to.day_number() < reading.from.day_number()
     }
   }
 }
 
-// Returns the readings that have figures.
+// Returns the figures, and leaves out the nulls.
 fn in_order_of_date(readings: [Reading]) -> List<Reading> {
   claim if succeeds { is_in_order(result) }
   claim if succeeds {
-    is_permutation(result, readings.filter(reading => reading.kwh is not none))
+    is_permutation(result, readings.filter(reading => is_figure(reading)))
   }
 
-  taken = readings.filter(reading => reading.kwh is not none).sorted_by(reading => reading.from)
+  taken = readings.filter(reading => reading.is_figure()).sorted_by(reading => reading.from)
   for at in 1..taken.size {
     invariant is_in_order(taken[..min(at, taken.size)])
 
@@ -155,8 +164,8 @@ proof fn same_metering(
   gaps: [Reading],
   readings: [Reading],
 ) {
-  require is_permutation(taken, readings.filter(reading => reading.kwh is not none))
-  require gaps == readings.filter(reading => reading.kwh is none)
+  require is_permutation(taken, readings.filter(reading => is_figure(reading)))
+  require gaps == readings.filter(reading => is_null(reading))
   require follows_from(found, period, taken, gaps)
   claim is_metered(found, period, readings)
   claim total_read(period, taken) == total_read(period, readings)
@@ -169,7 +178,7 @@ proof fn same_metering(
 
 // Makes the period missing from its first day that's marked so, unless an earlier one is unread.
 fn with_gaps(found: Metered, period: Period, gaps: [Reading]) -> Metered {
-  proved require every gap in gaps { gap.kwh is none }
+  proved require every gap in gaps { is_null(gap) }
   claim every readings: List<Reading> {
     if follows_from(found, period, readings, []) { follows_from(result, period, readings, gaps) }
   }

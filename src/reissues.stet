@@ -5,7 +5,7 @@ part reissues_rules, proofs/reissues, proofs/reissues_rules
 import time { Date }
 import ./day_set { DaySet }
 import ./periods { Period }
-import ./readings { Reading, is_read_by, reads_no_day_twice, figure_touches }
+import ./readings { Reading, figure_touches, is_figure, is_null, is_read_by, reads_no_day_twice }
 
 type Bill = (Date, Date)
 
@@ -46,7 +46,7 @@ fn rebilled_bills(readings: [Reading], issues: Issues) -> Set<Bill> {
     .filter(reading => withdrawn.has(bill_of(reading)) and not issues.of_all.replaces(reading))
     .sorted_by(issue_day)
 
-  figures = readings.filter(reading => reading.kwh is not none).sorted_by(issue_day)
+  figures = readings.filter(reading => reading.is_figure()).sorted_by(issue_day)
   prove every null: Reading {
     is_billed_since(null, figures) == is_billed_since(null, readings)
   }
@@ -58,7 +58,7 @@ fn rebilled_bills(readings: [Reading], issues: Issues) -> Set<Bill> {
 // so that each figure is only added once.
 fn billed_since(nulls: [Reading], figures: [Reading]) -> Set<Bill> {
   proved require is_in_order_of_issue(nulls), is_in_order_of_issue(figures)
-  proved require every figure in figures { figure.kwh is not none }
+  proved require every figure in figures { is_figure(figure) }
   claim every each: Reading {
     result.has(bill_of(each))
       == any null in nulls { is_same_bill(null, each) and is_billed_since(null, figures) }
@@ -98,14 +98,14 @@ type Issues { of_all: LatestIssues, of_figures: LatestIssues }
 fn Issues.new(readings: [Reading]) -> Issues {
   claim result.describe(readings)
 
-  figures = readings.filter(reading => reading.kwh is not none)
+  figures = readings.filter(reading => reading.is_figure())
   Issues { of_all: LatestIssues(readings), of_figures: LatestIssues(figures) }
 }
 
 // A figure is withdrawn if only nulls replace it. To drop it would let a null hide a loss, and to
 // keep it earns nothing, since the null makes its period missing.
 fn Issues.withdraws(self, reading: Reading) -> Bool {
-  reading.kwh is not none and @of_all.replaces(reading) and not @of_figures.replaces(reading)
+  reading.is_figure() and @of_all.replaces(reading) and not @of_figures.replaces(reading)
 }
 
 // When each bill was last issued. A bill is left out if none of its versions says.

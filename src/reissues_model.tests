@@ -42,6 +42,10 @@ fn Row.reading(self) -> Reading {
   reissue(@span.from, @span.to, figure, issued: @issue)
 }
 
+fn Row.is_figure(self) -> Bool { @kwh is not none }
+
+fn Row.is_null(self) -> Bool { @kwh is none }
+
 fn Row.covers(self, today: Int) -> Bool { @span.from <= today <= @span.to }
 
 fn Row.is_replaced(self, rows: [Row]) -> Bool {
@@ -50,15 +54,15 @@ fn Row.is_replaced(self, rows: [Row]) -> Bool {
 
 fn Row.is_rebilled(self, rows: [Row]) -> Bool {
   own = rows.filter(row => row.span == @span)
-  last_figure = own.filter(row => row.kwh is not none).map(row => row.issue).max() else return false
-  last_null = own.filter(row => row.kwh is none).map(row => row.issue).max() else return false
+  last_figure = own.filter(row => row.is_figure()).map(row => row.issue).max() else return false
+  last_null = own.filter(row => row.is_null()).map(row => row.issue).max() else return false
   last_figure < last_null and billed_days.filter(today => @covers(today)).all(today => {
-    rows.any(row => row.kwh is not none and row.covers(today) and row.issue >= last_null)
+    rows.any(row => row.is_figure() and row.covers(today) and row.issue >= last_null)
   })
 }
 
 fn figures_that_count(rows: [Row]) -> List<Row> {
-  figures = rows.filter(row => row.kwh is not none)
+  figures = rows.filter(row => row.is_figure())
   last = figures.filter(row => not row.is_replaced(figures) and not row.is_rebilled(rows))
   last.filter(row => not row.is_replaced(rows) or term.any(today => row.covers(today)))
 }
@@ -72,7 +76,7 @@ fn billed_case(rows: [Row]) -> Case {
 fn expect_rows_to_match_the_model(rows: [Row], seed: u64) {
   figures = figures_that_count(rows)
   nulls =
-    rows.filter(row => row.kwh is none and not row.is_replaced(rows) and not row.is_rebilled(rows))
+    rows.filter(row => row.is_null() and not row.is_replaced(rows) and not row.is_rebilled(rows))
   var case = billed_case(rows), rng = random.new(seed)
   rng.shuffle(edit case.stores[0].readings)
 
@@ -126,7 +130,7 @@ test "repeating a reading changes nothing, or is refused" (bills: Bills, history
   expected = restate(billed_case(rows)) catch _ { return }
   for row in rows {
     found = restate(billed_case(rows + [row])) catch refusal {
-      expect row.kwh is not none and refusal.problem == :readings_overlap(day(row.span.from))
+      expect row.is_figure() and refusal.problem == :readings_overlap(day(row.span.from))
       continue
     }
 

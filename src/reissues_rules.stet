@@ -28,11 +28,11 @@ pub spec fn is_replaced(reading: Reading, readings: [Reading]) -> Bool {
 }
 
 pub spec fn is_replaced_by_figure(reading: Reading, readings: [Reading]) -> Bool {
-  any other in readings { other.kwh is not none and is_later_version(other, reading) }
+  any other in readings { is_figure(other) and is_later_version(other, reading) }
 }
 
 spec fn is_withdrawn(reading: Reading, readings: [Reading]) -> Bool {
-  reading.kwh is not none
+  is_figure(reading)
     and is_replaced(reading, readings)
     and not is_replaced_by_figure(reading, readings)
 }
@@ -79,7 +79,7 @@ spec fn is_latest_on(day: Int, figure: Reading, readings: [Reading]) -> Bool {
 }
 
 pub spec fn with_figures(readings: [Reading]) -> [Reading] {
-  readings.filter(reading => reading.kwh is not none)
+  readings.filter(reading => is_figure(reading))
 }
 
 // What's left once every reading that a figure replaces is deleted.

@@ -53,7 +53,7 @@ proof fn same_figures_once(a: [Reading], b: [Reading]) {
 proof fn listed_once(figure: Reading, readings: [Reading]) {
   require reads_no_day_twice(readings)
   claim with_figures(readings).count_of(figure)
-    == if figure.kwh is not none and readings.has(figure) { 1 } else { 0 }
+    == if is_figure(figure) and readings.has(figure) { 1 } else { 0 }
 
   one_figure_a_bill(figure, readings)
 }
@@ -115,7 +115,7 @@ proof fn billed_when_tidied(null: Reading, readings: [Reading]) {
 
   prove every figure in readings {
     if is_replaced_by_figure(figure, readings) {
-      any last in tidied(readings) { last.kwh is not none and is_later_version(last, figure) }
+      any last in tidied(readings) { is_figure(last) and is_later_version(last, figure) }
     }
   } by {
     has_latest_version(figure, with_figures(readings))
@@ -183,13 +183,13 @@ proof fn has_latest_on(day: Int, readings: [Reading]) {
 pub spec fn keeps_nulls(marked: [Reading], given: [Reading], term: Period) -> Bool {
   every null in given {
     if null_touches(null, term) {
-      any other in marked { other.kwh is none and is_same_bill(other, null) }
+      any other in marked { is_null(other) and is_same_bill(other, null) }
     }
   }
 }
 
 spec fn null_touches(reading: Reading, term: Period) -> Bool {
-  reading.kwh is none and reading.from <= term.to and term.from <= reading.to
+  is_null(reading) and reading.from <= term.to and term.from <= reading.to
 }
 
 pub proof fn nulls_stay(marked: [Reading], given: [Reading], term: Period) {
@@ -198,9 +198,7 @@ pub proof fn nulls_stay(marked: [Reading], given: [Reading], term: Period) {
 
   prove every null in counted_readings(given, term) {
     if null_touches(null, term) {
-      any other in counted_readings(marked, term) {
-        other.kwh is none and is_same_bill(other, null)
-      }
+      any other in counted_readings(marked, term) { is_null(other) and is_same_bill(other, null) }
     }
   } by {
     nulls_rebill_nothing(null, marked, given, term)
@@ -227,11 +225,9 @@ proof fn nulls_rebill_nothing(null: Reading, marked: [Reading], given: [Reading]
 }
 
 proof fn null_stays(null: Reading, marked: [Reading], given: [Reading], term: Period) {
-  require has_more_nulls(marked, given), null.kwh is none, counted_readings(given, term).has(null)
+  require has_more_nulls(marked, given), is_null(null), counted_readings(given, term).has(null)
   require not is_rebilled(null, marked)
-  claim any other in counted_readings(marked, term) {
-    other.kwh is none and is_same_bill(other, null)
-  }
+  claim any other in counted_readings(marked, term) { is_null(other) and is_same_bill(other, null) }
 
   prove marked.has(null) and not is_replaced(null, given)
 
@@ -256,15 +252,15 @@ pub proof fn nulls_hide_no_figure(marked: [Reading], given: [Reading], term: Per
 
 proof fn same_figures(marked: [Reading], given: [Reading]) {
   require has_more_nulls(marked, given)
-  claim every each in marked { each.kwh is none or given.has(each) }
+  claim every each in marked { is_null(each) or given.has(each) }
   claim every each: Reading { is_last_word(each, marked) == is_last_word(each, given) }
 
-  prove every each in marked { each.kwh is none or given.has(each) }
+  prove every each in marked { is_null(each) or given.has(each) }
 }
 
 pub proof fn one_figure_a_bill(bill: Reading, readings: [Reading]) {
   require reads_no_day_twice(readings)
-  claim readings.count(other => other.kwh is not none and is_same_bill(other, bill)) <= 1
+  claim readings.count(other => is_figure(other) and is_same_bill(other, bill)) <= 1
 
   if readings.size > 0 { one_figure_a_bill(bill, readings[..readings.size - 1]) }
 }
