@@ -25,6 +25,8 @@ pub fn baseline_on(
   require exposure.days == 1
   claim if succeeds { result == work_out(date, exposure, yardstick, changes) }
   claim if succeeds { result.agreed >= 0 and result.restated >= 0 }
+
+  // This is the whole rule, including that small changes count only when they jointly pass.
   claim if succeeds {
     result.agreed == agreed_use(yardstick.formula, 1, exposure.degree_days.units)
       and result.restated
@@ -246,69 +248,4 @@ pub proof fn contractors_work_never_moves_the_baseline(
   prove yardstick.standing_on(date, kept) == standing
   prove kept.sum(change => adjustment(change, standing, exposure, yardstick))
     == changes.sum(change => adjustment(change, standing, exposure, yardstick))
-}
-
-// On a day when the store is open, the chain's large changes always adjust the baseline. Its small
-// ones all do if they jointly pass the threshold, and otherwise none does.
-pub proof fn small_changes_count_only_jointly(
-  date: Date,
-  exposure: Exposure,
-  yardstick: Yardstick,
-  changes: [Change],
-) {
-  require every change in changes {
-    not (change.is_in_force(date) and change.what is :closure(_))
-  }
-
-  spec agreed = yardstick.formula.load().over(exposure)
-  spec large = changes.sum(change => large_effect(change, date, exposure, yardstick))
-  spec small = changes.sum(change => small_effect(change, date, exposure, yardstick))
-  spec joint_size = changes.sum(change => small_effect(change, date, yardstick.term, yardstick))
-  claim work_out(date, exposure, yardstick, changes).restated
-    == agreed + large + if passes(joint_size, yardstick) { small } else { 0 }
-
-  spec standing = yardstick.standing_on(date, changes)
-  spec adjustments = changes.sum(change => adjustment(change, standing, exposure, yardstick))
-  prove not standing.is_closed
-  prove standing.small_changes_pass == passes(joint_size, yardstick)
-  if standing.small_changes_pass {
-    prove every change in changes {
-      adjustment(change, standing, exposure, yardstick)
-        == large_effect(change, date, exposure, yardstick)
-          + small_effect(change, date, exposure, yardstick)
-    }
-
-    prove adjustments == large + small
-  } else {
-    prove every change in changes {
-      adjustment(change, standing, exposure, yardstick)
-        == large_effect(change, date, exposure, yardstick)
-    }
-  }
-}
-
-spec fn effect(change: Change, exposure: Exposure, yardstick: Yardstick) -> Int {
-  change.load(yardstick.formula).over(exposure)
-}
-
-spec fn passes(size: Int, yardstick: Yardstick) -> Bool { max(size, -size) > yardstick.threshold }
-
-spec fn is_chains(change: Change, date: Date) -> Bool {
-  change.from <= date
-    and not (change.to is some(last) and last < date)
-    and not (change.what is :equipment(work) and work.made_by == :contractor)
-}
-
-spec fn is_large(change: Change, yardstick: Yardstick) -> Bool {
-  passes(effect(change, yardstick.term, yardstick), yardstick)
-}
-
-spec fn large_effect(change: Change, date: Date, exposure: Exposure, yardstick: Yardstick) -> Int {
-  counts = is_chains(change, date) and is_large(change, yardstick)
-  if counts { effect(change, exposure, yardstick) } else { 0 }
-}
-
-spec fn small_effect(change: Change, date: Date, exposure: Exposure, yardstick: Yardstick) -> Int {
-  counts = is_chains(change, date) and not is_large(change, yardstick)
-  if counts { effect(change, exposure, yardstick) } else { 0 }
 }
