@@ -1,11 +1,13 @@
 // Restates one store's baseline for one day.
+part proofs/baseline
+
 import time { Date }
 import ./changes { Change, Standing, Yardstick }
 import ./formula { Exposure }
 import ./problem { Problem }
 import ./rules {
-  agreed_use, is_accepted, is_possible, lost_use, open_use, restated_use, role_on, total_use,
-  use_of,
+  agreed_use, by_chain, is_accepted, is_possible, lost_use, open_use, restated_use, role_on,
+  total_use, use_of,
 }
 import ./units { MicroKwh }
 
@@ -121,97 +123,6 @@ pub fn adjustment(
   }
 }
 
-proof fn follows_the_rules(
-  date: Date,
-  exposure: Exposure,
-  yardstick: Yardstick,
-  changes: [Change],
-) {
-  require exposure.days == 1
-  require changes.count(change => role_on(date, change, yardstick.basis()) == :closure) <= 1
-  claim work_out(date, exposure, yardstick, changes).restated
-    == restated_use(date, exposure.degree_days.units, changes, yardstick.basis())
-
-  spec basis = yardstick.basis()
-  spec degrees = exposure.degree_days.units
-  spec agreed = agreed_use(yardstick.formula, 1, degrees)
-  spec standing = yardstick.standing_on(date, changes)
-  spec adjustments = changes.sum(change => adjustment(change, standing, exposure, yardstick))
-  prove yardstick.formula.load().over(exposure) == agreed
-  if standing.is_closed {
-    prove every change in changes {
-      adjustment(change, standing, exposure, yardstick)
-        == if role_on(date, change, basis) == :closure {
-          use_of(change, yardstick.formula, 1, degrees) - agreed
-        } else {
-          0
-        }
-    }
-
-    prove changes.count(change => role_on(date, change, basis) == :closure) == 1
-    prove adjustments == total_use(:closure, date, changes, basis, 1, degrees) - agreed
-  } else {
-    prove every change in changes { role_on(date, change, basis) != :closure }
-    prove every change in changes {
-      adjustment(change, standing, exposure, yardstick)
-        == adjustment_if_open(change, standing, exposure, yardstick)
-    }
-
-    prove adjustments
-      == changes.sum(change => adjustment_if_open(change, standing, exposure, yardstick))
-    follows_the_open_rules(date, exposure, yardstick, changes)
-  }
-}
-
-proof fn follows_the_open_rules(
-  date: Date,
-  exposure: Exposure,
-  yardstick: Yardstick,
-  changes: [Change],
-) {
-  require exposure.days == 1
-
-  spec standing = yardstick.standing_on(date, changes)
-  spec basis = yardstick.basis()
-  spec degrees = exposure.degree_days.units
-  spec adjustments =
-    changes.sum(change => adjustment_if_open(change, standing, exposure, yardstick))
-  claim baseline_if_open(standing, exposure, yardstick, changes)
-    == open_use(date, degrees, changes, basis)
-
-  prove yardstick.formula.load().over(exposure) == agreed_use(yardstick.formula, 1, degrees)
-  if standing.small_changes_pass {
-    prove every change in changes {
-      adjustment_if_open(change, standing, exposure, yardstick)
-        == (if role_on(date, change, basis) == :large {
-          use_of(change, yardstick.formula, 1, degrees)
-        } else {
-          0
-        })
-          + (if role_on(date, change, basis) == :small {
-            use_of(change, yardstick.formula, 1, degrees)
-          } else {
-            0
-          })
-    }
-
-    prove adjustments
-      == total_use(:large, date, changes, basis, 1, degrees)
-        + total_use(:small, date, changes, basis, 1, degrees)
-  } else {
-    prove every change in changes {
-      adjustment_if_open(change, standing, exposure, yardstick)
-        == (if role_on(date, change, basis) == :large {
-          use_of(change, yardstick.formula, 1, degrees)
-        } else {
-          0
-        })
-    }
-
-    prove adjustments == total_use(:large, date, changes, basis, 1, degrees)
-  }
-}
-
 // With all of the contractor's changes struck out, the baseline is exactly the same.
 pub proof fn contractors_work_never_moves_the_baseline(
   date: Date,
@@ -219,33 +130,8 @@ pub proof fn contractors_work_never_moves_the_baseline(
   yardstick: Yardstick,
   changes: [Change],
 ) {
-  claim work_out(date, exposure, yardstick, changes) == work_out(
-    date,
-    exposure,
-    yardstick,
-    changes.filter(change => not (change.what is :equipment(work) and work.made_by == :contractor)),
-  )
+  claim work_out(date, exposure, yardstick, changes)
+    == work_out(date, exposure, yardstick, by_chain(changes))
 
-  spec kept =
-    changes.filter(change => not (change.what is :equipment(work) and work.made_by == :contractor))
-  spec standing = yardstick.standing_on(date, changes)
-  prove total_use(
-    :small,
-    date,
-    kept,
-    yardstick.basis(),
-    yardstick.term.days,
-    yardstick.term.degree_days.units,
-  )
-    == total_use(
-      :small,
-      date,
-      changes,
-      yardstick.basis(),
-      yardstick.term.days,
-      yardstick.term.degree_days.units,
-    )
-  prove yardstick.standing_on(date, kept) == standing
-  prove kept.sum(change => adjustment(change, standing, exposure, yardstick))
-    == changes.sum(change => adjustment(change, standing, exposure, yardstick))
+  prove_contractors_work_never_moves_the_baseline(date, exposure, yardstick, changes)
 }

@@ -19,8 +19,9 @@ import ./restatement {
   is_year_for, lost_for, original_for, restate, restated_for,
 }
 import ./rules {
-  Basis, Role, agreed_baseline, basis_for, days_of, degrees_on, has_accepted_days, is_accepted,
-  is_by_contractor, lost_baseline, lost_use, restated_baseline, restated_use, role_on, total_use,
+  Basis, Role, agreed_baseline, basis_for, by_chain, days_of, degrees_on, has_accepted_days,
+  is_accepted, is_by_contractor, lost_baseline, lost_use, restated_baseline, restated_use, role_on,
+  total_use,
 }
 import ./store { PeriodResult, Store, StoreResult, earned, restate_store }
 import ./units { Percent }
@@ -61,10 +62,6 @@ spec fn differs_in_contractors_work(a: Store, b: Store) -> Bool {
     and a.formula == b.formula
     and a.readings == b.readings
     and by_chain(a.changes) == by_chain(b.changes)
-}
-
-spec fn by_chain(changes: [Change]) -> [Change] {
-  changes.filter(change => not is_by_contractor(change))
 }
 
 // If the chain changed nothing, restating changes nothing.

@@ -41,6 +41,10 @@ pub spec fn is_by_contractor(change: Change) -> Bool {
   change.what is :equipment(work) and work.made_by == :contractor
 }
 
+pub spec fn by_chain(changes: [Change]) -> [Change] {
+  changes.filter(change => not is_by_contractor(change))
+}
+
 pub type Role = ignored | closure | large | small
 
 pub spec fn role_on(date: Date, change: Change, basis: Basis) -> Role {
