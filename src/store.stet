@@ -1,4 +1,6 @@
 // Restates one store's savings, period by period.
+part store_rules, proofs/store
+
 import json { Json }
 import unicode
 import ./baseline { baseline_on }
@@ -72,158 +74,6 @@ pub fn restate_store(
   savings = total_savings(results)
   decisions = explain(store.changes, term, temperatures, yardstick)
   StoreResult { savings, periods: results, decisions }
-}
-
-pub fn total_savings(periods: [PeriodResult]) -> Savings {
-  Savings {
-    original: to_energy(periods.sum(each => i128(each.savings.original.units))),
-    restated: to_energy(periods.sum(each => i128(each.savings.restated.units))),
-  }
-}
-
-// The store's savings are exactly those of its periods, each of which is sound.
-pub spec fn is_sound(
-  found: StoreResult,
-  store: Store,
-  periods: [Period],
-  temperatures: Temperatures,
-  threshold: Percent,
-) -> Bool {
-  term = term_for(periods)
-  basis = basis_for(store.formula, periods, temperatures, threshold)
-  found.periods.size == periods.size
-    and reads_no_day_twice(counted_readings(store.readings, term))
-    and store.changes.all_distinct(change => unicode.trim(change.id))
-    and every date in days_of_term(periods) { temperatures.has(date) }
-    and every at, period in periods {
-      is_sound_period(found.periods[at], period, counted_readings(store.readings, term))
-        and has_baselines(found.periods[at], store.changes, temperatures, basis)
-    }
-    and found.savings.original.units == found.periods.sum(each => each.savings.original.units)
-    and found.savings.restated.units == found.periods.sum(each => each.savings.restated.units)
-}
-
-spec fn has_baselines(
-  found: PeriodResult,
-  changes: [Change],
-  temperatures: Temperatures,
-  basis: rules.Basis,
-) -> Bool {
-  found.agreed_baseline.units == agreed_baseline(found.period, basis.formula, temperatures)
-    and found.restated_baseline.units
-      == restated_baseline(found.period, changes, temperatures, basis)
-    and found.lost_to_closures.units == lost_baseline(found.period, changes, temperatures, basis)
-    and has_accepted_days(found.period, changes, temperatures, basis)
-}
-
-// A period earns its baseline less what was read. Unless every day was, only a loss counts.
-spec fn is_sound_period(found: PeriodResult, period: Period, readings: [Reading]) -> Bool {
-  found.period == period and is_metered(found.metered, period, readings) and match found.metered {
-    :missing(_) => found.savings.original.units
-        == min(found.agreed_baseline.units - total_read(period, readings), 0)
-      and found.savings.restated.units
-        == min(found.restated_baseline.units - total_read(period, readings), 0)
-    :kwh(used) => found.savings.original.units == found.agreed_baseline.units - used.units
-      and found.savings.restated.units == found.restated_baseline.units - used.units
-  }
-}
-
-// What a period earns against a baseline, in millionths of a kWh.
-pub spec fn earned(period: Period, readings: [Reading], baseline: Int) -> Int {
-  shown = baseline - total_read(period, readings)
-  if is_fully_read(period, readings) { shown } else { min(shown, 0) }
-}
-
-// `counted` is all of the term's periods, or a year's.
-pub spec fn original_savings(
-  store: Store,
-  term: Period,
-  counted: [Period],
-  temperatures: Temperatures,
-) -> Int {
-  counted.sum(
-    period => earned(
-      period,
-      counted_readings(store.readings, term),
-      agreed_baseline(period, store.formula, temperatures),
-    )
-  )
-}
-
-pub spec fn restated_savings(
-  store: Store,
-  term: Period,
-  counted: [Period],
-  temperatures: Temperatures,
-  basis: rules.Basis,
-) -> Int {
-  counted.sum(
-    period => earned(
-      period,
-      counted_readings(store.readings, term),
-      restated_baseline(period, store.changes, temperatures, basis),
-    )
-  )
-}
-
-pub proof fn sound_savings(
-  found: StoreResult,
-  store: Store,
-  periods: [Period],
-  temperatures: Temperatures,
-  threshold: Percent,
-) {
-  require is_sound(found, store, periods, temperatures, threshold)
-
-  spec term = term_for(periods)
-  spec basis = basis_for(store.formula, periods, temperatures, threshold)
-  claim found.savings.original.units == original_savings(store, term, periods, temperatures)
-  claim found.savings.restated.units == restated_savings(store, term, periods, temperatures, basis)
-  claim every at, period in periods {
-    found.periods[at].savings.original.units == earned(
-      period,
-      counted_readings(store.readings, term),
-      agreed_baseline(period, store.formula, temperatures),
-    )
-      and found.periods[at].savings.restated.units == earned(
-        period,
-        counted_readings(store.readings, term),
-        restated_baseline(period, store.changes, temperatures, basis),
-      )
-  }
-
-  prove every at, period in periods {
-    found.periods[at].savings.original.units == earned(
-      period,
-      counted_readings(store.readings, term),
-      agreed_baseline(period, store.formula, temperatures),
-    )
-  } by {
-    period_savings(found.periods[at], period, counted_readings(store.readings, term))
-  }
-
-  prove every at, period in periods {
-    found.periods[at].savings.restated.units == earned(
-      period,
-      counted_readings(store.readings, term),
-      restated_baseline(period, store.changes, temperatures, basis),
-    )
-  } by {
-    period_savings(found.periods[at], period, counted_readings(store.readings, term))
-  }
-
-  spec counted = counted_readings(store.readings, term)
-  prove found.periods.sum(each => each.savings.original.units) == periods.sum(
-    period => earned(period, counted, agreed_baseline(period, store.formula, temperatures))
-  )
-}
-
-proof fn period_savings(found: PeriodResult, period: Period, readings: [Reading]) {
-  require is_sound_period(found, period, readings)
-  claim found.savings.original.units == earned(period, readings, found.agreed_baseline.units)
-  claim found.savings.restated.units == earned(period, readings, found.restated_baseline.units)
-
-  prove is_fully_read(period, readings) == (found.metered is :kwh(_))
 }
 
 fn check_change_ids(changes: [Change]) {
@@ -311,4 +161,11 @@ fn period_result(
 fn saved(baseline: Energy, tally: Tally) -> Energy {
   shown = baseline.units - tally.total
   to_energy(if tally.metered is :missing(_) { min(shown, 0) } else { shown })
+}
+
+pub fn total_savings(periods: [PeriodResult]) -> Savings {
+  Savings {
+    original: to_energy(periods.sum(each => i128(each.savings.original.units))),
+    restated: to_energy(periods.sum(each => i128(each.savings.restated.units))),
+  }
 }
