@@ -67,8 +67,8 @@ pub fn restate_store(
         and has_baselines(results[done], store.changes, temperatures, yardstick.basis())
     }
 
-    (agreed, restated, lost) = baselines(period, temperatures, yardstick, store.changes)
-    results.push(period_result(period, agreed, restated, lost, tallies[at]))
+    baselines = baselines_for(period, temperatures, yardstick, store.changes)
+    results.push(period_result(period, baselines, tallies[at]))
   }
 
   savings = total_savings(results)
@@ -82,23 +82,24 @@ fn check_change_ids(changes: [Change]) {
   if repeated_id(changes.map(change => change.id)) is some(id) { fail Problem.duplicate_change(id) }
 }
 
-// Returns the period's agreed and restated baselines, and what its closed days lose.
-fn baselines(
+data Baselines { agreed: Energy, restated: Energy, lost_to_closures: Energy }
+
+fn baselines_for(
   period: Period,
   temperatures: Temperatures,
   yardstick: Yardstick,
   changes: [Change],
-) -> (Energy, Energy, Energy) {
+) -> Baselines {
   claim if succeeds {
-    result.0.units == agreed_baseline(period, yardstick.formula, temperatures)
+    result.agreed.units == agreed_baseline(period, yardstick.formula, temperatures)
   }
 
   claim if succeeds {
-    result.1.units == restated_baseline(period, changes, temperatures, yardstick.basis())
+    result.restated.units == restated_baseline(period, changes, temperatures, yardstick.basis())
   }
 
   claim if succeeds {
-    result.2.units == lost_baseline(period, changes, temperatures, yardstick.basis())
+    result.lost_to_closures.units == lost_baseline(period, changes, temperatures, yardstick.basis())
   }
 
   claim if succeeds {
@@ -137,23 +138,24 @@ fn baselines(
     lost += day.lost_to_closure()
   }
 
-  (to_energy(agreed), to_energy(restated), to_energy(lost))
+  Baselines {
+    agreed: to_energy(agreed),
+    restated: to_energy(restated),
+    lost_to_closures: to_energy(lost),
+  }
 }
 
-fn period_result(
-  period: Period,
-  agreed: Energy,
-  restated: Energy,
-  lost: Energy,
-  tally: Tally,
-) -> PeriodResult {
+fn period_result(period: Period, baselines: Baselines, tally: Tally) -> PeriodResult {
   PeriodResult {
     period,
-    agreed_baseline: agreed,
-    restated_baseline: restated,
+    agreed_baseline: baselines.agreed,
+    restated_baseline: baselines.restated,
     metered: tally.metered,
-    savings: Savings { original: saved(agreed, tally), restated: saved(restated, tally) },
-    lost_to_closures: lost,
+    savings: Savings {
+      original: saved(baselines.agreed, tally),
+      restated: saved(baselines.restated, tally),
+    },
+    lost_to_closures: baselines.lost_to_closures,
   }
 }
 
