@@ -8,7 +8,7 @@ import ./by_year { StoreYear, YearStatement }
 import ./changes { Change }
 import ./fee { Settlement, Terms, is_settlement }
 import ./formula { Temperatures }
-import ./periods { Period, are_within, periods_are_within, term_for }
+import ./periods { Period, are_within, is_term, periods_are_within }
 import ./readings { Reading, is_figure, is_fully_read, is_null, reads_no_day_twice, total_read }
 import ./reissues {
   figures_in, has_more_nulls, has_same_members, counted_readings, is_rebilled, is_replaced,
@@ -82,19 +82,22 @@ pub proof fn only_the_chains_changes_move_the_fee(case: Case) {
 pub proof fn closing_a_store_never_raises_its_baseline(
   given: Store,
   closed: Store,
+  term: Period,
   periods: [Period],
   temperatures: Temperatures,
   threshold: Percent,
 ) {
-  require only_adds_closures(closed, given)
-  claim if restate_store(given, periods, temperatures, threshold) returns before
-      and restate_store(closed, periods, temperatures, threshold) returns after {
+  require is_term(term, periods), only_adds_closures(closed, given)
+  claim if restate_store(given, term, periods, temperatures, threshold) returns before
+      and restate_store(closed, term, periods, temperatures, threshold) returns after {
     every at in 0..periods.size {
       after.periods[at].restated_baseline <= before.periods[at].restated_baseline
     }
   }
 
-  prove_closing_a_store_never_raises_its_baseline(given, closed, periods, temperatures, threshold)
+  prove_closing_a_store_never_raises_its_baseline(
+    given, closed, term, periods, temperatures, threshold,
+  )
 }
 
 // It's the given store, with any number of closures after its own changes.
@@ -113,7 +116,7 @@ pub proof fn order_of_stores_never_moves_the_fee(case: Case, stores: List<Store>
   spec other = Case { ..case, stores }
   claim if restate(case) returns a and restate(other) returns b { is_same_money(a, b) }
 
-  same_totals_come_to_the_same_money(case, stores)
+  prove_order_of_stores_never_moves_the_fee(case, stores)
 }
 
 // So does listing any store's readings or changes in another order.
@@ -168,10 +171,9 @@ pub proof fn earlier_versions_never_move_the_fee(case: Case, stores: List<Store>
 // However often a bill is reissued, no more than one of its figures counts. If its latest version
 // has one, it's that.
 pub proof fn a_bill_is_counted_once(case: Case) {
-  spec term = term_for(case.contract.periods)
-  claim if restate(case) returns _ {
+  claim if restate(case) returns found {
     every one in case.stores {
-      every reading in one.readings { is_counted_once(reading, one.readings, term) }
+      every reading in one.readings { is_counted_once(reading, one.readings, found.term) }
     }
   }
 

@@ -9,7 +9,7 @@ pub fn Period.dates(self) -> List<Date> { @from.through(@to) }
 
 // Returns the whole term. A gap would hide days, and an overlap would count them twice.
 pub fn term_of(periods: [Period]) -> Period {
-  claim if succeeds { is_term(result, periods) and result == term_for(periods) }
+  claim if succeeds { is_term(result, periods) }
 
   first = periods.first() else fail Problem.no_periods
   for at in 1..periods.size {
@@ -19,12 +19,6 @@ pub fn term_of(periods: [Period]) -> Period {
   }
 
   Period { from: first.from, to: periods[periods.size - 1].to }
-}
-
-// What `term_of` returns. Where that fails, this means nothing.
-pub spec fn term_for(periods: [Period]) -> Period {
-  from = periods.first()?.from else Date.from_day_number(0)
-  Period { from, to: max(periods.last()?.to else from, from) }
 }
 
 // The periods fill the term, and each starts on the day after the one before it ends.
@@ -54,7 +48,7 @@ pub spec fn are_within(periods: [Period], term: Period) -> Bool {
 
 pub proof fn periods_are_within(term: Period, periods: [Period]) {
   require is_term(term, periods)
-  claim term == term_for(periods) and are_within(periods, term)
+  claim are_within(periods, term)
 
   periods_are_in_order(term, periods)
 }

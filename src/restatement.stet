@@ -10,7 +10,7 @@ import ./by_year {
 import ./fee { Outcome, Settlement, is_outcome, is_settlement }
 import ./formula { Temperatures }
 import ./ids { repeated_id }
-import ./periods { Period, is_term, term_for, term_of }
+import ./periods { Period, is_term, term_of }
 import ./problem { Problem }
 import ./reissues { counted_readings }
 import ./rules { Basis, agreed_baseline, basis_for, lost_baseline }
@@ -66,7 +66,9 @@ pub fn restate(case: Case) -> Statement fails Refusal uses nothing {
 
   claim if succeeds {
     every one in result.stores {
-      any given in case.stores { given.id == one.id and is_result_for(one.exact, given, case) }
+      any given in case.stores {
+        given.id == one.id and is_result_for(one.exact, given, case, result.term)
+      }
     }
   }
 
@@ -74,7 +76,9 @@ pub fn restate(case: Case) -> Statement fails Refusal uses nothing {
   claim if succeeds { case.stores.all_distinct(one => unicode.trim(one.id)) }
   claim if succeeds {
     every given in case.stores {
-      any one in result.stores { one.id == given.id and is_result_for(one.exact, given, case) }
+      any one in result.stores {
+        one.id == given.id and is_result_for(one.exact, given, case, result.term)
+      }
     }
   }
 
@@ -88,11 +92,11 @@ pub fn restate(case: Case) -> Statement fails Refusal uses nothing {
   claim if succeeds and is_one_term {
     result.original.savings_kwh
         == case.stores
-          .sum(given => original_for(given, case, case.contract.periods))
+          .sum(given => original_for(given, case, result.term, case.contract.periods))
           .floor_div(per_kwh)
       and result.restated.savings_kwh
         == case.stores
-          .sum(given => restated_for(given, case, case.contract.periods))
+          .sum(given => restated_for(given, case, result.term, case.contract.periods))
           .floor_div(per_kwh)
   }
 
@@ -116,7 +120,7 @@ pub fn restate(case: Case) -> Statement fails Refusal uses nothing {
 
   claim if succeeds and case.contract.yearly is some(yearly) and result.years is some(settled) {
     every at, year in yearly.years {
-      is_year_for(settled[at], year, yearly.ease_for_closures, case)
+      is_year_for(settled[at], year, yearly.ease_for_closures, case, result.term)
     }
   }
 
@@ -124,44 +128,39 @@ pub fn restate(case: Case) -> Statement fails Refusal uses nothing {
 
   stores = in_order_of_id(case.stores)
   results = stores.map(one => {
-    restate_one(one, case) catch problem { fail Refusal { store: one.id, problem } }
+    restate_one(one, case, term) catch problem { fail Refusal { store: one.id, problem } }
   })
 
-  proof periods.periods_are_in_order(term, case.contract.periods)
-  proof years_follow_from_the_case(case, stores, results)
+  proof years_follow_from_the_case(case, term, stores, results)
   statement = conclude(case, term, stores, results) catch problem {
     fail Refusal { store: none, problem }
   }
 
   prove statement.stores.sum(one => one.exact.savings.original.units)
-    == stores.sum(given => original_for(given, case, case.contract.periods))
+    == stores.sum(given => original_for(given, case, term, case.contract.periods))
   prove statement.stores.sum(one => one.exact.savings.restated.units)
-    == stores.sum(given => restated_for(given, case, case.contract.periods))
+    == stores.sum(given => restated_for(given, case, term, case.contract.periods))
   statement
 }
 
 // The figures are the ones that the store's own formula, readings, changes and station come to.
-pub spec fn is_result_for(found: StoreResult, given: Store, case: Case) -> Bool {
+pub spec fn is_result_for(found: StoreResult, given: Store, case: Case, term: Period) -> Bool {
   case.weather.get(given.station) is some(temperatures)
-    and is_sound(found, given, case.contract.periods, temperatures, case.contract.threshold_percent)
+    and is_sound(
+      found, given, term, case.contract.periods, temperatures, case.contract.threshold_percent,
+    )
 }
 
 // A store's exact figures for the periods that are `counted`, which are the term's or a year's.
 // `is_result_for` rules out a station that has no weather.
-pub spec fn original_for(given: Store, case: Case, counted: [Period]) -> Int {
+pub spec fn original_for(given: Store, case: Case, term: Period, counted: [Period]) -> Int {
   temperatures = case.weather.get(given.station) else return 0
-  original_savings(given, term_for(case.contract.periods), counted, temperatures)
+  original_savings(given, term, counted, temperatures)
 }
 
-pub spec fn restated_for(given: Store, case: Case, counted: [Period]) -> Int {
+pub spec fn restated_for(given: Store, case: Case, term: Period, counted: [Period]) -> Int {
   temperatures = case.weather.get(given.station) else return 0
-  restated_savings(
-    given,
-    term_for(case.contract.periods),
-    counted,
-    temperatures,
-    basis_of(given, case, temperatures),
-  )
+  restated_savings(given, term, counted, temperatures, basis_of(given, case, term, temperatures))
 }
 
 pub spec fn agreed_for(given: Store, case: Case, counted: [Period]) -> Int {
@@ -169,32 +168,38 @@ pub spec fn agreed_for(given: Store, case: Case, counted: [Period]) -> Int {
   counted.sum(period => agreed_baseline(period, given.formula, temperatures))
 }
 
-pub spec fn lost_for(given: Store, case: Case, counted: [Period]) -> Int {
+pub spec fn lost_for(given: Store, case: Case, term: Period, counted: [Period]) -> Int {
   temperatures = case.weather.get(given.station) else return 0
   counted.sum(
     period => lost_baseline(
       period,
       given.changes,
       temperatures,
-      basis_of(given, case, temperatures),
+      basis_of(given, case, term, temperatures),
     )
   )
 }
 
 // The threshold is measured over the whole term, whichever periods are counted.
-pub spec fn basis_of(given: Store, case: Case, temperatures: Temperatures) -> Basis {
-  basis_for(given.formula, case.contract.periods, temperatures, case.contract.threshold_percent)
+pub spec fn basis_of(given: Store, case: Case, term: Period, temperatures: Temperatures) -> Basis {
+  basis_for(given.formula, term, temperatures, case.contract.threshold_percent)
 }
 
 // The year's savings and guarantees are the ones that the case's own figures come to.
-pub spec fn is_year_for(found: YearStatement, year: Year, eases: Bool, case: Case) -> Bool {
+pub spec fn is_year_for(
+  found: YearStatement,
+  year: Year,
+  eases: Bool,
+  case: Case,
+  term: Period,
+) -> Bool {
   counted = periods_in(year, case.contract.periods)
   baseline = case.stores.sum(given => agreed_for(given, case, counted))
-  lost = case.stores.sum(given => lost_for(given, case, counted))
+  lost = case.stores.sum(given => lost_for(given, case, term, counted))
   found.original.savings_kwh
-      == case.stores.sum(given => original_for(given, case, counted)).floor_div(per_kwh)
+      == case.stores.sum(given => original_for(given, case, term, counted)).floor_div(per_kwh)
     and found.restated.savings_kwh
-      == case.stores.sum(given => restated_for(given, case, counted)).floor_div(per_kwh)
+      == case.stores.sum(given => restated_for(given, case, term, counted)).floor_div(per_kwh)
     and found.original.guaranteed_kwh == year.guaranteed_kwh
     and found.restated.guaranteed_kwh
       == (if eases { cut_by(year.guaranteed_kwh, baseline, lost) } else { year.guaranteed_kwh })
@@ -261,17 +266,24 @@ fn in_order_of_id(given: [Store]) -> List<Store> {
   given.sorted_by(one => one.id[..])
 }
 
-fn restate_one(one: Store, case: Case) -> StoreResult {
-  claim if succeeds { is_result_for(result, one, case) }
+fn restate_one(one: Store, case: Case, term: Period) -> StoreResult {
+  proved require is_term(term, case.contract.periods)
   claim if succeeds {
-    result.savings.original.units == original_for(one, case, case.contract.periods)
-      and result.savings.restated.units == restated_for(one, case, case.contract.periods)
+    is_result_for(result, one, case, term) and has_ordered_periods(result)
+  }
+
+  claim if succeeds {
+    result.savings.original.units == original_for(one, case, term, case.contract.periods)
+      and result.savings.restated.units == restated_for(one, case, term, case.contract.periods)
   }
 
   temperatures = case.weather.get(one.station) else fail Problem.unknown_station(one.station)
-  found = restate_store(one, case.contract.periods, temperatures, case.contract.threshold_percent)
+  found =
+    restate_store(one, term, case.contract.periods, temperatures, case.contract.threshold_percent)
+  proof periods.periods_are_in_order(term, case.contract.periods)
+  prove found.periods.map(each => each.period) == case.contract.periods
   proof store.sound_savings(
-    found, one, case.contract.periods, temperatures, case.contract.threshold_percent,
+    found, one, term, case.contract.periods, temperatures, case.contract.threshold_percent,
   )
   found
 }
@@ -281,7 +293,7 @@ fn conclude(case: Case, term: Period, stores: [Store], results: [StoreResult]) -
   require stores.size == results.size
   proved require every one in results { has_ordered_periods(one) }
   proved require if case.contract.yearly is some(yearly) {
-    every year in yearly.years { results_match_case(year, case, results) }
+    every year in yearly.years { results_match_case(year, case, term, results) }
   }
 
   claim if succeeds {
@@ -307,7 +319,9 @@ fn conclude(case: Case, term: Period, stores: [Store], results: [StoreResult]) -
   }
 
   claim if succeeds and case.contract.yearly is some(yearly) and result.years is some(found) {
-    every at, year in yearly.years { is_year_for(found[at], year, yearly.ease_for_closures, case) }
+    every at, year in yearly.years {
+      is_year_for(found[at], year, yearly.ease_for_closures, case, term)
+    }
   }
 
   totals = if case.contract.yearly is some(yearly) {

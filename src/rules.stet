@@ -126,10 +126,6 @@ spec fn extra_hours(date: Date, change: Change, basis: Basis) -> Int {
 
 pub spec fn days_of(period: Period) -> [Date] { period.from.through(period.to) }
 
-pub spec fn days_of_term(periods: [Period]) -> [Date] {
-  if periods.size == 0 { [] } else { periods[0].from.through(periods[periods.size - 1].to) }
-}
-
 // The claims say separately that no day lacks a temperature.
 pub spec fn degrees_on(date: Date, agreed: Formula, temperatures: Temperatures) -> Int {
   mean = temperatures.get(date) else return 0
@@ -138,14 +134,14 @@ pub spec fn degrees_on(date: Date, agreed: Formula, temperatures: Temperatures) 
 
 pub spec fn basis_for(
   agreed: Formula,
-  periods: [Period],
+  term: Period,
   temperatures: Temperatures,
   threshold: Percent,
 ) -> Basis {
   Basis {
     formula: agreed,
-    days: days_of_term(periods).size,
-    degree_days: days_of_term(periods).sum(date => degrees_on(date, agreed, temperatures)),
+    days: days_of(term).size,
+    degree_days: days_of(term).sum(date => degrees_on(date, agreed, temperatures)),
     threshold,
   }
 }

@@ -8,14 +8,14 @@ import ./changes { Change, Yardstick }
 import ./decisions { Decision, explain }
 import ./formula { Formula, Temperatures }
 import ./ids { repeated_id }
-import ./periods { Period, term_for, term_of }
+import ./periods { Period, is_term }
 import ./problem { Problem }
 import ./readings {
   Metered, Reading, Tally, is_fully_read, is_metered, meter, reads_no_day_twice, total_read,
 }
 import ./reissues { counted_readings, readings_that_count }
 import ./rules {
-  agreed_baseline, basis_for, days_of, days_of_term, degrees_on, has_accepted_days, lost_baseline,
+  agreed_baseline, basis_for, days_of, degrees_on, has_accepted_days, lost_baseline,
   restated_baseline,
 }
 import ./units { Energy, MicroKwh, Percent, to_energy }
@@ -46,18 +46,21 @@ pub data StoreResult { savings: Savings, periods: List<PeriodResult>, decisions:
 
 pub fn restate_store(
   store: Store,
+  term: Period,
   periods: [Period],
   temperatures: Temperatures,
   threshold: Percent,
 ) -> StoreResult {
-  claim if succeeds { is_sound(result, store, periods, temperatures, threshold) }
+  proved require is_term(term, periods)
+  claim if succeeds {
+    is_sound(result, store, term, periods, temperatures, threshold)
+  }
 
   check_change_ids(store.changes)
-  term = term_of(periods)
   exposure = store.formula.exposure_over(term.dates(), temperatures)
   yardstick = Yardstick(store.formula, exposure, threshold)
   tallies = meter(periods, readings_that_count(store.readings, term))
-  prove yardstick.basis() == basis_for(store.formula, periods, temperatures, threshold)
+  prove yardstick.basis() == basis_for(store.formula, term, temperatures, threshold)
 
   var results = List<PeriodResult>()
   for at, period in periods {

@@ -2,7 +2,8 @@ import ./helpers { closure, day, equipment, mild_weather, period, reading, reiss
 
 // Two periods of ten days, each with an agreed baseline of 10,000 kWh.
 fn restated(readings: [Reading], changes: [Change]) -> StoreResult {
-  restate_store(shop("a", readings, changes), [period(1, 10), period(11, 20)], mild_weather(20), 5)
+  periods = [period(1, 10), period(11, 20)]
+  restate_store(shop("a", readings, changes), period(1, 20), periods, mild_weather(20), 5)
 }
 
 fn both_read() -> List<Reading> { [reading(1, 10, 8000), reading(11, 20, 10_500)] }

@@ -5,16 +5,16 @@ part of store
 pub spec fn is_sound(
   found: StoreResult,
   store: Store,
+  term: Period,
   periods: [Period],
   temperatures: Temperatures,
   threshold: Percent,
 ) -> Bool {
-  term = term_for(periods)
-  basis = basis_for(store.formula, periods, temperatures, threshold)
+  basis = basis_for(store.formula, term, temperatures, threshold)
   found.periods.size == periods.size
     and reads_no_day_twice(counted_readings(store.readings, term))
     and store.changes.all_distinct(change => unicode.trim(change.id))
-    and every date in days_of_term(periods) { temperatures.has(date) }
+    and every date in days_of(term) { temperatures.has(date) }
     and every at, period in periods {
       is_sound_period(found.periods[at], period, counted_readings(store.readings, term))
         and has_baselines(found.periods[at], store.changes, temperatures, basis)

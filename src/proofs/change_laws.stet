@@ -4,19 +4,20 @@ part of laws
 proof fn prove_closing_a_store_never_raises_its_baseline(
   given: Store,
   closed: Store,
+  term: Period,
   periods: [Period],
   temperatures: Temperatures,
   threshold: Percent,
 ) {
-  require only_adds_closures(closed, given)
-  claim if restate_store(given, periods, temperatures, threshold) returns before
-      and restate_store(closed, periods, temperatures, threshold) returns after {
+  require is_term(term, periods), only_adds_closures(closed, given)
+  claim if restate_store(given, term, periods, temperatures, threshold) returns before
+      and restate_store(closed, term, periods, temperatures, threshold) returns after {
     every at in 0..periods.size {
       after.periods[at].restated_baseline <= before.periods[at].restated_baseline
     }
   }
 
-  spec basis = basis_for(given.formula, periods, temperatures, threshold)
+  spec basis = basis_for(given.formula, term, temperatures, threshold)
   prove every period in periods {
     if has_accepted_days(period, given.changes, temperatures, basis)
         and has_accepted_days(period, closed.changes, temperatures, basis) {
@@ -82,47 +83,49 @@ proof fn prove_only_the_chains_changes_move_the_fee(case: Case) {
     found.restated == found.original and restated_years(found) == original_years(found)
   }
 
-  unchanged_chain(case, case.contract.periods)
-  if case.contract.yearly is some(yearly) and restate(case) returns found {
-    prove every year in yearly.years {
-      is_unchanged(case, periods_in(year, case.contract.periods))
-    } by {
-      unchanged_chain(case, periods_in(year, case.contract.periods))
-    }
+  if restate(case) returns found {
+    spec term = found.term
+    unchanged_chain(case, term, case.contract.periods)
+    if case.contract.yearly is some(yearly) {
+      prove every year in yearly.years {
+        is_unchanged(case, term, periods_in(year, case.contract.periods))
+      } by {
+        unchanged_chain(case, term, periods_in(year, case.contract.periods))
+      }
 
-    same_outcomes(restated_years(found), original_years(found), case.contract.fee, yearly)
+      same_outcomes(restated_years(found), original_years(found), case.contract.fee, yearly)
+    }
   }
 }
 
-spec fn is_unchanged(case: Case, counted: [Period]) -> Bool {
-  case.stores.sum(one => restated_for(one, case, counted))
-      == case.stores.sum(one => original_for(one, case, counted))
-    and case.stores.sum(one => lost_for(one, case, counted)) == 0
+spec fn is_unchanged(case: Case, term: Period, counted: [Period]) -> Bool {
+  case.stores.sum(one => restated_for(one, case, term, counted))
+      == case.stores.sum(one => original_for(one, case, term, counted))
+    and case.stores.sum(one => lost_for(one, case, term, counted)) == 0
 }
 
-proof fn unchanged_chain(case: Case, counted: [Period]) {
+proof fn unchanged_chain(case: Case, term: Period, counted: [Period]) {
   require every one in case.stores {
     every change in one.changes { is_by_contractor(change) }
   }
 
-  claim is_unchanged(case, counted)
+  claim is_unchanged(case, term, counted)
 
   prove every one in case.stores {
-    restated_for(one, case, counted) == original_for(one, case, counted)
-      and lost_for(one, case, counted) == 0
+    restated_for(one, case, term, counted) == original_for(one, case, term, counted)
+      and lost_for(one, case, term, counted) == 0
   } by {
-    unchanged_store(one, case, counted)
+    unchanged_store(one, case, term, counted)
   }
 }
 
-proof fn unchanged_store(one: Store, case: Case, counted: [Period]) {
+proof fn unchanged_store(one: Store, case: Case, term: Period, counted: [Period]) {
   require every change in one.changes { is_by_contractor(change) }
-  claim restated_for(one, case, counted) == original_for(one, case, counted)
-  claim lost_for(one, case, counted) == 0
+  claim restated_for(one, case, term, counted) == original_for(one, case, term, counted)
+  claim lost_for(one, case, term, counted) == 0
 
   if case.weather.get(one.station) is some(temperatures) {
-    spec basis =
-      basis_for(one.formula, case.contract.periods, temperatures, case.contract.threshold_percent)
+    spec basis = basis_for(one.formula, term, temperatures, case.contract.threshold_percent)
     prove every period in counted {
       restated_baseline(period, one.changes, temperatures, basis)
           == agreed_baseline(period, one.formula, temperatures)

@@ -2,14 +2,14 @@
 part of laws
 
 proof fn prove_a_bill_is_counted_once(case: Case) {
-  spec term = term_for(case.contract.periods)
-  claim if restate(case) returns _ {
+  claim if restate(case) returns found {
     every one in case.stores {
-      every reading in one.readings { is_counted_once(reading, one.readings, term) }
+      every reading in one.readings { is_counted_once(reading, one.readings, found.term) }
     }
   }
 
-  if restate(case) returns _ {
+  if restate(case) returns found {
+    spec term = found.term
     prove counts_no_day_twice(case.stores, term)
     prove every one in case.stores {
       every reading in one.readings { is_counted_once(reading, one.readings, term) }
@@ -33,19 +33,18 @@ proof fn prove_a_loss_counts_until_it_is_billed_again(case: Case) {
   }
 
   if restate(case) returns found {
-    periods_are_within(found.term, case.contract.periods)
+    spec term = found.term
+    periods_are_within(term, case.contract.periods)
     prove every given: Store, exact: StoreResult {
-      if is_result_for(exact, given, case) { keeps_every_loss(exact, given.readings) }
+      if is_result_for(exact, given, case, term) { keeps_every_loss(exact, given.readings) }
     } by {
-      store_keeps_every_loss(exact, given, case)
+      store_keeps_every_loss(exact, given, case, term)
     }
   }
 }
 
-proof fn store_keeps_every_loss(found: StoreResult, given: Store, case: Case) {
-  spec term = term_for(case.contract.periods)
-
-  require is_result_for(found, given, case), are_within(case.contract.periods, term)
+proof fn store_keeps_every_loss(found: StoreResult, given: Store, case: Case, term: Period) {
+  require is_result_for(found, given, case, term), are_within(case.contract.periods, term)
 
   claim keeps_every_loss(found, given.readings)
 
@@ -70,7 +69,6 @@ proof fn same_use(period: Period, term: Period, a: [Reading], b: [Reading]) {
 }
 
 proof fn prove_missing_readings_earn_nothing(case: Case) {
-  spec term = term_for(case.contract.periods)
   claim if restate(case) returns found {
     every given in case.stores {
       any one in found.stores {
@@ -79,13 +77,16 @@ proof fn prove_missing_readings_earn_nothing(case: Case) {
     }
   }
 
-  prove every given: Store, exact: StoreResult {
-    if is_result_for(exact, given, case) { pays_for_no_gap(exact, given.readings) }
-  } by {
-    prove every reading in given.readings {
-      is_replaced(reading, given.readings)
-        or is_rebilled(reading, given.readings)
-        or counted_readings(given.readings, term).has(reading)
+  if restate(case) returns found {
+    spec term = found.term
+    prove every given: Store, exact: StoreResult {
+      if is_result_for(exact, given, case, term) { pays_for_no_gap(exact, given.readings) }
+    } by {
+      prove every reading in given.readings {
+        is_replaced(reading, given.readings)
+          or is_rebilled(reading, given.readings)
+          or counted_readings(given.readings, term).has(reading)
+      }
     }
   }
 }
@@ -103,19 +104,20 @@ proof fn prove_marking_days_missing_never_raises_the_fee(case: Case, stores: Lis
   }
 
   if restate(case) returns before and restate(marked) returns after {
-    spec term = term_for(case.contract.periods)
+    spec term = before.term
+    prove after.term == term
     prove counts_no_day_twice(case.stores, term) and counts_no_day_twice(stores, term)
-    periods_are_within(before.term, case.contract.periods)
-    marked_chain(case, stores, case.contract.periods)
+    periods_are_within(term, case.contract.periods)
+    marked_chain(case, stores, term, case.contract.periods)
     if case.contract.yearly is some(yearly) {
       prove every year in yearly.years {
-        has_no_more_savings(marked, case, periods_in(year, case.contract.periods))
+        has_no_more_savings(marked, case, term, periods_in(year, case.contract.periods))
       } by {
-        marked_chain(case, stores, periods_in(year, case.contract.periods))
+        marked_chain(case, stores, term, periods_in(year, case.contract.periods))
       }
 
       if after.years is some(less) and before.years is some(more) {
-        fewer_kwh(less, more, marked, case, yearly)
+        fewer_kwh(less, more, marked, case, term, yearly)
       }
 
       saving_more_never_lowers_a_fee(case, stores)
@@ -126,14 +128,21 @@ proof fn prove_marking_days_missing_never_raises_the_fee(case: Case, stores: Lis
   }
 }
 
-proof fn fewer_kwh(less: [YearStatement], more: [YearStatement], a: Case, b: Case, yearly: Yearly) {
+proof fn fewer_kwh(
+  less: [YearStatement],
+  more: [YearStatement],
+  a: Case,
+  b: Case,
+  term: Period,
+  yearly: Yearly,
+) {
   require a.contract.periods == b.contract.periods,
     less.size == yearly.years.size,
     more.size == yearly.years.size
   require every at, year in yearly.years {
-    has_no_more_savings(a, b, periods_in(year, b.contract.periods))
-      and is_year_for(less[at], year, yearly.ease_for_closures, a)
-      and is_year_for(more[at], year, yearly.ease_for_closures, b)
+    has_no_more_savings(a, b, term, periods_in(year, b.contract.periods))
+      and is_year_for(less[at], year, yearly.ease_for_closures, a, term)
+      and is_year_for(more[at], year, yearly.ease_for_closures, b, term)
   }
 
   claim saves_no_more(less.map(each => each.original), more.map(each => each.original))
@@ -143,7 +152,7 @@ proof fn fewer_kwh(less: [YearStatement], more: [YearStatement], a: Case, b: Cas
     less[at].original.savings_kwh <= more[at].original.savings_kwh
       and less[at].restated.savings_kwh <= more[at].restated.savings_kwh
   } by {
-    fewer_in_year(less[at], more[at], a, b, year, yearly.ease_for_closures)
+    fewer_in_year(less[at], more[at], a, b, term, year, yearly.ease_for_closures)
   }
 }
 
@@ -152,26 +161,25 @@ proof fn fewer_in_year(
   more: YearStatement,
   a: Case,
   b: Case,
+  term: Period,
   year: Year,
   eases: Bool,
 ) {
   require a.contract.periods == b.contract.periods,
-    has_no_more_savings(a, b, periods_in(year, b.contract.periods))
-  require is_year_for(less, year, eases, a), is_year_for(more, year, eases, b)
+    has_no_more_savings(a, b, term, periods_in(year, b.contract.periods))
+  require is_year_for(less, year, eases, a, term), is_year_for(more, year, eases, b, term)
   claim less.original.savings_kwh <= more.original.savings_kwh
   claim less.restated.savings_kwh <= more.restated.savings_kwh
 }
 
-spec fn has_no_more_savings(a: Case, b: Case, counted: [Period]) -> Bool {
-  a.stores.sum(one => original_for(one, a, counted))
-      <= b.stores.sum(one => original_for(one, b, counted))
-    and a.stores.sum(one => restated_for(one, a, counted))
-      <= b.stores.sum(one => restated_for(one, b, counted))
+spec fn has_no_more_savings(a: Case, b: Case, term: Period, counted: [Period]) -> Bool {
+  a.stores.sum(one => original_for(one, a, term, counted))
+      <= b.stores.sum(one => original_for(one, b, term, counted))
+    and a.stores.sum(one => restated_for(one, a, term, counted))
+      <= b.stores.sum(one => restated_for(one, b, term, counted))
 }
 
-proof fn marked_chain(case: Case, stores: List<Store>, counted: [Period]) {
-  spec term = term_for(case.contract.periods)
-
+proof fn marked_chain(case: Case, stores: List<Store>, term: Period, counted: [Period]) {
   require stores.size == case.stores.size,
     counts_no_day_twice(case.stores, term),
     counts_no_day_twice(stores, term)
@@ -179,25 +187,30 @@ proof fn marked_chain(case: Case, stores: List<Store>, counted: [Period]) {
   require are_within(counted, term)
 
   spec marked = Case { ..case, stores }
-  claim has_no_more_savings(marked, case, counted)
+  claim has_no_more_savings(marked, case, term, counted)
 
   prove every at, one in stores {
-    original_for(one, marked, counted) <= original_for(case.stores[at], case, counted)
-      and restated_for(one, marked, counted) <= restated_for(case.stores[at], case, counted)
+    original_for(one, marked, term, counted) <= original_for(case.stores[at], case, term, counted)
+      and restated_for(one, marked, term, counted)
+        <= restated_for(case.stores[at], case, term, counted)
   } by {
-    marked_store_saves_no_more(one, case.stores[at], case, counted)
+    marked_store_saves_no_more(one, case.stores[at], case, term, counted)
   }
 }
 
-proof fn marked_store_saves_no_more(marked: Store, given: Store, case: Case, counted: [Period]) {
-  spec term = term_for(case.contract.periods)
-
+proof fn marked_store_saves_no_more(
+  marked: Store,
+  given: Store,
+  case: Case,
+  term: Period,
+  counted: [Period],
+) {
   require only_adds_nulls(marked, given), are_within(counted, term)
   require reads_no_day_twice(counted_readings(marked.readings, term)),
     reads_no_day_twice(counted_readings(given.readings, term))
 
-  claim original_for(marked, case, counted) <= original_for(given, case, counted)
-  claim restated_for(marked, case, counted) <= restated_for(given, case, counted)
+  claim original_for(marked, case, term, counted) <= original_for(given, case, term, counted)
+  claim restated_for(marked, case, term, counted) <= restated_for(given, case, term, counted)
 
   spec after = counted_readings(marked.readings, term)
   spec before = counted_readings(given.readings, term)

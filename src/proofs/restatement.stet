@@ -1,46 +1,57 @@
 // Lemmas that tie each year's figures to the case.
 part of restatement
 
-proof fn years_follow_from_the_case(case: Case, stores: [Store], results: [StoreResult]) {
+proof fn years_follow_from_the_case(
+  case: Case,
+  term: Period,
+  stores: [Store],
+  results: [StoreResult],
+) {
   require is_permutation(stores, case.stores), stores.size == results.size
-  require every at, given in stores { is_result_for(results[at], given, case) }
+  require every at, given in stores { is_result_for(results[at], given, case, term) }
   claim if case.contract.yearly is some(yearly) {
-    every year in yearly.years { results_match_case(year, case, results) }
+    every year in yearly.years { results_match_case(year, case, term, results) }
   }
 
   if case.contract.yearly is some(yearly) {
-    prove every year in yearly.years { results_match_case(year, case, results) } by {
-      chains_year(year, case, stores, results)
+    prove every year in yearly.years { results_match_case(year, case, term, results) } by {
+      chains_year(year, case, term, stores, results)
     }
   }
 }
 
 // The results add up, for this year, to what the case's own figures come to.
-spec fn results_match_case(year: Year, case: Case, results: [StoreResult]) -> Bool {
+spec fn results_match_case(year: Year, case: Case, term: Period, results: [StoreResult]) -> Bool {
   counted = periods_in(year, case.contract.periods)
   results.sum(one => original_in(year, one))
-      == case.stores.sum(given => original_for(given, case, counted))
+      == case.stores.sum(given => original_for(given, case, term, counted))
     and results.sum(one => restated_in(year, one))
-      == case.stores.sum(given => restated_for(given, case, counted))
+      == case.stores.sum(given => restated_for(given, case, term, counted))
     and results.sum(one => agreed_in(year, one))
       == case.stores.sum(given => agreed_for(given, case, counted))
     and results.sum(one => lost_in(year, one))
-      == case.stores.sum(given => lost_for(given, case, counted))
+      == case.stores.sum(given => lost_for(given, case, term, counted))
 }
 
-proof fn chains_year(year: Year, case: Case, stores: [Store], results: [StoreResult]) {
+proof fn chains_year(
+  year: Year,
+  case: Case,
+  term: Period,
+  stores: [Store],
+  results: [StoreResult],
+) {
   require is_permutation(stores, case.stores), stores.size == results.size
-  require every at, given in stores { is_result_for(results[at], given, case) }
-  claim results_match_case(year, case, results)
+  require every at, given in stores { is_result_for(results[at], given, case, term) }
+  claim results_match_case(year, case, term, results)
 
   spec counted = periods_in(year, case.contract.periods)
   prove every at, given in stores {
-    original_in(year, results[at]) == original_for(given, case, counted)
-      and restated_in(year, results[at]) == restated_for(given, case, counted)
+    original_in(year, results[at]) == original_for(given, case, term, counted)
+      and restated_in(year, results[at]) == restated_for(given, case, term, counted)
       and agreed_in(year, results[at]) == agreed_for(given, case, counted)
-      and lost_in(year, results[at]) == lost_for(given, case, counted)
+      and lost_in(year, results[at]) == lost_for(given, case, term, counted)
   } by {
-    stores_year(year, case, given, results[at])
+    stores_year(year, case, term, given, results[at])
   }
 
   same_sum(
@@ -48,14 +59,14 @@ proof fn chains_year(year: Year, case: Case, stores: [Store], results: [StoreRes
     one => original_in(year, one),
     stores,
     case.stores,
-    given => original_for(given, case, counted),
+    given => original_for(given, case, term, counted),
   )
   same_sum(
     results,
     one => restated_in(year, one),
     stores,
     case.stores,
-    given => restated_for(given, case, counted),
+    given => restated_for(given, case, term, counted),
   )
   same_sum(
     results,
@@ -69,7 +80,7 @@ proof fn chains_year(year: Year, case: Case, stores: [Store], results: [StoreRes
     one => lost_in(year, one),
     stores,
     case.stores,
-    given => lost_for(given, case, counted),
+    given => lost_for(given, case, term, counted),
   )
 }
 
@@ -87,19 +98,19 @@ proof fn same_sum(
   prove results.sum(found) == stores.sum(expected)
 }
 
-proof fn stores_year(year: Year, case: Case, given: Store, found: StoreResult) {
-  require is_result_for(found, given, case)
+proof fn stores_year(year: Year, case: Case, term: Period, given: Store, found: StoreResult) {
+  require is_result_for(found, given, case, term)
 
   spec counted = periods_in(year, case.contract.periods)
-  claim original_in(year, found) == original_for(given, case, counted)
-  claim restated_in(year, found) == restated_for(given, case, counted)
+  claim original_in(year, found) == original_for(given, case, term, counted)
+  claim restated_in(year, found) == restated_for(given, case, term, counted)
   claim agreed_in(year, found) == agreed_for(given, case, counted)
-  claim lost_in(year, found) == lost_for(given, case, counted)
+  claim lost_in(year, found) == lost_for(given, case, term, counted)
 
   if case.weather.get(given.station) is some(temperatures) {
-    spec basis = basis_of(given, case, temperatures)
+    spec basis = basis_of(given, case, term, temperatures)
     store.sound_savings(
-      found, given, case.contract.periods, temperatures, case.contract.threshold_percent,
+      found, given, term, case.contract.periods, temperatures, case.contract.threshold_percent,
     )
     same_sum_over_year(
       year,
@@ -108,7 +119,7 @@ proof fn stores_year(year: Year, case: Case, given: Store, found: StoreResult) {
       each => each.savings.original.units,
       period => store.earned(
         period,
-        counted_readings(given.readings, term_for(case.contract.periods)),
+        counted_readings(given.readings, term),
         agreed_baseline(period, given.formula, temperatures),
       ),
     )
@@ -119,7 +130,7 @@ proof fn stores_year(year: Year, case: Case, given: Store, found: StoreResult) {
       each => each.savings.restated.units,
       period => store.earned(
         period,
-        counted_readings(given.readings, term_for(case.contract.periods)),
+        counted_readings(given.readings, term),
         rules.restated_baseline(period, given.changes, temperatures, basis),
       ),
     )

@@ -4,14 +4,14 @@ part of store
 pub proof fn sound_savings(
   found: StoreResult,
   store: Store,
+  term: Period,
   periods: [Period],
   temperatures: Temperatures,
   threshold: Percent,
 ) {
-  require is_sound(found, store, periods, temperatures, threshold)
+  require is_sound(found, store, term, periods, temperatures, threshold)
 
-  spec term = term_for(periods)
-  spec basis = basis_for(store.formula, periods, temperatures, threshold)
+  spec basis = basis_for(store.formula, term, temperatures, threshold)
   claim found.savings.original.units == original_savings(store, term, periods, temperatures)
   claim found.savings.restated.units == restated_savings(store, term, periods, temperatures, basis)
   claim every at, period in periods {

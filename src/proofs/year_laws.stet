@@ -124,8 +124,10 @@ proof fn prove_surplus_earns_no_second_share(case: Case, yearly: Yearly) {
   }
 
   if restate(case) returns a and restate(apart) returns b {
+    spec term = a.term
+    prove b.term == term
     prove every year in yearly.years {
-      has_same_savings(case, apart, periods_in(year, case.contract.periods))
+      has_same_savings(case, apart, term, periods_in(year, case.contract.periods))
     }
 
     same_shares(original_years(a), original_years(b), case.contract.fee, yearly)
@@ -159,10 +161,12 @@ proof fn prove_saving_more_never_lowers_a_fee(case: Case, stores: List<Store>) {
   if case.contract.yearly is some(yearly)
       and restate(other) returns less
       and restate(case) returns more {
+    spec term = more.term
+    prove less.term == term
     prove every year in yearly.years {
-      has_same_closures(case, other, periods_in(year, case.contract.periods))
+      has_same_closures(case, other, term, periods_in(year, case.contract.periods))
     } by {
-      readings_ease_nothing(case, stores, periods_in(year, case.contract.periods))
+      readings_ease_nothing(case, stores, term, periods_in(year, case.contract.periods))
     }
 
     if saves_no_more(original_years(less), original_years(more)) {
@@ -175,12 +179,12 @@ proof fn prove_saving_more_never_lowers_a_fee(case: Case, stores: List<Store>) {
   }
 }
 
-proof fn readings_ease_nothing(case: Case, stores: List<Store>, counted: [Period]) {
+proof fn readings_ease_nothing(case: Case, stores: List<Store>, term: Period, counted: [Period]) {
   require stores.size == case.stores.size
   require every at, one in stores { differs_in_readings(one, case.stores[at]) }
 
   spec other = Case { ..case, stores }
-  claim has_same_closures(case, other, counted)
+  claim has_same_closures(case, other, term, counted)
 }
 
 proof fn better_years(less: [YearOutcome], more: [YearOutcome], terms: Terms, yearly: Yearly) {
