@@ -1,26 +1,91 @@
 # Refrigeration Savings Restated
 
 A supermarket chain pays a contractor a share of the electricity that upgraded refrigeration saves
-against an agreed baseline. When engineers later find added freezers, longer hours or closures, this
-library decides which changes justify an adjustment, restates each store's savings, retests the
-chain-wide guarantee, and returns the fee to recover or top up. Its arithmetic is exact.
+against an agreed *baseline*, which is what each store would have used without the upgrade. When
+engineers later find added freezers, longer hours or closures, this library decides which changes
+justify adjusting the baseline. It then works out each store's savings again, retests the chain-wide
+guarantee, and returns the fee to recover or top up. Its arithmetic is exact, and it comes with a
+small command.
+
+This page uses a few words in a fixed sense:
+- A *case* is all that goes in: the contract, the weather and the stores. A *statement* is the answer.
+- The *term* is the whole time that's being settled. It's divided into *periods*, such as months.
+- The *original* savings and fee are measured against the baseline as it was agreed.
+- The *restated* ones are measured against that baseline once it's adjusted for the stores' changes.
+  Both use the same readings.
+- A *figure* is a meter reading that says how many kWh were used.
+- A *null* is a reading with no kWh, which says that the use on its days isn't known.
 
 [NOTES.md](NOTES.md) says how the threshold, closures and the guarantee are interpreted. Check those
 against your contract.
 
+## A first example
+Build the command with `stet build`, which writes tmp/main. Then give it a case as JSON. This one has
+a single store and a term of three days, and the chain added a freezer on the second:
+
+```sh
+tmp/main << 'END'
+{
+  "contract": {
+    "periods": [{"from": "2026-06-01", "to": "2026-06-03"}],
+    "threshold_percent": 5,
+    "fee": {"price_per_kwh": 0.25, "contractor_share_percent": 40,
+            "guaranteed_kwh": 700, "shortfall_price_per_kwh": 0.1}
+  },
+  "fee_paid": 50,
+  "weather": {"Leeds": {"2026-06-01": 15, "2026-06-02": 15, "2026-06-03": 15}},
+  "stores": [{
+    "id": "Otley",
+    "station": "Leeds",
+    "formula": {"kwh_per_day": 660, "kwh_per_open_hour": 20, "open_hours": 12,
+                "kwh_per_degree_day": 10, "base_celsius": 5},
+    "readings": [{"from": "2026-06-01", "to": "2026-06-03", "kwh": 2400}],
+    "changes": [{"id": "freezer", "from": "2026-06-02",
+                 "what": {"type": "equipment", "made_by": "chain", "kwh_per_day": 100}}]
+  }]
+}
+END
+```
+
+It prints this report:
+
+```text
+Refrigeration savings, 2026-06-01 to 2026-06-03
+
+Savings in kWh  Original  Restated
+Otley                600       800
+Whole chain          600       800
+
+Store  Change   From        To          Baseline kWh  Ruling
+Otley  freezer  2026-06-02  2026-06-03           200  adjusted: passes the threshold alone
+
+                  Original  Restated
+Guarantee           missed       met
+Shortfall in kWh       100         0
+Share of savings     60.00     80.00
+Less penalty         10.00      0.00
+Fee                  50.00     80.00
+
+Already paid: 50.00
+Top up: the chain pays the contractor 30.00.
+```
+
+The agreed baseline is 1,000 kWh a day and the store used 2,400 in all, so the original savings are
+600 kWh. That's 100 short of the guarantee. The freezer uses more than 5% of the baseline, so its 200
+kWh are added, and the restated savings of 800 meet the guarantee. The contractor's fee is now 80.00,
+and it has had 50.00, so the chain owes it 30.00.
+
 ## The command
-Build it with `stet build`, which writes tmp/main, and then:
+The command reads a case from a file, or else from standard input:
 
     tmp/main examples/chain.json           # a report for people
-    tmp/main --json < examples/chain.json  # the whole statement, with each period's exact figures
+    tmp/main --json < examples/chain.json  # the whole statement, with each period's exact amounts
 
-The first prints [examples/chain.txt](examples/chain.txt), which ends:
+That case has three stores and three months, and its report is
+[examples/chain.txt](examples/chain.txt).
 
-    Already paid: 3,763.78
-    Recover: the contractor pays the chain 1,713.17.
-
-It exits with 0 for a statement, 1 for a case that's refused, 2 for a bad option or a file that
-can't be read, and 3 if the output couldn't be written. A closed pipe ends it quietly with 141.
+The command exits with 0 for a statement, 1 for a case that's refused, 2 for a bad option or a file
+that can't be read, and 3 if the output couldn't be written. A closed pipe ends it quietly with 141.
 
 ## The library
 Add it to a Stet project with `stet add THIS_FOLDER local/savings`, and then `import local/savings`.
@@ -58,11 +123,11 @@ out, or give it no `kwh`, or a `kwh` of null. A null makes its period missing ev
 covers its days. That isn't refused, so take the null out once the figure arrives, unless that
 [replaces it](#reissued-readings). Readings outside the term earn nothing.
 
-A period with a missing reading earns no savings, but counts the loss that its figures already show.
-That's the whole period's baseline less every figure that arrived, if it's negative, worked out
-separately for the original and the restated baseline. With a baseline of 3,000 kWh and readings of
-2,100, nothing and 2,150.5, the savings are -1,250.5. Nothing is estimated, so a figure that's
-withheld still takes its own part of a loss with it.
+A period with a missing reading earns no savings, and the report lists it. It does count the loss that
+its figures already show. That's the whole period's baseline less every figure that arrived, if it's
+negative, worked out separately for the original and the restated baseline. With a baseline of 3,000
+kWh and readings of 2,100, nothing and 2,150.5, the savings are -1,250.5. Nothing is estimated, so a
+figure that's withheld still takes its own part of a loss with it.
 
 A **change** has an `id`, a `from`, a `to` unless it's permanent, and `what` it was:
 
@@ -79,14 +144,18 @@ and 50 add 95, but 45 and 51 add only 51.
 On each day of the term, a closure's standby load has to be zero, or no more than the restated
 baseline that the store would have had if it were open. That counts its other changes by the usual
 rules, so neither the contractor's work nor a change below the threshold is in it. Otherwise the case
-is refused, with the store and the first such day. **A wrong figure below this limit can't be
+is refused, with the store and the first such day. **A wrong load below this limit can't be
 noticed,** so check each one. Hours on a closed day aren't checked.
 
-Energy takes up to four decimal places, prices six, and the rest two. The guarantee is whole.
+The chain's savings are its stores' exact total, rounded down to a whole kWh, so rounding never meets a
+guarantee that was missed. The **fee** is the contractor's share of those savings at `price_per_kwh`,
+less a penalty of `shortfall_price_per_kwh` for each kWh by which they miss the guarantee.
+
+Energy takes up to four decimal places, prices take six, and the rest take two. The guarantee is whole.
 
 A case is refused if it has an unknown field, a repeated id, a day with no weather, figures or
 closures that overlap, a figure that crosses the edge of a period, hours outside 0 to 24, a negative
-baseline, a standby load over its limit, or figures too large for exact arithmetic (about 9 trillion
+baseline, a standby load over its limit, or numbers too large for exact arithmetic (about 9 trillion
 kWh). So is one with a temperature outside -90 to 60 °C, which catches the placeholders that weather
 files use for a gap. A bad temperature is named by its station and date, as in
 `"weather.Leeds.2026-06-02": must be -90 to 60`. A null may cross the edge of a period, and makes
@@ -121,10 +190,9 @@ what was replaced, and a reading belongs to the year of its `from` and `to`, whe
 - **A withdrawn bill is *rebilled* once all of its days are covered by figures issued on the day of its
   latest null or later.** That includes any of its days that are outside the term. The new figures'
   dates may split it, or reach beyond it. All of its own versions, nulls included, are then replaced
-  and count for nothing, even if they tie or cross the edge of a period.
-  The new figures follow the usual rules, and if one is withdrawn in turn, the old bill stays rebilled.
-  A bill that's only partly covered overlaps them, and is refused. A null that withdraws no figure
-  still marks its days.
+  and count for nothing, even if they tie or cross the edge of a period. The new figures follow the
+  usual rules, and if one is withdrawn in turn, the old bill stays rebilled. A bill that's only partly
+  covered overlaps them, and is refused. A null that withdraws no figure still marks its days.
 - A withdrawn figure that's wholly outside the term counts for nothing, and clashes with nothing.
 
 Apart from that, a replaced reading counts for nothing.
@@ -174,7 +242,7 @@ a baseline of 3,000, so [the report](examples/yearly.txt) has:
     Already paid                          144.00
     Balance                              -123.00
 
-The term's figures, and each store's whole kilowatt-hours, are the sums of the years'. So a store is
+The term's amounts, and each store's whole kilowatt-hours, are the sums of the years'. So a store is
 within 1 kWh of its exact savings for each year, but can be further off for the term. The term meets
 its guarantee only if every year does, and one payment settles them all.
 
@@ -189,10 +257,15 @@ its guarantee only if every year does, and one payment settles them all.
 - A shut store has to be entered as a closure, not as zero hours, and its closed days still need
   readings.
 - A small removal is a change of its own, even where it undoes part of a large addition.
+- The time that a store takes grows with its days times its changes, so hundreds of changes at every
+  store of a large chain are slow.
 
 ## What's proved, and what's tested
-These are proved of `restate`, for every case that gets a statement. A rule that compares two cases
-holds when both get one. A *figure* is a reading with a `kwh`, and a *null* is one without.
+Stet's prover checks the statements below for every input, each time that `stet prove` is run. They're
+proved of `restate`, for every case that gets a statement, and one that compares two cases holds when
+both get one.
+
+### How a statement is worked out
 - The readings that count are just those that [Reissued readings](#reissued-readings) describes. In a
   store with no `issued`, that's all of them. The rules on days and periods below are about these.
 - Every store is listed exactly once, in order of id, with its own results. The periods fill the
@@ -213,33 +286,13 @@ holds when both get one. A *figure* is a reading with a `kwh`, and a *null* is o
 - With no years, the guarantee is met exactly when the chain's savings reach it. The fee is the share
   less the penalty, each to the nearest cent, and saving more never earns less.
 - Paying the settlement leaves the contractor with exactly the restated fee.
-- Adding closures to a store never raises its baseline for any period. This one is stated of
-  `restate_store`, which `restate` calls for each store.
-- However often a bill is reissued for the same dates, at most one of its figures counts. Its latest
-  version always counts, unless that's the null of a rebilled bill. Deleting every version that has a
-  later figure for the same dates never moves the chain's savings, the fee, the settlement or a year's
-  outcome.
-- Of all the figures that are listed for a period, withdrawn or not, its savings are charged with just
-  those that have a day which no later figure covers. So a withdrawn figure's loss counts until all of
-  its days are billed again.
-- Repeating readings never moves the chain's savings, the fee, the settlement or a year's outcome.
-- Adding nulls, whenever they were issued, never raises the original or the restated fee, or any
-  year's. But a null can get a refused case accepted, by withdrawing a figure that's been billed again
-  or is outside the term.
-- Adding, removing or altering the contractor's equipment changes never moves a baseline, the chain's
-  savings, the fee, the settlement or a year's outcome. Hours and closures are always the chain's
-  changes, even if they're for the contractor's works. If the chain made no changes, the restated fee
-  is the original one, and so is each year's.
-- The order of the stores, readings and changes never moves the chain's savings, the fee, the
-  settlement or a year's outcome.
 
 The baseline is proved against [src/rules.stet](src/rules.stet), which puts this page's and NOTES.md's
 reading of the contract into arithmetic and calls none of the code.
-[src/reissues_rules.stet](src/reissues_rules.stet)
-does the same for reissues. No proof says that either is the right reading. The last seven points are
-in [src/laws.stet](src/laws.stet).
+[src/reissues_rules.stet](src/reissues_rules.stet) does the same for reissues. No proof says that
+either is the right reading.
 
-Also proved, for every yearly case that gets a statement:
+These are also proved of every yearly case that gets a statement:
 - Each period is in exactly one year, and the years' guarantees and payments add up to the term's.
 - The stores add up exactly to each year's whole kilowatt-hours, which is their exact total for its
   periods, rounded down. Each store's is less than 1 kWh from its exact savings for the year.
@@ -247,26 +300,60 @@ Also proved, for every yearly case that gets a statement:
   above say.
 - The years add up exactly to the term's savings, shortfall, share, penalty, fee and settlement, and
   to each store's kilowatt-hours. The term meets its guarantee exactly when every year does.
-- Up to any year, no more shortfall is covered than the years before it saved over their guarantees.
-  Carrying surplus changes no year's share.
-- If only the readings change, and no year saves less, then no year's fee falls, and nor does the
-  term's.
 
-The last two are in [src/year_laws.stet](src/year_laws.stet).
+### The laws
+The laws say what must never move the money. Here *the money* means the chain's savings, the fee, the
+settlement and each year's outcome. You can read the laws without their proofs, which are in
+src/proofs/. These are in [src/laws.stet](src/laws.stet):
+- `contractors_work_never_moves_the_fee`: Adding, removing or altering the contractor's equipment
+  changes never moves the money. Nor does it move a baseline, which is
+  `contractors_work_never_moves_the_baseline` in [src/baseline.stet](src/baseline.stet). Hours and
+  closures are always the chain's changes, even if they're for the contractor's works.
+- `only_the_chains_changes_move_the_fee`: If the chain made no changes, the restated fee is the
+  original one, and so is each year's.
+- `closing_a_store_never_raises_its_baseline`: Adding closures to a store never raises its baseline for
+  any period. This one is stated of `restate_store`, which `restate` calls for each store.
+- `order_of_stores_never_moves_the_fee` and `order_of_readings_and_changes_never_moves_the_fee`: The
+  order of the stores, readings and changes never moves the money.
+- `repeated_readings_never_move_the_fee`: Repeating readings never moves the money.
+- `earlier_versions_never_move_the_fee`: Deleting every version of a bill that has a later figure for
+  the same dates never moves the money.
+- `a_bill_is_counted_once`: However often a bill is reissued for the same dates, at most one of its
+  figures counts. Its latest version always counts, unless that's the null of a rebilled bill.
+- `a_loss_counts_until_it_is_billed_again`: Of all the figures that are listed for a period, withdrawn
+  or not, its savings are charged with just those that have a day which no later figure covers. So a
+  withdrawn figure's loss counts until all of its days are billed again.
+- `missing_readings_earn_nothing`: A store's savings for a period are never above zero if the period
+  has a null that's neither replaced nor rebilled.
+- `marking_days_missing_never_raises_the_fee`: Adding nulls, whenever they were issued, never raises
+  the original or the restated fee, or any year's. But a null can get a refused case accepted, by
+  withdrawing a figure that's been billed again or is outside the term.
 
-The proofs start at a `Case` and stop at a `Statement`, and they'd allow any case to be refused. So
-these are only tested:
-- That a valid case gets a statement, that nothing panics, and what a refusal says, including which
-  day or id it names. So it's only tested that rebilled bills, and withdrawn ones outside the term,
-  don't get a case refused.
-- The list of rulings on each change, with its order, dates and amounts.
-- Which stores get the spare kilowatt-hours, and that the input's order changes nothing else in a
-  statement.
-- The command: reading JSON, the report, the JSON that it prints and its exit codes.
+These are about yearly contracts, and are in [src/year_laws.stet](src/year_laws.stet):
+- `stores_add_up_to_the_term`: The stores' kilowatt-hours for the term add up to the chain's, though
+  each is a sum over the years.
+- `one_payment_settles_every_year`: The term's top-up or recovery is the net of the years'.
+- `surplus_is_used_once_and_only_later`: Up to any year, no more shortfall is covered than the years
+  before it saved over their guarantees.
+- `surplus_earns_no_second_share`: Carrying surplus changes no year's share.
+- `saving_more_never_lowers_a_fee`: If only the readings change, and no year saves less, then no year's
+  fee falls, and nor does the term's.
 
-The tests compare generated chains with a plain model, and run 1,000 stores over ten years, which
-takes about 2 seconds, checking 25 of them against separate arithmetic. They then settle that chain
-year by year, which takes about as long. Daily readings for 500 stores over three years, each reissued,
-withdrawn or rebilled, take about a second.
+### What's only tested
+The proofs start at a `Case` and stop at a `Statement`, and they'd allow any case to be refused. So the
+rest is only tested:
+- It's only tested that a valid case gets a statement, that nothing panics, and what a refusal says,
+  including which day or id it names. So it's only tested that rebilled bills, and withdrawn ones
+  outside the term, don't get a case refused.
+- The list of rulings on each change is only tested, with its order, dates and amounts.
+- It's only tested which stores get the spare kilowatt-hours, and that the input's order changes
+  nothing else in a statement.
+- The command is only tested. That includes reading JSON, the report, the JSON that it prints and its
+  exit codes.
 
-Checked at run time: the input's ranges, and the reasons for refusal above.
+`stet test --scripts` runs the tests. They compare generated chains with plain models, and run 1,000
+stores over ten years, which takes about 2 seconds, checking 25 of them against separate arithmetic.
+They then settle that chain year by year, which takes about as long. Daily readings for 500 stores over
+three years, each reissued, withdrawn or rebilled, take about a second.
+
+The input's ranges, and the reasons for refusal above, are checked on every call.

@@ -25,6 +25,17 @@ diff "$examples/chain.txt" out
 expect_exit 0 "$PROGRAM" "$examples/yearly.json"
 diff "$examples/yearly.txt" out
 
+# README.md's first example prints just what it shows.
+readme_block() {
+  sed -n "/^\`\`\`$1\$/,/^\`\`\`\$/p" "$examples/../README.md" | sed '1d;$d'
+}
+
+mkdir tmp
+ln -s "$PROGRAM" tmp/main
+expect_exit 0 sh -c "$(readme_block sh)"
+expect_text out 'Top up'
+readme_block text | diff - out
+
 expect_exit 0 "$PROGRAM" --json "$examples/chain.json"
 expect_text out '"recover": 1713.17'
 
