@@ -1,6 +1,9 @@
 // The laws: what must never move the money. They're about whole results, from `restate` unless they
 // say otherwise. Each is stated by its `require` and `claim` lines, and followed by any terms that
 // it needs. Its last line only calls its proof, which is in src/proofs/.
+//
+// year_laws.stet has those on yearly contracts. Three smaller ones are beside their code, in
+// baseline.stet, fee.stet and years.stet.
 part year_laws, proofs/change_laws, proofs/reading_laws, proofs/same_money, proofs/year_laws
 
 import time { Date }
@@ -11,8 +14,8 @@ import ./formula { Temperatures }
 import ./periods { Period, are_within, is_term, periods_are_within }
 import ./readings { Reading, is_figure, is_fully_read, is_null, reads_no_day_twice, total_read }
 import ./reissues {
-  figures_in, has_more_nulls, has_same_members, counted_readings, is_rebilled, is_replaced,
-  is_same_bill, last_words, differs_in_order_and_repeated_nulls, tidied, with_figures,
+  counted_readings, differs_in_order_and_repeated_nulls, figures_in, has_more_nulls,
+  has_same_members, is_rebilled, is_replaced, is_same_bill, last_words, tidied, with_figures,
 }
 import ./restatement {
   Case, Contract, Statement, StoreStatement, agreed_for, is_result_for, is_settled_by_year,
