@@ -170,7 +170,6 @@ proof fn same_metering(
   claim is_metered(found, period, readings)
   claim total_read(period, taken) == total_read(period, readings)
 
-  prove every first: Int, end: Int { has_gap(first, end, gaps) == has_gap(first, end, readings) }
   prove every first: Int, end: Int {
     are_read(first, end, taken) == are_read(first, end, readings)
   }

@@ -77,14 +77,10 @@ pub proof fn tidying_changes_nothing(readings: [Reading], term: Period) {
     counts_when_tidied(each, readings, term)
   }
 
+  // Nothing that was deleted had counted.
   prove every each in readings {
     if counts(each, readings, term) { not is_replaced_by_figure(each, readings) }
   }
-
-  prove is_permutation(
-    left.filter(each => counts(each, readings, term)),
-    readings.filter(each => counts(each, readings, term)),
-  )
 }
 
 proof fn counts_when_tidied(reading: Reading, readings: [Reading], term: Period) {
@@ -148,6 +144,7 @@ proof fn last_word_counts(figure: Reading, readings: [Reading], term: Period) {
   require readings.has(figure), figure_touches(figure, term)
   claim if is_last_word(figure, readings) { counts(figure, readings, term) }
 
+  // A rebilled figure has a later one on each of its days, so it isn't a last word.
   prove if is_rebilled(figure, readings) {
     any null in readings {
       is_later_version(null, figure) and is_billed_since(null, readings)
